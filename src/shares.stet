@@ -1,0 +1,112 @@
+// Divides the slots among the queues that compete for them.
+
+// Linux can't run more processes than this.
+pub const max_slots = 1 << 22
+
+pub type Slots = Int where 0 <= it <= max_slots
+
+// What one queue asks for.
+pub data Bid {
+  minimum: Slots,
+  current: Slots,  // what the last division gave it
+  wanted: Slots,
+} where minimum <= current and minimum <= wanted
+
+// Returns each bid's number of slots.
+pub fn divide(bids: [Bid], slots: Slots) -> List<Slots> {
+  proved require bids.sum(bid => bid.current) <= slots
+  claim is_fair(bids, slots, result)
+
+  proof sum_le(bids, bid => bid.minimum, bid => bid.current)
+  top_up(bids.map(bid => bid.minimum), bids, slots)
+}
+
+// Whether `shares` is the right division of the slots.
+pub spec fn is_fair(bids: [Bid], slots: Int, shares: [Slots]) -> Bool {
+  shares.size == bids.size
+    and shares.sum() <= slots
+    and (every i in 0..bids.size { bids[i].minimum <= shares[i] <= bids[i].wanted })
+    // No slot is left over while a queue goes short.
+    and (shares.sum() == slots or every i in 0..bids.size { shares[i] == bids[i].wanted })
+    // A queue that goes short has no better right to any extra slot than the queue that got it.
+    and (every short in 0..bids.size {
+      every other in 0..bids.size {
+        if shares[short] < bids[short].wanted and shares[other] > bids[other].minimum {
+          goes_first(bids, other, shares[other] - 1, short, shares[short])
+        }
+      }
+    })
+}
+
+// The next slot goes to the queue with the fewest above its minimum, and then to the earlier one.
+spec fn goes_first(bids: [Bid], a: Int, a_has: Int, b: Int, b_has: Int) -> Bool {
+  require 0 <= a < bids.size and 0 <= b < bids.size
+
+  a_extra = a_has - bids[a].minimum
+  b_extra = b_has - bids[b].minimum
+  a_extra < b_extra or (a_extra == b_extra and a <= b)
+}
+
+// Hands out the slots that `floors` leaves over, one at a time.
+fn top_up(floors: [Slots], bids: [Bid], slots: Slots) -> List<Slots> {
+  proved require floors.size == bids.size and floors.sum() <= slots
+  claim result.size == bids.size and result.sum() <= slots
+  claim every i in 0..bids.size { floors[i] <= result[i] <= max(floors[i], bids[i].wanted) }
+  claim result.sum() == slots or every i in 0..bids.size { result[i] >= bids[i].wanted }
+  claim is_in_turn(floors, bids, result)
+
+  var shares = copy floors, free = slots - floors.sum()
+  while free > 0 {
+    invariant shares.size == bids.size and free >= 0 and shares.sum() + free == slots
+    invariant every i in 0..bids.size { floors[i] <= shares[i] <= max(floors[i], bids[i].wanted) }
+    invariant is_in_turn(floors, bids, shares)
+
+    next = next_in_turn(bids, shares) else break
+    shares[next] += 1
+    free -= 1
+  }
+
+  shares
+}
+
+spec fn is_in_turn(floors: [Slots], bids: [Bid], shares: [Slots]) -> Bool {
+  floors.size == bids.size and shares.size == bids.size and every short in 0..bids.size {
+    every other in 0..bids.size {
+      if shares[short] < bids[short].wanted and shares[other] > floors[other] {
+        goes_first(bids, other, shares[other] - 1, short, shares[short])
+      }
+    }
+  }
+}
+
+// Returns the position of the bid that gets the next slot, or none if nobody wants one.
+fn next_in_turn(bids: [Bid], shares: [Slots]) -> Size? {
+  require shares.size == bids.size
+  claim match result {
+    none => every i in 0..bids.size { shares[i] >= bids[i].wanted }
+    some(next) => next < bids.size
+      and shares[next] < bids[next].wanted
+      and every i in 0..bids.size {
+        if shares[i] < bids[i].wanted { goes_first(bids, next, shares[next], i, shares[i]) }
+      }
+  }
+
+  var best: Size? = none
+  for at, bid in bids {
+    invariant match best {
+      none => every i in 0..at { shares[i] >= bids[i].wanted }
+      some(next) => next < at and shares[next] < bids[next].wanted and every i in 0..at {
+        if shares[i] < bids[i].wanted { goes_first(bids, next, shares[next], i, shares[i]) }
+      }
+    }
+
+    if shares[at] >= bid.wanted { continue }
+    if best is some(rival) and shares[rival] - bids[rival].minimum <= shares[at] - bid.minimum {
+      continue
+    }
+
+    best = at
+  }
+
+  best
+}
