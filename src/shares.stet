@@ -10,15 +10,97 @@ pub data Bid {
   minimum: Slots,
   current: Slots,  // what the last division gave it
   wanted: Slots,
+  is_held: Bool = false,  // its readings can't be trusted, so it may really want any number
 } where minimum <= current and minimum <= wanted
 
 // Returns each bid's number of slots.
 pub fn divide(bids: [Bid], slots: Slots) -> List<Slots> {
   proved require bids.sum(bid => bid.current) <= slots
-  claim is_fair(bids, slots, result)
+  claim result.size == bids.size and result.sum() <= slots
+  claim every i in 0..bids.size {
+    bids[i].minimum
+      <= result[i]
+      <= max(bids[i].wanted, if bids[i].is_held { bids[i].current } else { 0 })
+  }
+
+  claim result.sum() == slots or every i in 0..bids.size { result[i] >= bids[i].wanted }
+  claim if bids.all(bid => not bid.is_held) { is_fair(bids, slots, result) }
+
+  // A held queue loses nothing.
+  claim every i in 0..bids.size {
+    if bids[i].is_held { result[i] >= bids[i].current }
+  }
+
+  // Nor does another lose a slot that it would have kept, whatever the held queues really want.
+  claim every truth: List<Bid> {
+    every ideal: List<Slots> {
+      if could_be(bids, truth) and is_fair(truth, slots, ideal) {
+        every i in 0..bids.size { result[i] >= min(bids[i].current, ideal[i]) }
+      }
+    }
+  }
 
   proof sum_le(bids, bid => bid.minimum, bid => bid.current)
+  if bids.all(bid => not bid.is_held) { return divide_fairly(bids, slots) }
+
+  // The others do best if every held queue turns out to be idle. They only give up the slots that
+  // they'd lose even then.
+  hopeful = bids.map(bid => if bid.is_held { Bid { ..bid, wanted: bid.minimum } } else { bid })
+  best_case = divide_fairly(hopeful, slots)
+  prove every truth: List<Bid> {
+    every ideal: List<Slots> {
+      every i in 0..bids.size {
+        if could_be(bids, truth) and is_fair(truth, slots, ideal) and not bids[i].is_held {
+          best_case[i] >= ideal[i]
+        }
+      }
+    }
+  } by {
+    less_competition(hopeful, best_case, truth, ideal, slots, i)
+  }
+
+  floors: List<Slots> = List.filled_by(bids.size, i => {
+    if bids[i].is_held { bids[i].current } else { min(bids[i].current, best_case[i]) }
+  })
+
+  top_up(floors, bids, slots)
+}
+
+fn divide_fairly(bids: [Bid], slots: Slots) -> List<Slots> {
+  proved require bids.sum(bid => bid.minimum) <= slots
+  claim is_fair(bids, slots, result)
+
   top_up(bids.map(bid => bid.minimum), bids, slots)
+}
+
+// Whether `truth` is what the bids might have been if every reading had arrived.
+pub spec fn could_be(bids: [Bid], truth: [Bid]) -> Bool {
+  truth.size == bids.size and every i in 0..bids.size {
+    truth[i].minimum == bids[i].minimum and (bids[i].is_held or truth[i].wanted == bids[i].wanted)
+  }
+}
+
+// A queue never gets less because others ask for less.
+proof fn less_competition(
+  calm: [Bid],
+  calm_shares: [Slots],
+  busy: [Bid],
+  busy_shares: [Slots],
+  slots: Int,
+  queue: Int,
+) {
+  require is_fair(calm, slots, calm_shares) and is_fair(busy, slots, busy_shares)
+  require calm.size == busy.size and every i in 0..calm.size {
+    calm[i].minimum == busy[i].minimum and calm[i].wanted <= busy[i].wanted
+  }
+
+  require 0 <= queue < calm.size and calm[queue].wanted == busy[queue].wanted
+  claim calm_shares[queue] >= busy_shares[queue]
+
+  if calm_shares[queue] < busy_shares[queue] {
+    prove every i in 0..calm.size { calm_shares[i] <= busy_shares[i] }
+    prove calm_shares.sum() < busy_shares.sum()
+  }
 }
 
 // Whether `shares` is the right division of the slots.

@@ -15,3 +15,22 @@ test "the extra slots are shared evenly, and a small request is met in full" {
 }
 
 test "an odd slot goes to the earlier queue" { expect divide([bid(0, 9), bid(0, 9)], 5) == [3, 2] }
+
+fn running(current: Slots, wanted: Slots) -> Bid { Bid { minimum: 0, current, wanted } }
+fn held(current: Slots, wanted: Slots) -> Bid { Bid { minimum: 0, current, wanted, is_held: true } }
+
+test "a held queue keeps its slots, however much another wants them" {
+  expect divide([running(1, 100), held(7, 0)], 8) == [1, 7]
+}
+
+test "a held queue grows into free slots, but takes none from another" {
+  expect divide([held(1, 100), running(5, 5)], 8) == [3, 5]
+}
+
+test "a queue doesn't pay for slots that a held queue might have given up" {
+  expect divide([running(2, 4), running(4, 4), held(4, 4)], 10) == [2, 4, 4]
+}
+
+test "the other queues still share while one is held" {
+  expect divide([running(0, 100), running(8, 100), held(2, 2)], 10) == [3, 5, 2]
+}
