@@ -1,0 +1,169 @@
+// The ledger of worker processes. It decides who may start and who has to leave, and knows nothing
+// of real processes, so its rules can be proved.
+import ./shares { Slots }
+
+pub data WorkerId { pool: Size, serial: Int }
+pub data Worker { id: WorkerId, started: MonotonicTime }
+
+// One queue's workers.
+pub data Pool {
+  minimum: Slots,
+  target: Slots,
+  active: List<Worker> = [],  // those that are starting or working, oldest first
+  departing: List<Worker> = [],
+  // A worker ended unasked. None starts until the next targets are set, so that a broken program
+  // isn't run in a tight loop.
+  is_paused: Bool = false,
+}
+
+pub fn Pool.processes(self) -> Int { @active.size + @departing.size }
+
+// A pool that's below its minimum has the missing workers' slots kept for it.
+fn Pool.reserved(self) -> Int { max(@active.size, @minimum) + @departing.size }
+
+fn Pool.is_below(self, size: Int) -> Bool { not @is_paused and @active.size < size }
+
+pub type Fleet { pub readonly slots: Slots, pub readonly pools: List<Pool>, launches: Int = 0 }
+  claim @pools.sum(pool => pool.reserved()) <= @slots
+  claim @pools.sum(pool => pool.target) <= @slots
+  claim every pool in @pools {
+    pool.minimum <= pool.target and pool.active.size <= pool.target
+  }
+
+// Starting, working and departing workers together never exceed the limit, and they always leave
+// room for every worker that's missing from a minimum.
+pub proof fn never_overfull(fleet: Fleet) {
+  claim fleet.pools.sum(pool => pool.active.size + pool.departing.size) <= fleet.slots
+  claim fleet.pools.sum(pool => max(pool.minimum - pool.active.size, 0))
+    <= fleet.slots - fleet.pools.sum(pool => pool.active.size + pool.departing.size)
+}
+
+pub fn Fleet.new(slots: Slots, minimums: [Slots]) -> Fleet {
+  require minimums.sum() <= slots
+  claim result.slots == slots and result.pools.size == minimums.size
+  claim every i, pool in result.pools { pool.minimum == minimums[i] and pool.processes() == 0 }
+
+  Fleet { slots, pools: minimums.map(minimum => Pool { minimum, target: minimum }) }
+}
+
+// Gives a slot to one new worker, which the caller has to start. Returns none if no pool may grow.
+pub fn Fleet.admit(edit self, now: MonotonicTime) -> WorkerId? {
+  claim @slots == old @slots and @pools.size == old @pools.size
+  claim match result {
+    none => @pools == old @pools
+    some(id) => id.pool < @pools.size and every i, was in old @pools {
+      @pools[i].processes() == was.processes() + if i == id.pool { 1 } else { 0 }
+    }
+  }
+
+  // Nobody gets an extra worker while a pool that could start one is below its minimum.
+  claim if result is some(id) and @pools[id.pool].active.size > @pools[id.pool].minimum {
+    every pool in @pools { pool.is_paused or pool.active.size >= pool.minimum }
+  }
+
+  // A pool only stays below its target if it's paused, or has its minimum and there's no room.
+  claim if result is none {
+    every pool in @pools {
+      pool.is_paused
+        or pool.active.size == pool.target
+        or (pool.active.size >= pool.minimum
+          and @pools.sum(each => max(each.active.size, each.minimum) + each.departing.size)
+            == @slots)
+    }
+  }
+
+  at = try @next_to_grow()
+  id = WorkerId { pool: at, serial: @launches + 1 }
+  @launches = id.serial
+  @pools[at].active.push(Worker { id, started: now })
+  id
+}
+
+fn Fleet.next_to_grow(self) -> Size? {
+  if @pools.find_where(pool => pool.is_below(pool.minimum)) is some(at) { return at }
+  if @pools.sum(pool => pool.reserved()) >= @slots { return none }
+
+  // Slots may come free one at a time, so each goes to the pool that has the fewest extra.
+  at = try @pools.find_min_by(pool => {
+    if pool.is_below(pool.target) { pool.active.size - pool.minimum } else { Int.max_value() }
+  })
+
+  if @pools[at].is_below(@pools[at].target) { at } else { none }
+}
+
+// Sets each pool's size, and returns the surplus workers, which the caller has to ask to leave.
+// They keep their slots until they're released.
+pub fn Fleet.retarget(edit self, targets: [Slots]) -> List<WorkerId> {
+  proved require targets.size == @pools.size and targets.sum() <= @slots
+  proved require every i, pool in @pools { pool.minimum <= targets[i] }
+  claim @slots == old @slots and @pools.size == old @pools.size
+  claim every i, was in old @pools { is_resized(was, targets[i], @pools[i]) }
+
+  var surplus = List<WorkerId>()
+  for i, pool in @pools {
+    for worker in pool.surplus(targets[i]) { surplus.push(worker.id) }
+  }
+
+  @pools = List.filled_by(@pools.size, i => @pools[i].resized(targets[i]))
+  surplus
+}
+
+// The newest workers go first, since they may not have warmed up yet.
+fn Pool.surplus(self, target: Slots) -> [Worker] { @active[min(target, @active.size)..] }
+
+fn Pool.resized(self, target: Slots) -> Pool {
+  claim is_resized(self, target, result)
+
+  Pool {
+    minimum: @minimum,
+    target,
+    active: @active.first_items(target),
+    departing: @departing + @surplus(target),
+  }
+}
+
+pub spec fn is_resized(was: Pool, target: Int, now: Pool) -> Bool {
+  now.target == target
+    and now.minimum == was.minimum
+    and not now.is_paused
+    and now.active.size == min(was.active.size, target)
+    and now.active.size + now.departing.size == was.active.size + was.departing.size
+    and if target >= was.active.size { now.active == was.active and now.departing == was.departing }
+}
+
+// Asks every worker to leave, for good.
+pub fn Fleet.disband(edit self) -> List<WorkerId> {
+  claim @slots == old @slots and @pools.size == old @pools.size
+  claim every pool in @pools { pool.target == 0 }
+
+  var everyone = List<WorkerId>()
+  for pool in @pools {
+    for worker in pool.active { everyone.push(worker.id) }
+  }
+
+  @pools =
+    @pools.map(pool => Pool { minimum: 0, target: 0, departing: pool.departing + pool.active })
+  everyone
+}
+
+pub type Ending = asked | unasked
+
+// Frees the slot of a worker whose process has ended, or never started.
+pub fn Fleet.release(edit self, id: WorkerId) -> Ending {
+  require id.pool < @pools.size
+  claim @slots == old @slots and @pools.size == old @pools.size
+  claim every i, was in old @pools {
+    @pools[i].processes() == was.processes() - if i == id.pool { 1 } else { 0 }
+  }
+
+  edit pool = @pools[id.pool]
+  if pool.departing.find_where(worker => worker.id == id) is some(at) {
+    _ = pool.departing.remove(at)
+    return :asked
+  }
+
+  at = pool.active.find_where(worker => worker.id == id) else panic("a worker ends only once")
+  _ = pool.active.remove(at)
+  pool.is_paused = true
+  :unasked
+}

@@ -1,0 +1,85 @@
+import ./shares { Bid }
+
+// Admits every worker that may start.
+fn Fleet.fill(edit self) -> List<WorkerId> {
+  var admitted = List<WorkerId>()
+  while @admit(Clock.monotonic()) is some(id) { admitted.push(id) }
+  admitted
+}
+
+fn pools_of(ids: [WorkerId]) -> List<Size> { ids.map(id => id.pool) }
+
+test "every minimum starts before any extra, and the extras take turns" {
+  var fleet = Fleet.new(7, [0, 2, 1])
+  _ = fleet.retarget([2, 4, 1])
+  expect pools_of(fleet.fill()) == [1, 1, 2, 0, 1, 0, 1]
+}
+
+test "the newest workers leave, and keep their slots until they've ended" {
+  var fleet = Fleet.new(3, [0, 0])
+  _ = fleet.retarget([3, 0])
+  first = fleet.fill()
+  expect fleet.retarget([1, 2]) == first[1..]
+  expect fleet.fill().is_empty()
+
+  expect fleet.release(first[2]) == :asked
+  expect pools_of(fleet.fill()) == [1]
+}
+
+test "a crashed worker's slot is kept for its minimum, and filled at the next decision" {
+  var fleet = Fleet.new(3, [1, 0, 0])
+  _ = fleet.retarget([1, 2, 0])
+  first = fleet.fill()
+  _ = fleet.retarget([1, 0, 2])
+  expect fleet.release(first[0]) == :unasked
+  expect fleet.fill().is_empty()
+
+  _ = fleet.retarget([1, 0, 2])
+  expect pools_of(fleet.fill()) == [0]
+}
+
+test "disbanding asks each worker once, and nobody starts afterward" {
+  var fleet = Fleet.new(3, [1])
+  _ = fleet.retarget([3])
+  first = fleet.fill()
+  _ = fleet.retarget([2])
+  expect fleet.disband() == first[..2]
+  for id in first { expect fleet.release(id) == :asked }
+  expect fleet.fill().is_empty()
+}
+
+type Few = Int where 0 <= it <= 6
+type Step = want(Few, Few, Few) | start_one | end_one(u8)
+
+test "the ledger agrees with a plain list of processes" (steps: List<Step>) {
+  var fleet = Fleet.new(5, [1, 0, 2]), alive = List<WorkerId>(), asked = List<WorkerId>()
+  for step in steps {
+    match step {
+      :want(a, b, c) => {
+        bids = List.filled_by(3, i => {
+          pool = fleet.pools[i]
+          Bid { minimum: pool.minimum, current: pool.target, wanted: pool.minimum + [a, b, c][i] }
+        })
+
+        for id in fleet.retarget(shares.divide(bids, 5)) {
+          expect alive.has(id) and not asked.has(id)
+          asked.push(id)
+        }
+      }
+      :start_one => if fleet.admit(Clock.monotonic()) is some(id) {
+        expect not alive.has(id)
+        alive.push(id)
+      }
+      :end_one(choice) => if not alive.is_empty() {
+        id = alive.remove(Int(choice) % alive.size)
+        expect (fleet.release(id) == :asked) == asked.has(id)
+      }
+    }
+
+    expect alive.size <= 5
+    for i, pool in fleet.pools {
+      expect pool.active.size == alive.count(id => id.pool == i and not asked.has(id))
+      expect pool.departing.size == alive.count(id => id.pool == i and asked.has(id))
+    }
+  }
+}
