@@ -1,0 +1,134 @@
+// Estimates one queue's rates from readings of its counters.
+import json { Json }
+
+pub type Count = Int where it >= 0
+
+// What a queue's probe prints.
+pub data Counters is Json {
+  waiting: Count,    // tasks that no worker has taken yet
+  running: Count,    // tasks that workers have in hand
+  arrived: Count,    // tasks that were ever added
+  completed: Count,  // tasks that were ever finished
+  epoch: Text = "",  // changes when the counters start again, to show a reset that they've outgrown
+}
+
+pub data Reading { counters: Counters, at: MonotonicTime }
+
+// A reading is only trusted if it carries on from the one before.
+pub type Trust = trusted | missing | reset | no_baseline
+
+// A number of polls.
+pub type Window = Int where it >= 1
+
+pub data Rates {
+  arrivals: F64,        // per second
+  completions: F64,     // per second
+  task_time: Duration,  // how long a task keeps a worker busy, or 0s until that's been seen
+}
+
+// The time between two readings.
+data Span { seconds: F64, arrived: Count, completed: Count }
+
+// Some finished tasks, and the time that workers spent on them.
+data Batch { busy_seconds: F64, completed: Count }
+
+// Only trusted readings move the windows on, so an outage never looks like a quiet spell.
+pub type Meter {
+  window: Window,
+  pub readonly baseline: Reading? = none,
+  busy_at_baseline: Count = 0,
+  spans: List<Span> = [],
+  // A span in which nothing finished makes no batch. So the task time is still known after an idle
+  // night, and is right for tasks that outlast the window.
+  batches: List<Batch> = [],
+  unfinished_seconds: F64 = 0.0,
+}
+
+pub fn Meter.new(window: Window) -> Meter { Meter { window } }
+
+// Takes in the result of one poll. `workers` is how many processes the queue has.
+pub fn Meter.observe(edit self, reading: Reading?, workers: Count) -> Trust {
+  claim (result is :trusted) == carries_on(old @baseline, reading)
+  claim @baseline is none or @baseline == reading
+
+  // A doubtful reading leaves the rates as they were.
+  claim if result is not :trusted {
+    identical(self, Meter { ..old self, baseline: @baseline, busy_at_baseline: @busy_at_baseline })
+  }
+
+  previous = @baseline.take()
+  latest = reading else return :missing
+
+  // A reset reading isn't a baseline either. It may be a probe's passing zeros, and the way back up
+  // would then look like a flood of work.
+  if previous is some(earlier) and has_reset(earlier.counters, latest.counters) { return :reset }
+
+  // A worker may have fetched several tasks ahead, but is only busy once.
+  busy_before = replace(edit @busy_at_baseline, min(latest.counters.running, workers))
+  @baseline = latest
+  start = previous else return :no_baseline
+  if latest.at <= start.at { return :no_baseline }
+
+  span = Span {
+    seconds: (latest.at - start.at).float_seconds(),
+    arrived: latest.counters.arrived - start.counters.arrived,
+    completed: latest.counters.completed - start.counters.completed,
+  }
+
+  @add_span(span, busy_workers: (F64(busy_before) + F64(@busy_at_baseline)) / 2.0)
+  :trusted
+}
+
+// Whether both readings arrived, in order, with no sign of a reset between them.
+pub spec fn carries_on(previous: Reading?, latest: Reading?) -> Bool {
+  previous is some(a)
+    and latest is some(b)
+    and a.at < b.at
+    and a.counters.arrived <= b.counters.arrived
+    and a.counters.completed <= b.counters.completed
+    and a.counters.epoch == b.counters.epoch
+}
+
+fn has_reset(earlier: Counters, later: Counters) -> Bool {
+  later.arrived < earlier.arrived
+    or later.completed < earlier.completed
+    or later.epoch != earlier.epoch
+}
+
+fn Meter.add_span(edit self, span: Span, busy_workers: F64) {
+  push_recent(edit @spans, span, @window)
+  @unfinished_seconds += busy_workers * span.seconds
+  if span.completed > 0 {
+    busy_seconds = replace(edit @unfinished_seconds, 0.0)
+    push_recent(edit @batches, Batch { busy_seconds, completed: span.completed }, @window)
+  }
+}
+
+// Adds an item, and forgets the oldest if there are then more than `window`.
+pub fn push_recent<T>(edit items: List<T>, take item: T, window: Window) {
+  items.push(item)
+  if items.size > window { _ = items.remove(0) }
+}
+
+pub fn Meter.rates(self) -> Rates {
+  if @spans.is_empty() {
+    return Rates { arrivals: 0.0, completions: 0.0, task_time: 0s }
+  }
+
+  seconds = @spans.sum(span => span.seconds)
+  Rates {
+    arrivals: @spans.sum(span => F64(span.arrived)) / seconds,
+    completions: @spans.sum(span => F64(span.completed)) / seconds,
+    task_time: @task_time(),
+  }
+}
+
+// This counts only the time that workers were busy. Dividing by the whole pool would make idle
+// workers look slow, and so call for more of them.
+fn Meter.task_time(self) -> Duration {
+  busy_seconds = @batches.sum(batch => batch.busy_seconds) + @unfinished_seconds
+
+  // Until the first task is done, all the work so far stands for one.
+  completed = if @batches.is_empty() { 1.0 } else { @batches.sum(batch => F64(batch.completed)) }
+  Duration.from_float_seconds(busy_seconds / completed) else forever
+}

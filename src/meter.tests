@@ -1,0 +1,83 @@
+// Takes a reading ten seconds after the last one, of a queue with eight workers.
+fn Meter.read(
+  edit self,
+  running: Count,
+  arrived: Count,
+  completed: Count,
+  epoch: Str = "",
+) -> Trust {
+  at = (@baseline?.at else Clock.monotonic()) + 10s
+  counters = Counters { waiting: 0, running, arrived, completed, epoch }
+  @observe(Reading { counters, at }, workers: 8)
+}
+
+// Two workers are busy, and each takes half a second for a task.
+fn steady() -> Meter {
+  var meter = Meter.new(3)
+  expect meter.read(2, 1000, 900) == :no_baseline
+  expect meter.read(2, 1050, 940) == :trusted
+  meter
+}
+
+const steady_rates = Rates { arrivals: 5.0, completions: 4.0, task_time: 500ms }
+
+test "rates come from the counters' growth, and idle workers don't make tasks look slow" {
+  expect steady().rates() == steady_rates
+}
+
+test "tasks that were fetched ahead don't make tasks look slow either" {
+  var meter = Meter.new(3)
+  _ = meter.read(500, 0, 0)
+  _ = meter.read(500, 0, 80)
+  expect meter.rates().task_time == 1s
+}
+
+test "rates are averaged over the window, and the task time outlasts an idle spell" {
+  var meter = steady()
+  _ = meter.read(0, 1050, 960)
+  expect meter.rates() == Rates { arrivals: 2.5, completions: 3.0, task_time: 500ms }
+
+  for _ in 0..10 { _ = meter.read(0, 1050, 960) }
+  expect meter.rates() == Rates { arrivals: 0.0, completions: 0.0, task_time: 500ms }
+}
+
+test "a task that outlasts the window is timed in full" {
+  var meter = Meter.new(3)
+  for _ in 0..30 { _ = meter.read(1, 5, 0) }
+  expect meter.rates().task_time == 290s
+
+  _ = meter.read(1, 5, 1)
+  expect meter.rates().task_time == 300s
+}
+
+test "nothing is measured across a missing reading, which may hide a reset" {
+  var meter = steady()
+  expect meter.observe(none, 8) == :missing
+  expect meter.read(2, 1051, 941) == :no_baseline
+  expect meter.rates() == steady_rates
+}
+
+test "either counter going down is a reset, and so is a new epoch" {
+  var meter = steady()
+  (arrived, completed, epoch) = each((3, 999, ""), (1100, 3, ""), (1100, 999, "b"))
+  expect meter.read(2, arrived, completed, epoch) == :reset
+  expect meter.rates() == steady_rates
+}
+
+test "a passing reading of zeros isn't followed by a flood" {
+  var meter = steady()
+  expect meter.read(0, 0, 0) == :reset
+  expect meter.read(2, 1150, 1020) == :no_baseline
+  expect meter.read(2, 1200, 1060) == :trusted
+  expect meter.rates() == steady_rates
+}
+
+test "any counters give finite rates" (readings: List<(Count, Count, Count)>) {
+  var meter = Meter.new(3)
+  for (running, arrived, completed) in readings {
+    _ = meter.read(running, arrived, completed)
+    rates = meter.rates()
+    expect 0.0 <= rates.arrivals < F64.infinity() and 0.0 <= rates.completions < F64.infinity()
+    expect 0s <= rates.task_time < forever
+  }
+}
