@@ -1,0 +1,68 @@
+fn need(
+  waiting: Count,
+  arrivals: F64 = 0.0,
+  task_time: Duration = 1s,
+  warm_up: Duration = 0s,
+  ages: [Duration] = [],
+) -> Int {
+  counters = Counters { waiting, running: 0, arrived: 0, completed: 0 }
+  rates = Rates { arrivals, completions: 0.0, task_time }
+  size(counters, rates, Timing { target_wait: 30s, warm_up }, ages).need
+}
+
+test "the workers have to clear the backlog and keep up with what arrives" {
+  expect need(0) == 0
+  expect need(90) == 3 and need(91) == 4
+  expect need(0, arrivals: 2.0) == 2 and need(90, arrivals: 2.0) == 5
+}
+
+test "a worker does nothing until it has warmed up" {
+  expect need(90, warm_up: 20s) == 9
+  expect need(90, warm_up: 20s, ages: [1h, 1h, 20s]) == 3
+  expect need(90, warm_up: 20s, ages: [1h, 10s]) == 6
+}
+
+test "workers that are still starting aren't ordered twice" {
+  age = each(0s, 1s, 19s)
+  expect need(90, warm_up: 20s, ages: List.filled(9, age)) <= 9
+}
+
+test "a warm-up that takes the whole target wait puts the deadline back" {
+  expect need(90, warm_up: each(30s, 10m)) == 3
+}
+
+test "there's a worker for any task, and never more workers than tasks" {
+  expect need(1000, task_time: 0s) == 1
+  expect need(0, arrivals: 0.001) == 1
+  expect need(4, task_time: 1h) == 4
+}
+
+test "the largest counters don't overflow" {
+  expect need(Int.max_value(), arrivals: 1e25, task_time: 24h) > 1_000_000_000
+}
+
+type Seconds = Int where 0 <= it <= 40
+
+// Plays the 30 seconds one at a time, with tasks that take a second each.
+fn clears(waiting: Int, workers: Int, warm_up: Int, ages: [Seconds]) -> Bool {
+  var left = waiting
+  for second in 0..30 {
+    for worker in 0..workers {
+      if (ages.get(worker) else 0) + second >= warm_up { left -= 1 }
+    }
+  }
+
+  left <= 0
+}
+
+test "the need is the smallest pool that clears the queue in a simulation" (
+  waiting: u8,
+  warm_up: Seconds,
+  ages: List<Seconds>,
+) {
+  if warm_up >= 30 { return }
+  oldest_first = ages.sorted().reversed()
+  workers = need(waiting, warm_up: 1s * warm_up, ages: oldest_first.map(age => 1s * age))
+  expect clears(waiting, workers, warm_up, oldest_first)
+  expect workers == 0 or not clears(waiting, workers - 1, warm_up, oldest_first)
+}
