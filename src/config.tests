@@ -1,0 +1,43 @@
+fn queue(name: Str, more: Str = "") -> Text {
+  `{"name":`
+    + json.quote(name)
+    + `,"probe":["count"],"worker":["work"],"target_wait_seconds":30`
+    + more
+    + "}"
+}
+
+fn parse(queues: [Text]) -> Config {
+  json.decode_strict<Config>(`{"slots":4,"queues":[` + queues.join(",") + "]}")
+}
+
+fn complaint(queues: [Text]) -> Text {
+  _ = parse(queues) catch e { return "{e}" }
+  "none"
+}
+
+test "most settings have defaults" {
+  mail = Queue { name: "mail", probe: ["count"], worker: ["work"], target_wait: 30s }
+  expect parse([queue("mail")])
+    == Config { slots: 4, poll_interval: 5s, window: 12, queues: [mail] }
+}
+
+test "times may have fractions" {
+  expect parse([queue("a", `,"warm_up_seconds":0.25`)]).queues[0].warm_up == 250ms
+}
+
+test "the minimums have to fit in the slots" {
+  expect complaint([queue("a", `,"min":2`), queue("b", `,"min":2`)]) == "none"
+  expect complaint([queue("a", `,"min":2`), queue("b", `,"min":3`)])
+    == "the minimums add up to more than the slots"
+}
+
+test "other mistakes are named" {
+  expect complaint([]) == "there has to be a queue"
+  expect complaint([queue("a"), queue("a")]) == "two queues have the same name"
+  expect complaint([queue("a", `,"min":2,"max":1`)]) == `"queues[0]": min is above max`
+  expect complaint([queue("a\nb")]) == `"queues[0].name": must be one line of printable text`
+  expect complaint([queue("a").replace(`["work"]`, "[]")])
+    == `"queues[0].worker": must name a program`
+  expect complaint([queue("a").replace("30", "0")])
+    == `"queues[0].target_wait_seconds": must be above 0, and at most 1000000000`
+}
