@@ -14,8 +14,9 @@ pub data Counters is Json {
 
 pub data Reading { counters: Counters, at: MonotonicTime }
 
-// A reading is only trusted if it carries on from the one before.
-pub type Trust = trusted | missing | reset | no_baseline
+// A reading is only trusted if it carries on from the one before. After a reset it's `settling` for
+// a whole window, since small counters could reset again and outgrow their old values unseen.
+pub type Trust = trusted | missing | reset | no_baseline | settling
 
 // A number of polls.
 pub type Window = Int where it >= 1
@@ -32,28 +33,40 @@ data Span { seconds: F64, arrived: Count, completed: Count }
 // Some finished tasks, and the time that workers spent on them.
 data Batch { busy_seconds: F64, completed: Count }
 
-// Only trusted readings move the windows on, so an outage never looks like a quiet spell.
+// Only a measured span moves the windows on, so an outage never looks like a quiet spell.
 pub type Meter {
   window: Window,
   pub readonly baseline: Reading? = none,
   busy_at_baseline: Count = 0,
+  pub readonly last_seen: Counters? = none,  // unlike the baseline, this outlasts a gap
+  pub readonly spans_to_settle: Count = 0,
   spans: List<Span> = [],
   // A span in which nothing finished makes no batch. So the task time is still known after an idle
   // night, and is right for tasks that outlast the window.
   batches: List<Batch> = [],
   unfinished_seconds: F64 = 0.0,
 }
+  claim if @baseline is some(reading) { @last_seen == reading.counters }
 
 pub fn Meter.new(window: Window) -> Meter { Meter { window } }
 
 // Takes in the result of one poll. `workers` is how many processes the queue has.
 pub fn Meter.observe(edit self, reading: Reading?, workers: Count) -> Trust {
-  claim (result is :trusted) == carries_on(old @baseline, reading)
-  claim @baseline is none or @baseline == reading
+  claim if result is :trusted {
+    carries_on(old @baseline, reading) and old @spans_to_settle == 0
+  }
 
-  // A doubtful reading leaves the rates as they were.
-  claim if result is not :trusted {
-    identical(self, Meter { ..old self, baseline: @baseline, busy_at_baseline: @busy_at_baseline })
+  claim @baseline is none or @baseline == reading
+  claim @last_seen == (reading?.counters else old @last_seen)
+  claim if old @last_seen is some(earlier) and reading is some(later) {
+    (result is :reset) == not follows(earlier, later.counters)
+  }
+
+  // Nothing is measured across a gap or a reset.
+  claim if not carries_on(old @baseline, reading) {
+    identical(@spans, old @spans)
+      and identical(@batches, old @batches)
+      and identical(@unfinished_seconds, old @unfinished_seconds)
   }
 
   previous = @baseline.take()
@@ -61,7 +74,10 @@ pub fn Meter.observe(edit self, reading: Reading?, workers: Count) -> Trust {
 
   // A reset reading isn't a baseline either. It may be a probe's passing zeros, and the way back up
   // would then look like a flood of work.
-  if previous is some(earlier) and has_reset(earlier.counters, latest.counters) { return :reset }
+  if replace(edit @last_seen, latest.counters) is some(seen) and has_reset(seen, latest.counters) {
+    @spans_to_settle = @window
+    return :reset
+  }
 
   // A worker may have fetched several tasks ahead, but is only busy once.
   busy_before = replace(edit @busy_at_baseline, min(latest.counters.running, workers))
@@ -76,17 +92,19 @@ pub fn Meter.observe(edit self, reading: Reading?, workers: Count) -> Trust {
   }
 
   @add_span(span, busy_workers: (F64(busy_before) + F64(@busy_at_baseline)) / 2.0)
-  :trusted
+  if @spans_to_settle == 0 { return :trusted }
+
+  @spans_to_settle -= 1
+  :settling
 }
 
 // Whether both readings arrived, in order, with no sign of a reset between them.
 pub spec fn carries_on(previous: Reading?, latest: Reading?) -> Bool {
-  previous is some(a)
-    and latest is some(b)
-    and a.at < b.at
-    and a.counters.arrived <= b.counters.arrived
-    and a.counters.completed <= b.counters.completed
-    and a.counters.epoch == b.counters.epoch
+  previous is some(a) and latest is some(b) and a.at < b.at and follows(a.counters, b.counters)
+}
+
+spec fn follows(a: Counters, b: Counters) -> Bool {
+  a.arrived <= b.arrived and a.completed <= b.completed and a.epoch == b.epoch
 }
 
 fn has_reset(earlier: Counters, later: Counters) -> Bool {

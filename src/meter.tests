@@ -68,8 +68,15 @@ test "a passing reading of zeros isn't followed by a flood" {
   var meter = steady()
   expect meter.read(0, 0, 0) == :reset
   expect meter.read(2, 1150, 1020) == :no_baseline
-  expect meter.read(2, 1200, 1060) == :trusted
+  expect meter.read(2, 1200, 1060) == :settling
   expect meter.rates() == steady_rates
+}
+
+test "a reset is noticed across a gap, and trust returns after a whole window" {
+  var meter = steady()
+  expect meter.observe(none, 8) == :missing
+  trusts = List.filled_by(6, i => meter.read(2, i * 50, i * 40))
+  expect trusts == [:reset, :no_baseline, :settling, :settling, :settling, :trusted]
 }
 
 test "any counters give finite rates" (readings: List<(Count, Count, Count)>) {
