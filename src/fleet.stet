@@ -3,7 +3,7 @@
 import ./shares { Slots }
 
 pub data WorkerId { pool: Size, serial: Int }
-pub data Worker { id: WorkerId, started: MonotonicTime }
+pub data Worker { serial: Int, started: MonotonicTime }
 
 // One queue's workers.
 pub data Pool {
@@ -75,7 +75,7 @@ pub fn Fleet.admit(edit self, now: MonotonicTime) -> WorkerId? {
   at = try @next_to_grow()
   id = WorkerId { pool: at, serial: @launches + 1 }
   @launches = id.serial
-  @pools[at].active.push(Worker { id, started: now })
+  @pools[at].active.push(Worker { serial: id.serial, started: now })
   id
 }
 
@@ -98,10 +98,15 @@ pub fn Fleet.retarget(edit self, targets: [Slots]) -> List<WorkerId> {
   proved require every i, pool in @pools { pool.minimum <= targets[i] }
   claim @slots == old @slots and @pools.size == old @pools.size
   claim every i, was in old @pools { is_resized(was, targets[i], @pools[i]) }
+  claim every id in result {
+    id.pool < targets.size and targets[id.pool] < (old @pools)[id.pool].active.size
+  }
 
   var surplus = List<WorkerId>()
   for i, pool in @pools {
-    for worker in pool.surplus(targets[i]) { surplus.push(worker.id) }
+    for worker in pool.surplus(targets[i]) {
+      surplus.push(WorkerId { pool: i, serial: worker.serial })
+    }
   }
 
   @pools = List.filled_by(@pools.size, i => @pools[i].resized(targets[i]))
@@ -137,8 +142,8 @@ pub fn Fleet.disband(edit self) -> List<WorkerId> {
   claim every pool in @pools { pool.target == 0 }
 
   var everyone = List<WorkerId>()
-  for pool in @pools {
-    for worker in pool.active { everyone.push(worker.id) }
+  for i, pool in @pools {
+    for worker in pool.active { everyone.push(WorkerId { pool: i, serial: worker.serial }) }
   }
 
   @pools =
@@ -157,12 +162,13 @@ pub fn Fleet.release(edit self, id: WorkerId) -> Ending {
   }
 
   edit pool = @pools[id.pool]
-  if pool.departing.find_where(worker => worker.id == id) is some(at) {
+  if pool.departing.find_where(worker => worker.serial == id.serial) is some(at) {
     _ = pool.departing.remove(at)
     return :asked
   }
 
-  at = pool.active.find_where(worker => worker.id == id) else panic("a worker ends only once")
+  at = pool.active.find_where(worker => worker.serial == id.serial)
+    else panic("a worker ends only once")
   _ = pool.active.remove(at)
   pool.is_paused = true
   :unasked

@@ -1,0 +1,107 @@
+// Turns one poll of every queue into the size of every pool.
+import ./config { Config, Queue }
+import ./fleet { Fleet, Pool, WorkerId }
+import ./meter { Count, Counters, Meter, Rates, Reading, Trust, Window }
+import ./shares { Bid, Slots }
+import ./sizing { Sizing }
+
+// What a reading calls for.
+pub data Demand { counters: Counters, rates: Rates, sizing: Sizing }
+
+// What's known of one queue after a poll, and what it asks for.
+pub data Assessment {
+  trust: Trust,
+  demand: Demand?,  // none if the reading is missing
+  peak: Count,      // the greatest need in the window
+  bid: Bid,
+}
+
+// Each list but `surplus` has an item for each queue.
+pub data Plan { assessments: List<Assessment>, targets: List<Slots>, surplus: List<WorkerId> }
+
+// What's remembered of one queue from poll to poll.
+pub type Tracker {
+  queue: Queue,
+  window: Window,
+  pub readonly meter: Meter,
+  recent_needs: List<Count> = [],
+}
+
+pub fn trackers_for(settings: Config) -> List<Tracker> {
+  window = settings.window
+  settings.queues.map(queue => Tracker { queue, window, meter: Meter.new(window) })
+}
+
+// Resizes the pools. The caller has to ask the plan's surplus workers to leave.
+pub fn decide(
+  edit trackers: List<Tracker>,
+  edit workers: Fleet,
+  readings: [Reading?],
+  now: MonotonicTime,
+) -> Plan {
+  require trackers.size == workers.pools.size and readings.size == trackers.size
+  claim trackers.size == old trackers.size and workers.pools.size == trackers.size
+  claim workers.slots == old workers.slots
+  claim result.assessments.size == trackers.size and result.targets.size == trackers.size
+  claim every i, pool in workers.pools { pool.target == result.targets[i] }
+
+  // After a missing reading or a reset, the pool keeps its target and every one of its workers.
+  claim every i, was in old workers.pools {
+    if not meter.carries_on((old trackers)[i].meter.baseline, readings[i]) {
+      workers.pools[i].target >= was.target
+        and workers.pools[i].active == was.active
+        and every id in result.surplus { id.pool != i }
+    }
+  }
+
+  var assessments = List<Assessment>()
+  for i in 0..trackers.size {
+    assessments.push(trackers[i].assess(readings[i], workers.pools[i], workers.slots, now))
+  }
+
+  targets = shares.divide(assessments.map(each => each.bid), workers.slots)
+  surplus = workers.retarget(targets)
+  Plan { assessments, targets, surplus }
+}
+
+fn Tracker.assess(
+  edit self,
+  reading: Reading?,
+  pool: Pool,
+  slots: Slots,
+  now: MonotonicTime,
+) -> Assessment {
+  require pool.minimum <= pool.target
+  claim result.bid.minimum == pool.minimum and result.bid.current == pool.target
+  claim result.bid.is_held == (result.trust is not :trusted)
+  claim result.bid.is_held or meter.carries_on(old @meter.baseline, reading)
+
+  // It asks for all that it needs, as far as it could have that.
+  claim if result.demand is some(demand) {
+    result.bid.wanted >= min(demand.sizing.need, @queue.maximum else slots)
+  }
+
+  trust = @meter.observe(reading, pool.processes())
+  demand = reading.map(latest => @demand(latest.counters, pool, now))
+  need = demand?.sizing.need else 0
+  if trust is :trusted { meter.push_recent(edit @recent_needs, need, @window) }
+
+  // A pool grows at once, but keeps workers until a whole window has passed without a need for
+  // them.
+  peak = @recent_needs.max() else 0
+  wanted = max(need, min(peak, pool.target))
+  bid = Bid {
+    minimum: pool.minimum,
+    current: pool.target,
+    wanted: max(min(wanted, @queue.maximum else slots), pool.minimum),
+    is_held: trust is not :trusted,
+  }
+
+  Assessment { trust, demand, peak, bid }
+}
+
+fn Tracker.demand(self, counters: Counters, pool: Pool, now: MonotonicTime) -> Demand {
+  rates = @meter.rates()
+  ages = pool.active.map(worker => now - worker.started)
+  Demand { counters, rates, sizing: sizing.size(counters, rates, @queue.timing(), ages) }
+}

@@ -1,0 +1,177 @@
+// These tests close the loop: the pools work on simulated queues, a second at a time.
+
+// A queue whose tasks each take a worker one second.
+data Broker {
+  arrivals: Int = 0,  // per second
+  counters: Counters = Counters { waiting: 0, running: 0, arrived: 0, completed: 0 },
+  is_reachable: Bool = true,
+}
+
+fn Broker.tick(edit self, ready_workers: Int) {
+  @counters.completed += @counters.running
+  @counters.arrived += @arrivals
+  @counters.waiting += @arrivals
+  @counters.running = min(ready_workers, @counters.waiting)
+  @counters.waiting -= @counters.running
+}
+
+type World { brokers: List<Broker>, trackers: List<Tracker>, workers: Fleet, now: MonotonicTime }
+
+const warm_up = 10s
+
+fn World.new(slots: Slots, minimums: [Slots], maximum: Slots? = none) -> World {
+  queues = List.filled_by(minimums.size, i => Queue {
+    name: "q{i}",
+    probe: ["count"],
+    worker: ["work"],
+    minimum: minimums[i],
+    maximum,
+    target_wait: 30s,
+    warm_up,
+  })
+
+  World {
+    brokers: List.filled(minimums.size, Broker {}),
+    trackers: trackers_for(Config { slots, queues }),
+    workers: Fleet.new(slots, minimums),
+    now: Clock.monotonic(),
+  }
+}
+
+// Polls every five seconds, as the default config says.
+fn World.run(edit self, time: Duration) {
+  for _ in 0..time / 5s {
+    now = @now
+    readings = @brokers.map(broker => {
+      if broker.is_reachable { some(Reading { counters: broker.counters, at: now }) } else { none }
+    })
+
+    for id in decide(edit @trackers, edit @workers, readings, now).surplus {
+      _ = @workers.release(id)
+    }
+
+    while @workers.admit(now) is not none {}
+    for _ in 0..5 { @tick() }
+  }
+}
+
+fn World.tick(edit self) {
+  now = @now
+  for i, pool in @workers.pools {
+    @brokers[i].tick(pool.active.count(worker => now - worker.started >= warm_up))
+  }
+
+  @now += 1s
+}
+
+fn World.sizes(self) -> List<Int> { @workers.pools.map(pool => pool.active.size) }
+
+test "a pool follows the day: up at noon without a long wait, and down at night" {
+  var world = World.new(100, [1])
+  world.run(10m)
+  expect world.sizes() == [1]
+
+  world.brokers[0].arrivals = 20
+  for _ in 0..120 {
+    world.run(5s)
+    expect world.brokers[0].counters.waiting <= 20 * 30 and world.sizes()[0] <= 40
+  }
+
+  // Twenty keep up, and one more is for the tasks in hand.
+  expect world.sizes() == [21] and world.brokers[0].counters.waiting == 0
+
+  world.brokers[0].arrivals = 0
+  world.run(50s)
+  expect world.sizes() == [21]
+  world.run(80s)
+  expect world.sizes() == [1]
+}
+
+test "a burst is cleared within the target wait, once tasks have been timed" {
+  var world = World.new(100, [1])
+  world.brokers[0].arrivals = 1
+  world.run(2m)
+  world.brokers[0].arrivals = 0
+  world.run(5m)
+
+  world.brokers[0].counters.waiting = 600
+  world.run(30s)
+  expect world.brokers[0].counters.waiting == 0 and world.sizes()[0] <= 32
+}
+
+test "a pool starts from nothing, and stops at its maximum" {
+  var world = World.new(100, [0], maximum: 3)
+  world.run(1m)
+  expect world.sizes() == [0]
+
+  world.brokers[0].arrivals = 20
+  world.run(1m)
+  expect world.sizes() == [3]
+}
+
+test "a queue that's swamped later takes its share from the first" {
+  var world = World.new(11, [0, 2, 1])
+  world.brokers[0].arrivals = 50
+  world.run(1m)
+  expect world.sizes() == [8, 2, 1]
+
+  world.brokers[1].arrivals = 50
+  world.run(1m)
+  expect world.sizes() == [4, 6, 1]
+}
+
+test "a pool is kept through an outage, and isn't dropped when the readings return" {
+  var world = World.new(10, [0, 0])
+  world.brokers[0].arrivals = 7
+  world.run(10m)
+  expect world.sizes() == [8, 0]
+
+  world.brokers[0].is_reachable = false
+  world.brokers[1].arrivals = 50
+  world.run(10m)
+  expect world.sizes() == [8, 2]
+
+  world.brokers[1] = Broker {}
+  world.run(5m)
+  world.brokers[0].is_reachable = true
+  for _ in 0..30 {
+    world.run(5s)
+    expect world.sizes()[0] == 8
+  }
+}
+
+type Fault = fine | missing | reset | wiped
+
+// Seven tasks arrive each second, which calls for eight workers.
+fn expect_no_shrinking(faults: [Fault], has_epoch: Bool) {
+  var world = World.new(20, [0])
+  world.brokers[0].arrivals = 7
+  world.run(5m)
+  for i, fault in faults + List.filled(40, Fault.fine) {
+    edit broker = world.brokers[0]
+    broker.is_reachable = fault is not :missing
+    if fault is :wiped { broker.counters = Broker {}.counters }
+    if fault is :reset | :wiped {
+      epoch: Text = if has_epoch { "{i}" } else { "" }
+      broker.counters = Counters { ..broker.counters, arrived: 0, completed: 0, epoch }
+    }
+
+    world.run(5s)
+    expect world.sizes()[0] >= 8
+  }
+
+  expect world.sizes() == [8]
+}
+
+test "under a steady load, no mix of gaps and resets shrinks the pool, then or later" (
+  faults: List<Fault>,
+) {
+  expect_no_shrinking(faults, has_epoch: true)
+
+  // With no epoch, resets that go on for longer than the window can look just like a stalled queue.
+  expect_no_shrinking(faults.first_items(12), has_epoch: false)
+}
+
+test "a second reset that the counters outgrow doesn't shrink the pool" {
+  expect_no_shrinking(List.filled(each(1..=12), Fault.reset), has_epoch: false)
+}
