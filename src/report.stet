@@ -1,0 +1,99 @@
+// Words each decision for the log, with its arithmetic.
+import ./config { Queue }
+import ./fleet { Fleet }
+import ./meter { Trust }
+import ./planner { Assessment, Demand }
+import ./shares { Slots }
+import ./sizing { Sizing }
+
+// Says what the queue was given and why, and then how its need was worked out.
+pub fn decision(queue: Queue, assessment: Assessment, target: Slots, slots: Slots) -> Text {
+  var parts: List<Text> = ["{queue.name}: {assessment.bid.current} -> {target} workers"]
+  if doubt(assessment.trust) is some(reason) { parts.push("won't shrink: {reason}") }
+  if assessment.demand is some(demand) {
+    need = demand.sizing.need
+    parts.push("needs {need}")
+    if need > target { parts.push(shortfall(queue, need, target, slots)) }
+    if need < target and target == queue.minimum {
+      parts.push("at its minimum")
+    } else if need < target and not assessment.bid.is_held {
+      parts.push("needed {assessment.peak} within the window")
+    }
+
+    parts.append(arithmetic(demand))
+  }
+
+  parts.join(" | ")
+}
+
+table doubt(trust: Trust) -> Str? {
+  :trusted     => none
+  :missing     => "the reading is missing"
+  :reset       => "the counters have reset"
+  :no_baseline => "no earlier reading to compare with"
+  :settling    => "the counters reset recently"
+}
+
+fn shortfall(queue: Queue, need: Int, target: Slots, slots: Slots) -> Text {
+  if queue.maximum == target { return "SHORT by {need - target}: at its maximum" }
+  "SHORT by {need - target}: all {slots} slots are assigned"
+}
+
+fn arithmetic(demand: Demand) -> List<Text> {
+  Demand { counters, rates, sizing: steps } = demand
+  arrivals = per_second(rates.arrivals)
+  var parts: List<Text> = [
+    "in {arrivals}, out {per_second(rates.completions)}",
+    "{counters.waiting} waiting + {counters.running} running + {steps.expected} due in {steps.horizon} = {steps.tasks} tasks",
+  ]
+
+  if steps.tasks == 0 { return parts }
+  if rates.task_time == 0s { return parts + ["no task timed yet, so one worker"] }
+
+  parts.push("{steps.tasks} x {rates.task_time} = {steps.work} of work")
+  parts.push("{supply(steps)} covers it")
+  if steps.need < steps.workers_for_work { parts.push("but one worker for each task is enough") }
+  parts
+}
+
+// Adds up what the workers can do in time, as in "2 x 30s + 3 new x 20s = 120s".
+fn supply(steps: Sizing) -> Text {
+  kept = steps.supply.first_items(steps.workers_for_work)
+  ready = kept.count(each => each == steps.horizon)
+  added = steps.workers_for_work - kept.size
+
+  var terms = List<Text>(), by_starting = 0s
+  for each in kept {
+    if each < steps.horizon { by_starting += each }
+  }
+
+  if ready > 0 { terms.push("{ready} working x {steps.horizon}") }
+  if ready < kept.size {
+    terms.push("{by_starting} from {kept.size - ready} starting")
+  }
+
+  if added > 0 { terms.push("{added} new x {steps.new_supply}") }
+
+  total = steps.horizon * ready + by_starting + steps.new_supply * added
+  "{terms.join(" + ")} = {total}"
+}
+
+fn per_second(rate: F64) -> Text { "{rate.to_fixed(3).without_trailing_zeros()}/s" }
+
+// Says how the slots are being used. A pool may be below its target while others' workers depart.
+pub fn slot_use(workers: Fleet, queues: [Queue], now: MonotonicTime) -> Text {
+  var starting = 0, working = 0, departing = 0, unstarted = 0
+  for i, pool in workers.pools {
+    warm = pool.active.count(worker => now - worker.started >= queues[i].warm_up)
+    starting += pool.active.size - warm
+    working += warm
+    departing += pool.departing.size
+    unstarted += pool.target - pool.active.size
+  }
+
+  in_use = starting + working + departing
+  var line = "slots: {starting} starting + {working} working + {departing} departing"
+  line += " = {in_use} of {workers.slots}"
+  if unstarted > 0 { line += " | {unstarted} yet to start" }
+  line
+}

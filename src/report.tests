@@ -1,0 +1,75 @@
+import ./meter { Counters, Rates }
+import ./shares { Bid }
+
+const mail = Queue {
+  name: "mail",
+  probe: ["count"],
+  worker: ["work"],
+  minimum: 1,
+  maximum: 7,
+  target_wait: 30s,
+  warm_up: 10s,
+}
+
+// The pool has two workers, and a third that will be ready in six seconds.
+fn line(
+  waiting: Int,
+  target: Slots,
+  trust: Trust = :trusted,
+  rates: Rates = Rates { arrivals: 0.0, completions: 0.0, task_time: 500ms },
+) -> Text {
+  counters = Counters { waiting, running: 0, arrived: 0, completed: 0 }
+  steps = sizing.size(counters, rates, mail.timing(), [1h, 1h, 4s])
+  assessment = Assessment {
+    trust,
+    demand: if trust is :missing { none } else { Demand { counters, rates, sizing: steps } },
+    peak: 3,
+    bid: Bid { minimum: 1, current: 3, wanted: target, is_held: trust is not :trusted },
+  }
+
+  decision(mail, assessment, target, slots: 8)
+}
+
+test "a decision shows every step of its arithmetic" {
+  expect line(120, 6, rates: Rates { arrivals: 5.0, completions: 3.75, task_time: 500ms })
+      .split_text(" | ")
+      .list()
+    == [
+      "mail: 3 -> 6 workers",
+      "needs 6",
+      "in 5/s, out 3.75/s",
+      "120 waiting + 0 running + 150 due in 30s = 270 tasks",
+      "270 x 500ms = 135s of work",
+      "2 working x 30s + 24s from 1 starting + 3 new x 20s = 144s covers it",
+    ]
+}
+
+test "a shortfall is given with its cause" {
+  expect line(400, 5).contains("| needs 9 | SHORT by 4: all 8 slots are assigned |")
+  expect line(400, 7).contains("| needs 9 | SHORT by 2: at its maximum |")
+}
+
+test "a pool that's larger than its need says why" {
+  expect line(0, 1).contains("| needs 0 | at its minimum |")
+  expect line(0, 3).contains("| needs 0 | needed 3 within the window |")
+  expect line(0, 3, :reset).contains("| won't shrink: the counters have reset | needs 0 | in 0/s")
+  expect line(0, 3, :missing) == "mail: 3 -> 3 workers | won't shrink: the reading is missing"
+}
+
+test "a need that doesn't follow from the work says why" {
+  expect line(50, 1, rates: Rates { arrivals: 0.0, completions: 0.0, task_time: 0s })
+    .ends_with("= 50 tasks | no task timed yet, so one worker")
+  expect line(2, 2, rates: Rates { arrivals: 0.0, completions: 0.0, task_time: 1h })
+    .ends_with("covers it | but one worker for each task is enough")
+}
+
+test "the slots are counted by what their workers are doing" {
+  var workers = Fleet.new(4, [1])
+  start = Clock.monotonic()
+  _ = workers.retarget([4])
+  for delay in [0s, 1s, 1s, 1s] { _ = workers.admit(start + delay) }
+  _ = workers.retarget([3])
+  _ = workers.retarget([4])
+  expect slot_use(workers, [mail], start + 10s)
+    == "slots: 2 starting + 1 working + 1 departing = 4 of 4 | 1 yet to start"
+}
