@@ -97,3 +97,5 @@ pub fn slot_use(workers: Fleet, queues: [Queue], now: MonotonicTime) -> Text {
   if unstarted > 0 { line += " | {unstarted} yet to start" }
   line
 }
+
+pub fn log(line: Str) { Console.print("{Clock.now()} {line}") }

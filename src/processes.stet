@@ -1,0 +1,94 @@
+// The real worker processes. Each one is in the fleet's ledger from before it starts until it, and
+// all that it started, have ended.
+import children { Children }
+import exec
+import ./config { CommandLine, Queue }
+import ./fleet { Fleet, WorkerId }
+import ./report { log }
+
+pub type Processes { queues: List<Queue>, output: exec.Stdio, running: Children<WorkerId> }
+
+pub fn Processes.new(queues: [Queue]) -> Processes {
+  // What the workers print goes to standard error if it can, to keep it out of the log.
+  output: exec.Stdio = if Exec.standard_stream(:error) is :ok(conn) {
+    :conn(conn)
+  } else {
+    :inherit
+  }
+
+  Processes { queues, output, running: Children<WorkerId>.new(max_queued_bytes: 0) }
+}
+
+pub fn command(words: CommandLine) -> Command { exec.any_program(words[0], words[1..]) }
+
+// Starts every worker that the fleet has room for.
+pub fn Processes.start_admitted(edit self, edit workers: Fleet) {
+  while workers.admit(Clock.monotonic()) is some(id) { @start(id) }
+}
+
+fn Processes.start(edit self, id: WorkerId) {
+  queue = @queues[id.pool]
+  options = exec.Start {
+    output: @output,
+    error: :inherit,
+    // In a tree, a worker doesn't get the terminal's Ctrl-C, and hasn't ended until its own
+    // children have. If a wrapper script exits first, or the scaler is killed, the rest are asked
+    // to leave.
+    group: :tree(0s),
+    ends_group: :after(queue.kill_after else forever),
+    parent_death_signal: :term,
+  }
+
+  started = exec.start(command(queue.worker), options)
+  if started is :started(child) { log("{@name(id)} started, pid {Exec.pid(child)}") }
+
+  // A start that failed comes back from `wait` as an exit. The kill is for `kill_after`.
+  if not @running.add(id, started, stop: exec.StopOptions { signal: :kill }) {
+    panic("the fleet never repeats an id")
+  }
+}
+
+// Asks each worker to finish its current task and leave.
+pub fn Processes.dismiss(edit self, ids: [WorkerId]) {
+  for id in ids {
+    child = @running.child(id) else continue  // It has ended, and will be reaped next.
+
+    // The signal isn't for its whole group, where it could end a program that's doing the task.
+    match Exec.signal(child, :term, group: false) {
+      :done => log("{@name(id)} asked to leave")
+      :failed(reason) => log("{@name(id)} couldn't be asked to leave: {reason}")
+    }
+
+    if @queues[id.pool].kill_after is some(limit) { @running.set_time_limit(id, limit) }
+  }
+}
+
+// Waits until a worker has ended, or the task is canceled.
+pub fn Processes.wait(edit self) { @running.wait() }
+
+pub fn Processes.is_empty(self) -> Bool { @running.is_empty() }
+
+// Frees the slots of the workers that `wait` found to have ended.
+pub fn Processes.reap(edit self, edit workers: Fleet) {
+  while @running.next() is some(event) {
+    :exited(id, result) = event else panic("workers have no pipes")
+    match workers.release(id) {
+      :asked => log("{@name(id)} left: {describe(result.status)}")
+      :unasked => log("{@name(id)} ended unasked: {describe(result.status)}")
+    }
+  }
+}
+
+fn Processes.name(self, id: WorkerId) -> Text { "{@queues[id.pool].name}: worker {id.serial}" }
+
+fn describe(status: exec.ExitStatus) -> Text {
+  match status {
+    :exited(code) => "exit code {code}"
+    :killed(signal) => "killed by signal {signal}"
+    :timed_out => "killed for taking too long"
+    :not_runnable => "its program can't be run"
+    :failed(reason) => "couldn't start: {reason}"
+    :needs_terminal => "it needed the terminal"
+    :too_large | :canceled => "stopped"
+  }
+}
