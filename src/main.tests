@@ -1,7 +1,9 @@
 // These tests run the real main with fake programs and simulated time. The scripts in test/ use
 // real processes.
 import exec { Script }
+import json
 import server/scenarios { CommandResult, HostProcess, run_command, start_command, wait, write_file }
+import ./meter { Counters }
 
 with scenarios
 
@@ -89,5 +91,110 @@ test "a bad config starts nothing" {
     }
 
     expect Exec.calls.is_empty()
+  })
+}
+
+fn set_probe_output(name: Str, output: Str) {
+  Exec.register("count-{name}", Script { steps: [:stdout(output)] })
+}
+
+// Nothing ever finishes, so with a task running, the backlog soon calls for every slot.
+fn set_counters(name: Str, waiting: Int, running: Int = 0, arrived: Int = 1000) {
+  set_probe_output(name, json.encode(Counters { waiting, running, arrived, completed: 0 }))
+}
+
+test "a pool grows with its backlog, logs its shortfall, and shrinks once it's idle" {
+  with_machine(() => {
+    set_counters("a", waiting: 100, running: 1)
+    scaler = start_scaler(4, [queue("a", `,"warm_up_seconds":10`)])
+    wait(1s)
+    expect logged(scaler, "a: 0 -> 1 workers | won't shrink: no earlier reading") == 1
+    expect logged(scaler, "slots: 1 starting + 0 working + 0 departing = 1 of 4") == 1
+
+    wait(5s)
+    expect logged(scaler, "a: 1 -> 4 workers | needs 13 | SHORT by 9: all 4 slots are assigned")
+      == 1
+    expect logged(scaler, "= 101 tasks | 101 x 2.5s = 252.5s of work") == 1
+
+    set_counters("a", waiting: 0)
+    wait(55s)
+    expect starts("work-a") == 4 and logged(scaler, "asked to leave") == 0
+    wait(10s)
+    expect logged(scaler, "a: 4 -> 0 workers") == 1 and logged(scaler, " left: ") == 4
+  })
+}
+
+test "a slot passes to another queue only when its departing worker has ended" {
+  with_machine(() => {
+    Exec.register("work-a", busy_for_a_minute)
+    set_counters("a", waiting: 100, running: 1)
+    set_counters("b", waiting: 0)
+    scaler = start_scaler(2, [queue("a"), queue("b")])
+    wait(12s)
+    expect starts("work-a") == 2
+
+    set_counters("b", waiting: 100)
+    wait(45s)
+    expect logged(scaler, "a: worker 2 asked to leave") == 1 and starts("work-b") == 0
+    expect logged(scaler, "1 working + 1 departing = 2 of 2 | 1 yet to start") > 0
+    wait(9s)
+    expect starts("work-b") == 1
+  })
+}
+
+table Breakage | probe: Script {
+  exits        | Script { code: 1, steps: [:stdout(`{"waiting":0,"running":0,"arrived":1000,"completed":0}`)] }
+  hangs        | Script { steps: [:sleep(24h)], ignores_signals: true }
+  silent       | Script {}
+  garbled      | Script { steps: [:stdout("0 0 0 0")] }
+  partial      | Script { steps: [:stdout(`{"running":0,"arrived":1000,"completed":0}`)] }
+  negative     | Script { steps: [:stdout(`{"waiting":-1,"running":0,"arrived":1000,"completed":0}`)] }
+  removed      | Script { runnable: false }
+}
+
+test "a broken probe shrinks nothing, and the other queues carry on" {
+  with_machine(() => {
+    set_counters("a", waiting: 100, running: 1)
+    set_counters("b", waiting: 0)
+    scaler = start_scaler(5, [queue("a", `,"max":3`), queue("b")])
+    wait(12s)
+
+    Exec.register("count-a", each(Breakage.all).probe)
+    set_counters("b", waiting: 100, running: 1)
+    wait(3m)
+    expect starts("work-a") == 3 and starts("work-b") == 2 and logged(scaler, "asked to leave") == 0
+    expect logged(scaler, "a: the probe failed: ") >= 34
+    expect logged(scaler, "a: 3 -> 3 workers | won't shrink: the reading is missing") >= 34
+
+    scaler.signal(:term)
+    expect scaler.wait_for_exit(1s) == 0
+  })
+}
+
+test "counters that keep resetting shrink nothing" {
+  with_machine(() => {
+    set_counters("a", waiting: 100, running: 1)
+    scaler = start_scaler(3, [queue("a")])
+    wait(12s)
+    for arrived in reverse 0..10 {
+      set_counters("a", waiting: 0, arrived: arrived)
+      wait(30s)
+    }
+
+    expect logged(scaler, "won't shrink: the counters have reset") == 10
+    expect starts("work-a") == 3 and logged(scaler, "asked to leave") == 0
+  })
+}
+
+test "a worker that keeps failing is started once for each poll" {
+  with_machine(() => {
+    set_counters("a", waiting: 0)
+    scaler = start_scaler(3, [queue("a", `,"min":1`)])
+    Exec.register(
+      "work-a",
+      each(Script { code: 3, steps: [:sleep(1s)] }, Script { code: 0, steps: [:sleep(100ms)] }),
+    )
+    wait(58s)
+    expect starts("work-a") == 12 and logged(scaler, "ended unasked") == 12
   })
 }

@@ -2,6 +2,7 @@
 // all that it started, have ended.
 import children { Children }
 import exec
+import tasks
 import ./config { CommandLine, Queue }
 import ./fleet { Fleet, WorkerId }
 import ./report { log }
@@ -23,7 +24,7 @@ pub fn command(words: CommandLine) -> Command { exec.any_program(words[0], words
 
 // Starts every worker that the fleet has room for.
 pub fn Processes.start_admitted(edit self, edit workers: Fleet) {
-  while workers.admit(Clock.monotonic()) is some(id) { @start(id) }
+  while not tasks.is_canceled() and workers.admit(Clock.monotonic()) is some(id) { @start(id) }
 }
 
 fn Processes.start(edit self, id: WorkerId) {

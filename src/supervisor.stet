@@ -1,29 +1,65 @@
-// The event loop, which owns all the state.
+// The event loop, which owns all the state. The probes run in a task beside it, so that a slow one
+// never keeps a slot from being reused.
+import queue
 import tasks
 import ./config { Config }
 import ./fleet { Fleet }
+import ./planner { Tracker }
+import ./probes { Poll }
 import ./processes { Processes }
 import ./report { log }
 
-// Runs the pools until the task is canceled, and then waits for every worker to leave.
+type Supervisor { settings: Config, trackers: List<Tracker>, workers: Fleet, running: Processes }
+
+// Scales the pools until the task is canceled, and then waits for every worker to leave.
 pub fn run(settings: Config) {
-  var workers = Fleet.new(settings.slots, settings.queues.map(queue => queue.minimum))
-  var running = Processes.new(settings.queues)
-  while not tasks.is_canceled() {
-    running.start_admitted(edit workers)
-    running.wait()
-    running.reap(edit workers)
+  var supervisor = Supervisor {
+    settings,
+    trackers: planner.trackers_for(settings),
+    workers: Fleet.new(settings.slots, settings.queues.map(each => each.minimum)),
+    running: Processes.new(settings.queues),
   }
 
-  tasks.uncanceled(forever, () => drain(edit running, edit workers))
+  queue.Queue<Poll>.new(1).with_handle(
+    polls => tasks.all(
+      () => supervisor.scale(() => queue.pop(polls)),
+      () => probes.poll_regularly(settings, poll => queue.put(polls, poll)),
+    )
+  )
+
+  tasks.uncanceled(forever, () => supervisor.drain())
 }
 
-fn drain(edit running: Processes, edit workers: Fleet) {
+fn Supervisor.scale(edit self, next_poll: concurrent fn() -> tasks.Next<Poll>) {
+  @running.start_admitted(edit @workers)
+  loop {
+    (_, next) = tasks.race(() => @running.wait(), next_poll)
+    @running.reap(edit @workers)
+    if tasks.is_canceled() { return }
+
+    if next is :ok(poll) { @decide(poll) }
+    @running.start_admitted(edit @workers)
+    if next is :ok(_) {
+      log(report.slot_use(@workers, @settings.queues, Clock.monotonic()))
+    }
+  }
+}
+
+fn Supervisor.decide(edit self, poll: Poll) {
+  plan = planner.decide(edit @trackers, edit @workers, poll, Clock.monotonic())
+  for i, each in @settings.queues {
+    log(report.decision(each, plan.assessments[i], plan.targets[i], @settings.slots))
+  }
+
+  @running.dismiss(plan.surplus)
+}
+
+fn Supervisor.drain(edit self) {
   log("stopping: every worker may finish its current task")
-  running.dismiss(workers.disband())
-  while not running.is_empty() {
-    running.wait()
-    running.reap(edit workers)
+  @running.dismiss(@workers.disband())
+  while not @running.is_empty() {
+    @running.wait()
+    @running.reap(edit @workers)
   }
 
   log("stopped")
