@@ -198,3 +198,28 @@ test "a worker that keeps failing is started once for each poll" {
     expect starts("work-a") == 12 and logged(scaler, "ended unasked") == 12
   })
 }
+
+test "a second scaler waits until the first one's workers have gone" {
+  with_machine(() => {
+    Exec.register("work-a", busy_for_a_minute)
+    first = start_scaler(2, [queue("a", `,"min":2`)])
+    wait(1s)
+    second = start_command("config.json")
+    wait(1s)
+    first.signal(:term)
+    wait(55s)
+    expect starts("work-a") == 2 and logged(second, "waiting for another scaler") == 1
+
+    wait(5s)
+    expect first.exit_code() == 0 and starts("work-a") == 4
+  })
+}
+
+test "scalers with different locks run side by side" {
+  with_machine(() => {
+    _ = start_scaler(1, [queue("a", `,"min":1`)])
+    _ = start_command("config.json --lock other.lock")
+    wait(1s)
+    expect starts("work-a") == 2
+  })
+}

@@ -2,14 +2,20 @@
 // all that it started, have ended.
 import children { Children }
 import exec
+import net
 import tasks
 import ./config { CommandLine, Queue }
 import ./fleet { Fleet, WorkerId }
 import ./report { log }
 
-pub type Processes { queues: List<Queue>, output: exec.Stdio, running: Children<WorkerId> }
+pub type Processes {
+  queues: List<Queue>,
+  lock: net.ConnId,
+  output: exec.Stdio,
+  running: Children<WorkerId>,
+}
 
-pub fn Processes.new(queues: [Queue]) -> Processes {
+pub fn Processes.new(queues: [Queue], lock: net.ConnId) -> Processes {
   // What the workers print goes to standard error if it can, to keep it out of the log.
   output: exec.Stdio = if Exec.standard_stream(:error) is :ok(conn) {
     :conn(conn)
@@ -17,7 +23,7 @@ pub fn Processes.new(queues: [Queue]) -> Processes {
     :inherit
   }
 
-  Processes { queues, output, running: Children<WorkerId>.new(max_queued_bytes: 0) }
+  Processes { queues, lock, output, running: Children<WorkerId>.new(max_queued_bytes: 0) }
 }
 
 pub fn command(words: CommandLine) -> Command { exec.any_program(words[0], words[1..]) }
@@ -38,6 +44,8 @@ fn Processes.start(edit self, id: WorkerId) {
     group: :tree(0s),
     ends_group: :after(queue.kill_after else forever),
     parent_death_signal: :term,
+    // This keeps the next scaler out for as long as the worker fills a slot.
+    extra_fds: [@lock],
   }
 
   started = exec.start(command(queue.worker), options)

@@ -1,5 +1,6 @@
 // The event loop, which owns all the state. The probes run in a task beside it, so that a slow one
 // never keeps a slot from being reused.
+import net
 import queue
 import tasks
 import ./config { Config }
@@ -12,12 +13,12 @@ import ./report { log }
 type Supervisor { settings: Config, trackers: List<Tracker>, workers: Fleet, running: Processes }
 
 // Scales the pools until the task is canceled, and then waits for every worker to leave.
-pub fn run(settings: Config) {
+pub fn run(settings: Config, lock: net.ConnId) {
   var supervisor = Supervisor {
     settings,
     trackers: planner.trackers_for(settings),
     workers: Fleet.new(settings.slots, settings.queues.map(each => each.minimum)),
-    running: Processes.new(settings.queues),
+    running: Processes.new(settings.queues, lock),
   }
 
   queue.Queue<Poll>.new(1).with_handle(
