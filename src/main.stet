@@ -54,10 +54,11 @@ fn main() -> u8 {
     :failed(reason) => return io.report(1, "scaler: can't share the lock with workers: {reason}")
   }
 
-  _ = sockets.until_signal(
-    [:term, :int, :hup],
-    forever,
-    () => supervisor.run(setup, lock_for_workers.id()),
-  )
+  (_, received) = sockets.until_signal([:term, :int, :hup], forever, () => {
+    supervisor.run(setup, lock_for_workers.id())
+  })
+
+  // Nobody asked for this stop, so it mustn't look like a success.
+  if received is some(:pipe) { Signals.exit_with_signal(:pipe) }
   0
 }
