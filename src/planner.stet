@@ -44,6 +44,7 @@ pub fn decide(
   claim workers.slots == old workers.slots
   claim result.assessments.size == trackers.size and result.targets.size == trackers.size
   claim every i, pool in workers.pools { pool.target == result.targets[i] }
+  claim result.targets == shares.divide(result.assessments.map(each => each.bid), workers.slots)
 
   // After a missing reading or a reset, the pool keeps its target and every one of its workers.
   claim every i, was in old workers.pools {
@@ -78,7 +79,7 @@ fn Tracker.assess(
 
   // It asks for all that it needs, as far as it could have that.
   claim if result.demand is some(demand) {
-    result.bid.wanted >= min(demand.sizing.need, @queue.maximum else slots)
+    result.bid.wanted - result.bid.spare >= min(demand.sizing.need, @queue.maximum else slots)
   }
 
   trust = @meter.observe(reading, pool.processes())
@@ -86,14 +87,17 @@ fn Tracker.assess(
   need = demand?.sizing.need else 0
   if trust is :trusted { meter.push_recent(edit @recent_needs, need, @window) }
 
-  // A pool grows at once, but keeps workers until a whole window has passed without a need for
-  // them.
+  needed = max(min(need, @queue.maximum else slots), pool.minimum)
+
+  // A pool grows at once, but keeps spare workers until a whole window has passed without a need
+  // for them.
   peak = @recent_needs.max() else 0
-  wanted = max(need, min(peak, pool.target))
+  wanted = max(needed, min(peak, pool.target))
   bid = Bid {
     minimum: pool.minimum,
     current: pool.target,
-    wanted: max(min(wanted, @queue.maximum else slots), pool.minimum),
+    wanted,
+    spare: wanted - needed,
     is_held: trust is not :trusted,
   }
 

@@ -120,6 +120,20 @@ test "a queue that's swamped later takes its share from the first" {
   expect world.sizes() == [4, 6, 1]
 }
 
+test "spare workers make way at once for a queue that needs their slots" {
+  var world = World.new(10, [0, 0])
+  world.brokers[0].counters.waiting = 300
+  world.run(1m)
+  expect world.brokers[0].counters.waiting == 0 and world.sizes() == [10, 0]
+
+  // One worker has to warm up and be timed before the queue's real need is known.
+  world.brokers[1].arrivals = 50
+  world.run(20s)
+  expect world.sizes() == [9, 1]
+  world.run(5s)
+  expect world.sizes() == [0, 10]
+}
+
 test "a pool is kept through an outage, and isn't dropped when the readings return" {
   var world = World.new(10, [0, 0])
   world.brokers[0].arrivals = 7

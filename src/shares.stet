@@ -10,8 +10,9 @@ pub data Bid {
   minimum: Slots,
   current: Slots,  // what the last division gave it
   wanted: Slots,
+  spare: Slots = 0,       // how many of those it doesn't need, and only keeps in case work returns
   is_held: Bool = false,  // its readings can't be trusted, so it may really want any number
-} where minimum <= current and minimum <= wanted
+} where minimum <= current and minimum + spare <= wanted
 
 // Returns each bid's number of slots.
 pub fn divide(bids: [Bid], slots: Slots) -> List<Slots> {
@@ -25,6 +26,12 @@ pub fn divide(bids: [Bid], slots: Slots) -> List<Slots> {
 
   claim result.sum() == slots or every i in 0..bids.size { result[i] >= bids[i].wanted }
   claim if bids.all(bid => not bid.is_held) { is_fair(bids, slots, result) }
+
+  // No queue keeps a spare worker while another lacks one that it needs.
+  claim if bids.all(bid => not bid.is_held) {
+    (every i in 0..bids.size { result[i] >= bids[i].wanted - bids[i].spare })
+      or (every i in 0..bids.size { result[i] <= bids[i].wanted - bids[i].spare })
+  }
 
   // A held queue loses nothing.
   claim every i in 0..bids.size {
@@ -45,7 +52,8 @@ pub fn divide(bids: [Bid], slots: Slots) -> List<Slots> {
 
   // The others do best if every held queue turns out to be idle. They only give up the slots that
   // they'd lose even then.
-  hopeful = bids.map(bid => if bid.is_held { Bid { ..bid, wanted: bid.minimum } } else { bid })
+  hopeful =
+    bids.map(bid => if bid.is_held { Bid { ..bid, wanted: bid.minimum, spare: 0 } } else { bid })
   best_case = divide_fairly(hopeful, slots)
   prove every truth: List<Bid> {
     every ideal: List<Slots> {
@@ -76,11 +84,13 @@ fn divide_fairly(bids: [Bid], slots: Slots) -> List<Slots> {
 // Whether `truth` is what the bids might have been if every reading had arrived.
 pub spec fn could_be(bids: [Bid], truth: [Bid]) -> Bool {
   truth.size == bids.size and every i in 0..bids.size {
-    truth[i].minimum == bids[i].minimum and (bids[i].is_held or truth[i].wanted == bids[i].wanted)
+    truth[i].minimum == bids[i].minimum and (bids[i].is_held or asks_the_same(truth[i], bids[i]))
   }
 }
 
-// A queue never gets less because others ask for less.
+spec fn asks_the_same(a: Bid, b: Bid) -> Bool { a.wanted == b.wanted and a.spare == b.spare }
+
+// A queue never gets less because others go idle.
 proof fn less_competition(
   calm: [Bid],
   calm_shares: [Slots],
@@ -91,10 +101,11 @@ proof fn less_competition(
 ) {
   require is_fair(calm, slots, calm_shares) and is_fair(busy, slots, busy_shares)
   require calm.size == busy.size and every i in 0..calm.size {
-    calm[i].minimum == busy[i].minimum and calm[i].wanted <= busy[i].wanted
+    calm[i].minimum == busy[i].minimum
+      and (calm[i].wanted == calm[i].minimum or asks_the_same(calm[i], busy[i]))
   }
 
-  require 0 <= queue < calm.size and calm[queue].wanted == busy[queue].wanted
+  require 0 <= queue < calm.size and asks_the_same(calm[queue], busy[queue])
   claim calm_shares[queue] >= busy_shares[queue]
 
   if calm_shares[queue] < busy_shares[queue] {
@@ -120,13 +131,16 @@ pub spec fn is_fair(bids: [Bid], slots: Int, shares: [Slots]) -> Bool {
     })
 }
 
-// The next slot goes to the queue with the fewest above its minimum, and then to the earlier one.
+// A needed slot goes before a spare one. Then it goes to the queue with the fewest above its
+// minimum, and then to the earlier one.
 spec fn goes_first(bids: [Bid], a: Int, a_has: Int, b: Int, b_has: Int) -> Bool {
   require 0 <= a < bids.size and 0 <= b < bids.size
 
   a_extra = a_has - bids[a].minimum
   b_extra = b_has - bids[b].minimum
-  a_extra < b_extra or (a_extra == b_extra and a <= b)
+  a_needs = a_has < bids[a].wanted - bids[a].spare
+  b_needs = b_has < bids[b].wanted - bids[b].spare
+  if a_needs != b_needs { a_needs } else { a_extra < b_extra or (a_extra == b_extra and a <= b) }
 }
 
 // Hands out the slots that `floors` leaves over, one at a time.
@@ -183,12 +197,13 @@ fn next_in_turn(bids: [Bid], shares: [Slots]) -> Size? {
     }
 
     if shares[at] >= bid.wanted { continue }
-    if best is some(rival) and shares[rival] - bids[rival].minimum <= shares[at] - bid.minimum {
-      continue
-    }
+    if best is some(rival) and bids[rival].rank(shares[rival]) <= bid.rank(shares[at]) { continue }
 
     best = at
   }
 
   best
 }
+
+// The bid with the lowest rank gets the next slot.
+fn Bid.rank(self, share: Slots) -> (Bool, Int) { (share >= @wanted - @spare, share - @minimum) }

@@ -34,3 +34,10 @@ test "a queue doesn't pay for slots that a held queue might have given up" {
 test "the other queues still share while one is held" {
   expect divide([running(0, 100), running(8, 100), held(2, 2)], 10) == [3, 5, 2]
 }
+
+test "spare workers are kept only in slots that nobody needs" {
+  idle = Bid { minimum: 1, current: 5, wanted: 5, spare: 4 }
+  expect divide([idle, running(1, 1)], 6) == [5, 1]
+  expect divide([idle, running(1, 4)], 6) == [2, 4]
+  expect divide([idle, running(1, 100)], 6) == [1, 5]
+}
