@@ -42,15 +42,16 @@ fn shortfall(queue: Queue, need: Int, target: Slots, slots: Slots) -> Text {
 fn arithmetic(demand: Demand) -> List<Text> {
   Demand { counters, rates, sizing: steps } = demand
   arrivals = per_second(rates.arrivals)
+  noun = if steps.tasks == 1 { "task" } else { "tasks" }
   var parts: List<Text> = [
     "in {arrivals}, out {per_second(rates.completions)}",
-    "{counters.waiting} waiting + {counters.running} running + {steps.expected} due in {steps.horizon} = {steps.tasks} tasks",
+    "{counters.waiting} waiting + {counters.running} running + {steps.expected} due in {steps.horizon} = {steps.tasks} {noun}",
   ]
 
   if steps.tasks == 0 { return parts }
   if rates.task_time == 0s { return parts + ["no task timed yet, so one worker"] }
 
-  parts.push("{steps.tasks} x {rates.task_time} = {steps.work} of work")
+  parts.push("{steps.tasks} x {brief(rates.task_time)} = {brief(steps.work)} of work")
   parts.push("{supply(steps)} covers it")
   if steps.need < steps.workers_for_work { parts.push("but one worker for each task is enough") }
   parts
@@ -69,13 +70,18 @@ fn supply(steps: Sizing) -> Text {
 
   if ready > 0 { terms.push("{ready} working x {steps.horizon}") }
   if ready < kept.size {
-    terms.push("{by_starting} from {kept.size - ready} starting")
+    terms.push("{brief(by_starting)} from {kept.size - ready} starting")
   }
 
   if added > 0 { terms.push("{added} new x {steps.new_supply}") }
 
   total = steps.horizon * ready + by_starting + steps.new_supply * added
-  "{terms.join(" + ")} = {total}"
+  "{terms.join(" + ")} = {brief(total)}"
+}
+
+// Leaves out the microseconds where they don't matter.
+fn brief(time: Duration) -> Duration {
+  if time < 100ms { time } else { (time + 500us).round_down(1ms) }
 }
 
 fn per_second(rate: F64) -> Text { "{rate.to_fixed(3).without_trailing_zeros()}/s" }

@@ -44,6 +44,13 @@ test "a decision shows every step of its arithmetic" {
     ]
 }
 
+test "times are rounded to the millisecond, unless they're very short" {
+  expect line(1, 1, rates: Rates { arrivals: 0.0, completions: 0.0, task_time: 1_502_660us })
+    .contains("= 1 task | 1 x 1.503s = 1.503s of work")
+  expect line(1001, 1, rates: Rates { arrivals: 0.0, completions: 0.0, task_time: 250us })
+    .contains("= 1001 tasks | 1001 x 0.25ms = 250ms of work")
+}
+
 test "a shortfall is given with its cause" {
   expect line(400, 5).contains("| needs 9 | SHORT by 4: all 8 slots are assigned |")
   expect line(400, 7).contains("| needs 9 | SHORT by 2: at its maximum |")
