@@ -223,3 +223,57 @@ test "scalers with different locks run side by side" {
     expect starts("work-a") == 2
   })
 }
+
+test "a worker that can't be started is tried again, and holds no slot meanwhile" {
+  with_machine(() => {
+    set_counters("a", waiting: 0)
+    scaler = start_scaler(1, [queue("a")])
+    wait(1s)
+    Exec.register("work-a", Script { runnable: false })
+    set_counters("a", waiting: 1)
+    wait(10s)
+    expect logged(scaler, "ended unasked: its program can't be run") == 2
+
+    Exec.register("work-a", busy_for_a_minute)
+    wait(5s)
+    expect logged(scaler, "started, pid") == 1
+  })
+}
+
+// Replays the log's starts and ends.
+fn most_processes_at_once(scaler: HostProcess) -> Int {
+  var alive = Set<Text>(), most = 0
+  for line in scaler.stdout().lines() {
+    [_, _, "worker", serial, event, ..] = line.words().list() else continue
+    if event == "started," { alive.add(serial) }
+    if event is "left:" | "ended" { alive.swap_remove(serial) }
+    most = max(most, alive.size)
+  }
+
+  most
+}
+
+test "whatever fails while slots change hands, the limit holds and the scaler recovers" {
+  with_machine(() => {
+    Exec.register("work-a", Script { steps: [:sleep(8s)], ignores_signals: true })
+    set_counters("a", waiting: 100, running: 1)
+    set_counters("b", waiting: 0)
+
+    // One of the faults is a worker that hangs, which would be waited for if there were no limit.
+    limit = `,"kill_after_seconds":10`
+    scaler = start_scaler(3, [queue("a", `,"min":1` + limit), queue("b", limit)])
+    wait(6s)
+
+    set_counters("b", waiting: 100, running: 1)
+
+    // This follows one run to its end. test/signals.sh covers a scaler that is killed.
+    simulate(except: [:crash, :power_loss], () => wait(15s))
+    Exec.register("work-a", busy_for_a_minute)
+    wait(30s)
+    expect most_processes_at_once(scaler) == 3
+    expect scaler.stdout().ends_with("slots: 0 starting + 3 working + 0 departing = 3 of 3\n")
+
+    scaler.signal(:term)
+    expect scaler.wait_for_exit(11s) == 0
+  })
+}
