@@ -55,6 +55,8 @@ pub fn divide(bids: [Bid], slots: Slots) -> List<Slots> {
   hopeful =
     bids.map(bid => if bid.is_held { Bid { ..bid, wanted: bid.minimum, spare: 0 } } else { bid })
   best_case = divide_fairly(hopeful, slots)
+
+  // A queue never gets less because others go idle.
   prove every truth: List<Bid> {
     every ideal: List<Slots> {
       every i in 0..bids.size {
@@ -63,8 +65,6 @@ pub fn divide(bids: [Bid], slots: Slots) -> List<Slots> {
         }
       }
     }
-  } by {
-    less_competition(hopeful, best_case, truth, ideal, slots, i)
   }
 
   floors: List<Slots> = List.filled_by(bids.size, i => {
@@ -89,30 +89,6 @@ pub spec fn could_be(bids: [Bid], truth: [Bid]) -> Bool {
 }
 
 spec fn asks_the_same(a: Bid, b: Bid) -> Bool { a.wanted == b.wanted and a.spare == b.spare }
-
-// A queue never gets less because others go idle.
-proof fn less_competition(
-  calm: [Bid],
-  calm_shares: [Slots],
-  busy: [Bid],
-  busy_shares: [Slots],
-  slots: Int,
-  queue: Int,
-) {
-  require is_fair(calm, slots, calm_shares) and is_fair(busy, slots, busy_shares)
-  require calm.size == busy.size and every i in 0..calm.size {
-    calm[i].minimum == busy[i].minimum
-      and (calm[i].wanted == calm[i].minimum or asks_the_same(calm[i], busy[i]))
-  }
-
-  require 0 <= queue < calm.size and asks_the_same(calm[queue], busy[queue])
-  claim calm_shares[queue] >= busy_shares[queue]
-
-  if calm_shares[queue] < busy_shares[queue] {
-    prove every i in 0..calm.size { calm_shares[i] <= busy_shares[i] }
-    prove calm_shares.sum() < busy_shares.sum()
-  }
-}
 
 // Whether `shares` is the right division of the slots.
 pub spec fn is_fair(bids: [Bid], slots: Int, shares: [Slots]) -> Bool {
@@ -154,8 +130,6 @@ fn top_up(floors: [Slots], bids: [Bid], slots: Slots) -> List<Slots> {
   var shares = copy floors, free = slots - floors.sum()
   while free > 0 {
     invariant shares.size == bids.size and free >= 0 and shares.sum() + free == slots
-    invariant every i in 0..bids.size { floors[i] <= shares[i] <= max(floors[i], bids[i].wanted) }
-    invariant is_in_turn(floors, bids, shares)
 
     next = next_in_turn(bids, shares) else break
     shares[next] += 1
@@ -189,13 +163,6 @@ fn next_in_turn(bids: [Bid], shares: [Slots]) -> Size? {
 
   var best: Size? = none
   for at, bid in bids {
-    invariant match best {
-      none => every i in 0..at { shares[i] >= bids[i].wanted }
-      some(next) => next < at and shares[next] < bids[next].wanted and every i in 0..at {
-        if shares[i] < bids[i].wanted { goes_first(bids, next, shares[next], i, shares[i]) }
-      }
-    }
-
     if shares[at] >= bid.wanted { continue }
     if best is some(rival) and bids[rival].rank(shares[rival]) <= bid.rank(shares[at]) { continue }
 

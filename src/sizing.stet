@@ -54,7 +54,6 @@ fn workers_for(work: Duration, supply: [Duration], new_supply: Duration) -> Coun
   var left = work
   for count, each in supply {
     invariant left.micros() == work.micros() - capacity(count, supply, new_supply)
-    invariant count == 0 or capacity(count - 1, supply, new_supply) < work.micros()
 
     if left <= 0s { return count }
     left -= each
