@@ -46,10 +46,16 @@ pub fn decide(
   claim every i, pool in workers.pools { pool.target == result.targets[i] }
   claim result.targets == shares.divide(result.assessments.map(each => each.bid), workers.slots)
 
+  claim every i, was in old workers.pools {
+    result.assessments[i].bid.current == was.target
+      and result.assessments[i].bid.minimum == was.minimum
+  }
+
   // After a missing reading or a reset, the pool keeps its target and every one of its workers.
   claim every i, was in old workers.pools {
     if not meter.carries_on((old trackers)[i].meter.baseline, readings[i]) {
-      workers.pools[i].target >= was.target
+      result.assessments[i].bid.is_held
+        and workers.pools[i].target >= was.target
         and workers.pools[i].active == was.active
         and every id in result.surplus { id.pool != i }
     }
