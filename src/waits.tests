@@ -23,6 +23,9 @@ data Setup {
 
 data Process { id: WorkerId, free_at: Int, is_busy: Bool = false, is_leaving: Bool = false }
 
+// Whether the polls have had the chance to time a task of the present backlog.
+type TaskTiming = possible_at(Int) | done_at(Int)
+
 type Run {
   setup: Setup,
   queue: Queue,
@@ -35,6 +38,9 @@ type Run {
   // When a poll first showed each waiting task, oldest first. The newest may not be here yet.
   shown: Deque<Int> = Deque(),
   longest_wait: Int = 0,
+  most_late: Int = 0,  // how far any task went beyond its deadline
+  timing: TaskTiming = :possible_at(0),
+  was_missing: Bool = true,
   sizes: List<Int> = [],  // the pool's target after each poll
   log: List<Text> = [],
 }
@@ -72,7 +78,8 @@ fn Run.add(edit self, tasks: Int) {
 // Polls, and then lets the workers work until the next poll is due.
 fn Run.poll(edit self, is_missing: Bool = false) {
   at = @start + tick * @now
-  while not is_missing and @shown.size < @counters.waiting { @shown.push_back(@now) }
+  if not is_missing { @show() }
+  @was_missing = is_missing
   reading = if is_missing { none } else { some(Reading { counters: @counters, at }) }
   plan = planner.decide(edit @trackers, edit @workers, [reading], at)
   @sizes.push(plan.targets[0])
@@ -82,6 +89,16 @@ fn Run.poll(edit self, is_missing: Bool = false) {
   }
 
   for _ in 0..@setup.poll { @work() }
+}
+
+fn Run.show(edit self) {
+  if @shown.is_empty() {
+    @timing = :possible_at(@now + @setup.warm_up + @setup.task_time + @setup.poll)
+  } else if @timing is :possible_at(time) and time <= @now and not @was_missing {
+    @timing = :done_at(@now)
+  }
+
+  while @shown.size < @counters.waiting { @shown.push_back(@now) }
 }
 
 fn Run.work(edit self) {
@@ -116,15 +133,25 @@ fn Run.work(edit self) {
 fn Run.take_oldest(edit self) {
   @counters.waiting -= 1
   @counters.running += 1
-  if @shown.pop_front() is some(since) { @longest_wait = max(@longest_wait, @now - since) }
+  since = @shown.pop_front() else return
+  @longest_wait = max(@longest_wait, @now - since)
+
+  // Workers can't be ordered until a task has been timed, and then they have to warm up.
+  timed = if @timing is :done_at(time) { time } else { @now }
+  deadline = max(since + @setup.allowed_wait(), timed + @setup.warm_up)
+  @most_late = max(@most_late, @now - deadline)
 }
 
 fn Run.poll_until_all_are_taken(edit self) {
   while @counters.waiting > 0 { @poll() }
 }
 
-// The target wait, give or take two polls and one task's time.
-fn Setup.longest_allowed(self) -> Int { @target_wait + 2 * @poll + @task_time }
+fn Setup.allowed_wait(self) -> Int {
+  if @warm_up >= @target_wait { @warm_up + @target_wait } else { @target_wait }
+}
+
+fn Setup.leeway(self) -> Int { 2 * @poll + @task_time }
+fn Setup.longest_allowed(self) -> Int { @allowed_wait() + @leeway() }
 
 fn Run.largest_pool(self) -> Int { @sizes.max() else 0 }
 
@@ -162,4 +189,49 @@ test "tasks are on time unless the slots or the maximum run out, and then the lo
   expect run.counters.waiting == 0
   expect (run.longest_wait <= case.setup.longest_allowed()) == case.has_room
   expect case.has_room or run.log.any(line => line.contains("SHORT"))
+}
+
+type Few = Int where 1 <= it <= 10
+type Several = Int where 1 <= it <= 40
+type Many = Int where 1 <= it <= 200
+type WarmUp = Int where 0 <= it <= 30
+type Minimum = Int where 0 <= it <= 2
+
+// A batch is followed by some quiet polls, and a stream has tasks arrive before each of its polls.
+type Traffic =
+  | batch(tasks: Many, polls: Several)
+  | stream(tasks: Few, polls: Several)
+  | gap(tasks: Few)
+
+fn Run.play(edit self, traffic: Traffic) {
+  match traffic {
+    :batch(tasks, polls) => {
+      @add(tasks)
+      for _ in 0..polls { @poll() }
+    }
+    :stream(tasks, polls) => for _ in 0..polls {
+      @add(tasks)
+      @poll()
+    }
+    :gap(tasks) => {
+      @add(tasks)
+      @poll(is_missing: true)
+    }
+  }
+}
+
+test "given room, every task is taken in time, whatever the traffic" (
+  minimum: Minimum,
+  poll: Few,
+  window: Few,
+  target_wait: Many,
+  warm_up: WarmUp,
+  task_time: Several,
+  day: [Traffic; 5],
+) {
+  var run =
+    Run.new(Setup { slots: 100_000, minimum, poll, window, target_wait, warm_up, task_time })
+  for traffic in day { run.play(traffic) }
+  run.poll_until_all_are_taken()
+  expect run.most_late <= run.setup.leeway()
 }
