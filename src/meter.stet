@@ -113,6 +113,16 @@ fn has_reset(earlier: Counters, later: Counters) -> Bool {
     or later.epoch != earlier.epoch
 }
 
+// How many tasks `latest` shows to have arrived since the last reading, even across a gap. After a
+// reset, only those that came since then are known.
+pub fn Meter.new_arrivals(self, latest: Counters) -> Count {
+  if @last_seen is some(seen) and not has_reset(seen, latest) {
+    return latest.arrived - seen.arrived
+  }
+
+  latest.arrived
+}
+
 fn Meter.add_span(edit self, span: Span, busy_workers: F64) {
   push_recent(edit @spans, span, @window)
   @unfinished_seconds += busy_workers * span.seconds

@@ -79,6 +79,15 @@ test "a reset is noticed across a gap, and trust returns after a whole window" {
   expect trusts == [:reset, :no_baseline, :settling, :settling, :settling, :trusted]
 }
 
+test "arrivals are counted across a gap, and from zero after a reset" {
+  var meter = steady()
+  _ = meter.observe(none, 8)
+  later = Counters { waiting: 0, running: 0, arrived: 1070, completed: 950 }
+  expect meter.new_arrivals(later) == 20
+  expect meter.new_arrivals(Counters { ..later, arrived: 3 }) == 3
+  expect meter.new_arrivals(Counters { ..later, epoch: "b" }) == 1070
+}
+
 test "any counters give finite rates" (readings: List<(Count, Count, Count)>) {
   var meter = Meter.new(3)
   for (running, arrived, completed) in readings {
