@@ -39,7 +39,9 @@ pub Queue is Json {
   kill_after as "kill_after_seconds"
 }
 
-pub fn Queue.timing(self) -> Timing { Timing { target_wait: @target_wait, warm_up: @warm_up } }
+pub fn Queue.timing(self, poll_interval: Period) -> Timing {
+  Timing { target_wait: @target_wait, warm_up: @warm_up, poll_interval }
+}
 
 pub type Name = Text
   where not it.is_blank() and it.chars.all(c => not c.is_unsafe_to_print()),

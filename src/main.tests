@@ -112,7 +112,7 @@ test "a pool grows with its backlog, logs its shortfall, and shrinks once it's i
     expect logged(scaler, "slots: 1 starting + 0 working + 0 departing = 1 of 4") == 1
 
     wait(5s)
-    expect logged(scaler, "a: 1 -> 4 workers | needs 13 | SHORT by 9: all 4 slots are assigned")
+    expect logged(scaler, "a: 1 -> 4 workers | needs 17 | SHORT by 13: all 4 slots are assigned")
       == 1
     expect logged(scaler, "= 101 tasks | 101 x 2.5s = 252.5s of work") == 1
 

@@ -1,9 +1,10 @@
 // Turns one poll of every queue into the size of every pool.
+import ./backlog { Backlog }
 import ./config { Config, Queue }
 import ./fleet { Fleet, Pool, WorkerId }
 import ./meter { Count, Counters, Meter, Rates, Reading, Trust, Window }
 import ./shares { Bid, Slots }
-import ./sizing { Sizing }
+import ./sizing { Sizing, Timing }
 
 // What a reading calls for.
 pub data Demand { counters: Counters, rates: Rates, sizing: Sizing }
@@ -22,14 +23,25 @@ pub data Plan { assessments: List<Assessment>, targets: List<Slots>, surplus: Li
 // What's remembered of one queue from poll to poll.
 pub type Tracker {
   queue: Queue,
+  timing: Timing,
   window: Window,
   pub readonly meter: Meter,
+  backlog: Backlog,
   recent_needs: List<Count> = [],
 }
 
 pub fn trackers_for(settings: Config) -> List<Tracker> {
   window = settings.window
-  settings.queues.map(queue => Tracker { queue, window, meter: Meter.new(window) })
+  settings.queues.map(queue => {
+    timing = queue.timing(settings.poll_interval)
+    Tracker {
+      queue,
+      timing,
+      window,
+      meter: Meter.new(window),
+      backlog: Backlog.new(timing.allowed_wait()),
+    }
+  })
 }
 
 // Resizes the pools. The caller has to ask the plan's surplus workers to leave.
@@ -88,8 +100,13 @@ fn Tracker.assess(
     result.bid.wanted - result.bid.spare >= min(demand.sizing.need, @queue.maximum else slots)
   }
 
+  // This comes first, while the meter still has the reading before.
+  if reading is some(latest) {
+    @backlog.observe(latest.counters.waiting, @meter.new_arrivals(latest.counters), latest.at)
+  }
+
   trust = @meter.observe(reading, pool.processes())
-  demand = reading.map(latest => @demand(latest.counters, pool, now))
+  demand = reading.map(latest => @demand(latest, pool, now))
   need = demand?.sizing.need else 0
   if trust is :trusted { meter.push_recent(edit @recent_needs, need, @window) }
 
@@ -110,8 +127,10 @@ fn Tracker.assess(
   Assessment { trust, demand, peak, bid }
 }
 
-fn Tracker.demand(self, counters: Counters, pool: Pool, now: MonotonicTime) -> Demand {
+fn Tracker.demand(self, reading: Reading, pool: Pool, now: MonotonicTime) -> Demand {
+  counters = reading.counters
+  deadlines = @backlog.deadlines(reading.at)
   rates = @meter.rates()
   ages = pool.active.map(worker => now - worker.started)
-  Demand { counters, rates, sizing: sizing.size(counters, rates, @queue.timing(), ages) }
+  Demand { counters, rates, sizing: sizing.size(counters, deadlines, rates, @timing, ages) }
 }

@@ -1,4 +1,5 @@
 // Words each decision for the log, with its arithmetic.
+import ./backlog { Deadline }
 import ./config { Queue }
 import ./fleet { Fleet }
 import ./meter { Trust }
@@ -43,18 +44,35 @@ fn arithmetic(demand: Demand) -> List<Text> {
   Demand { counters, rates, sizing: steps } = demand
   arrivals = per_second(rates.arrivals)
   noun = if steps.tasks == 1 { "task" } else { "tasks" }
-  var parts: List<Text> = [
-    "in {arrivals}, out {per_second(rates.completions)}",
-    "{counters.waiting} waiting + {counters.running} running + {steps.expected} due in {steps.horizon} = {steps.tasks} {noun}",
-  ]
+  var parts: List<Text> = ["in {arrivals}, out {per_second(rates.completions)}"]
+  if steps.deadline is some(deadline) {
+    parts.push(time_left(deadline, counters.waiting, steps.horizon))
+    parts.push("{deadline.waiting} waiting + {counters.running} running = {steps.tasks} {noun}")
+  } else {
+    parts.push(
+      "{counters.waiting} waiting + {counters.running} running + {steps.expected} due in {steps.horizon} = {steps.tasks} {noun}"
+    )
+  }
 
   if steps.tasks == 0 { return parts }
-  if rates.task_time == 0s { return parts + ["no task timed yet, so one worker"] }
+  if rates.task_time == 0s {
+    parts.push("no task timed yet, so one worker")
+  } else {
+    parts.push("{steps.tasks} x {brief(rates.task_time)} = {brief(steps.work)} of work")
+    parts.push("{supply(steps)} covers it")
+  }
 
-  parts.push("{steps.tasks} x {brief(rates.task_time)} = {brief(steps.work)} of work")
-  parts.push("{supply(steps)} covers it")
   if steps.need < steps.workers_for_work { parts.push("but one worker for each task is enough") }
+  if steps.need > max(steps.workers_for_work, 1) {
+    parts.push("but it's behind, so it still needs {steps.need}")
+  }
+
   parts
+}
+
+fn time_left(deadline: Deadline, waiting: Int, horizon: Duration) -> Text {
+  left = "{max(deadline.time_left, 0s)} left for the oldest {deadline.waiting} of {waiting}"
+  if horizon == deadline.time_left { left } else { "{left}, so catching up in {horizon}" }
 }
 
 // Adds up what the workers can do in time, as in "2 x 30s + 3 new x 20s = 120s".

@@ -17,9 +17,10 @@ fn line(
   target: Slots,
   trust: Trust = :trusted,
   rates: Rates = Rates { arrivals: 0.0, completions: 0.0, task_time: 500ms },
+  deadlines: [Deadline] = [],
 ) -> Text {
   counters = Counters { waiting, running: 0, arrived: 0, completed: 0 }
-  steps = sizing.size(counters, rates, mail.timing(), [1h, 1h, 4s])
+  steps = sizing.size(counters, deadlines, rates, mail.timing(5s), [1h, 1h, 4s])
   assessment = Assessment {
     trust,
     demand: if trust is :missing { none } else { Demand { counters, rates, sizing: steps } },
@@ -41,6 +42,34 @@ test "a decision shows every step of its arithmetic" {
       "120 waiting + 0 running + 150 due in 30s = 270 tasks",
       "270 x 500ms = 135s of work",
       "2 working x 30s + 24s from 1 starting + 3 new x 20s = 144s covers it",
+    ]
+}
+
+test "the arithmetic shows the time left that it used" {
+  expect line(120, 5, deadlines: [Deadline { waiting: 90, time_left: 15s }])
+      .split_text(" | ")
+      .list()
+    == [
+      "mail: 3 -> 5 workers",
+      "needs 5",
+      "in 0/s, out 0/s",
+      "15s left for the oldest 90 of 120",
+      "90 waiting + 0 running = 90 tasks",
+      "90 x 500ms = 45s of work",
+      "2 working x 15s + 9s from 1 starting + 2 new x 5s = 49s covers it",
+    ]
+}
+
+test "a pool that's behind shows the time in which it will catch up" {
+  expect line(20, 3, deadlines: [Deadline { waiting: 20, time_left: 2s }])
+      .split_text(" | ")
+      .list()[3..]
+    == [
+      "2s left for the oldest 20 of 20, so catching up in 15s",
+      "20 waiting + 0 running = 20 tasks",
+      "20 x 500ms = 10s of work",
+      "1 working x 15s = 15s covers it",
+      "but it's behind, so it still needs 3",
     ]
 }
 

@@ -1,13 +1,24 @@
-// Works out how many workers would clear one queue within its target wait.
+// Works out how many workers would take each of one queue's tasks within its target wait.
+import ./backlog { Deadline }
 import ./meter { Count, Counters, Rates }
 
-pub data Timing { target_wait: Duration, warm_up: Duration }
-  where 0s < target_wait <= forever and 0s <= warm_up <= forever
+pub data Timing { target_wait: Duration, warm_up: Duration, poll_interval: Duration }
+  where 0s < target_wait <= forever and 0s <= warm_up <= forever and 0s < poll_interval <= forever
+
+// If no new worker could be ready within the target wait, that wait is counted from when one is.
+pub fn Timing.allowed_wait(self) -> Duration {
+  if @warm_up < @target_wait { @target_wait } else { @warm_up + @target_wait }
+}
+
+// The least time that new workers are ordered for. As the time left for them neared nothing, the
+// smallest backlog would otherwise call for every slot.
+fn Timing.catch_up(self) -> Duration { @warm_up + @poll_interval }
 
 // The answer, with each step that led to it, for the log.
 pub data Sizing {
-  horizon: Duration,       // the time in which the queue should be cleared
-  expected: Count,         // the tasks that will arrive in that time
+  deadline: Deadline?,     // none if this is for the whole queue, and the tasks that are to come
+  horizon: Duration,       // the time in which the tasks should be cleared
+  expected: Count,         // the tasks that will arrive in that time, and count toward it
   tasks: Count,            // those, and the ones that are waiting or running
   work: Duration,          // how long one worker would take over them
   supply: List<Duration>,  // how much of that each of the pool's workers can do in time
@@ -16,39 +27,86 @@ pub data Sizing {
   need: Count,
 }
 
-// `ages` has the time since each of the pool's workers was started, oldest first.
-pub fn size(counters: Counters, rates: Rates, timing: Timing, ages: [Duration]) -> Sizing {
-  claim is_enough_and_no_more(
-    result.workers_for_work, result.work, result.supply, result.new_supply,
-  )
-  claim result.need
-    == if result.tasks == 0 { 0 } else { min(max(result.workers_for_work, 1), result.tasks) }
-
-  // A task is never left with nobody to do it, whatever the rates seem to be.
-  claim if counters.waiting > 0 { result.need > 0 }
-
+// Returns the greatest need, of the whole queue's and each deadline's. `ages` has the time since
+// each of the pool's workers was started, oldest first.
+pub fn size(
+  counters: Counters,
+  deadlines: [Deadline],
+  rates: Rates,
+  timing: Timing,
+  ages: [Duration],
+) -> Sizing {
   // These estimates saturate, at more than any number of slots could get through.
-  horizon = timing.horizon()
+  horizon = timing.allowed_wait()
   expected = (rates.arrivals * horizon.float_seconds()).ceil().to_int_clamped(low: 0)
   tasks = counters.waiting.saturating_add(counters.running).saturating_add(expected)
-  work = rates.task_time * tasks
+  var greatest = Sizing { ..to_clear(tasks, horizon, rates.task_time, timing, ages), expected }
 
-  supply = ages.map(age => horizon - max(timing.warm_up - age, 0s))
-  new_supply = horizon - timing.warm_up
+  for deadline in reverse deadlines {
+    // Tasks that have all their time left are covered above.
+    if deadline.time_left >= horizon { continue }
+
+    sizing = to_meet(deadline, counters.running, rates.task_time, timing, ages)
+    if sizing.need >= greatest.need { greatest = sizing }
+  }
+
+  greatest
+}
+
+// Later tasks wait behind the deadline's, so only the running ones are in their way.
+fn to_meet(
+  deadline: Deadline,
+  running: Count,
+  task_time: Duration,
+  timing: Timing,
+  ages: [Duration],
+) -> Sizing {
+  tasks = deadline.waiting.saturating_add(running)
+  supply = supply_within(deadline.time_left, timing, ages)
+  is_on_course = deadline.time_left > 0s and supply.sum() >= task_time * tasks
+  if is_on_course or deadline.time_left >= timing.catch_up() {
+    return Sizing { ..to_clear(tasks, deadline.time_left, task_time, timing, ages), deadline }
+  }
+
+  // The extra time is only for new workers to warm up in, and is no reason to let any go.
+  late = to_clear(tasks, timing.catch_up(), task_time, timing, ages)
+  Sizing { ..late, deadline, need: max(late.need, min(ages.size, tasks)) }
+}
+
+fn to_clear(
+  tasks: Count,
+  horizon: Duration,
+  task_time: Duration,
+  timing: Timing,
+  ages: [Duration],
+) -> Sizing {
+  work = task_time * tasks
+  supply = supply_within(horizon, timing, ages)
+  new_supply = max(horizon - timing.warm_up, 0s)
   workers_for_work = workers_for(work, supply, new_supply)
 
   // Two workers can't share a task. And until a task has been timed, it takes a worker to find out.
   need = min(max(workers_for_work, 1), tasks)
-  Sizing { horizon, expected, tasks, work, supply, new_supply, workers_for_work, need }
+  Sizing {
+    deadline: none,
+    horizon,
+    expected: 0,
+    tasks,
+    work,
+    supply,
+    new_supply,
+    workers_for_work,
+    need,
+  }
 }
 
-// If no new worker could be ready within the target wait, that wait is counted from when one is.
-fn Timing.horizon(self) -> Duration {
-  if @warm_up < @target_wait { @target_wait } else { @warm_up + @target_wait }
+fn supply_within(horizon: Duration, timing: Timing, ages: [Duration]) -> List<Duration> {
+  ages.map(age => max(horizon - max(timing.warm_up - age, 0s), 0s))
 }
 
 fn workers_for(work: Duration, supply: [Duration], new_supply: Duration) -> Count {
-  require new_supply > 0s and supply.all(each => each >= 0s)
+  require supply.all(each => each >= 0s)
+  require new_supply > 0s or supply.sum() >= work
   claim is_enough_and_no_more(result, work, supply, new_supply)
 
   var left = work

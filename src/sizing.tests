@@ -4,10 +4,17 @@ fn need(
   task_time: Duration = 1s,
   warm_up: Duration = 0s,
   ages: [Duration] = [],
+  deadlines: [Deadline] = [],
 ) -> Int {
   counters = Counters { waiting, running: 0, arrived: 0, completed: 0 }
   rates = Rates { arrivals, completions: 0.0, task_time }
-  size(counters, rates, Timing { target_wait: 30s, warm_up }, ages).need
+  size(
+    counters,
+    deadlines,
+    rates,
+    Timing { target_wait: 30s, warm_up, poll_interval: 5s },
+    ages,
+  ).need
 }
 
 test "the workers have to clear the backlog and keep up with what arrives" {
@@ -37,8 +44,29 @@ test "there's a worker for any task, and never more workers than tasks" {
   expect need(4, task_time: 1h) == 4
 }
 
+fn oldest(waiting: Count, time_left: Duration) -> Deadline { Deadline { waiting, time_left } }
+
+test "the tightest deadline sets the need, wherever it is in the queue" {
+  expect need(90, deadlines: [oldest(90, 10s)]) == 9
+  expect need(90, deadlines: [oldest(60, 10s), oldest(90, 20s)]) == 6
+  expect need(90, deadlines: [oldest(10, 10s), oldest(80, 20s), oldest(90, 30s)]) == 4
+  expect need(900, deadlines: [oldest(10, 10s), oldest(900, 30s)]) == 30
+}
+
+test "a pool that's on course may shrink, even when no new worker could be ready in time" {
+  expect need(20, warm_up: 20s, ages: List.filled(9, 1h), deadlines: [oldest(20, 4s)]) == 5
+}
+
+test "a pool that's behind lets nobody go, and adds workers only if they'd find work" {
+  left = each(2s, 1ms, 0s, -1h)
+  ages = List.filled(4, 1h)
+  expect need(20, warm_up: 20s, ages: ages, deadlines: [oldest(20, left)]) == 4
+  expect need(130, warm_up: 20s, ages: ages, deadlines: [oldest(130, left)]) == 10
+}
+
 test "the largest counters don't overflow" {
   expect need(Int.max_value(), arrivals: 1e25, task_time: 24h) > 1_000_000_000
+  expect need(Int.max_value(), deadlines: [oldest(Int.max_value(), each(1ms, -1h))]) > 1_000_000_000
 }
 
 type Seconds = Int where 0 <= it <= 40

@@ -155,12 +155,21 @@ fn Setup.longest_allowed(self) -> Int { @allowed_wait() + @leeway() }
 
 fn Run.largest_pool(self) -> Int { @sizes.max() else 0 }
 
-test "a batch is taken within its target wait, by about as many workers as that takes" {
+test "a batch is taken within its target wait, without filling every slot" {
   var run = Run.new(Setup { window: each(4, 12) })
   run.add(300)
   run.poll_until_all_are_taken()
   expect run.longest_wait <= run.setup.longest_allowed()
-  expect run.largest_pool() <= 13
+
+  // Tasks seem slower than they are while a pool is growing, so it overshoots for a while.
+  expect run.largest_pool() <= 30
+}
+
+test "a pool shrinks while tasks wait, if fewer workers would be on time" {
+  var run = Run.new(Setup {})
+  run.add(300)
+  run.poll_until_all_are_taken()
+  expect run.sizes.size >= 25 and run.sizes[12..].all(size => size <= 11)
 }
 
 // A small, quick queue, where each batch is a poll's number and the tasks that it first shows.
