@@ -5,9 +5,10 @@ fn Meter.read(
   arrived: Count,
   completed: Count,
   epoch: Str = "",
+  waiting: Count = 0,
 ) -> Trust {
   at = (@baseline?.at else Clock.monotonic()) + 10s
-  counters = Counters { waiting: 0, running, arrived, completed, epoch }
+  counters = Counters { waiting, running, arrived, completed, epoch }
   @observe(Reading { counters, at }, workers: 8)
 }
 
@@ -48,6 +49,26 @@ test "a task that outlasts the window is timed in full" {
 
   _ = meter.read(1, 5, 1)
   expect meter.rates().task_time == 300s
+}
+
+test "long tasks that finish at nearly the same time don't look quick" {
+  var meter = Meter.new(1)
+  for _ in 0..30 { _ = meter.read(8, 100, 0) }
+  _ = meter.read(8, 100, 1)
+  _ = meter.read(8, 100, 8)
+  expect meter.rates().task_time == 310s
+
+  // Tasks that really are quick soon take their place.
+  _ = meter.read(8, 100, 88)
+  expect meter.rates().task_time == 1s
+}
+
+test "tasks that ran between polls don't make a backlog look light" {
+  var meter = Meter.new(12)
+  for i in 0..=12 { _ = meter.read(0, i * 50, i * 50) }
+  _ = meter.read(8, 1000, 610, waiting: 382)
+  _ = meter.read(8, 1000, 690, waiting: 302)
+  expect meter.rates().task_time == 1s
 }
 
 test "nothing is measured across a missing reading, which may hide a reset" {

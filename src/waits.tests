@@ -244,3 +244,22 @@ test "given room, every task is taken in time, whatever the traffic" (
   run.poll_until_all_are_taken()
   expect run.most_late <= run.setup.leeway()
 }
+
+// These days were generated, and each makes its tasks look quicker than they are.
+test "tasks are on time though they outlast the window, or ran unseen between polls" {
+  (setup, day) = each(
+    (
+      Setup { slots: 1000, poll: 1, window: 1, target_wait: 1, warm_up: 25, task_time: 4 },
+      [Traffic.batch(3, 2), :batch(3, 30), :batch(1, 1), :stream(2, 13), :batch(1, 1)],
+    ),
+    (
+      Setup { slots: 1000, minimum: 2, window: 10, target_wait: 20, warm_up: 3, task_time: 3 },
+      [Traffic.stream(8, 35), :batch(144, 31), :gap(4), :batch(150, 6), :batch(171, 10)],
+    ),
+  )
+
+  var run = Run.new(setup)
+  for traffic in day { run.play(traffic) }
+  run.poll_until_all_are_taken()
+  expect run.most_late <= setup.leeway()
+}
