@@ -31,7 +31,16 @@ pub data Rates {
 data Span { seconds: F64, arrived: Count, completed: Count }
 
 // Some finished tasks, and the time that workers spent on them.
-data Batch { busy_seconds: F64, completed: Count }
+data Batch {
+  busy_seconds: F64,
+  completed: Count,
+  in_hand: Count,       // tasks that had some of that time, but will be counted in a later batch
+  was_backed_up: Bool,  // tasks waited throughout its last span, so no worker sat idle unseen
+}
+
+// Forgetting a batch loses part of the time of the tasks that it left in hand. With this many
+// later tasks for each of those, that takes at most a quarter off a steady task time.
+const tasks_for_each_in_hand = 4.0
 
 // Only a measured span moves the windows on, so an outage never looks like a quiet spell.
 pub type Meter {
@@ -91,7 +100,8 @@ pub fn Meter.observe(edit self, reading: Reading?, workers: Count) -> Trust {
     completed: latest.counters.completed - start.counters.completed,
   }
 
-  @add_span(span, busy_workers: (F64(busy_before) + F64(@busy_at_baseline)) / 2.0)
+  busy_workers = (F64(busy_before) + F64(@busy_at_baseline)) / 2.0
+  @add_span(span, busy_workers, latest.counters.waiting)
   if @spans_to_settle == 0 { return :trusted }
 
   @spans_to_settle -= 1
@@ -123,13 +133,34 @@ pub fn Meter.new_arrivals(self, latest: Counters) -> Count {
   latest.arrived
 }
 
-fn Meter.add_span(edit self, span: Span, busy_workers: F64) {
+fn Meter.add_span(edit self, span: Span, busy_workers: F64, waiting: Count) {
   push_recent(edit @spans, span, @window)
   @unfinished_seconds += busy_workers * span.seconds
   if span.completed > 0 {
-    busy_seconds = replace(edit @unfinished_seconds, 0.0)
-    push_recent(edit @batches, Batch { busy_seconds, completed: span.completed }, @window)
+    @add_batch(Batch {
+      busy_seconds: replace(edit @unfinished_seconds, 0.0),
+      completed: span.completed,
+      in_hand: @busy_at_baseline,
+      was_backed_up: waiting > span.arrived,
+    })
   }
+}
+
+// A task time that's too short would let workers go that can't be replaced in time.
+fn Meter.add_batch(edit self, batch: Batch) {
+  @batches.push(batch)
+
+  var kept = 0, completed = 0.0
+  for each in reverse @batches {
+    // Tasks that ran between polls seem to have taken no time, so a backlog is timed by itself.
+    is_stale = kept >= @window or (batch.was_backed_up and not each.was_backed_up)
+    if is_stale and completed >= F64(each.in_hand) * tasks_for_each_in_hand { break }
+
+    kept += 1
+    completed += F64(each.completed)
+  }
+
+  @batches.remove_range(0, @batches.size - kept)
 }
 
 // Adds an item, and forgets the oldest if there are then more than `window`.
