@@ -38,6 +38,10 @@ pub fn Backlog.deadlines(self, at: MonotonicTime) -> List<Deadline> {
   @cohorts.map(cohort => Deadline { waiting: cohort.waiting, time_left: @time_left(cohort, at) })
 }
 
+pub fn Backlog.overdue(self, at: MonotonicTime) -> Count {
+  @cohorts.last_where(cohort => @time_left(cohort, at) < 0s)?.waiting else 0
+}
+
 // Waits are counted in whole milliseconds, so that the log can show the exact time that was used.
 fn Backlog.time_left(self, cohort: Cohort, at: MonotonicTime) -> Duration {
   @allowed_wait - (at - cohort.shown).round_down(1ms)

@@ -124,6 +124,25 @@ test "a pool grows with its backlog, logs its shortfall, and shrinks once it's i
   })
 }
 
+test "a task that's overdue is logged, and keeps the pool until it's taken" {
+  with_machine(() => {
+    set_counters("a", waiting: 100, running: 1)
+    scaler = start_scaler(4, [queue("a")])
+    wait(28s)
+    expect logged(scaler, "overdue") == 0
+    wait(10s)
+    expect logged(scaler, "all 4 slots are assigned | 100 overdue |") > 0
+
+    set_counters("a", waiting: 1)
+    wait(3m)
+    expect logged(scaler, "a: 4 -> 4 workers | needs 1 | 1 overdue |") == 36
+
+    set_counters("a", waiting: 0)
+    wait(1m)
+    expect logged(scaler, " left: ") == 4
+  })
+}
+
 test "a slot passes to another queue only when its departing worker has ended" {
   with_machine(() => {
     Exec.register("work-a", busy_for_a_minute)

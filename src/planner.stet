@@ -7,7 +7,7 @@ import ./shares { Bid, Slots }
 import ./sizing { Sizing, Timing }
 
 // What a reading calls for.
-pub data Demand { counters: Counters, rates: Rates, sizing: Sizing }
+pub data Demand { counters: Counters, overdue: Count, rates: Rates, sizing: Sizing }
 
 // What's known of one queue after a poll, and what it asks for.
 pub data Assessment {
@@ -113,9 +113,10 @@ fn Tracker.assess(
   needed = max(min(need, @queue.maximum else slots), pool.minimum)
 
   // A pool grows at once, but keeps spare workers until a whole window has passed without a need
-  // for them.
+  // for them, and while any task is overdue.
   peak = @recent_needs.max() else 0
-  wanted = max(needed, min(peak, pool.target))
+  has_overdue = (demand?.overdue else 0) > 0
+  wanted = max(needed, if has_overdue { pool.target } else { min(peak, pool.target) })
   bid = Bid {
     minimum: pool.minimum,
     current: pool.target,
@@ -132,5 +133,10 @@ fn Tracker.demand(self, reading: Reading, pool: Pool, now: MonotonicTime) -> Dem
   deadlines = @backlog.deadlines(reading.at)
   rates = @meter.rates()
   ages = pool.active.map(worker => now - worker.started)
-  Demand { counters, rates, sizing: sizing.size(counters, deadlines, rates, @timing, ages) }
+  Demand {
+    counters,
+    overdue: @backlog.overdue(reading.at),
+    rates,
+    sizing: sizing.size(counters, deadlines, rates, @timing, ages),
+  }
 }

@@ -134,6 +134,24 @@ test "spare workers make way at once for a queue that needs their slots" {
   expect world.sizes() == [0, 10]
 }
 
+test "a pool with overdue tasks gives up workers only as far as another queue has a right to them" {
+  var world = World.new(10, [0, 0])
+  world.brokers[0].counters.waiting = 900
+  world.run(1m)
+  expect world.sizes() == [10, 0]
+
+  world.brokers[1].arrivals = 50
+  world.run(25s)
+  expect world.brokers[0].counters.waiting > 0
+  while world.brokers[0].counters.waiting > 0 {
+    world.run(5s)
+    expect world.sizes() == [5, 5]
+  }
+
+  world.run(10s)
+  expect world.sizes() == [0, 10]
+}
+
 test "a pool is kept through an outage, and isn't dropped when the readings return" {
   var world = World.new(10, [0, 0])
   world.brokers[0].arrivals = 7

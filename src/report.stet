@@ -15,8 +15,11 @@ pub fn decision(queue: Queue, assessment: Assessment, target: Slots, slots: Slot
     need = demand.sizing.need
     parts.push("needs {need}")
     if need > target { parts.push(shortfall(queue, need, target, slots)) }
+    if demand.overdue > 0 { parts.push("{demand.overdue} overdue") }
     if need < target and target == queue.minimum {
       parts.push("at its minimum")
+    } else if need < target and demand.overdue > 0 {
+      parts.push("keeps its workers until those are taken")
     } else if need < target and not assessment.bid.is_held {
       parts.push("needed {assessment.peak} within the window")
     }
@@ -41,7 +44,7 @@ fn shortfall(queue: Queue, need: Int, target: Slots, slots: Slots) -> Text {
 }
 
 fn arithmetic(demand: Demand) -> List<Text> {
-  Demand { counters, rates, sizing: steps } = demand
+  Demand { counters, rates, sizing: steps, .. } = demand
   arrivals = per_second(rates.arrivals)
   noun = if steps.tasks == 1 { "task" } else { "tasks" }
   var parts: List<Text> = ["in {arrivals}, out {per_second(rates.completions)}"]

@@ -18,12 +18,17 @@ fn line(
   trust: Trust = :trusted,
   rates: Rates = Rates { arrivals: 0.0, completions: 0.0, task_time: 500ms },
   deadlines: [Deadline] = [],
+  overdue: Int = 0,
 ) -> Text {
   counters = Counters { waiting, running: 0, arrived: 0, completed: 0 }
   steps = sizing.size(counters, deadlines, rates, mail.timing(5s), [1h, 1h, 4s])
   assessment = Assessment {
     trust,
-    demand: if trust is :missing { none } else { Demand { counters, rates, sizing: steps } },
+    demand: if trust is :missing {
+      none
+    } else {
+      Demand { counters, overdue, rates, sizing: steps }
+    },
     peak: 3,
     bid: Bid { minimum: 1, current: 3, wanted: target, is_held: trust is not :trusted },
   }
@@ -83,6 +88,15 @@ test "times are rounded to the millisecond, unless they're very short" {
 test "a shortfall is given with its cause" {
   expect line(400, 5).contains("| needs 9 | SHORT by 4: all 8 slots are assigned |")
   expect line(400, 7).contains("| needs 9 | SHORT by 2: at its maximum |")
+}
+
+test "overdue tasks are counted" {
+  expect line(400, 7, deadlines: [Deadline { waiting: 150, time_left: -3s }], overdue: 150)
+    .contains(
+      "| needs 11 | SHORT by 4: at its maximum | 150 overdue | in 0/s, out 0/s | 0s left for"
+    )
+  expect line(1, 3, deadlines: [Deadline { waiting: 1, time_left: -3s }], overdue: 1)
+    .contains("| needs 1 | 1 overdue | keeps its workers until those are taken |")
 }
 
 test "a pool that's larger than its need says why" {

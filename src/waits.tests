@@ -84,11 +84,27 @@ fn Run.poll(edit self, is_missing: Bool = false) {
   plan = planner.decide(edit @trackers, edit @workers, [reading], at)
   @sizes.push(plan.targets[0])
   @log.push(report.decision(@queue, plan.assessments[0], plan.targets[0], @setup.slots))
+  if not is_missing {
+    @expect_overdue_tasks_to_count(plan.assessments[0].bid.current)
+  }
+
   for edit process in @processes {
     if plan.surplus.has(process.id) { process.is_leaving = true }
   }
 
   for _ in 0..@setup.poll { @work() }
+}
+
+// Every decision in every test has to pass this.
+fn Run.expect_overdue_tasks_to_count(self, size_before: Int) {
+  overdue = @shown.count(since => @now - since > @setup.allowed_wait())
+  line = @log[@log.size - 1]
+  if overdue == 0 {
+    expect not line.contains("overdue")
+  } else {
+    expect line.contains("| {overdue} overdue |")
+    expect @workers.pools[0].target >= size_before
+  }
 }
 
 fn Run.show(edit self) {
@@ -262,4 +278,31 @@ test "tasks are on time though they outlast the window, or ran unseen between po
   for traffic in day { run.play(traffic) }
   run.poll_until_all_are_taken()
   expect run.most_late <= setup.leeway()
+}
+
+test "a task is only late if the log has said that the slots or the maximum ran out" (
+  slots: Several,
+  maximum: Several?,
+  window: Few,
+  target_wait: Many,
+  warm_up: WarmUp,
+  task_time: Several,
+  day: [Traffic; 3],
+) {
+  var run = Run.new(Setup { slots, maximum, window, target_wait, warm_up, task_time })
+  for traffic in day { run.play(traffic) }
+  run.poll_until_all_are_taken()
+  expect run.most_late <= run.setup.leeway() or run.log.any(line => line.contains("SHORT"))
+}
+
+test "tasks that wait through a reset are still on time, and it shrinks no pool" {
+  var run = Run.new(Setup {})
+  run.add(300)
+  for _ in 0..each(5, 15, 25) { run.poll() }
+  run.counters = Counters { ..run.counters, arrived: 0, completed: 0 }
+  for _ in 0..run.setup.window + 2 { run.poll() }
+  expect run.sizes.last_items(run.setup.window + 3).is_sorted()
+
+  run.poll_until_all_are_taken()
+  expect run.longest_wait <= run.setup.longest_allowed()
 }
