@@ -3,16 +3,19 @@
 import ./meter { Count }
 
 // A poll, and how many of the tasks that it showed are still waiting.
-pub data Cohort { shown: MonotonicTime, waiting: Count }
+data Cohort { shown: MonotonicTime, waiting: Count }
 
 // The oldest `waiting` tasks have to be taken within `time_left`, which is negative if they're
 // overdue.
 pub data Deadline { waiting: Count, time_left: Duration }
 
 pub type Backlog {
-  pub readonly allowed_wait: Duration,
-  pub readonly cohorts: List<Cohort> = [],  // oldest first, so each includes those before it
+  allowed_wait: Duration,
+  cohorts: List<Cohort> = [],  // oldest first, so each includes those before it
 }
+  claim every i in 0..@cohorts.size {
+    every earlier in 0..i { @cohorts[earlier].waiting < @cohorts[i].waiting }
+  }
 
 pub fn Backlog.new(allowed_wait: Duration) -> Backlog { Backlog { allowed_wait } }
 

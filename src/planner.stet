@@ -73,6 +73,15 @@ pub fn decide(
     }
   }
 
+  // A pool with overdue tasks asks for every worker that it has, so it never loses one to a free
+  // slot.
+  claim every i, each in result.assessments {
+    if each.demand is some(demand) and demand.overdue > 0 {
+      each.bid.wanted >= each.bid.current
+        and (result.targets[i] >= each.bid.current or result.targets.sum() == workers.slots)
+    }
+  }
+
   var assessments = List<Assessment>()
   for i in 0..trackers.size {
     assessments.push(trackers[i].assess(readings[i], workers.pools[i], workers.slots, now))
@@ -99,6 +108,8 @@ fn Tracker.assess(
   claim if result.demand is some(demand) {
     result.bid.wanted - result.bid.spare >= min(demand.sizing.need, @queue.maximum else slots)
   }
+
+  claim if result.demand is some(demand) and demand.overdue > 0 { result.bid.wanted >= pool.target }
 
   // This comes first, while the meter still has the reading before.
   if reading is some(latest) {

@@ -36,6 +36,16 @@ pub fn size(
   timing: Timing,
   ages: [Duration],
 ) -> Sizing {
+  claim adds_up(result, ages.size)
+  claim every deadline in deadlines {
+    if deadline.time_left < timing.allowed_wait() {
+      meets(result.need, deadline, counters.running, rates.task_time, timing, ages)
+    }
+  }
+
+  // A task is never left with nobody to do it, whatever the rates seem to be.
+  claim if counters.waiting > 0 { result.need > 0 }
+
   // These estimates saturate, at more than any number of slots could get through.
   horizon = timing.allowed_wait()
   expected = (rates.arrivals * horizon.float_seconds()).ceil().to_int_clamped(low: 0)
@@ -61,6 +71,9 @@ fn to_meet(
   timing: Timing,
   ages: [Duration],
 ) -> Sizing {
+  claim adds_up(result, ages.size)
+  claim meets(result.need, deadline, running, task_time, timing, ages)
+
   tasks = deadline.waiting.saturating_add(running)
   supply = supply_within(deadline.time_left, timing, ages)
   is_on_course = deadline.time_left > 0s and supply.sum() >= task_time * tasks
@@ -118,6 +131,52 @@ fn workers_for(work: Duration, supply: [Duration], new_supply: Duration) -> Coun
   }
 
   if left <= 0s { supply.size } else { supply.size + left.micros().ceil_div(new_supply.micros()) }
+}
+
+// The need is the smallest pool that covers the work, unless a pool that's behind is larger.
+spec fn adds_up(steps: Sizing, pool_size: Int) -> Bool {
+  is_behind = steps.deadline is some(deadline) and deadline.time_left < steps.horizon
+  least = if is_behind { max(pool_size, 1) } else { 1 }
+  is_enough_and_no_more(steps.workers_for_work, steps.work, steps.supply, steps.new_supply)
+    and steps.need == min(max(steps.workers_for_work, least), steps.tasks)
+}
+
+// Whether these workers can each take one of a deadline's tasks, or get through them all in time.
+// Once it's too late to order more, they may take a warm-up and a poll, so long as nobody leaves.
+spec fn meets(
+  workers: Int,
+  deadline: Deadline,
+  running: Count,
+  task_time: Duration,
+  timing: Timing,
+  ages: [Duration],
+) -> Bool {
+  tasks = deadline.waiting.saturating_add(running)
+  work = task_time * tasks
+  soonest = timing.warm_up + timing.poll_interval
+  workers >= tasks
+    or can_do(workers, work, deadline.time_left, timing.warm_up, ages)
+    or (deadline.time_left < soonest
+      and workers >= ages.size
+      and can_do(workers, work, soonest, timing.warm_up, ages))
+}
+
+spec fn can_do(
+  workers: Int,
+  work: Duration,
+  time: Duration,
+  warm_up: Duration,
+  ages: [Duration],
+) -> Bool {
+  supply = ages.map(age => time_at_work(time, warm_up, age))
+  any some_of_them in 0..=workers {
+    capacity(some_of_them, supply, time_at_work(time, warm_up, 0s)) >= work.micros()
+  }
+}
+
+spec fn time_at_work(time: Duration, warm_up: Duration, age: Duration) -> Duration {
+  ready_in = if age >= warm_up { 0s } else { warm_up - age }
+  if ready_in < time { time - ready_in } else { 0s }
 }
 
 spec fn is_enough_and_no_more(
