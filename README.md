@@ -32,7 +32,7 @@ Ctrl-C when you've seen enough:
 | `name` | | Its name in the log |
 | `probe`, `worker` | | A program and its arguments, run without a shell in the scaler's working folder |
 | `min`, `max` | 0, none | The bounds of its pool |
-| `target_wait_seconds` | | The time in which its backlog should be cleared |
+| `target_wait_seconds` | | The time within which each task should be taken |
 | `warm_up_seconds` | 0 | How long a new worker takes to begin work |
 | `kill_after_seconds` | none | How long a worker may take to leave, once asked, before it's killed |
 
@@ -47,6 +47,20 @@ such as the broker's start time. It shows a reset that the totals have already o
 **A worker** takes tasks until it gets SIGTERM, and then finishes its current one and exits. A wrapper
 script should end with `exec`, or everything that it started gets the SIGTERM too.
 
+## The target wait
+Given room and steady task times, every task is taken within its target wait, give or take two polls
+and one task's time. A probe only gives counts, so there are limits to that:
+- A wait counts from the first poll that shows the task, not from when it was added. A new scaler
+  counts from its own first poll.
+- Tasks are assumed to be taken oldest first. In any other order, some may wait longer unnoticed.
+- Neither later arrivals nor a missing reading restart a wait. After a reset, waiting tasks may count
+  from that reading, or from the next that shows them.
+- A queue has one worker until a task has been timed, and new workers then have to warm up. Tasks that
+  no poll sees running can't be timed. If the warm-up is as long as the target wait, it's added to it.
+
+Tasks seem slower than they are while a pool grows, so it overshoots at first. It shrinks again once
+fewer workers would have been on time for a whole window.
+
 ## The log
 Decisions go to standard output, and what workers print goes to standard error. Each poll gives a
 timestamped line for each queue, which is broken up here, and one for the slots.
@@ -58,6 +72,17 @@ timestamped line for each queue, which is broken up here, and one for the slots.
 
 The 500ms is the time that workers were busy, divided by the tasks that they completed. A new worker
 only counts for the 20s that's left after its warm-up.
+
+That sum is for the whole queue and what's due to arrive. If tasks that have already waited call for as
+many workers or more, the line has their sum instead, with the time that they have left.
+
+    video: 6 -> 7 workers | needs 7 | in 0/s, out 6/s | 12s left for the oldest 70 of 90
+      | 70 waiting + 6 running = 76 tasks | 76 x 1s = 76s of work
+      | 6 working x 12s + 1 new x 11s = 83s covers it
+
+If a pool is behind, and they have less than a warm-up and a poll left, it keeps its workers and is
+sized for that longer time, as in `0s left for the oldest 64 of 90, so catching up in 2s`. While tasks
+are past their target, the line says `64 overdue`, and the pool gives up workers only to another queue.
 
 Slots go first to every minimum, then evenly to the queues that need more, and last to spare workers
 that were needed within the window. A pool can lose workers to a queue with a better right to them.
@@ -80,9 +105,17 @@ These are about the scaler's ledger of workers, and the decisions that it makes.
 - No slot is left unassigned while a queue asks for more. When every reading is trusted, the slots are
   divided in the order given above.
 - Given the estimated work, and what each worker can do in time, the need is the smallest pool that
-  covers it, but no more than one worker for each task. A queue with a waiting task always needs one.
+  covers it, or the present pool if that's behind and is larger, but no more than one worker for each
+  task. A queue with a waiting task always needs one.
+- Given the task time, and the time left for the tasks that each earlier poll showed, the need is
+  enough to clear those in that time, or is a worker for each. With less than a warm-up and a poll
+  left, it may be enough for that longer time instead, and is then no less than the present pool.
+- A pool that's found to have overdue tasks asks for all its workers, and shrinks only if every slot
+  is assigned.
 
 ## What's only tested
+- That tasks really are taken in time, or else the log shows a shortfall. Also working out each task's
+  time left, and which are overdue. src/waits.tests follows every task through generated traffic.
 - The estimates: the rates, the work, and the allowance for warm-up. Also that a gap or a reset doesn't
   shrink a pool at a later poll. The tests run the pools against simulated queues.
 - That real processes follow the ledger, and get to finish their tasks. Also the probes, the lock, the
