@@ -41,7 +41,8 @@ type Run {
   most_late: Int = 0,  // how far any task went beyond its deadline
   timing: TaskTiming = :possible_at(0),
   was_missing: Bool = true,
-  sizes: List<Int> = [],  // the pool's target after each poll
+  sizes: List<Int> = [],            // the pool's target after each poll
+  task_times: List<Duration> = [],  // what was logged for each reading
   log: List<Text> = [],
 }
 
@@ -84,7 +85,8 @@ fn Run.poll(edit self, is_missing: Bool = false) {
   plan = planner.decide(edit @trackers, edit @workers, [reading], at)
   @sizes.push(plan.targets[0])
   @log.push(report.decision(@queue, plan.assessments[0], plan.targets[0], @setup.slots))
-  if not is_missing {
+  if plan.assessments[0].demand is some(demand) {
+    @task_times.push(demand.rates.task_time)
     @expect_overdue_tasks_to_count(plan.assessments[0].bid.current)
   }
 
@@ -168,8 +170,10 @@ fn Setup.allowed_wait(self) -> Int {
 
 fn Setup.leeway(self) -> Int { 2 * @poll + @task_time }
 fn Setup.longest_allowed(self) -> Int { @allowed_wait() + @leeway() }
+fn Setup.longest_task_time(self) -> Duration { tick * (@task_time + 2 * @poll) }
 
 fn Run.largest_pool(self) -> Int { @sizes.max() else 0 }
+fn Run.longest_task_time(self) -> Duration { @task_times.max() else 0s }
 
 test "a batch is taken within its target wait, without filling every slot" {
   var run = Run.new(Setup { window: each(4, 12) })
@@ -186,6 +190,25 @@ test "a pool shrinks while tasks wait, if fewer workers would be on time" {
   run.add(300)
   run.poll_until_all_are_taken()
   expect run.sizes.size >= 25 and run.sizes[12..].all(size => size <= 11)
+}
+
+type Past = new_scaler | idle | timed_a_task
+
+// Eleven workers would take these hundred three-second tasks in time.
+fn run_slow_batch(past: Past) -> Run {
+  var run = Run.new(Setup { slots: 100, minimum: 1, poll: 5, window: 12, task_time: 30 })
+  if past is :timed_a_task { run.add(1) }
+  if past is not :new_scaler {
+    for _ in 0..40 { run.poll() }
+  }
+
+  run.add(100)
+  run.poll_until_all_are_taken()
+  run
+}
+
+test "a batch's tasks don't seem slower as its pool grows" {
+  expect 3s <= run_slow_batch(each(Past.all)).longest_task_time() <= 4s
 }
 
 // A small, quick queue, where each batch is a poll's number and the tasks that it first shows.
