@@ -76,6 +76,10 @@ fn Run.add(edit self, tasks: Int) {
   @counters.arrived += tasks
 }
 
+fn Run.reset_totals(edit self) {
+  @counters = Counters { ..@counters, arrived: 0, completed: 0 }
+}
+
 // Polls, and then lets the workers work until the next poll is due.
 fn Run.poll(edit self, is_missing: Bool = false) {
   at = @start + tick * @now
@@ -322,10 +326,69 @@ test "tasks that wait through a reset are still on time, and it shrinks no pool"
   var run = Run.new(Setup {})
   run.add(300)
   for _ in 0..each(5, 15, 25) { run.poll() }
-  run.counters = Counters { ..run.counters, arrived: 0, completed: 0 }
+  run.reset_totals()
   for _ in 0..run.setup.window + 2 { run.poll() }
   expect run.sizes.last_items(run.setup.window + 3).is_sorted()
 
   run.poll_until_all_are_taken()
   expect run.longest_wait <= run.setup.longest_allowed()
+}
+
+// Some traffic, which may follow a reset.
+data Spell { has_reset: Bool, traffic: Traffic }
+
+fn Run.play_all(edit self, day: [Spell]) {
+  for i, spell in day {
+    if spell.has_reset {
+      @reset_totals()
+      @counters.epoch = "{i}"
+    }
+
+    @play(spell.traffic)
+  }
+
+  @poll_until_all_are_taken()
+}
+
+test "steady tasks never seem more than two polls slower than they are, whatever happens" (
+  minimum: Minimum,
+  poll: Few,
+  window: Few,
+  target_wait: Many,
+  warm_up: WarmUp,
+  task_time: Several,
+  day: [Spell; 5],
+) {
+  var run = Run.new(Setup { slots: 1000, minimum, poll, window, target_wait, warm_up, task_time })
+  run.play_all(day)
+  expect run.longest_task_time() <= run.setup.longest_task_time()
+}
+
+test "once timed, steady tasks never seem a whole poll quicker than they are" (
+  poll: Few,
+  window: Few,
+  target_wait: Many,
+  warm_up: WarmUp,
+  task_time: Several,
+  day: [Spell; 5],
+) {
+  var run = Run.new(Setup { slots: 1000, poll, window, target_wait, warm_up, task_time })
+  run.add(1)
+  while run.counters.completed == 0 { run.poll() }
+  run.poll()
+  run.task_times.clear()
+
+  run.play_all(day)
+  for time in run.task_times { expect time >= tick * (task_time - poll) }
+}
+
+test "tasks that really slow down, or hang, raise the task time and the pool" {
+  var run = Run.new(Setup {})
+  run.play(:stream(5, 40))
+  expect run.task_times.last() == 1s and run.sizes.last() == 6
+
+  run.setup.task_time = each(50, 1_000_000)
+  run.play(:stream(5, 40))
+  expect (run.task_times.last() else 0s) >= min(tick * run.setup.task_time, 20s)
+  expect (run.sizes.last() else 0) >= 25
 }
