@@ -1,5 +1,6 @@
 // Estimates one queue's rates from readings of its counters.
 import json { Json }
+import ./stopwatch { Stopwatch }
 
 pub type Count = Int where it >= 0
 
@@ -30,34 +31,21 @@ pub data Rates {
 // The time between two readings.
 data Span { seconds: F64, arrived: Count, completed: Count }
 
-// Some finished tasks, and the time that workers spent on them.
-data Batch {
-  busy_seconds: F64,
-  completed: Count,
-  in_hand: Count,       // tasks that had some of that time, but will be counted in a later batch
-  was_backed_up: Bool,  // tasks waited throughout its last span, so no worker sat idle unseen
-}
-
-// Forgetting a batch loses part of the time of the tasks that it left in hand. With this many
-// later tasks for each of those, that takes at most a quarter off a steady task time.
-const tasks_for_each_in_hand = 4.0
-
 // Only a measured span moves the windows on, so an outage never looks like a quiet spell.
 pub type Meter {
   window: Window,
   pub readonly baseline: Reading? = none,
-  busy_at_baseline: Count = 0,
   pub readonly last_seen: Counters? = none,  // unlike the baseline, this outlasts a gap
+  last_seen_at: MonotonicTime? = none,
   pub readonly spans_to_settle: Count = 0,
   spans: List<Span> = [],
-  // A span in which nothing finished makes no batch. So the task time is still known after an idle
-  // night, and is right for tasks that outlast the window.
-  batches: List<Batch> = [],
-  unfinished_seconds: F64 = 0.0,
+  stopwatch: Stopwatch,
 }
-  claim if @baseline is some(reading) { @last_seen == reading.counters }
+  claim if @baseline is some(reading) {
+    @last_seen == reading.counters and @last_seen_at == reading.at
+  }
 
-pub fn Meter.new(window: Window) -> Meter { Meter { window } }
+pub fn Meter.new(window: Window) -> Meter { Meter { window, stopwatch: Stopwatch.new(window) } }
 
 // Takes in the result of one poll. `workers` is how many processes the queue has.
 pub fn Meter.observe(edit self, reading: Reading?, workers: Count) -> Trust {
@@ -71,37 +59,36 @@ pub fn Meter.observe(edit self, reading: Reading?, workers: Count) -> Trust {
     (result is :reset) == not follows(earlier, later.counters)
   }
 
-  // Nothing is measured across a gap or a reset.
+  // No rate is measured across a gap or a reset, and the task time stays as it was.
   claim if not carries_on(old @baseline, reading) {
-    identical(@spans, old @spans)
-      and identical(@batches, old @batches)
-      and identical(@unfinished_seconds, old @unfinished_seconds)
+    identical(@spans, old @spans) and @stopwatch.has_same_timings(old @stopwatch)
   }
 
   previous = @baseline.take()
   latest = reading else return :missing
+  seen = replace(edit @last_seen, latest.counters) else latest.counters
+  elapsed = latest.at - (replace(edit @last_seen_at, latest.at) else latest.at)
 
   // A reset reading isn't a baseline either. It may be a probe's passing zeros, and the way back up
   // would then look like a flood of work.
-  if replace(edit @last_seen, latest.counters) is some(seen) and has_reset(seen, latest.counters) {
+  if has_reset(seen, latest.counters) {
     @spans_to_settle = @window
+    @stopwatch.lose_track()
     return :reset
   }
 
   // A worker may have fetched several tasks ahead, but is only busy once.
-  busy_before = replace(edit @busy_at_baseline, min(latest.counters.running, workers))
+  busy = min(latest.counters.running, workers)
+  completed = latest.counters.completed - seen.completed
   @baseline = latest
-  start = previous else return :no_baseline
-  if latest.at <= start.at { return :no_baseline }
-
-  span = Span {
-    seconds: (latest.at - start.at).float_seconds(),
-    arrived: latest.counters.arrived - start.counters.arrived,
-    completed: latest.counters.completed - start.counters.completed,
+  if previous is none or elapsed <= 0s {
+    @stopwatch.skip(max(elapsed, 0s), completed, busy)
+    return :no_baseline
   }
 
-  busy_workers = (F64(busy_before) + F64(@busy_at_baseline)) / 2.0
-  @add_span(span, busy_workers, latest.counters.waiting)
+  arrived = latest.counters.arrived - seen.arrived
+  push_recent(edit @spans, Span { seconds: elapsed.float_seconds(), arrived, completed }, @window)
+  @stopwatch.measure(elapsed, completed, busy, was_backed_up: latest.counters.waiting > arrived)
   if @spans_to_settle == 0 { return :trusted }
 
   @spans_to_settle -= 1
@@ -133,36 +120,6 @@ pub fn Meter.new_arrivals(self, latest: Counters) -> Count {
   latest.arrived
 }
 
-fn Meter.add_span(edit self, span: Span, busy_workers: F64, waiting: Count) {
-  push_recent(edit @spans, span, @window)
-  @unfinished_seconds += busy_workers * span.seconds
-  if span.completed > 0 {
-    @add_batch(Batch {
-      busy_seconds: replace(edit @unfinished_seconds, 0.0),
-      completed: span.completed,
-      in_hand: @busy_at_baseline,
-      was_backed_up: waiting > span.arrived,
-    })
-  }
-}
-
-// A task time that's too short would let workers go that can't be replaced in time.
-fn Meter.add_batch(edit self, batch: Batch) {
-  @batches.push(batch)
-
-  var kept = 0, completed = 0.0
-  for each in reverse @batches {
-    // Tasks that ran between polls seem to have taken no time, so a backlog is timed by itself.
-    is_stale = kept >= @window or (batch.was_backed_up and not each.was_backed_up)
-    if is_stale and completed >= F64(each.in_hand) * tasks_for_each_in_hand { break }
-
-    kept += 1
-    completed += F64(each.completed)
-  }
-
-  @batches.remove_range(0, @batches.size - kept)
-}
-
 // Adds an item, and forgets the oldest if there are then more than `window`.
 pub fn push_recent<T>(edit items: List<T>, take item: T, window: Window) {
   items.push(item)
@@ -178,16 +135,6 @@ pub fn Meter.rates(self) -> Rates {
   Rates {
     arrivals: @spans.sum(span => F64(span.arrived)) / seconds,
     completions: @spans.sum(span => F64(span.completed)) / seconds,
-    task_time: @task_time(),
+    task_time: @stopwatch.task_time,
   }
-}
-
-// This counts only the time that workers were busy. Dividing by the whole pool would make idle
-// workers look slow, and so call for more of them.
-fn Meter.task_time(self) -> Duration {
-  busy_seconds = @batches.sum(batch => batch.busy_seconds) + @unfinished_seconds
-
-  // Until the first task is done, all the work so far stands for one.
-  completed = if @batches.is_empty() { 1.0 } else { @batches.sum(batch => F64(batch.completed)) }
-  Duration.from_float_seconds(busy_seconds / completed) else forever
 }

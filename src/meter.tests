@@ -36,10 +36,13 @@ test "tasks that were fetched ahead don't make tasks look slow either" {
 test "rates are averaged over the window, and the task time outlasts an idle spell" {
   var meter = steady()
   _ = meter.read(0, 1050, 960)
-  expect meter.rates() == Rates { arrivals: 2.5, completions: 3.0, task_time: 500ms }
+
+  // The two tasks that were in hand at the first reading weren't timed from their start.
+  task_time = 29.5s / 58
+  expect meter.rates() == Rates { arrivals: 2.5, completions: 3.0, task_time }
 
   for _ in 0..10 { _ = meter.read(0, 1050, 960) }
-  expect meter.rates() == Rates { arrivals: 0.0, completions: 0.0, task_time: 500ms }
+  expect meter.rates() == Rates { arrivals: 0.0, completions: 0.0, task_time }
 }
 
 test "a task that outlasts the window is timed in full" {
@@ -60,6 +63,8 @@ test "long tasks that finish at nearly the same time don't look quick" {
 
   // Tasks that really are quick soon take their place.
   _ = meter.read(8, 100, 88)
+  expect meter.rates().task_time == 1.575s
+  _ = meter.read(8, 200, 168)
   expect meter.rates().task_time == 1s
 }
 
@@ -68,7 +73,7 @@ test "tasks that ran between polls don't make a backlog look light" {
   for i in 0..=12 { _ = meter.read(0, i * 50, i * 50) }
   _ = meter.read(8, 1000, 610, waiting: 382)
   _ = meter.read(8, 1000, 690, waiting: 302)
-  expect meter.rates().task_time == 1s
+  expect meter.rates().task_time == 1.15s  // Eight of the eighty had already run for two seconds.
 }
 
 test "nothing is measured across a missing reading, which may hide a reset" {

@@ -41,6 +41,7 @@ type Run {
   most_late: Int = 0,  // how far any task went beyond its deadline
   timing: TaskTiming = :possible_at(0),
   was_missing: Bool = true,
+  lost_arrivals: Bool = false,      // a reset wiped out some that no poll had counted
   sizes: List<Int> = [],            // the pool's target after each poll
   task_times: List<Duration> = [],  // what was logged for each reading
   log: List<Text> = [],
@@ -78,6 +79,7 @@ fn Run.add(edit self, tasks: Int) {
 
 fn Run.reset_totals(edit self) {
   @counters = Counters { ..@counters, arrived: 0, completed: 0 }
+  if @was_missing { @lost_arrivals = true }
 }
 
 // Polls, and then lets the workers work until the next poll is due.
@@ -91,7 +93,9 @@ fn Run.poll(edit self, is_missing: Bool = false) {
   @log.push(report.decision(@queue, plan.assessments[0], plan.targets[0], @setup.slots))
   if plan.assessments[0].demand is some(demand) {
     @task_times.push(demand.rates.task_time)
-    @expect_overdue_tasks_to_count(plan.assessments[0].bid.current)
+    if not @lost_arrivals {
+      @expect_overdue_tasks_to_count(plan.assessments[0].bid.current)
+    }
   }
 
   for edit process in @processes {
@@ -101,7 +105,7 @@ fn Run.poll(edit self, is_missing: Bool = false) {
   for _ in 0..@setup.poll { @work() }
 }
 
-// Every decision in every test has to pass this.
+// Every decision in every test has to pass this, unless no count could tell new tasks from old.
 fn Run.expect_overdue_tasks_to_count(self, size_before: Int) {
   overdue = @shown.count(since => @now - since > @setup.allowed_wait())
   line = @log[@log.size - 1]
@@ -190,9 +194,13 @@ test "a batch is taken within its target wait, without filling every slot" {
 }
 
 test "a pool shrinks while tasks wait, if fewer workers would be on time" {
-  var run = Run.new(Setup {})
+  // The first task is a slow one, so too many workers are started.
+  var run = Run.new(Setup { task_time: 20 })
   run.add(300)
+  while run.counters.running == 0 { run.poll() }
+  run.setup.task_time = 10
   run.poll_until_all_are_taken()
+  expect run.largest_pool() > 20
   expect run.sizes.size >= 25 and run.sizes[12..].all(size => size <= 11)
 }
 
@@ -299,6 +307,22 @@ test "tasks are on time though they outlast the window, or ran unseen between po
       Setup { slots: 1000, minimum: 2, window: 10, target_wait: 20, warm_up: 3, task_time: 3 },
       [Traffic.stream(8, 35), :batch(144, 31), :gap(4), :batch(150, 6), :batch(171, 10)],
     ),
+    (
+      Setup { slots: 1000, poll: 3, window: 1, target_wait: 76, warm_up: 30, task_time: 2 },
+      [Traffic.gap(3), :batch(129, 4), :gap(10), :batch(178, 22), :gap(8)],
+    ),
+    (
+      Setup { slots: 1000, poll: 8, window: 9, target_wait: 11, warm_up: 24, task_time: 7 },
+      [Traffic.batch(62, 1), :batch(9, 1), :stream(8, 3), :gap(2), :batch(184, 3)],
+    ),
+    (
+      Setup { minimum: 1, poll: 2, window: 2, target_wait: 63, warm_up: 28, task_time: 2 },
+      [Traffic.batch(33, 16), :gap(8), :stream(1, 2), :gap(6), :stream(3, 3)],
+    ),
+    (
+      Setup { minimum: 1, poll: 9, window: 3, target_wait: 8, warm_up: 23, task_time: 7 },
+      [Traffic.batch(9, 9), :stream(6, 12), :gap(10), :gap(9), :gap(4)],
+    ),
   )
 
   var run = Run.new(setup)
@@ -379,7 +403,7 @@ test "once timed, steady tasks never seem a whole poll quicker than they are" (
   run.task_times.clear()
 
   run.play_all(day)
-  for time in run.task_times { expect time >= tick * (task_time - poll) }
+  for time in run.task_times { expect time > tick * (task_time - poll) }
 }
 
 test "tasks that really slow down, or hang, raise the task time and the pool" {
@@ -388,7 +412,7 @@ test "tasks that really slow down, or hang, raise the task time and the pool" {
   expect run.task_times.last() == 1s and run.sizes.last() == 6
 
   run.setup.task_time = each(50, 1_000_000)
-  run.play(:stream(5, 40))
+  for _ in 0..2 { run.play(:stream(5, 25)) }
   expect (run.task_times.last() else 0s) >= min(tick * run.setup.task_time, 20s)
   expect (run.sizes.last() else 0) >= 25
 }
