@@ -19,6 +19,7 @@ data Setup {
   target_wait: Int = 300,
   warm_up: Int = 10,
   task_time: Int = 10,
+  fetched: Int = 1,  // how many tasks the probe counts as running for each busy worker
 }
 
 data Process { id: WorkerId, free_at: Int, is_busy: Bool = false, is_leaving: Bool = false }
@@ -87,7 +88,8 @@ fn Run.poll(edit self, is_missing: Bool = false) {
   at = @start + tick * @now
   if not is_missing { @show() }
   @was_missing = is_missing
-  reading = if is_missing { none } else { some(Reading { counters: @counters, at }) }
+  counters = Counters { ..@counters, running: @counters.running * @setup.fetched }
+  reading = if is_missing { none } else { some(Reading { counters, at }) }
   plan = planner.decide(edit @trackers, edit @workers, [reading], at)
   @sizes.push(plan.targets[0])
   @log.push(report.decision(@queue, plan.assessments[0], plan.targets[0], @setup.slots))
@@ -385,6 +387,19 @@ test "steady tasks never seem more than two polls slower than they are, whatever
 ) {
   var run = Run.new(Setup { slots: 1000, minimum, poll, window, target_wait, warm_up, task_time })
   run.play_all(day)
+  expect run.longest_task_time() <= run.setup.longest_task_time()
+}
+
+test "tasks that were fetched ahead don't seem slower while new workers warm up" (
+  fetched: Few,
+  poll: Few,
+  window: Few,
+  warm_up: WarmUp,
+  task_time: Several,
+) {
+  var run = Run.new(Setup { fetched, poll, window, target_wait: 50, warm_up, task_time })
+  run.add(200)
+  run.poll_until_all_are_taken()
   expect run.longest_task_time() <= run.setup.longest_task_time()
 }
 
