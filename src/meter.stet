@@ -31,6 +31,9 @@ pub data Rates {
 // The time between two readings.
 data Span { seconds: F64, arrived: Count, completed: Count }
 
+// How many tasks one worker has in hand.
+type Fetched = Int where it >= 1
+
 // Only a measured span moves the windows on, so an outage never looks like a quiet spell.
 pub type Meter {
   window: Window,
@@ -39,6 +42,7 @@ pub type Meter {
   last_seen_at: MonotonicTime? = none,
   pub readonly spans_to_settle: Count = 0,
   spans: List<Span> = [],
+  most_fetched: Fetched = 1,
   stopwatch: Stopwatch,
 }
   claim if @baseline is some(reading) {
@@ -47,8 +51,9 @@ pub type Meter {
 
 pub fn Meter.new(window: Window) -> Meter { Meter { window, stopwatch: Stopwatch.new(window) } }
 
-// Takes in the result of one poll. `workers` is how many processes the queue has.
-pub fn Meter.observe(edit self, reading: Reading?, workers: Count) -> Trust {
+// Takes in the result of one poll. `workers` is how many processes the queue has, of which
+// `starting` are within their warm-up.
+pub fn Meter.observe(edit self, reading: Reading?, workers: Count, starting: Count = 0) -> Trust {
   claim if result is :trusted {
     carries_on(old @baseline, reading) and old @spans_to_settle == 0
   }
@@ -77,8 +82,16 @@ pub fn Meter.observe(edit self, reading: Reading?, workers: Count) -> Trust {
     return :reset
   }
 
-  // A worker may have fetched several tasks ahead, but is only busy once.
-  busy = min(latest.counters.running, workers)
+  // A worker may have fetched several tasks ahead, but is only busy once. A starting one may be
+  // ready early, but only counts if the others couldn't have all the tasks.
+  running = latest.counters.running
+  if workers > 0 {
+    @most_fetched = max(@most_fetched, running.ceil_div(workers))
+  }
+
+  ready = max(workers - starting, running.ceil_div(@most_fetched))
+  busy = min(min(running, workers), ready)
+
   completed = latest.counters.completed - seen.completed
   @baseline = latest
   if previous is none or elapsed <= 0s {

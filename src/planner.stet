@@ -116,7 +116,8 @@ fn Tracker.assess(
     @backlog.observe(latest.counters.waiting, @meter.new_arrivals(latest.counters), latest.at)
   }
 
-  trust = @meter.observe(reading, pool.processes())
+  starting = pool.active.count(worker => now - worker.started < @timing.warm_up)
+  trust = @meter.observe(reading, pool.processes(), starting)
   demand = reading.map(latest => @demand(latest, pool, now))
   need = demand?.sizing.need else 0
   if trust is :trusted { meter.push_recent(edit @recent_needs, need, @window) }
