@@ -120,6 +120,24 @@ test "a queue that's swamped later takes its share from the first" {
   expect world.sizes() == [4, 6, 1]
 }
 
+test "a batch leaves a busy queue its workers, if there are enough for both" {
+  var world = World.new(30, [0, 1])
+  world.brokers[0].arrivals = 20
+  world.brokers[1].arrivals = 1
+  world.run(2m)
+  world.brokers[1].arrivals = 0
+  world.run(10m)
+
+  world.brokers[1].counters.waiting += 140
+  world.brokers[1].counters.arrived += 140
+  for _ in 0..6 {
+    world.run(5s)
+    expect world.sizes()[0] == 21
+  }
+
+  expect world.brokers[1].counters.waiting == 0
+}
+
 test "spare workers make way at once for a queue that needs their slots" {
   var world = World.new(10, [0, 0])
   world.brokers[0].counters.waiting = 300

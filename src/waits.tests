@@ -44,6 +44,7 @@ type Run {
   was_missing: Bool = true,
   lost_arrivals: Bool = false,      // a reset wiped out some that no poll had counted
   sizes: List<Int> = [],            // the pool's target after each poll
+  most_at_once: Int = 0,            // processes, even if they're departing
   task_times: List<Duration> = [],  // what was logged for each reading
   log: List<Text> = [],
 }
@@ -134,6 +135,7 @@ fn Run.work(edit self) {
     @processes.push(Process { id, free_at: @now + @setup.warm_up })
   }
 
+  @most_at_once = max(@most_at_once, @processes.size)
   for was in replace(edit @processes, []) {
     var process = was
     if process.is_busy and process.free_at <= @now {
@@ -187,12 +189,11 @@ fn Run.longest_task_time(self) -> Duration { @task_times.max() else 0s }
 
 test "a batch is taken within its target wait, without filling every slot" {
   var run = Run.new(Setup { window: each(4, 12) })
+  for _ in 0..each(0, 1, 20) { run.poll() }
   run.add(300)
   run.poll_until_all_are_taken()
   expect run.longest_wait <= run.setup.longest_allowed()
-
-  // Tasks seem slower than they are while a pool is growing, so it overshoots for a while.
-  expect run.largest_pool() <= 30
+  expect run.largest_pool() <= 16 and run.most_at_once <= 16
 }
 
 test "a pool shrinks while tasks wait, if fewer workers would be on time" {
@@ -225,6 +226,16 @@ test "a batch's tasks don't seem slower as its pool grows" {
   expect 3s <= run_slow_batch(each(Past.all)).longest_task_time() <= 4s
 }
 
+test "a batch isn't expected to come again, and takes about the workers that it needs" {
+  run = run_slow_batch(each(Past.all))
+  expect run.largest_pool() <= 16 and run.most_at_once <= 16
+  expect run.longest_wait <= run.setup.allowed_wait()
+  for line in run.log {
+    expect line.contains("+ 0 due in") or not line.contains("due in")
+    expect not line.contains("SHORT")
+  }
+}
+
 // A small, quick queue, where each batch is a poll's number and the tasks that it first shows.
 table Case    | setup: Setup                              | batches: List<(Int, Int)> | missing: Int? | has_room: Bool {
   cold        | quick                                     | [(1, 80)]                 | none          | true
@@ -237,20 +248,43 @@ table Case    | setup: Setup                              | batches: List<(Int, 
 
 const quick = Setup { slots: 18, poll: 2, window: 2, target_wait: 30, warm_up: 0, task_time: 4 }
 
-test "tasks are on time unless the slots or the maximum run out, and then the log says so" {
-  case = each(Case.all)
-  var run = Run.new(case.setup)
+fn run_batches(setup: Setup, batches: [(Int, Int)], missing: Int?) -> Run {
+  var run = Run.new(setup)
   for number in 1..=60 {
-    for (at, tasks) in case.batches {
+    for (at, tasks) in batches {
       if at == number { run.add(tasks) }
     }
 
-    run.poll(is_missing: case.missing == number)
+    run.poll(is_missing: missing == number)
   }
 
   expect run.counters.waiting == 0
+  run
+}
+
+test "tasks are on time unless the slots or the maximum run out, and then the log says so" {
+  case = each(Case.all)
+  run = run_batches(case.setup, case.batches, case.missing)
   expect (run.longest_wait <= case.setup.longest_allowed()) == case.has_room
   expect case.has_room or run.log.any(line => line.contains("SHORT"))
+}
+
+// About seven workers would do for each of these.
+table Load    | setup: Setup                              | batches: List<(Int, Int)>           | missing: Int? {
+  first_poll  | roomy                                     | [(1, 42)]                           | none
+  second_poll | roomy                                     | [(2, 42)]                           | none
+  timed       | Setup { ..roomy, warm_up: 4, minimum: 1 } | [(1, 1), (9, 40)]                   | none
+  gap         | roomy                                     | [(1, 42)]                           | 9
+  two_batches | roomy                                     | [(3, 24), (9, 24)]                  | none
+  stream      | roomy                                     | List.filled_by(18, i => (i + 1, 2)) | none
+}
+
+const roomy = Setup { poll: 2, target_wait: 40, warm_up: 0, task_time: 6 }
+
+test "tasks are on time with most of the slots left free" {
+  load = each(Load.all)
+  run = run_batches(load.setup, load.batches, load.missing)
+  expect run.longest_wait <= load.setup.longest_allowed() and run.most_at_once <= 16
 }
 
 type Few = Int where 1 <= it <= 10
