@@ -1,4 +1,5 @@
-import ./meter { Counters, Rates }
+import ./config { Config }
+import ./meter { Counters, Rates, Reading }
 import ./shares { Bid }
 
 const mail = Queue {
@@ -122,4 +123,46 @@ test "the slots are counted by what their workers are doing" {
   _ = workers.retarget([4])
   expect slot_use(workers, [mail], start + 10s)
     == "slots: 2 starting + 1 working + 1 departing = 4 of 4 | 1 yet to start"
+}
+
+// Tasks arrive at a steady rate from one poll to the next.
+data Spell { per_second: u8, seconds: Few = 1 }
+type Few = Int where 1 <= it <= 6
+
+// Returns the last decision. No task is ever seen waiting, and the target wait is 32s.
+fn line_after(spells: [Spell], window: Few) -> Text {
+  queue = Queue { ..mail, target_wait: 32s }
+  var trackers = planner.trackers_for(Config { slots: 8, window, queues: [queue] })
+  var workers = Fleet.new(8, [1]), at = Clock.monotonic(), arrived = 0, last = ""
+  for spell in [Spell { per_second: 0 }] + spells {
+    at += 1s * spell.seconds
+    arrived += spell.per_second * spell.seconds
+    counters = Counters { waiting: 0, running: 0, arrived, completed: 0 }
+    plan = planner.decide(edit trackers, edit workers, [Reading { counters, at }], at)
+    last = decision(queue, plan.assessments[0], plan.targets[0], slots: 8)
+  }
+
+  last
+}
+
+test "tasks are due as if no poll's rate were above the second highest, and the log adds up" (
+  first: Spell,
+  rest: List<Spell>,
+  window: Few,
+) {
+  spells = [first] + rest
+  recent = spells.last_items(window)
+  highest_first = recent.map(spell => Int(spell.per_second)).sorted().reversed()
+  limit = if window == 1 { highest_first[0] } else { highest_first.get(1) else 0 }
+  seconds = recent.sum(spell => spell.seconds)
+  arrived = recent.sum(spell => spell.per_second * spell.seconds)
+  counted = recent.sum(spell => min(Int(spell.per_second), limit) * spell.seconds)
+
+  var expected = "in {per_second(F64(arrived) / F64(seconds))}, out 0/s | "
+  if counted != arrived {
+    expected += "forecast {per_second(F64(counted) / F64(seconds))} | "
+  }
+
+  expected += "0 waiting + 0 running + {(counted * 32).ceil_div(seconds)} due in 32s"
+  expect line_after(spells, window).contains(expected)
 }
