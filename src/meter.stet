@@ -24,12 +24,18 @@ pub type Window = Int where it >= 1
 
 pub data Rates {
   arrivals: F64,        // per second
+  forecast: F64,        // the arrivals to expect from now on, per second
   completions: F64,     // per second
   task_time: Duration,  // how long a task keeps a worker busy, or 0s until that's been seen
 }
 
 // The time between two readings.
-data Span { seconds: F64, arrived: Count, completed: Count }
+data Span { elapsed: Duration, arrived: Count, completed: Count }
+
+// How many tasks would arrive in `time`, at this span's rate.
+fn Span.arrivals_in(self, time: Duration) -> F64 {
+  F64(@arrived) * F64(time.micros()) / F64(@elapsed.micros())
+}
 
 // How many tasks one worker has in hand.
 type Fetched = Int where it >= 1
@@ -100,7 +106,7 @@ pub fn Meter.observe(edit self, reading: Reading?, workers: Count, starting: Cou
   }
 
   arrived = latest.counters.arrived - seen.arrived
-  push_recent(edit @spans, Span { seconds: elapsed.float_seconds(), arrived, completed }, @window)
+  push_recent(edit @spans, Span { elapsed, arrived, completed }, @window)
   @stopwatch.measure(elapsed, completed, busy, was_backed_up: latest.counters.waiting > arrived)
   if @spans_to_settle == 0 { return :trusted }
 
@@ -141,13 +147,25 @@ pub fn push_recent<T>(edit items: List<T>, take item: T, window: Window) {
 
 pub fn Meter.rates(self) -> Rates {
   if @spans.is_empty() {
-    return Rates { arrivals: 0.0, completions: 0.0, task_time: 0s }
+    return Rates { arrivals: 0.0, forecast: 0.0, completions: 0.0, task_time: 0s }
   }
 
-  seconds = @spans.sum(span => span.seconds)
+  seconds = @spans.sum(span => span.elapsed.float_seconds())
   Rates {
     arrivals: @spans.sum(span => F64(span.arrived)) / seconds,
+    forecast: @repeatable_arrivals() / seconds,
     completions: @spans.sum(span => F64(span.completed)) / seconds,
     task_time: @stopwatch.task_time,
   }
+}
+
+// The window's arrivals, with its busiest span counted at the rate of the next busiest, since that
+// one may have been a batch that won't come again.
+fn Meter.repeatable_arrivals(self) -> F64 {
+  if @window == 1 { return @spans.sum(span => F64(span.arrived)) }
+
+  var others = @spans.sorted_by(span => span.arrivals_in(1s))
+  busiest = others.pop() else return 0.0
+  next = others.last() else return 0.0
+  others.sum(span => F64(span.arrived)) + next.arrivals_in(busiest.elapsed)
 }

@@ -20,7 +20,7 @@ fn steady() -> Meter {
   meter
 }
 
-const steady_rates = Rates { arrivals: 5.0, completions: 4.0, task_time: 500ms }
+const steady_rates = Rates { arrivals: 5.0, forecast: 0.0, completions: 4.0, task_time: 500ms }
 
 test "rates come from the counters' growth, and idle workers don't make tasks look slow" {
   expect steady().rates() == steady_rates
@@ -39,10 +39,25 @@ test "rates are averaged over the window, and the task time outlasts an idle spe
 
   // The two tasks that were in hand at the first reading weren't timed from their start.
   task_time = 29.5s / 58
-  expect meter.rates() == Rates { arrivals: 2.5, completions: 3.0, task_time }
+  expect meter.rates() == Rates { arrivals: 2.5, forecast: 0.0, completions: 3.0, task_time }
 
   for _ in 0..10 { _ = meter.read(0, 1050, 960) }
-  expect meter.rates() == Rates { arrivals: 0.0, completions: 0.0, task_time }
+  expect meter.rates() == Rates { arrivals: 0.0, forecast: 0.0, completions: 0.0, task_time }
+}
+
+fn forecast_for_each_poll(arrivals: [Count], window: Window) -> F64 {
+  var meter = Meter.new(window)
+  for polls in 0..=arrivals.size { _ = meter.read(0, arrivals[..polls].sum(), 0) }
+  meter.rates().forecast * 10.0
+}
+
+test "the busiest poll counts at the rate of the next busiest" {
+  expect forecast_for_each_poll([0, 0, 0, 100], window: 4) == 0.0
+  expect forecast_for_each_poll([2, 2, 10, 10], window: 4) == 6.0
+  expect forecast_for_each_poll([5, 100, 5], window: 4) == 5.0
+  expect forecast_for_each_poll([100, 0, 0, 0, 100], window: 4) == 0.0
+  expect forecast_for_each_poll([100], window: 4) == 0.0
+  expect forecast_for_each_poll([0, 100], window: 1) == 100.0
 }
 
 test "a task that outlasts the window is timed in full" {
@@ -95,7 +110,7 @@ test "a passing reading of zeros isn't followed by a flood" {
   expect meter.read(0, 0, 0) == :reset
   expect meter.read(2, 1150, 1020) == :no_baseline
   expect meter.read(2, 1200, 1060) == :settling
-  expect meter.rates() == steady_rates
+  expect meter.rates() == Rates { ..steady_rates, forecast: 5.0 }
 }
 
 test "a reset is noticed across a gap, and trust returns after a whole window" {
@@ -120,6 +135,7 @@ test "any counters give finite rates" (readings: List<(Count, Count, Count)>) {
     _ = meter.read(running, arrived, completed)
     rates = meter.rates()
     expect 0.0 <= rates.arrivals < F64.infinity() and 0.0 <= rates.completions < F64.infinity()
+    expect 0.0 <= rates.forecast < F64.infinity()
     expect 0s <= rates.task_time < forever
   }
 }

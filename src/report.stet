@@ -46,8 +46,10 @@ fn shortfall(queue: Queue, need: Int, target: Slots, slots: Slots) -> Text {
 fn arithmetic(demand: Demand) -> List<Text> {
   Demand { counters, rates, sizing: steps, .. } = demand
   arrivals = per_second(rates.arrivals)
+  forecast = per_second(rates.forecast)
   noun = if steps.tasks == 1 { "task" } else { "tasks" }
   var parts: List<Text> = ["in {arrivals}, out {per_second(rates.completions)}"]
+  if forecast != arrivals { parts.push("forecast {forecast}") }
   if steps.deadline is some(deadline) {
     parts.push(time_left(deadline, counters.waiting, steps.horizon))
     parts.push("{deadline.waiting} waiting + {counters.running} running = {steps.tasks} {noun}")

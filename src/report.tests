@@ -17,7 +17,7 @@ fn line(
   waiting: Int,
   target: Slots,
   trust: Trust = :trusted,
-  rates: Rates = Rates { arrivals: 0.0, completions: 0.0, task_time: 500ms },
+  rates: Rates = Rates { arrivals: 0.0, forecast: 0.0, completions: 0.0, task_time: 500ms },
   deadlines: [Deadline] = [],
   overdue: Int = 0,
 ) -> Text {
@@ -38,7 +38,12 @@ fn line(
 }
 
 test "a decision shows every step of its arithmetic" {
-  expect line(120, 6, rates: Rates { arrivals: 5.0, completions: 3.75, task_time: 500ms })
+  expect line(120, 6, rates: Rates {
+    arrivals: 5.0,
+    forecast: 5.0,
+    completions: 3.75,
+    task_time: 500ms,
+  })
       .split_text(" | ")
       .list()
     == [
@@ -66,6 +71,14 @@ test "the arithmetic shows the time left that it used" {
     ]
 }
 
+test "a forecast that differs is shown, whichever tasks set the need" {
+  rates = Rates { arrivals: 5.0, forecast: 0.5, completions: 3.75, task_time: 500ms }
+  expect line(120, 3, rates: rates)
+    .contains("| in 5/s, out 3.75/s | forecast 0.5/s | 120 waiting + 0 running + 15 due in 30s")
+  expect line(120, 5, rates: rates, deadlines: [Deadline { waiting: 90, time_left: 15s }])
+    .contains("| in 5/s, out 3.75/s | forecast 0.5/s | 15s left for")
+}
+
 test "a pool that's behind shows the time in which it will catch up" {
   expect line(20, 3, deadlines: [Deadline { waiting: 20, time_left: 2s }])
       .split_text(" | ")
@@ -80,10 +93,19 @@ test "a pool that's behind shows the time in which it will catch up" {
 }
 
 test "times are rounded to the millisecond, unless they're very short" {
-  expect line(1, 1, rates: Rates { arrivals: 0.0, completions: 0.0, task_time: 1_502_660us })
-    .contains("= 1 task | 1 x 1.503s = 1.503s of work")
-  expect line(1001, 1, rates: Rates { arrivals: 0.0, completions: 0.0, task_time: 250us })
-    .contains("= 1001 tasks | 1001 x 0.25ms = 250ms of work")
+  expect line(1, 1, rates: Rates {
+    arrivals: 0.0,
+    forecast: 0.0,
+    completions: 0.0,
+    task_time: 1_502_660us,
+  }).contains("= 1 task | 1 x 1.503s = 1.503s of work")
+
+  expect line(1001, 1, rates: Rates {
+    arrivals: 0.0,
+    forecast: 0.0,
+    completions: 0.0,
+    task_time: 250us,
+  }).contains("= 1001 tasks | 1001 x 0.25ms = 250ms of work")
 }
 
 test "a shortfall is given with its cause" {
@@ -108,9 +130,9 @@ test "a pool that's larger than its need says why" {
 }
 
 test "a need that doesn't follow from the work says why" {
-  expect line(50, 1, rates: Rates { arrivals: 0.0, completions: 0.0, task_time: 0s })
+  expect line(50, 1, rates: Rates { arrivals: 0.0, forecast: 0.0, completions: 0.0, task_time: 0s })
     .ends_with("= 50 tasks | no task timed yet, so one worker")
-  expect line(2, 2, rates: Rates { arrivals: 0.0, completions: 0.0, task_time: 1h })
+  expect line(2, 2, rates: Rates { arrivals: 0.0, forecast: 0.0, completions: 0.0, task_time: 1h })
     .ends_with("covers it | but one worker for each task is enough")
 }
 

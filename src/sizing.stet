@@ -48,7 +48,7 @@ pub fn size(
 
   // These estimates saturate, at more than any number of slots could get through.
   horizon = timing.allowed_wait()
-  expected = (rates.arrivals * horizon.float_seconds()).ceil().to_int_clamped(low: 0)
+  expected = (rates.forecast * horizon.float_seconds()).ceil().to_int_clamped(low: 0)
   tasks = counters.waiting.saturating_add(counters.running).saturating_add(expected)
   var greatest = Sizing { ..to_clear(tasks, horizon, rates.task_time, timing, ages), expected }
 

@@ -7,7 +7,7 @@ fn need(
   deadlines: [Deadline] = [],
 ) -> Int {
   counters = Counters { waiting, running: 0, arrived: 0, completed: 0 }
-  rates = Rates { arrivals, completions: 0.0, task_time }
+  rates = Rates { arrivals, forecast: arrivals, completions: 0.0, task_time }
   size(
     counters,
     deadlines,
