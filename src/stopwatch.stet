@@ -40,6 +40,8 @@ pub fn Stopwatch.measure(
   busy: Count,
   was_backed_up: Bool,
 ) {
+  claim if completed == 0 { @task_time >= old @task_time }
+
   busy_before = @busy()
   var finished = @carry_on(elapsed, completed, busy)
   ended = busy_before - @busy()
@@ -54,8 +56,7 @@ pub fn Stopwatch.measure(
   if unseen > 0 { finished.push(Group { tasks: unseen, time: part * 2 }) }
   if begun > 0 { @in_hand.push(Group { tasks: begun, time: part }) }
 
-  // If a change in the pool left the time to be assumed, these tasks mustn't outweigh measured
-  // ones.
+  // If the pool changed size and the usual time was only assumed, there's nothing to learn here.
   if was_backed_up and begun != ended and part == usual { finished.clear() }
 
   timed = finished.filter(group => not group.missed_start)
@@ -98,6 +99,8 @@ fn Stopwatch.carry_on(edit self, elapsed: Elapsed, completed: Count, busy: Count
 }
 
 fn remove_oldest(edit groups: List<Group>, most: Count) -> List<Group> {
+  claim if most == 0 { result.is_empty() }
+
   var removed = List<Group>(), left = most
   for edit group in groups {
     if left == 0 { break }
@@ -115,11 +118,12 @@ fn remove_oldest(edit groups: List<Group>, most: Count) -> List<Group> {
 // Shares out the time of the workers that changed tasks between two polls. A task that `ended` or
 // has `begun` gets one part, and one that did both `unseen` gets two.
 fn part_of(elapsed: Elapsed, ended: Count, begun: Count, unseen: Count, usual: Elapsed) -> Elapsed {
+  claim result.micros() * 2 <= elapsed.micros()
+
   seen = i128(ended) + begun
   if seen == 0 { return 0s }
 
-  // Workers that have joined in may have only just begun, so their tasks take no time from the
-  // rest.
+  // Workers that joined in may have only just begun, so their tasks take no time from the rest.
   parts = max(seen, i128(ended) + min(ended, begun) + i128(unseen) * 2)
 
   // A worker that's busy at only one of the polls counts for half of the time. But it may have
@@ -151,8 +155,18 @@ fn Stopwatch.add_batch(edit self, take batch: Batch) {
 // A task that's only partly timed may take any longer, so it counts only if it's already above the
 // average. The longest of those come first.
 fn average(timed: [Group], partly_timed: [Group]) -> Elapsed {
+  // However many tasks there are, they never seem slower than the slowest one.
+  claim every limit: Elapsed {
+    if (timed + partly_timed).all(group => group.time <= limit) { result <= limit }
+  }
+
   var micros: i128 = 0, tasks: i128 = 0
+  spec var longest = 0
   for i, group in timed + partly_timed {
+    invariant 0 <= tasks and 0 <= longest and 0 <= micros <= longest * tasks
+    invariant longest == 0 or (timed + partly_timed).any(each => each.time.micros() == longest)
+
+    spec longest = max(longest, group.time.micros())
     time = i128(group.time.micros())
     if i < timed.size or time * tasks >= micros {
       micros += time * group.tasks
