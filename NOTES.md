@@ -1,11 +1,7 @@
 # Notes
 
 ## Open questions
-- **How fast should a queue catch up, once it's too late to be on time?** It needs the workers that
-  would clear its late tasks in one warm-up and one poll, but no more than one for each task.
-- **Who has a better right to the workers of a queue with overdue tasks?** Only a queue that needs
-  them, by the usual division. Overdue tasks give no priority. The workers count as needed, up to one
-  for each task that's late or running, and any others as spare.
+None.
 
 ## Rules that must always hold
 1. Starting, working and departing workers together never exceed the slot limit.
@@ -18,6 +14,7 @@
 6. Every decision is logged with its arithmetic, the time left that it used, any shortfall and any
    overdue tasks.
 7. While tasks are overdue, their pool gives up workers only to a queue with a better right to them.
+8. Growing a pool never makes steady tasks seem more than two polls slower than they are.
 
 ## Other rules
 - A pool is held at a queue's first reading, at a missing one and the next, and from a reset until a
@@ -28,10 +25,18 @@
 - Without an `epoch`, totals that reset and pass their old values between two polls look like a lull.
 - Queues have no priorities, and an odd slot goes to the one that's listed first. With more busy
   queues than slots, only a minimum guarantees a queue a worker.
+- A queue that's too late to be on time needs the workers that would clear its late tasks in one warm-up
+  and one poll, but no more than one for each task.
+- Overdue tasks give no priority over other queues. Their pool's workers count as needed, up to one for
+  each task that's late or running, and any others as spare.
 - A config whose minimums add up to more than the slots is refused.
 - Tasks that raise `waiting` but not `arrived`, as retries may, count as new.
 - The task time is measured over more than the window if few tasks finished in it, and leaves out
   quieter polls once a backlog has been timed.
+- A task that's running all through missing readings is timed through them. One whose start was missed,
+  before the first reading, in a gap or at a reset, can raise the task time but not lower it.
+- A task that stops running without being completed is left out of the task time.
+- A forecast that's the same as `in` to three decimal places isn't shown.
 - Until one of its tasks has been seen running, a queue with work needs one worker.
 - If the warm-up is as long as the target wait, or longer, the wait is counted from the warm-up's end.
   A task is then overdue only after both.

@@ -58,8 +58,26 @@ and one task's time. A probe only gives counts, so there are limits to that:
 - A queue has one worker until a task has been timed, and new workers then have to warm up. Tasks that
   no poll sees running can't be timed. If the warm-up is as long as the target wait, it's added to it.
 
-Tasks seem slower than they are while a pool grows, so it overshoots at first. It shrinks again once
-fewer workers would have been on time for a whole window.
+A pool shrinks once fewer workers would have been on time for a whole window.
+
+## The estimates
+**The task time** is the average of recent tasks, each timed from its start to its end. One that's
+still running counts once it has taken longer than that, so tasks that slow down or hang raise it.
+When tasks all take the same time, it's never more than two polls above that, however fast the pool
+grows, and before the first task finishes.
+- For tasks that take about a poll or less, even part of a poll is a large error. Their pool can still
+  overshoot, if its first workers begin just before a poll. A shorter `poll_seconds` helps.
+- If workers fetch tasks ahead, and the probe counts those as `running`, idle workers can look busy and
+  tasks slower. Count them as `waiting` if you can.
+
+**The tasks that are due** come from the window's arrivals. No poll can tell a batch from the start of a
+rush, so the poll with the highest arrival rate counts at the second highest rate. Arrivals of 0, 0, 0,
+100 forecast nothing, and 2, 2, 10, 10 forecast 6 a poll. With only one poll measured, nothing is due,
+unless `window_polls` is 1, when that poll counts in full.
+
+The limit of that rule is that it discounts exactly one poll. A real rush isn't forecast until its
+second poll, though the tasks that it has brought count at once. And two batches within a window, or
+one that's added across two polls, are forecast as if they would go on.
 
 ## The log
 Decisions go to standard output, and what workers print goes to standard error. Each poll gives a
@@ -70,8 +88,9 @@ timestamped line for each queue, which is broken up here, and one for the slots.
       | 2 working x 30s + 24s from 1 starting + 3 new x 20s = 144s covers it
     slots: 3 starting + 4 working + 1 departing = 8 of 8 | 1 yet to start
 
-The 500ms is the time that workers were busy, divided by the tasks that they completed. A new worker
-only counts for the 20s that's left after its warm-up.
+The 500ms is the task time. A new worker only counts for the 20s that's left after its warm-up. `in` and
+`out` are the measured rates. If the forecast differs from `in`, it follows them, and gives the tasks
+that are due, as in `in 25/s, out 3.75/s | forecast 5/s | 118 waiting + 2 running + 150 due in 30s`.
 
 That sum is for the whole queue and what's due to arrive. If tasks that have already waited call for as
 many workers or more, the line has their sum instead, with the time that they have left.
@@ -101,7 +120,8 @@ These are about the scaler's ledger of workers, and the decisions that it makes.
   after a worker ended unasked.
 - At a poll where a queue's reading is missing, or shows a reset, its target doesn't fall and none of
   its workers is picked to leave. No other pool loses a slot that it would have kept, whatever that
-  queue really wanted. No rate is measured across the gap or the reset.
+  queue really wanted. No rate is measured across the gap or the reset, and the task time stays as it
+  was at that poll.
 - No slot is left unassigned while a queue asks for more. When every reading is trusted, the slots are
   divided in the order given above.
 - Given the estimated work, and what each worker can do in time, the need is the smallest pool that
@@ -112,12 +132,16 @@ These are about the scaler's ledger of workers, and the decisions that it makes.
   left, it may be enough for that longer time instead, and is then no less than the present pool.
 - A pool that's found to have overdue tasks asks for all its workers, and shrinks only if every slot
   is assigned.
+- Given how long each task was timed at, their average is never above the longest, however many there
+  are. The task time never falls at a poll that finds nothing completed.
 
 ## What's only tested
 - That tasks really are taken in time, or else the log shows a shortfall. Also working out each task's
   time left, and which are overdue. src/waits.tests follows every task through generated traffic.
-- The estimates: the rates, the work, and the allowance for warm-up. Also that a gap or a reset doesn't
-  shrink a pool at a later poll. The tests run the pools against simulated queues.
+- Timing each task, and so that steady tasks never seem more than two polls slower than they are.
+- The other estimates: the rates, the forecast, the work, and the allowance for warm-up. Also that a
+  batch takes about the workers that it needs, and that a gap or a reset doesn't shrink a pool at a
+  later poll. The tests run the pools against simulated queues.
 - That real processes follow the ledger, and get to finish their tasks. Also the probes, the lock, the
   signals and the log. src/main.tests uses fakes and injected faults, and test/ uses real processes.
 
