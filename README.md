@@ -118,6 +118,8 @@ These are about the scaler's ledger of workers, and the decisions that it makes.
 - No pool's target is below its minimum, and a slot is always free for each worker that a minimum
   lacks. No extra worker is admitted ahead of one, unless that pool is waiting for the next poll
   after a worker ended unasked.
+- The workers that are passed on to be asked to leave, at a poll or when the scaler stops, are all
+  those that it has just marked as departing, and no others. At a poll, they're their pool's newest.
 - At a poll where a queue's reading is missing, or shows a reset, its target doesn't fall and none of
   its workers is picked to leave. No other pool loses a slot that it would have kept, whatever that
   queue really wanted. No rate is measured across the gap or the reset, and the task time stays as it

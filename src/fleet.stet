@@ -98,6 +98,7 @@ pub fn Fleet.retarget(edit self, targets: [Slots]) -> List<WorkerId> {
   proved require every i, pool in @pools { pool.minimum <= targets[i] }
   claim @slots == old @slots and @pools.size == old @pools.size
   claim every i, was in old @pools { is_resized(was, targets[i], @pools[i]) }
+  claim lists_those_who_left(result, old @pools, @pools)
   claim every id in result {
     id.pool < targets.size and targets[id.pool] < (old @pools)[id.pool].active.size
   }
@@ -106,6 +107,18 @@ pub fn Fleet.retarget(edit self, targets: [Slots]) -> List<WorkerId> {
   for i, pool in @pools {
     for worker in pool.surplus(targets[i]) {
       surplus.push(WorkerId { pool: i, serial: worker.serial })
+    }
+  }
+
+  prove every i, pool in @pools {
+    every at in targets[i]..pool.active.size {
+      surplus.has(WorkerId { pool: i, serial: pool.active[at].serial })
+    }
+  }
+
+  prove every id in surplus {
+    id.pool < @pools.size and any at in targets[id.pool]..@pools[id.pool].active.size {
+      @pools[id.pool].active[at].serial == id.serial
     }
   }
 
@@ -132,14 +145,34 @@ pub spec fn is_resized(was: Pool, target: Int, now: Pool) -> Bool {
     and now.minimum == was.minimum
     and not now.is_paused
     and now.active.size == min(was.active.size, target)
-    and now.active.size + now.departing.size == was.active.size + was.departing.size
-    and if target >= was.active.size { now.active == was.active and now.departing == was.departing }
+    and now.active == was.active[..now.active.size]
+    and now.departing == was.departing + was.active[now.active.size..]
+}
+
+// Whether `ids` has each worker that became departing, and no other. One that was left out would
+// never be asked to leave, and would hold its slot for good.
+pub spec fn lists_those_who_left(ids: [WorkerId], was: [Pool], now: [Pool]) -> Bool {
+  was.size == now.size
+    and (every i in 0..now.size {
+      every at in was[i].departing.size..now[i].departing.size {
+        ids.has(WorkerId { pool: i, serial: now[i].departing[at].serial })
+      }
+    })
+    and every id in ids {
+      id.pool < now.size and any at in was[id.pool].departing.size..now[id.pool].departing.size {
+        now[id.pool].departing[at].serial == id.serial
+      }
+    }
 }
 
 // Asks every worker to leave, for good.
 pub fn Fleet.disband(edit self) -> List<WorkerId> {
   claim @slots == old @slots and @pools.size == old @pools.size
-  claim every pool in @pools { pool.target == 0 }
+  claim every i, was in old @pools {
+    @pools[i].target == 0 and @pools[i].departing == was.departing + was.active
+  }
+
+  claim lists_those_who_left(result, old @pools, @pools)
 
   var everyone = List<WorkerId>()
   for i, pool in @pools {

@@ -57,6 +57,7 @@ pub fn decide(
   claim result.assessments.size == trackers.size and result.targets.size == trackers.size
   claim every i, pool in workers.pools { pool.target == result.targets[i] }
   claim result.targets == shares.divide(result.assessments.map(each => each.bid), workers.slots)
+  claim fleet.lists_those_who_left(result.surplus, old workers.pools, workers.pools)
 
   claim every i, was in old workers.pools {
     result.assessments[i].bid.current == was.target

@@ -47,6 +47,12 @@ fn Supervisor.scale(edit self, next_poll: concurrent fn() -> tasks.Next<Poll>) {
 }
 
 fn Supervisor.decide(edit self, poll: Poll) {
+  // The workers that the ledger marks as departing are the ones that are dismissed.
+  claim after planner.decide returned plan { Processes.dismiss(ids: plan.surplus) called }
+  claim before Processes.dismiss(_, ids) {
+    last planner.decide returned plan and plan.surplus == ids
+  }
+
   plan = planner.decide(edit @trackers, edit @workers, poll, Clock.monotonic())
   for i, each in @settings.queues {
     log(report.decision(each, plan.assessments[i], plan.targets[i], @settings.slots))
@@ -56,6 +62,9 @@ fn Supervisor.decide(edit self, poll: Poll) {
 }
 
 fn Supervisor.drain(edit self) {
+  claim Fleet.disband called
+  claim after Fleet.disband returned ids { Processes.dismiss(ids: ids) called }
+
   log("stopping: every worker may finish its current task")
   @running.dismiss(@workers.disband())
   while not @running.is_empty() {
