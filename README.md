@@ -115,9 +115,10 @@ for it. A bad config exits with 2.
 ## What's proved
 These are about the scaler's ledger of workers, and the decisions that it makes.
 - Starting, working and departing workers together never exceed the slots.
-- No pool's target is below its minimum, and a slot is always free for each worker that a minimum
-  lacks. No extra worker is admitted ahead of one, unless that pool is waiting for the next poll
-  after a worker ended unasked.
+- No pool's target is above its queue's `max`, nor below its `min` until the scaler stops. Starting
+  and working processes keep within the target, though departing ones may add to it.
+- A slot is always free for each worker that a minimum lacks. No extra worker is admitted ahead of
+  one, unless that pool is waiting for the next poll after a worker ended unasked.
 - The workers that are passed on to be asked to leave, at a poll or when the scaler stops, are all
   those that it has just marked as departing, and no others. At a poll, they're their pool's newest.
 - At a poll where a queue's reading is missing, or shows a reset, its target doesn't fall and none of

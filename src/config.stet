@@ -43,6 +43,10 @@ pub fn Queue.timing(self, poll_interval: Period) -> Timing {
   Timing { target_wait: @target_wait, warm_up: @warm_up, poll_interval }
 }
 
+pub spec fn Queue.allows(self, workers: Int) -> Bool {
+  if @maximum is some(most) { workers <= most } else { true }
+}
+
 pub type Name = Text
   where not it.is_blank() and it.chars.all(c => not c.is_unsafe_to_print()),
     "must be one line of printable text"

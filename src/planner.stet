@@ -22,7 +22,7 @@ pub data Plan { assessments: List<Assessment>, targets: List<Slots>, surplus: Li
 
 // What's remembered of one queue from poll to poll.
 pub type Tracker {
-  queue: Queue,
+  pub readonly queue: Queue,
   timing: Timing,
   window: Window,
   pub readonly meter: Meter,
@@ -31,6 +31,9 @@ pub type Tracker {
 }
 
 pub fn trackers_for(settings: Config) -> List<Tracker> {
+  claim result.size == settings.queues.size
+  claim every i, tracker in result { tracker.queue == settings.queues[i] }
+
   window = settings.window
   settings.queues.map(queue => {
     timing = queue.timing(settings.poll_interval)
@@ -62,6 +65,12 @@ pub fn decide(
   claim every i, was in old workers.pools {
     result.assessments[i].bid.current == was.target
       and result.assessments[i].bid.minimum == was.minimum
+  }
+
+  // No pool grows beyond its queue's maximum.
+  claim every i, was in old workers.pools {
+    trackers[i].queue == (old trackers)[i].queue
+      and if trackers[i].queue.allows(was.target) { trackers[i].queue.allows(result.targets[i]) }
   }
 
   // After a missing reading or a reset, the pool keeps its target and every one of its workers.
@@ -104,6 +113,9 @@ fn Tracker.assess(
   claim result.bid.minimum == pool.minimum and result.bid.current == pool.target
   claim result.bid.is_held == (result.trust is not :trusted)
   claim result.bid.is_held or meter.carries_on(old @meter.baseline, reading)
+
+  claim @queue == old @queue
+  claim if @queue.allows(pool.target) { @queue.allows(result.bid.wanted) }
 
   // It asks for all that it needs, as far as it could have that.
   claim if result.demand is some(demand) {

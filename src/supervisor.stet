@@ -11,6 +11,12 @@ import ./processes { Processes }
 import ./report { log }
 
 type Supervisor { settings: Config, trackers: List<Tracker>, workers: Fleet, running: Processes }
+  // Each pool goes with its own queue in the config, and never has a target above that one's `max`.
+  claim @trackers.size == @settings.queues.size and @workers.pools.size == @settings.queues.size
+  claim @workers.slots == @settings.slots
+  claim every i, each in @settings.queues {
+    @trackers[i].queue == each and each.allows(@workers.pools[i].target)
+  }
 
 // Scales the pools until the task is canceled, and then waits for every worker to leave.
 pub fn run(settings: Config, lock: net.ConnId) {
@@ -31,7 +37,14 @@ pub fn run(settings: Config, lock: net.ConnId) {
   tasks.uncanceled(forever, () => supervisor.drain())
 }
 
+// Until the scaler stops, the minimums that the ledger keeps to are the config's.
+spec fn Supervisor.has_minimums(self) -> Bool {
+  every i, each in @settings.queues { @workers.pools[i].minimum == each.minimum }
+}
+
 fn Supervisor.scale(edit self, next_poll: concurrent fn() -> tasks.Next<Poll>) {
+  proved require @has_minimums()
+
   @running.start_admitted(edit @workers)
   loop {
     (_, next) = tasks.race(() => @running.wait(), next_poll)
@@ -47,6 +60,9 @@ fn Supervisor.scale(edit self, next_poll: concurrent fn() -> tasks.Next<Poll>) {
 }
 
 fn Supervisor.decide(edit self, poll: Poll) {
+  proved require @has_minimums()
+  claim @has_minimums()
+
   // The workers that the ledger marks as departing are the ones that are dismissed.
   claim after planner.decide returned plan { Processes.dismiss(ids: plan.surplus) called }
   claim before Processes.dismiss(_, ids) {
