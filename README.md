@@ -121,10 +121,11 @@ These are about the scaler's ledger of workers, and the decisions that it makes.
   one, unless that pool is waiting for the next poll after a worker ended unasked.
 - The workers that are passed on to be asked to leave, at a poll or when the scaler stops, are all
   those that it has just marked as departing, and no others. At a poll, they're their pool's newest.
-- At a poll where a queue's reading is missing, or shows a reset, its target doesn't fall and none of
-  its workers is picked to leave. No other pool loses a slot that it would have kept, whatever that
-  queue really wanted. No rate is measured across the gap or the reset, and the task time stays as it
-  was at that poll.
+- A pool is held at a missing reading and the next, and from a reset until `window_polls` have been
+  measured after it. Its target doesn't fall then, and none of its workers is picked to leave. No other
+  pool loses a slot that it would have kept, whatever that queue really wanted. At any other poll but
+  the first, a reading that's later than the one before is trusted.
+- No rate is measured across a gap or a reset, and the task time stays as it was at that poll.
 - No slot is left unassigned while a queue asks for more. When every reading is trusted, the slots are
   divided in the order given above.
 - Given the estimated work, and what each worker can do in time, the need is the smallest pool that
@@ -143,8 +144,8 @@ These are about the scaler's ledger of workers, and the decisions that it makes.
   time left, and which are overdue. src/waits.tests follows every task through generated traffic.
 - Timing each task, and so that steady tasks never seem more than two polls slower than they are.
 - The other estimates: the rates, the forecast, the work, and the allowance for warm-up. Also that a
-  batch takes about the workers that it needs, and that a gap or a reset doesn't shrink a pool at a
-  later poll. The tests run the pools against simulated queues.
+  batch takes about the workers that it needs, and that a gap or a reset doesn't shrink a pool once
+  it's no longer held. The tests run the pools against simulated queues.
 - That real processes follow the ledger, and get to finish their tasks. Also the probes, the lock, the
   signals and the log. src/main.tests uses fakes and injected faults, and test/ uses real processes.
 

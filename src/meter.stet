@@ -42,7 +42,8 @@ type Fetched = Int where it >= 1
 
 // Only a measured span moves the windows on, so an outage never looks like a quiet spell.
 pub type Meter {
-  window: Window,
+  pub readonly window: Window,
+  pub readonly polls: ProofOnly<List<Reading?>> = proof_only([]),  // all that it has observed
   pub readonly baseline: Reading? = none,
   pub readonly last_seen: Counters? = none,  // unlike the baseline, this outlasts a gap
   last_seen_at: MonotonicTime? = none,
@@ -54,27 +55,43 @@ pub type Meter {
   claim if @baseline is some(reading) {
     @last_seen == reading.counters and @last_seen_at == reading.at
   }
+  claim @last_seen == latest_counters(@polls)
+  claim if @polls.size == 0 or @polls[@polls.size - 1] is none { @baseline is none }
+
+  // After a reset, it takes one poll to get a baseline, and then a window of spans to settle.
+  claim every at in 0..@polls.size {
+    polls_since = @polls.size - 1 - at
+    polls_to_go = @spans_to_settle + if @baseline is none { 1 } else { 0 }
+    if shows_reset(@polls, at) { polls_since + polls_to_go >= 1 + @window }
+  }
 
 pub fn Meter.new(window: Window) -> Meter { Meter { window, stopwatch: Stopwatch.new(window) } }
 
 // Takes in the result of one poll. `workers` is how many processes the queue has, of which
 // `starting` are within their warm-up.
 pub fn Meter.observe(edit self, reading: Reading?, workers: Count, starting: Count = 0) -> Trust {
-  claim if result is :trusted {
-    carries_on(old @baseline, reading) and old @spans_to_settle == 0
+  claim @window == old @window and @polls == old @polls + [reading]
+  claim if is_in_doubt(@polls, @window) { result is not :trusted }
+
+  // Trust returns after exactly a window of measured spans, however many gaps are among them.
+  claim (result is :trusted) == (carries_on(old @baseline, reading) and old @spans_to_settle == 0)
+  claim @spans_to_settle == match result {
+    :reset => @window
+    :settling => old @spans_to_settle - 1
+    :trusted | :missing | :no_baseline => old @spans_to_settle
   }
 
-  claim @baseline is none or @baseline == reading
+  claim (result is :trusted | :settling) == carries_on(old @baseline, reading)
+  claim @baseline == if result is :reset { none } else { reading }
   claim @last_seen == (reading?.counters else old @last_seen)
-  claim if old @last_seen is some(earlier) and reading is some(later) {
-    (result is :reset) == not follows(earlier, later.counters)
-  }
+  claim (result is :reset) == shows_reset(@polls, @polls.size - 1)
 
   // No rate is measured across a gap or a reset, and the task time stays as it was.
   claim if not carries_on(old @baseline, reading) {
     identical(@spans, old @spans) and @stopwatch.has_same_timings(old @stopwatch)
   }
 
+  @polls = proof_only(@polls + [reading])
   previous = @baseline.take()
   latest = reading else return :missing
   seen = replace(edit @last_seen, latest.counters) else latest.counters
@@ -117,6 +134,28 @@ pub fn Meter.observe(edit self, reading: Reading?, workers: Count, starting: Cou
 // Whether both readings arrived, in order, with no sign of a reset between them.
 pub spec fn carries_on(previous: Reading?, latest: Reading?) -> Bool {
   previous is some(a) and latest is some(b) and a.at < b.at and follows(a.counters, b.counters)
+}
+
+// Whether the last of `polls` is too close to a gap or a reset for its pool to shrink. That's so of
+// a missing reading and the next, and of a reset, the next reading and a whole window after that.
+pub spec fn is_in_doubt(polls: [Reading?], window: Int) -> Bool {
+  any at in 0..polls.size {
+    (polls[at] is none and polls.size <= at + 2)
+      or (shows_reset(polls, at) and polls.size <= at + window + 2)
+  }
+}
+
+spec fn shows_reset(polls: [Reading?], at: Int) -> Bool {
+  0 <= at < polls.size
+    and polls[at] is some(later)
+    and latest_counters(polls[..at]) is some(earlier)
+    and not follows(earlier, later.counters)
+}
+
+spec fn latest_counters(polls: [Reading?]) -> Counters? {
+  if polls.size == 0 { return none }
+  if polls[polls.size - 1] is some(reading) { return reading.counters }
+  latest_counters(polls[..polls.size - 1])
 }
 
 spec fn follows(a: Counters, b: Counters) -> Bool {

@@ -32,7 +32,9 @@ pub type Tracker {
 
 pub fn trackers_for(settings: Config) -> List<Tracker> {
   claim result.size == settings.queues.size
-  claim every i, tracker in result { tracker.queue == settings.queues[i] }
+  claim every i, tracker in result {
+    tracker.queue == settings.queues[i] and tracker.meter.window == settings.window
+  }
 
   window = settings.window
   settings.queues.map(queue => {
@@ -73,9 +75,17 @@ pub fn decide(
       and if trackers[i].queue.allows(was.target) { trackers[i].queue.allows(result.targets[i]) }
   }
 
-  // After a missing reading or a reset, the pool keeps its target and every one of its workers.
+  claim every i, was in old trackers {
+    trackers[i].meter.polls == was.meter.polls + [readings[i]]
+      and trackers[i].meter.window == was.meter.window
+  }
+
+  // From a missing reading or a reset until it has settled, the pool keeps its target and every one
+  // of its workers.
   claim every i, was in old workers.pools {
-    if not meter.carries_on((old trackers)[i].meter.baseline, readings[i]) {
+    if not meter.carries_on((old trackers)[i].meter.baseline, readings[i])
+        or (old trackers)[i].meter.spans_to_settle > 0
+        or meter.is_in_doubt(trackers[i].meter.polls, trackers[i].meter.window) {
       result.assessments[i].bid.is_held
         and workers.pools[i].target >= was.target
         and workers.pools[i].active == was.active
@@ -112,7 +122,10 @@ fn Tracker.assess(
   require pool.minimum <= pool.target
   claim result.bid.minimum == pool.minimum and result.bid.current == pool.target
   claim result.bid.is_held == (result.trust is not :trusted)
-  claim result.bid.is_held or meter.carries_on(old @meter.baseline, reading)
+  claim result.bid.is_held
+    == (not meter.carries_on(old @meter.baseline, reading) or old @meter.spans_to_settle > 0)
+  claim @meter.polls == old @meter.polls + [reading] and @meter.window == old @meter.window
+  claim if meter.is_in_doubt(@meter.polls, @meter.window) { result.bid.is_held }
 
   claim @queue == old @queue
   claim if @queue.allows(pool.target) { @queue.allows(result.bid.wanted) }
