@@ -20,8 +20,10 @@ None.
 - A pool is held at a queue's first reading, at a missing one and the next, and from a reset until a
   whole window has been measured after it. A held pool may grow into free slots, but takes none from
   another.
-- A missing reading doesn't move the window on. A queue with no readings keeps its workers for good,
-  even if others go short, and its decisions give no count of overdue tasks.
+- Only a trusted poll moves on the window for which spare workers are kept. A need that's found while a
+  pool is held counts as the last trusted poll's.
+- A missing reading doesn't move the rates' window on. A queue with no readings keeps its workers for
+  good, even if others go short, and its decisions give no count of overdue tasks.
 - Without an `epoch`, totals that reset and pass their old values between two polls look like a lull.
 - Queues have no priorities, and an odd slot goes to the one that's listed first. With more busy
   queues than slots, only a minimum guarantees a queue a worker.

@@ -27,7 +27,7 @@ pub type Tracker {
   window: Window,
   pub readonly meter: Meter,
   backlog: Backlog,
-  recent_needs: List<Count> = [],
+  recent_needs: List<Count> = [0],  // the greatest from each trusted poll until the next
 }
 
 pub fn trackers_for(settings: Config) -> List<Tracker> {
@@ -146,7 +146,11 @@ fn Tracker.assess(
   trust = @meter.observe(reading, pool.processes(), starting)
   demand = reading.map(latest => @demand(latest, pool, now))
   need = demand?.sizing.need else 0
-  if trust is :trusted { meter.push_recent(edit @recent_needs, need, @window) }
+
+  // Only a trusted poll moves the window on, but workers that any poll needed are kept for it.
+  if trust is :trusted { meter.push_recent(edit @recent_needs, 0, @window) }
+  edit latest_need = @recent_needs[@recent_needs.size - 1]
+  latest_need = max(latest_need, need)
 
   needed = max(min(need, @queue.maximum else slots), pool.minimum)
 

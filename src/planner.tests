@@ -38,21 +38,22 @@ fn World.new(slots: Slots, minimums: [Slots], maximum: Slots? = none) -> World {
   }
 }
 
-// Polls every five seconds, as the default config says.
 fn World.run(edit self, time: Duration) {
-  for _ in 0..time / 5s {
-    now = @now
-    readings = @brokers.map(broker => {
-      if broker.is_reachable { some(Reading { counters: broker.counters, at: now }) } else { none }
-    })
+  for _ in 0..time / 5s { _ = @poll() }
+}
 
-    for id in decide(edit @trackers, edit @workers, readings, now).surplus {
-      _ = @workers.release(id)
-    }
+// Polls, and then lets five seconds pass, as the default config says.
+fn World.poll(edit self) -> Plan {
+  now = @now
+  readings = @brokers.map(broker => {
+    if broker.is_reachable { some(Reading { counters: broker.counters, at: now }) } else { none }
+  })
 
-    while @workers.admit(now) is not none {}
-    for _ in 0..5 { @tick() }
-  }
+  plan = decide(edit @trackers, edit @workers, readings, now)
+  for id in plan.surplus { _ = @workers.release(id) }
+  while @workers.admit(now) is not none {}
+  for _ in 0..5 { @tick() }
+  plan
 }
 
 fn World.tick(edit self) {
@@ -192,20 +193,21 @@ test "a pool is kept through an outage, and isn't dropped when the readings retu
 
 type Fault = fine | missing | reset | wiped
 
+fn Broker.suffer(edit self, fault: Fault, epoch: Str) {
+  @is_reachable = fault is not :missing
+  if fault is :wiped { @counters = Broker {}.counters }
+  if fault is :reset | :wiped {
+    @counters = Counters { ..@counters, arrived: 0, completed: 0, epoch }
+  }
+}
+
 // Seven tasks arrive each second, which calls for eight workers.
 fn expect_no_shrinking(faults: [Fault], has_epoch: Bool) {
   var world = World.new(20, [0])
   world.brokers[0].arrivals = 7
   world.run(5m)
   for i, fault in faults + List.filled(40, Fault.fine) {
-    edit broker = world.brokers[0]
-    broker.is_reachable = fault is not :missing
-    if fault is :wiped { broker.counters = Broker {}.counters }
-    if fault is :reset | :wiped {
-      epoch: Text = if has_epoch { "{i}" } else { "" }
-      broker.counters = Counters { ..broker.counters, arrived: 0, completed: 0, epoch }
-    }
-
+    world.brokers[0].suffer(fault, epoch: if has_epoch { "{i}" } else { "" })
     world.run(5s)
     expect world.sizes()[0] >= 8
   }
@@ -224,4 +226,43 @@ test "under a steady load, no mix of gaps and resets shrinks the pool, then or l
 
 test "a second reset that the counters outgrow doesn't shrink the pool" {
   expect_no_shrinking(List.filled(each(1..=12), Fault.reset), has_epoch: false)
+}
+
+test "workers that were needed just after a gap or a reset are kept for a window, like any others" {
+  (fault, polls_before) = each((Fault.fine, 1), (:missing, 1), (:reset, 13))
+  var world = World.new(100, [1])
+  world.brokers[0].arrivals = 1
+  world.run(2m)
+  world.brokers[0].arrivals = 0
+  world.run(5m)
+  world.brokers[0].suffer(fault, epoch: "")
+  world.run(5s * polls_before)
+  world.brokers[0].is_reachable = true
+
+  // A batch is there for one poll, and is then withdrawn.
+  world.brokers[0].counters.waiting = 600
+  world.run(5s)
+  grown = world.sizes()[0]
+  expect grown >= 30
+
+  world.brokers[0].counters.waiting = 0
+  world.run(55s)
+  expect world.sizes() == [grown]
+  world.run(5s)
+  expect world.sizes() == [1]
+}
+
+test "given room, a pool never shrinks below a need of the last window, whatever was trusted" (
+  polls: List<(Fault, u8)>,
+) {
+  var world = World.new(1000, [0]), needs = List<Int>()
+  world.brokers[0].arrivals = 1
+  world.run(2m)
+  for i, (fault, waiting) in polls + List.filled(30, (Fault.fine, u8(0))) {
+    world.brokers[0].counters.waiting = waiting
+    world.brokers[0].suffer(fault, epoch: "{i}")
+    plan = world.poll()
+    needs.push(plan.assessments[0].demand?.sizing.need else 0)
+    expect plan.targets[0] >= (needs.last_items(12).max() else 0)
+  }
 }
