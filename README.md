@@ -125,6 +125,8 @@ These are about the scaler's ledger of workers, and the decisions that it makes.
   measured after it. Its target doesn't fall then, and none of its workers is picked to leave. No other
   pool loses a slot that it would have kept, whatever that queue really wanted. At any other poll but
   the first, a reading that's later than the one before is trusted.
+- Unless every slot is assigned, a pool doesn't shrink below the need at any poll, held or not, until
+  a window of trusted polls has followed that one.
 - No rate is measured across a gap or a reset, and the task time stays as it was at that poll.
 - No slot is left unassigned while a queue asks for more. When every reading is trusted, the slots are
   divided in the order given above.
@@ -144,8 +146,8 @@ These are about the scaler's ledger of workers, and the decisions that it makes.
   time left, and which are overdue. src/waits.tests follows every task through generated traffic.
 - Timing each task, and so that steady tasks never seem more than two polls slower than they are.
 - The other estimates: the rates, the forecast, the work, and the allowance for warm-up. Also that a
-  batch takes about the workers that it needs, and that a gap or a reset doesn't shrink a pool once
-  it's no longer held. The tests run the pools against simulated queues.
+  batch takes about the workers that it needs, and that a gap or a reset doesn't lower the need
+  at a later poll. The tests run the pools against simulated queues.
 - That real processes follow the ledger, and get to finish their tasks. Also the probes, the lock, the
   signals and the log. src/main.tests uses fakes and injected faults, and test/ uses real processes.
 

@@ -2,7 +2,8 @@
 import ./backlog { Backlog }
 import ./config { Config, Queue }
 import ./fleet { Fleet, Pool, WorkerId }
-import ./meter { Count, Counters, Meter, Rates, Reading, Trust, Window }
+import ./meter { Count, Counters, Meter, Rates, Reading, Trust }
+import ./needs { Need, RecentNeeds }
 import ./shares { Bid, Slots }
 import ./sizing { Sizing, Timing }
 
@@ -17,6 +18,10 @@ pub data Assessment {
   bid: Bid,
 }
 
+spec fn Assessment.need(self) -> Need {
+  Need { workers: @demand?.sizing.need else 0, is_trusted: not @bid.is_held }
+}
+
 // Each list but `surplus` has an item for each queue.
 pub data Plan { assessments: List<Assessment>, targets: List<Slots>, surplus: List<WorkerId> }
 
@@ -24,11 +29,11 @@ pub data Plan { assessments: List<Assessment>, targets: List<Slots>, surplus: Li
 pub type Tracker {
   pub readonly queue: Queue,
   timing: Timing,
-  window: Window,
   pub readonly meter: Meter,
   backlog: Backlog,
-  recent_needs: List<Count> = [0],  // the greatest from each trusted poll until the next
+  pub readonly recent_needs: RecentNeeds,
 }
+  claim @recent_needs.window == @meter.window
 
 pub fn trackers_for(settings: Config) -> List<Tracker> {
   claim result.size == settings.queues.size
@@ -42,9 +47,9 @@ pub fn trackers_for(settings: Config) -> List<Tracker> {
     Tracker {
       queue,
       timing,
-      window,
       meter: Meter.new(window),
       backlog: Backlog.new(timing.allowed_wait()),
+      recent_needs: RecentNeeds.new(window),
     }
   })
 }
@@ -93,6 +98,15 @@ pub fn decide(
     }
   }
 
+  // Nor does it then give up a worker that it needed within the window, unless every slot is
+  // assigned.
+  claim every i, each in result.assessments {
+    trackers[i].recent_needs.all == (old trackers)[i].recent_needs.all + [each.need()]
+      and trackers[i].recent_needs.are_within(each.peak)
+      and (result.targets[i] >= min(each.peak, each.bid.current)
+        or result.targets.sum() == workers.slots)
+  }
+
   // A pool with overdue tasks asks for every worker that it has, so it never loses one to a free
   // slot.
   claim every i, each in result.assessments {
@@ -137,6 +151,9 @@ fn Tracker.assess(
 
   claim if result.demand is some(demand) and demand.overdue > 0 { result.bid.wanted >= pool.target }
 
+  claim @recent_needs.all == old @recent_needs.all + [result.need()]
+  claim @recent_needs.are_within(result.peak) and result.bid.wanted >= min(result.peak, pool.target)
+
   // This comes first, while the meter still has the reading before.
   if reading is some(latest) {
     @backlog.observe(latest.counters.waiting, @meter.new_arrivals(latest.counters), latest.at)
@@ -146,17 +163,13 @@ fn Tracker.assess(
   trust = @meter.observe(reading, pool.processes(), starting)
   demand = reading.map(latest => @demand(latest, pool, now))
   need = demand?.sizing.need else 0
-
-  // Only a trusted poll moves the window on, but workers that any poll needed are kept for it.
-  if trust is :trusted { meter.push_recent(edit @recent_needs, 0, @window) }
-  edit latest_need = @recent_needs[@recent_needs.size - 1]
-  latest_need = max(latest_need, need)
+  @recent_needs.add(Need { workers: need, is_trusted: trust is :trusted })
 
   needed = max(min(need, @queue.maximum else slots), pool.minimum)
 
   // A pool grows at once, but keeps spare workers until a whole window has passed without a need
   // for them, and while any task is overdue.
-  peak = @recent_needs.max() else 0
+  peak = @recent_needs.peak()
   has_overdue = (demand?.overdue else 0) > 0
   wanted = max(needed, if has_overdue { pool.target } else { min(peak, pool.target) })
   bid = Bid {
