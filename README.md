@@ -130,9 +130,12 @@ These are about the scaler's ledger of workers, and the decisions that it makes.
 - No rate is measured across a gap or a reset, and the task time stays as it was at that poll.
 - No slot is left unassigned while a queue asks for more. When every reading is trusted, the slots are
   divided in the order given above.
-- Given the estimated work, and what each worker can do in time, the need is the smallest pool that
-  covers it, or the present pool if that's behind and is larger, but no more than one worker for each
-  task. A queue with a waiting task always needs one.
+- Given the task time, the forecast and the deadlines, each step of a decision's arithmetic follows
+  from that queue's reading, settings and workers: the tasks, the work, and what each worker can do in
+  time after its warm-up. The need is the smallest pool that covers that work, or the present pool if
+  that's behind and is larger, but no more than one worker for each task. It's always enough for the
+  whole queue and what's due, and a queue with a waiting task always needs one.
+- A queue only gets less than its need if it's at its `max`, or every slot is assigned.
 - Given the task time, and the time left for the tasks that each earlier poll showed, the need is
   enough to clear those in that time, or is a worker for each. With less than a warm-up and a poll
   left, it may be enough for that longer time instead, and is then no less than the present pool.
@@ -145,7 +148,7 @@ These are about the scaler's ledger of workers, and the decisions that it makes.
 - That tasks really are taken in time, or else the log shows a shortfall. Also working out each task's
   time left, and which are overdue. src/waits.tests follows every task through generated traffic.
 - Timing each task, and so that steady tasks never seem more than two polls slower than they are.
-- The other estimates: the rates, the forecast, the work, and the allowance for warm-up. Also that a
+- The other estimates: the rates and the forecast. Also that a
   batch takes about the workers that it needs, and that a gap or a reset doesn't lower the need
   at a later poll. The tests run the pools against simulated queues.
 - That real processes follow the ledger, and get to finish their tasks. Also the probes, the lock, the

@@ -28,18 +28,24 @@ pub data Plan { assessments: List<Assessment>, targets: List<Slots>, surplus: Li
 // What's remembered of one queue from poll to poll.
 pub type Tracker {
   pub readonly queue: Queue,
-  timing: Timing,
+  pub readonly timing: Timing,
   pub readonly meter: Meter,
   backlog: Backlog,
   pub readonly recent_needs: RecentNeeds,
 }
   claim @recent_needs.window == @meter.window
 
+pub spec fn Tracker.is_for(self, queue: Queue, settings: Config) -> Bool {
+  @queue == queue
+    and @meter.window == settings.window
+    and @timing.target_wait == queue.target_wait
+    and @timing.warm_up == queue.warm_up
+    and @timing.poll_interval == settings.poll_interval
+}
+
 pub fn trackers_for(settings: Config) -> List<Tracker> {
   claim result.size == settings.queues.size
-  claim every i, tracker in result {
-    tracker.queue == settings.queues[i] and tracker.meter.window == settings.window
-  }
+  claim every i, tracker in result { tracker.is_for(settings.queues[i], settings) }
 
   window = settings.window
   settings.queues.map(queue => {
@@ -83,6 +89,19 @@ pub fn decide(
   claim every i, was in old trackers {
     trackers[i].meter.polls == was.meter.polls + [readings[i]]
       and trackers[i].meter.window == was.meter.window
+      and trackers[i].timing == was.timing
+  }
+
+  // Each need is worked out from its own queue's reading and pool.
+  claim every i, was in old workers.pools {
+    is_demand_of(result.assessments[i].demand, readings[i], was, trackers[i].timing, now)
+  }
+
+  // A queue only gets less than it needs if it's at its maximum, or every slot is assigned.
+  claim every i, each in result.assessments {
+    if each.demand is some(demand) and result.targets[i] < demand.sizing.need {
+      not trackers[i].queue.allows(result.targets[i] + 1) or result.targets.sum() == workers.slots
+    }
   }
 
   // From a missing reading or a reset until it has settled, the pool keeps its target and every one
@@ -141,7 +160,8 @@ fn Tracker.assess(
   claim @meter.polls == old @meter.polls + [reading] and @meter.window == old @meter.window
   claim if meter.is_in_doubt(@meter.polls, @meter.window) { result.bid.is_held }
 
-  claim @queue == old @queue
+  claim @queue == old @queue and @timing == old @timing
+  claim is_demand_of(result.demand, reading, pool, @timing, now)
   claim if @queue.allows(pool.target) { @queue.allows(result.bid.wanted) }
 
   // It asks for all that it needs, as far as it could have that.
@@ -184,6 +204,8 @@ fn Tracker.assess(
 }
 
 fn Tracker.demand(self, reading: Reading, pool: Pool, now: MonotonicTime) -> Demand {
+  claim is_demand_of(result, reading, pool, @timing, now)
+
   counters = reading.counters
   deadlines = @backlog.deadlines(reading.at)
   rates = @meter.rates()
@@ -194,4 +216,19 @@ fn Tracker.demand(self, reading: Reading, pool: Pool, now: MonotonicTime) -> Dem
     rates,
     sizing: sizing.size(counters, deadlines, rates, @timing, ages),
   }
+}
+
+spec fn is_demand_of(
+  demand: Demand?,
+  reading: Reading?,
+  pool: Pool,
+  timing: Timing,
+  now: MonotonicTime,
+) -> Bool {
+  latest = reading else return demand is none
+  ages = pool.active.map(worker => now - worker.started)
+  demand is some(found)
+    and found.counters == latest.counters
+    and sizing.adds_up(found.sizing, latest.counters, found.rates, timing, ages)
+    and sizing.covers_the_queue(found.sizing.need, latest.counters, found.rates, timing, ages)
 }

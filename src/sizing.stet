@@ -36,9 +36,11 @@ pub fn size(
   timing: Timing,
   ages: [Duration],
 ) -> Sizing {
-  claim adds_up(result, ages.size)
+  claim adds_up(result, counters, rates, timing, ages)
+  claim if result.deadline is some(deadline) { deadlines.has(deadline) }
+  claim covers_the_queue(result.need, counters, rates, timing, ages)
   claim every deadline in deadlines {
-    if deadline.time_left < timing.allowed_wait() {
+    if deadline.time_left < whole_wait(timing) {
       meets(result.need, deadline, counters.running, rates.task_time, timing, ages)
     }
   }
@@ -51,8 +53,18 @@ pub fn size(
   expected = (rates.forecast * horizon.float_seconds()).ceil().to_int_clamped(low: 0)
   tasks = counters.waiting.saturating_add(counters.running).saturating_add(expected)
   var greatest = Sizing { ..to_clear(tasks, horizon, rates.task_time, timing, ages), expected }
+  spec for_the_queue = greatest.need
 
-  for deadline in reverse deadlines {
+  for at, deadline in reverse deadlines {
+    invariant greatest.need >= for_the_queue
+    invariant adds_up(greatest, counters, rates, timing, ages)
+    invariant if greatest.deadline is some(each) { deadlines.has(each) }
+    invariant every each in deadlines[at..] {
+      if each.time_left < horizon {
+        meets(greatest.need, each, counters.running, rates.task_time, timing, ages)
+      }
+    }
+
     // Tasks that have all their time left are covered above.
     if deadline.time_left >= horizon { continue }
 
@@ -71,7 +83,9 @@ fn to_meet(
   timing: Timing,
   ages: [Duration],
 ) -> Sizing {
-  claim adds_up(result, ages.size)
+  claim result.deadline == deadline
+    and is_for_deadline(result, deadline, running, task_time, timing, ages)
+  claim follows_from_tasks(result, task_time, timing, ages)
   claim meets(result.need, deadline, running, task_time, timing, ages)
 
   tasks = deadline.waiting.saturating_add(running)
@@ -93,6 +107,12 @@ fn to_clear(
   timing: Timing,
   ages: [Duration],
 ) -> Sizing {
+  claim result.deadline is none and result.expected == 0
+  claim result.tasks == tasks and result.horizon == horizon
+  claim follows_from_tasks(result, task_time, timing, ages)
+  claim result.need >= tasks
+    or can_do(result.need, task_time * tasks, horizon, timing.warm_up, ages)
+
   work = task_time * tasks
   supply = supply_within(horizon, timing, ages)
   new_supply = max(horizon - timing.warm_up, 0s)
@@ -114,6 +134,8 @@ fn to_clear(
 }
 
 fn supply_within(horizon: Duration, timing: Timing, ages: [Duration]) -> List<Duration> {
+  claim result == times_at_work(horizon, timing.warm_up, ages)
+
   ages.map(age => max(horizon - max(timing.warm_up - age, 0s), 0s))
 }
 
@@ -133,12 +155,81 @@ fn workers_for(work: Duration, supply: [Duration], new_supply: Duration) -> Coun
   if left <= 0s { supply.size } else { supply.size + left.micros().ceil_div(new_supply.micros()) }
 }
 
+// Whether each step comes from the reading, the rates and the pool, and leads to the need.
+pub spec fn adds_up(
+  steps: Sizing,
+  counters: Counters,
+  rates: Rates,
+  timing: Timing,
+  ages: [Duration],
+) -> Bool {
+  follows_from_tasks(steps, rates.task_time, timing, ages) and match steps.deadline {
+    some(deadline) =>
+      is_for_deadline(steps, deadline, counters.running, rates.task_time, timing, ages)
+    none => steps.horizon == whole_wait(timing)
+      and steps.expected == due(rates, timing)
+      and steps.tasks == all_tasks(counters, rates, timing)
+  }
+}
+
+// A deadline is only put back for a pool that would miss it, when it's too late to order more.
+spec fn is_for_deadline(
+  steps: Sizing,
+  deadline: Deadline,
+  running: Count,
+  task_time: Duration,
+  timing: Timing,
+  ages: [Duration],
+) -> Bool {
+  soonest = timing.warm_up + timing.poll_interval
+  in_time = times_at_work(deadline.time_left, timing.warm_up, ages)
+  would_miss = deadline.time_left <= 0s or in_time.sum() < task_time * steps.tasks
+  steps.expected == 0
+    and steps.tasks == min(deadline.waiting + running, Int.max_value())
+    and steps.horizon
+      == if would_miss { max(deadline.time_left, soonest) } else { deadline.time_left }
+}
+
 // The need is the smallest pool that covers the work, unless a pool that's behind is larger.
-spec fn adds_up(steps: Sizing, pool_size: Int) -> Bool {
+spec fn follows_from_tasks(
+  steps: Sizing,
+  task_time: Duration,
+  timing: Timing,
+  ages: [Duration],
+) -> Bool {
   is_behind = steps.deadline is some(deadline) and deadline.time_left < steps.horizon
-  least = if is_behind { max(pool_size, 1) } else { 1 }
-  is_enough_and_no_more(steps.workers_for_work, steps.work, steps.supply, steps.new_supply)
+  least = if is_behind { max(ages.size, 1) } else { 1 }
+  steps.work == task_time * steps.tasks
+    and steps.supply == times_at_work(steps.horizon, timing.warm_up, ages)
+    and steps.new_supply == time_at_work(steps.horizon, timing.warm_up, 0s)
+    and is_enough_and_no_more(steps.workers_for_work, steps.work, steps.supply, steps.new_supply)
     and steps.need == min(max(steps.workers_for_work, least), steps.tasks)
+}
+
+// Whether these workers can each take one task, or get through them all within the wait, counting
+// those that are due.
+pub spec fn covers_the_queue(
+  workers: Int,
+  counters: Counters,
+  rates: Rates,
+  timing: Timing,
+  ages: [Duration],
+) -> Bool {
+  tasks = all_tasks(counters, rates, timing)
+  workers >= tasks
+    or can_do(workers, rates.task_time * tasks, whole_wait(timing), timing.warm_up, ages)
+}
+
+spec fn all_tasks(counters: Counters, rates: Rates, timing: Timing) -> Int {
+  min(counters.waiting + counters.running + due(rates, timing), Int.max_value())
+}
+
+spec fn due(rates: Rates, timing: Timing) -> Int {
+  (rates.forecast * whole_wait(timing).float_seconds()).ceil().to_int_clamped(low: 0)
+}
+
+spec fn whole_wait(timing: Timing) -> Duration {
+  timing.target_wait + if timing.warm_up >= timing.target_wait { timing.warm_up } else { 0s }
 }
 
 // Whether these workers can each take one of a deadline's tasks, or get through them all in time.
@@ -168,10 +259,14 @@ spec fn can_do(
   warm_up: Duration,
   ages: [Duration],
 ) -> Bool {
-  supply = ages.map(age => time_at_work(time, warm_up, age))
+  supply = times_at_work(time, warm_up, ages)
   any some_of_them in 0..=workers {
     capacity(some_of_them, supply, time_at_work(time, warm_up, 0s)) >= work.micros()
   }
+}
+
+spec fn times_at_work(time: Duration, warm_up: Duration, ages: [Duration]) -> [Duration] {
+  ages.map(age => time_at_work(time, warm_up, age))
 }
 
 spec fn time_at_work(time: Duration, warm_up: Duration, age: Duration) -> Duration {

@@ -14,9 +14,8 @@ type Supervisor { settings: Config, trackers: List<Tracker>, workers: Fleet, run
   // Each pool goes with its own queue in the config, and never has a target above that one's `max`.
   claim @trackers.size == @settings.queues.size and @workers.pools.size == @settings.queues.size
   claim @workers.slots == @settings.slots
-  claim every tracker in @trackers { tracker.meter.window == @settings.window }
   claim every i, each in @settings.queues {
-    @trackers[i].queue == each and each.allows(@workers.pools[i].target)
+    @trackers[i].is_for(each, @settings) and each.allows(@workers.pools[i].target)
   }
 
 // Scales the pools until the task is canceled, and then waits for every worker to leave.
