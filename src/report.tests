@@ -188,3 +188,159 @@ test "tasks are due as if no poll's rate were above the second highest, and the 
   expected += "0 waiting + 0 running + {(counted * 32).ceil_div(seconds)} due in 32s"
   expect line_after(spells, window).contains(expected)
 }
+
+// What one decision is made from. The times are in tenths of a second, except for the task time.
+data Inputs {
+  waiting: u8,
+  running: Handful,
+  forecast: Handful,  // per second
+  task_micros: TaskMicros,
+  target_wait: Period,
+  warm_up: u8,
+  poll: Period,
+  ages: List<u8>,
+  deadline: (u8, i8)?,  // how many of the tasks it's for, and their time left
+  target: u8,
+  is_at_maximum: Bool,
+}
+
+type Handful = Int where 0 <= it <= 6
+type Period = Int where 1 <= it <= 300
+type TaskMicros = Int where 1 <= it <= 20_000_000
+
+const tenth = 100ms
+
+fn Inputs.oldest(self) -> Deadline? {
+  (tasks, left) = try @deadline
+  if @waiting == 0 { return none }
+  Deadline { waiting: Int(tasks).clamp(1, @waiting), time_left: tenth * Int(left) }
+}
+
+fn Inputs.oldest_first(self) -> List<Duration> { @ages.sorted().reversed().map(age => tenth * age) }
+
+fn Inputs.line(self) -> Text {
+  queue = Queue {
+    ..mail,
+    minimum: 0,
+    maximum: Int(@target) + if @is_at_maximum { 0 } else { 1 },
+    target_wait: tenth * @target_wait,
+    warm_up: tenth * @warm_up,
+  }
+
+  counters = Counters { waiting: @waiting, running: @running, arrived: 0, completed: 0 }
+  arrivals = F64(@forecast)
+  rates = Rates { arrivals, forecast: arrivals, completions: 0.0, task_time: 1us * @task_micros }
+  deadlines: List<Deadline> = if @oldest() is some(deadline) { [deadline] } else { [] }
+  steps = sizing.size(counters, deadlines, rates, queue.timing(tenth * @poll), @oldest_first())
+  assessment = Assessment {
+    trust: :trusted,
+    demand: Demand { counters, overdue: 0, rates, sizing: steps },
+    peak: @target,
+    bid: Bid { minimum: 0, current: 0, wanted: @target },
+  }
+
+  decision(queue, assessment, @target, slots: 300)
+}
+
+// What the oldest `workers` can do in `time`, if any that the pool lacks are started now.
+fn Inputs.work_done(self, workers: Int, time: Duration) -> Duration {
+  ages = @oldest_first()
+  var done = 0s
+  for i in 0..workers {
+    yet_to_warm_up = max(tenth * @warm_up - (ages.get(i) else 0s), 0s)
+    done += max(time - yet_to_warm_up, 0s)
+  }
+
+  done
+}
+
+fn number(word: Str) -> Int { word.to_int() else panic("not a number: {word}") }
+
+fn duration(word: Str) -> Duration {
+  unit = if word.ends_with("ms") { 1e3 } else { 1e6 }
+  amount = word.trim_suffix("s").trim_suffix("m").to_float() else panic("not a time: {word}")
+  1us * ((amount * unit).round().to_int() else panic("too long: {word}"))
+}
+
+// Returns the words of the line's part that has `sign` in it, or no words if there's no such part.
+fn part(line: Str, sign: Str) -> List<Text> {
+  found = line.split_text(" | ").first_where(each => each.contains(sign)) else return []
+  found.words().map(word => "{word.trim_suffix(",")}")
+}
+
+// Checks the sum of the tasks, and returns it with the time that the line gives them.
+fn read_tasks(line: Str, inputs: Inputs) -> (Int, Duration) {
+  sum = part(line, " waiting + ")
+  waiting = number(sum[0])
+  tasks = number(sum[sum.size - 2])
+  expect number(sum[3]) == inputs.running
+
+  left = part(line, " left for ")
+  if left.is_empty() {
+    wait = inputs.target_wait
+      + if inputs.warm_up >= inputs.target_wait { inputs.warm_up } else { 0 }
+    expect waiting == inputs.waiting and duration(sum[9]) == tenth * wait
+    expect tasks == waiting + number(sum[3]) + number(sum[6])
+    return (tasks, tenth * wait)
+  }
+
+  oldest = inputs.oldest() else panic("there's no deadline to show")
+  expect duration(left[0]) == max(oldest.time_left, 0s) and number(left[7]) == inputs.waiting
+  expect number(left[5]) == oldest.waiting and waiting == oldest.waiting
+  expect tasks == waiting + number(sum[3])
+  (tasks, duration(left.get(12) else left[0]))
+}
+
+// Checks the sum of what the workers can do, and returns how many they are, with that sum.
+fn read_workers(line: Str) -> (Int, Duration) {
+  sum = part(line, " covers it")
+  var workers = 0, total = 0s
+  for term in sum[..sum.size - 4].split_where(word => word == "+") {
+    if term[1] == "from" {
+      workers += number(term[2])
+      total += duration(term[0])
+    } else {
+      workers += number(term[0])
+      total += duration(term[3]) * number(term[0])
+    }
+  }
+
+  expect total == duration(sum[sum.size - 3])
+  (workers, total)
+}
+
+// A time may be rounded to the millisecond, but only from 100ms up.
+fn shows(word: Str, time: Duration) -> Bool {
+  (duration(word) - time).abs() <= if time < 100ms { 0s } else { 500us }
+}
+
+test "whatever a decision is made from, a reader can redo its sums from the log" (inputs: Inputs) {
+  line = inputs.line()
+  need = number(part(line, "needs ")[1])
+  cause = if inputs.is_at_maximum { "at its maximum" } else { "all 300 slots are assigned" }
+  shortfall = if need > inputs.target { "SHORT by {need - inputs.target}: {cause}" } else { "" }
+  expect part(line, "SHORT").join(" ") == shortfall
+
+  (tasks, time) = read_tasks(line, inputs)
+  if tasks == 0 {
+    expect need == 0 and line.ends_with("= 0 tasks")
+    return
+  }
+
+  task_time = 1us * inputs.task_micros
+  work = task_time * tasks
+  product = part(line, " of work")
+  expect number(product[0]) == tasks and shows(product[2], task_time) and shows(product[4], work)
+
+  (workers, total) = read_workers(line)
+  expect total == inputs.work_done(workers, time)
+  expect total >= work and inputs.work_done(workers - 1, time) < work
+  if need < workers {
+    expect need == tasks and line.ends_with("| but one worker for each task is enough")
+  } else if need > workers {
+    expect line.ends_with("| but it's behind, so it still needs {need}")
+    expect need == min(inputs.ages.size, tasks) and line.contains("so catching up in")
+  } else {
+    expect line.ends_with("covers it")
+  }
+}
