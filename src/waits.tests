@@ -39,7 +39,9 @@ type Run {
   // When a poll first showed each waiting task, oldest first. The newest may not be here yet.
   shown: Deque<Int> = Deque(),
   longest_wait: Int = 0,
-  most_late: Int = 0,  // how far any task went beyond its deadline
+  most_late: Int = 0,        // how far any task went beyond its deadline
+  short_at: List<Int> = [],  // the polls at which the log gave a shortfall
+  unexplained: Int = 0,      // tasks that were late with no shortfall in the time that they had
   timing: TaskTiming = :possible_at(0),
   was_missing: Bool = true,
   lost_arrivals: Bool = false,      // a reset wiped out some that no poll had counted
@@ -93,7 +95,9 @@ fn Run.poll(edit self, is_missing: Bool = false) {
   reading = if is_missing { none } else { some(Reading { counters, at }) }
   plan = planner.decide(edit @trackers, edit @workers, [reading], at)
   @sizes.push(plan.targets[0])
-  @log.push(report.decision(@queue, plan.assessments[0], plan.targets[0], @setup.slots))
+  line = report.decision(@queue, plan.assessments[0], plan.targets[0], @setup.slots)
+  if line.contains("SHORT") { @short_at.push(@now) }
+  @log.push(line)
   if plan.assessments[0].demand is some(demand) {
     @task_times.push(demand.rates.task_time)
     if not @lost_arrivals {
@@ -170,6 +174,9 @@ fn Run.take_oldest(edit self) {
   timed = if @timing is :done_at(time) { time } else { @now }
   deadline = max(since + @setup.allowed_wait(), timed + @setup.warm_up)
   @most_late = max(@most_late, @now - deadline)
+
+  latest = deadline + @setup.leeway()
+  if @now > latest and not @short_at.any(at => since <= at <= latest) { @unexplained += 1 }
 }
 
 fn Run.poll_until_all_are_taken(edit self) {
@@ -266,7 +273,8 @@ test "tasks are on time unless the slots or the maximum run out, and then the lo
   case = each(Case.all)
   run = run_batches(case.setup, case.batches, case.missing)
   expect (run.longest_wait <= case.setup.longest_allowed()) == case.has_room
-  expect case.has_room or run.log.any(line => line.contains("SHORT"))
+  expect case.has_room or not run.short_at.is_empty()
+  expect run.unexplained == 0
 }
 
 // About seven workers would do for each of these.
@@ -367,19 +375,20 @@ test "tasks are on time though they outlast the window, or ran unseen between po
   expect run.most_late <= setup.leeway()
 }
 
-test "a task is only late if the log has said that the slots or the maximum ran out" (
+test "a task is only late if the log gave a shortfall while it waited, and before it was late" (
   slots: Several,
   maximum: Several?,
+  poll: Few,
   window: Few,
   target_wait: Many,
   warm_up: WarmUp,
   task_time: Several,
   day: [Traffic; 3],
 ) {
-  var run = Run.new(Setup { slots, maximum, window, target_wait, warm_up, task_time })
+  var run = Run.new(Setup { slots, maximum, poll, window, target_wait, warm_up, task_time })
   for traffic in day { run.play(traffic) }
   run.poll_until_all_are_taken()
-  expect run.most_late <= run.setup.leeway() or run.log.any(line => line.contains("SHORT"))
+  expect run.unexplained == 0
 }
 
 test "tasks that wait through a reset are still on time, and it shrinks no pool" {
