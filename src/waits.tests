@@ -44,7 +44,10 @@ type Run {
   unexplained: Int = 0,      // tasks that were late with no shortfall in the time that they had
   timing: TaskTiming = :possible_at(0),
   was_missing: Bool = true,
-  lost_arrivals: Bool = false,      // a reset wiped out some that no poll had counted
+  uncounted: Int = 0,  // arrivals since the last reading
+  lost: Int = 0,       // arrivals that a reset wiped out before a poll had counted them
+  // how many of the oldest tasks may seem older than they are, because of that
+  mistakable: Int = 0,
   sizes: List<Int> = [],            // the pool's target after each poll
   most_at_once: Int = 0,            // processes, even if they're departing
   task_times: List<Duration> = [],  // what was logged for each reading
@@ -79,11 +82,15 @@ fn Run.new(setup: Setup) -> Run {
 fn Run.add(edit self, tasks: Int) {
   @counters.waiting += tasks
   @counters.arrived += tasks
+  @uncounted += tasks
 }
 
 fn Run.reset_totals(edit self) {
   @counters = Counters { ..@counters, arrived: 0, completed: 0 }
-  if @was_missing { @lost_arrivals = true }
+  if @uncounted > 0 {
+    @lost += replace(edit @uncounted, 0)
+    @mistakable = @counters.waiting
+  }
 }
 
 // Polls, and then lets the workers work until the next poll is due.
@@ -100,9 +107,7 @@ fn Run.poll(edit self, is_missing: Bool = false) {
   @log.push(line)
   if plan.assessments[0].demand is some(demand) {
     @task_times.push(demand.rates.task_time)
-    if not @lost_arrivals {
-      @expect_overdue_tasks_to_count(plan.assessments[0].bid.current)
-    }
+    @expect_overdue_tasks_to_count(demand.overdue, plan.assessments[0].bid.current)
   }
 
   for edit process in @processes {
@@ -112,19 +117,23 @@ fn Run.poll(edit self, is_missing: Bool = false) {
   for _ in 0..@setup.poll { @work() }
 }
 
-// Every decision in every test has to pass this, unless no count could tell new tasks from old.
-fn Run.expect_overdue_tasks_to_count(self, size_before: Int) {
+// Every decision in every test has to pass this. No count can tell lost arrivals from old tasks, so
+// each may add one to the overdue, until the tasks that were waiting at the reset have been taken.
+fn Run.expect_overdue_tasks_to_count(self, logged: Int, size_before: Int) {
   overdue = @shown.count(since => @now - since > @setup.allowed_wait())
+  expect overdue <= logged <= max(overdue, min(overdue + @lost, @mistakable))
+
   line = @log[@log.size - 1]
-  if overdue == 0 {
+  if logged == 0 {
     expect not line.contains("overdue")
   } else {
-    expect line.contains("| {overdue} overdue |")
+    expect line.contains("| {logged} overdue |")
     expect @workers.pools[0].target >= size_before
   }
 }
 
 fn Run.show(edit self) {
+  @uncounted = 0
   if @shown.is_empty() {
     @timing = :possible_at(@now + @setup.warm_up + @setup.task_time + @setup.poll)
   } else if @timing is :possible_at(time) and time <= @now and not @was_missing {
@@ -167,6 +176,9 @@ fn Run.work(edit self) {
 fn Run.take_oldest(edit self) {
   @counters.waiting -= 1
   @counters.running += 1
+  @mistakable = max(@mistakable - 1, 0)
+  if @mistakable == 0 { @lost = 0 }
+
   since = @shown.pop_front() else return
   @longest_wait = max(@longest_wait, @now - since)
 
@@ -403,6 +415,25 @@ test "tasks that wait through a reset are still on time, and it shrinks no pool"
   expect run.longest_wait <= run.setup.longest_allowed()
 }
 
+test "if a reset wipes out arrivals that no poll counted, new tasks may be overdue early" {
+  // Twenty tasks are taken between two readings, and twenty arrive, so it seems that none moved.
+  var run = Run.new(Setup { maximum: 1, poll: 100, target_wait: 250, warm_up: 0 })
+  run.add(40)
+  run.poll()
+  run.add(20)
+  run.poll(is_missing: true)
+  run.reset_totals()
+  run.poll()
+  expect run.shown.count(since => since == 0) == 10
+  run.poll()
+  expect run.log[3].contains("| 30 overdue |")
+
+  // Tasks that come after those are counted exactly again.
+  run.add(40)
+  for _ in 0..4 { run.poll() }
+  expect run.mistakable == 0 and run.log[7].contains("| 30 overdue |")
+}
+
 // Some traffic, which may follow a reset.
 data Spell { has_reset: Bool, traffic: Traffic }
 
@@ -417,6 +448,19 @@ fn Run.play_all(edit self, day: [Spell]) {
   }
 
   @poll_until_all_are_taken()
+}
+
+test "overdue tasks are counted and keep their pool, through any gaps and resets" (
+  slots: Several,
+  poll: Few,
+  window: Few,
+  target_wait: Many,
+  warm_up: WarmUp,
+  task_time: Few,
+  day: [Spell; 5],
+) {
+  var run = Run.new(Setup { slots, poll, window, target_wait, warm_up, task_time })
+  run.play_all(day)
 }
 
 test "steady tasks never seem more than two polls slower than they are, whatever happens" (
