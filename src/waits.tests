@@ -36,6 +36,7 @@ type Run {
   now: Int = 0,
   processes: List<Process> = [],
   counters: Counters = Counters { waiting: 0, running: 0, arrived: 0, completed: 0 },
+  coming: Deque<(Int, Int)> = Deque(),  // the ticks at which tasks will arrive, and how many
   // When a poll first showed each waiting task, oldest first. The newest may not be here yet.
   shown: Deque<Int> = Deque(),
   longest_wait: Int = 0,
@@ -43,9 +44,9 @@ type Run {
   short_at: List<Int> = [],  // the polls at which the log gave a shortfall
   unexplained: Int = 0,      // tasks that were late with no shortfall in the time that they had
   timing: TaskTiming = :possible_at(0),
-  was_missing: Bool = true,
-  uncounted: Int = 0,  // arrivals since the last reading
-  lost: Int = 0,       // arrivals that a reset wiped out before a poll had counted them
+  unmeasured: Int = 1,  // how many of the next readings have none before them to be compared with
+  uncounted: Int = 0,   // arrivals since the last reading
+  lost: Int = 0,        // arrivals that a reset wiped out before a poll had counted them
   // how many of the oldest tasks may seem older than they are, because of that
   mistakable: Int = 0,
   sizes: List<Int> = [],            // the pool's target after each poll
@@ -87,6 +88,7 @@ fn Run.add(edit self, tasks: Int) {
 
 fn Run.reset_totals(edit self) {
   @counters = Counters { ..@counters, arrived: 0, completed: 0 }
+  @unmeasured = 2
   if @uncounted > 0 {
     @lost += replace(edit @uncounted, 0)
     @mistakable = @counters.waiting
@@ -96,8 +98,7 @@ fn Run.reset_totals(edit self) {
 // Polls, and then lets the workers work until the next poll is due.
 fn Run.poll(edit self, is_missing: Bool = false) {
   at = @start + tick * @now
-  if not is_missing { @show() }
-  @was_missing = is_missing
+  if is_missing { @unmeasured = max(@unmeasured, 1) } else { @show() }
   counters = Counters { ..@counters, running: @counters.running * @setup.fetched }
   reading = if is_missing { none } else { some(Reading { counters, at }) }
   plan = planner.decide(edit @trackers, edit @workers, [reading], at)
@@ -133,17 +134,23 @@ fn Run.expect_overdue_tasks_to_count(self, logged: Int, size_before: Int) {
 }
 
 fn Run.show(edit self) {
-  @uncounted = 0
   if @shown.is_empty() {
     @timing = :possible_at(@now + @setup.warm_up + @setup.task_time + @setup.poll)
-  } else if @timing is :possible_at(time) and time <= @now and not @was_missing {
+  } else if @timing is :possible_at(time) and time <= @now and @unmeasured == 0 {
     @timing = :done_at(@now)
   }
 
   while @shown.size < @counters.waiting { @shown.push_back(@now) }
+  @uncounted = 0
+  @unmeasured = max(@unmeasured - 1, 0)
 }
 
 fn Run.work(edit self) {
+  while @coming.first() is some((at, tasks)) and at <= @now {
+    @add(tasks)
+    _ = @coming.pop_front()
+  }
+
   while @workers.admit(@start + tick * @now) is some(id) {
     @processes.push(Process { id, free_at: @now + @setup.warm_up })
   }
@@ -314,10 +321,13 @@ type WarmUp = Int where 0 <= it <= 30
 type Minimum = Int where 0 <= it <= 2
 
 // A batch is followed by some quiet polls, and a stream has tasks arrive before each of its polls.
+// A burst is a batch that comes between two polls, and a trickle brings a task every few ticks.
 type Traffic =
   | batch(tasks: Many, polls: Several)
   | stream(tasks: Few, polls: Several)
   | gap(tasks: Few)
+  | burst(tasks: Many, ticks_after_a_poll: Few, polls: Several)
+  | trickle(ticks_apart: Few, polls: Several)
 
 fn Run.play(edit self, traffic: Traffic) {
   match traffic {
@@ -333,7 +343,31 @@ fn Run.play(edit self, traffic: Traffic) {
       @add(tasks)
       @poll(is_missing: true)
     }
+    :burst(tasks, ticks, polls) => {
+      @coming.push_back((@now + ticks % @setup.poll, tasks))
+      for _ in 0..polls { @poll() }
+    }
+    :trickle(ticks_apart, polls) => {
+      for ticks in 0..polls * @setup.poll by ticks_apart { @coming.push_back((@now + ticks, 1)) }
+      for _ in 0..polls { @poll() }
+    }
   }
+}
+
+// Some traffic, which may follow a reset.
+data Spell { has_reset: Bool, traffic: Traffic }
+
+fn Run.play_all(edit self, day: [Spell]) {
+  for i, spell in day {
+    if spell.has_reset {
+      @reset_totals()
+      @counters.epoch = "{i}"
+    }
+
+    @play(spell.traffic)
+  }
+
+  @poll_until_all_are_taken()
 }
 
 test "given room, every task is taken in time, whatever the traffic" (
@@ -343,12 +377,11 @@ test "given room, every task is taken in time, whatever the traffic" (
   target_wait: Many,
   warm_up: WarmUp,
   task_time: Several,
-  day: [Traffic; 5],
+  day: [Spell; 5],
 ) {
   var run =
     Run.new(Setup { slots: 100_000, minimum, poll, window, target_wait, warm_up, task_time })
-  for traffic in day { run.play(traffic) }
-  run.poll_until_all_are_taken()
+  run.play_all(day)
   expect run.most_late <= run.setup.leeway()
 }
 
@@ -395,11 +428,10 @@ test "a task is only late if the log gave a shortfall while it waited, and befor
   target_wait: Many,
   warm_up: WarmUp,
   task_time: Several,
-  day: [Traffic; 3],
+  day: [Spell; 3],
 ) {
   var run = Run.new(Setup { slots, maximum, poll, window, target_wait, warm_up, task_time })
-  for traffic in day { run.play(traffic) }
-  run.poll_until_all_are_taken()
+  run.play_all(day)
   expect run.unexplained == 0
 }
 
@@ -432,22 +464,6 @@ test "if a reset wipes out arrivals that no poll counted, new tasks may be overd
   run.add(40)
   for _ in 0..4 { run.poll() }
   expect run.mistakable == 0 and run.log[7].contains("| 30 overdue |")
-}
-
-// Some traffic, which may follow a reset.
-data Spell { has_reset: Bool, traffic: Traffic }
-
-fn Run.play_all(edit self, day: [Spell]) {
-  for i, spell in day {
-    if spell.has_reset {
-      @reset_totals()
-      @counters.epoch = "{i}"
-    }
-
-    @play(spell.traffic)
-  }
-
-  @poll_until_all_are_taken()
 }
 
 test "overdue tasks are counted and keep their pool, through any gaps and resets" (
