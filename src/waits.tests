@@ -19,7 +19,8 @@ data Setup {
   target_wait: Int = 300,
   warm_up: Int = 10,
   task_time: Int = 10,
-  fetched: Int = 1,  // how many tasks the probe counts as running for each busy worker
+  extra_times: List<Int> = [0],  // each task in turn takes this much longer
+  fetched: Int = 1,              // how many tasks the probe counts as running for each busy worker
 }
 
 data Process { id: WorkerId, free_at: Int, is_busy: Bool = false, is_leaving: Bool = false }
@@ -39,6 +40,7 @@ type Run {
   coming: Deque<(Int, Int)> = Deque(),  // the ticks at which tasks will arrive, and how many
   // When a poll first showed each waiting task, oldest first. The newest may not be here yet.
   shown: Deque<Int> = Deque(),
+  taken: Int = 0,
   longest_wait: Int = 0,
   most_late: Int = 0,        // how far any task went beyond its deadline
   short_at: List<Int> = [],  // the polls at which the log gave a shortfall
@@ -135,7 +137,7 @@ fn Run.expect_overdue_tasks_to_count(self, logged: Int, size_before: Int) {
 
 fn Run.show(edit self) {
   if @shown.is_empty() {
-    @timing = :possible_at(@now + @setup.warm_up + @setup.task_time + @setup.poll)
+    @timing = :possible_at(@now + @setup.warm_up + @setup.slowest() + @setup.poll)
   } else if @timing is :possible_at(time) and time <= @now and @unmeasured == 0 {
     @timing = :done_at(@now)
   }
@@ -170,7 +172,7 @@ fn Run.work(edit self) {
     }
 
     if process.free_at <= @now and @counters.waiting > 0 {
-      process = Process { ..process, is_busy: true, free_at: @now + @setup.task_time }
+      process = Process { ..process, is_busy: true, free_at: @now + @setup.time_of(@taken) }
       @take_oldest()
     }
 
@@ -183,6 +185,7 @@ fn Run.work(edit self) {
 fn Run.take_oldest(edit self) {
   @counters.waiting -= 1
   @counters.running += 1
+  @taken += 1
   @mistakable = max(@mistakable - 1, 0)
   if @mistakable == 0 { @lost = 0 }
 
@@ -206,9 +209,11 @@ fn Setup.allowed_wait(self) -> Int {
   if @warm_up >= @target_wait { @warm_up + @target_wait } else { @target_wait }
 }
 
-fn Setup.leeway(self) -> Int { 2 * @poll + @task_time }
+fn Setup.time_of(self, task: Int) -> Int { @task_time + @extra_times[task % @extra_times.size] }
+fn Setup.slowest(self) -> Int { @task_time + (@extra_times.max() else 0) }
+fn Setup.leeway(self) -> Int { 2 * @poll + @slowest() }
 fn Setup.longest_allowed(self) -> Int { @allowed_wait() + @leeway() }
-fn Setup.longest_task_time(self) -> Duration { tick * (@task_time + 2 * @poll) }
+fn Setup.longest_task_time(self) -> Duration { tick * (@slowest() + 2 * @poll) }
 
 fn Run.largest_pool(self) -> Int { @sizes.max() else 0 }
 fn Run.longest_task_time(self) -> Duration { @task_times.max() else 0s }
@@ -318,6 +323,7 @@ type Few = Int where 1 <= it <= 10
 type Several = Int where 1 <= it <= 40
 type Many = Int where 1 <= it <= 200
 type WarmUp = Int where 0 <= it <= 30
+type Extra = Int where 0 <= it <= 40
 type Minimum = Int where 0 <= it <= 2
 
 // A batch is followed by some quiet polls, and a stream has tasks arrive before each of its polls.
@@ -383,6 +389,23 @@ test "given room, every task is taken in time, whatever the traffic" (
     Run.new(Setup { slots: 100_000, minimum, poll, window, target_wait, warm_up, task_time })
   run.play_all(day)
   expect run.most_late <= run.setup.leeway()
+}
+
+test "tasks of mixed lengths are on time, and seem no slower, as if all were like the slowest" (
+  minimum: Minimum,
+  poll: Few,
+  window: Few,
+  target_wait: Many,
+  warm_up: WarmUp,
+  task_time: Several,
+  extra: [Extra; 5],
+  day: [Spell; 4],
+) {
+  steady = Setup { slots: 100_000, minimum, poll, window, target_wait, warm_up, task_time }
+  var run = Run.new(Setup { ..steady, extra_times: copy extra[..] })
+  run.play_all(day)
+  expect run.most_late <= run.setup.leeway()
+  expect run.longest_task_time() <= run.setup.longest_task_time()
 }
 
 // These days were generated, and each makes its tasks look quicker than they are.
