@@ -3,7 +3,7 @@
 import ./config { Config, Queue }
 import ./fleet { Fleet, WorkerId }
 import ./meter { Counters, Reading }
-import ./planner { Tracker }
+import ./planner { Plan, Tracker }
 import ./report
 import ./shares { Slots }
 
@@ -28,16 +28,21 @@ data Process { id: WorkerId, free_at: Int, is_busy: Bool = false, is_leaving: Bo
 // Whether the polls have had the chance to time a task of the present backlog.
 type TaskTiming = possible_at(Int) | done_at(Int)
 
-type Run {
+// What happens to a queue from just before one poll until the next.
+data Turn {
+  has_reset: Bool = false,
+  tasks: Int = 0,
+  is_missing: Bool = false,
+  later: List<Int> = [],  // the tasks that arrive at each tick after the poll
+}
+
+// One queue, its workers, and what has become of its tasks.
+type Lane {
   setup: Setup,
   queue: Queue,
-  trackers: List<Tracker>,
-  workers: Fleet,
-  start: MonotonicTime,
   now: Int = 0,
   processes: List<Process> = [],
   counters: Counters = Counters { waiting: 0, running: 0, arrived: 0, completed: 0 },
-  coming: Deque<(Int, Int)> = Deque(),  // the ticks at which tasks will arrive, and how many
   // When a poll first showed each waiting task, oldest first. The newest may not be here yet.
   shown: Deque<Int> = Deque(),
   taken: Int = 0,
@@ -47,19 +52,18 @@ type Run {
   unexplained: Int = 0,      // tasks that were late with no shortfall in the time that they had
   timing: TaskTiming = :possible_at(0),
   unmeasured: Int = 1,  // how many of the next readings have none before them to be compared with
-  uncounted: Int = 0,   // arrivals since the last reading
-  lost: Int = 0,        // arrivals that a reset wiped out before a poll had counted them
-  // how many of the oldest tasks may seem older than they are, because of that
-  mistakable: Int = 0,
-  sizes: List<Int> = [],            // the pool's target after each poll
-  most_at_once: Int = 0,            // processes, even if they're departing
+  uncounted: Int = 0,  // arrivals since the last reading
+  lost: Int = 0,  // arrivals that a reset wiped out before a poll had counted them
+  mistakable: Int = 0,  // how many of the oldest tasks may seem older because of those
+  sizes: List<Int> = [],  // the pool's target after each poll
+  most_at_once: Int = 0,  // processes, even if they're departing
   task_times: List<Duration> = [],  // what was logged for each reading
   log: List<Text> = [],
 }
 
-fn Run.new(setup: Setup) -> Run {
+fn Lane.new(name: Str, setup: Setup) -> Lane {
   queue = Queue {
-    name: "video",
+    name,
     probe: ["count"],
     worker: ["work"],
     minimum: setup.minimum,
@@ -68,27 +72,61 @@ fn Run.new(setup: Setup) -> Run {
     warm_up: tick * setup.warm_up,
   }
 
+  Lane { setup, queue }
+}
+
+type Run { lanes: List<Lane>, trackers: List<Tracker>, workers: Fleet, start: MonotonicTime }
+
+fn Run.new(setup: Setup) -> Run { Run.of([Lane.new("video", setup)]) }
+
+// The first queue's setup gives the slots, the poll and the window.
+fn Run.of(lanes: [Lane]) -> Run {
+  Setup { slots, poll, window, .. } = lanes[0].setup
+  queues = lanes.map(lane => lane.queue)
   Run {
-    setup,
-    queue,
-    trackers: planner.trackers_for(Config {
-      slots: setup.slots,
-      poll_interval: tick * setup.poll,
-      window: setup.window,
-      queues: [queue],
-    }),
-    workers: Fleet.new(setup.slots, [setup.minimum]),
+    lanes,
+    trackers: planner.trackers_for(Config { slots, poll_interval: tick * poll, window, queues }),
+    workers: Fleet.new(slots, queues.map(queue => queue.minimum)),
     start: Clock.monotonic(),
   }
 }
 
-fn Run.add(edit self, tasks: Int) {
+// Most tests have only this queue.
+fn Run.video(self) -> edit Lane { @lanes[0] }
+
+fn Run.time(self) -> MonotonicTime { @start + tick * @video().now }
+fn Run.poll(edit self, is_missing: Bool = false) { @take_turns([Turn { is_missing }]) }
+
+// Polls, and then lets the workers work until the next poll is due.
+fn Run.take_turns(edit self, turns: [Turn]) {
+  var readings = List<Reading?>()
+  for i, turn in turns {
+    at = @time()
+    readings.push(@lanes[i].read(turn).map(counters => Reading { counters, at }))
+  }
+
+  plan = planner.decide(edit @trackers, edit @workers, readings, @time())
+  for i, edit lane in @lanes { lane.follow(plan, i) }
+  for ticks in 0..@video().setup.poll {
+    while @workers.admit(@time()) is some(id) { @lanes[id.pool].start(id) }
+    for i, edit lane in @lanes {
+      lane.add(turns[i].later.get(ticks) else 0)
+      lane.work(edit @workers)
+    }
+  }
+}
+
+fn Run.poll_until_all_are_taken(edit self) {
+  while @lanes.any(lane => lane.counters.waiting > 0) { @take_turns(@lanes.map(_ => Turn {})) }
+}
+
+fn Lane.add(edit self, tasks: Int) {
   @counters.waiting += tasks
   @counters.arrived += tasks
   @uncounted += tasks
 }
 
-fn Run.reset_totals(edit self) {
+fn Lane.reset_totals(edit self) {
   @counters = Counters { ..@counters, arrived: 0, completed: 0 }
   @unmeasured = 2
   if @uncounted > 0 {
@@ -97,45 +135,56 @@ fn Run.reset_totals(edit self) {
   }
 }
 
-// Polls, and then lets the workers work until the next poll is due.
-fn Run.poll(edit self, is_missing: Bool = false) {
-  at = @start + tick * @now
-  if is_missing { @unmeasured = max(@unmeasured, 1) } else { @show() }
-  counters = Counters { ..@counters, running: @counters.running * @setup.fetched }
-  reading = if is_missing { none } else { some(Reading { counters, at }) }
-  plan = planner.decide(edit @trackers, edit @workers, [reading], at)
-  @sizes.push(plan.targets[0])
-  line = report.decision(@queue, plan.assessments[0], plan.targets[0], @setup.slots)
+// Plays a turn as far as its poll, and returns what the probe prints.
+fn Lane.read(edit self, turn: Turn) -> Counters? {
+  if turn.has_reset {
+    @reset_totals()
+    @counters.epoch = "{@now}"
+  }
+
+  @add(turn.tasks)
+  if turn.is_missing {
+    @unmeasured = max(@unmeasured, 1)
+    return none
+  }
+
+  @show()
+  Counters { ..@counters, running: @counters.running * @setup.fetched }
+}
+
+fn Lane.follow(edit self, plan: Plan, position: Size) {
+  assessment = plan.assessments[position]
+  target = plan.targets[position]
+  line = report.decision(@queue, assessment, target, @setup.slots)
   if line.contains("SHORT") { @short_at.push(@now) }
+  @sizes.push(target)
   @log.push(line)
-  if plan.assessments[0].demand is some(demand) {
+  if assessment.demand is some(demand) {
     @task_times.push(demand.rates.task_time)
-    @expect_overdue_tasks_to_count(demand.overdue, plan.assessments[0].bid.current)
+    @expect_overdue_tasks_to_count(demand.overdue, line)
+    if demand.overdue > 0 {
+      expect target >= assessment.bid.current or plan.targets.sum() == @setup.slots
+    }
   }
 
   for edit process in @processes {
     if plan.surplus.has(process.id) { process.is_leaving = true }
   }
-
-  for _ in 0..@setup.poll { @work() }
 }
 
 // Every decision in every test has to pass this. No count can tell lost arrivals from old tasks, so
 // each may add one to the overdue, until the tasks that were waiting at the reset have been taken.
-fn Run.expect_overdue_tasks_to_count(self, logged: Int, size_before: Int) {
+fn Lane.expect_overdue_tasks_to_count(self, logged: Int, line: Str) {
   overdue = @shown.count(since => @now - since > @setup.allowed_wait())
   expect overdue <= logged <= max(overdue, min(overdue + @lost, @mistakable))
-
-  line = @log[@log.size - 1]
-  if logged == 0 {
-    expect not line.contains("overdue")
+  expect if logged == 0 {
+    not line.contains("overdue")
   } else {
-    expect line.contains("| {logged} overdue |")
-    expect @workers.pools[0].target >= size_before
+    line.contains("| {logged} overdue |")
   }
 }
 
-fn Run.show(edit self) {
+fn Lane.show(edit self) {
   if @shown.is_empty() {
     @timing = :possible_at(@now + @setup.warm_up + @setup.slowest() + @setup.poll)
   } else if @timing is :possible_at(time) and time <= @now and @unmeasured == 0 {
@@ -147,16 +196,11 @@ fn Run.show(edit self) {
   @unmeasured = max(@unmeasured - 1, 0)
 }
 
-fn Run.work(edit self) {
-  while @coming.first() is some((at, tasks)) and at <= @now {
-    @add(tasks)
-    _ = @coming.pop_front()
-  }
+fn Lane.start(edit self, id: WorkerId) {
+  @processes.push(Process { id, free_at: @now + @setup.warm_up })
+}
 
-  while @workers.admit(@start + tick * @now) is some(id) {
-    @processes.push(Process { id, free_at: @now + @setup.warm_up })
-  }
-
+fn Lane.work(edit self, edit workers: Fleet) {
   @most_at_once = max(@most_at_once, @processes.size)
   for was in replace(edit @processes, []) {
     var process = was
@@ -167,7 +211,7 @@ fn Run.work(edit self) {
     }
 
     if process.is_leaving and not process.is_busy {
-      _ = @workers.release(process.id)
+      _ = workers.release(process.id)
       continue
     }
 
@@ -182,7 +226,7 @@ fn Run.work(edit self) {
   @now += 1
 }
 
-fn Run.take_oldest(edit self) {
+fn Lane.take_oldest(edit self) {
   @counters.waiting -= 1
   @counters.running += 1
   @taken += 1
@@ -201,10 +245,6 @@ fn Run.take_oldest(edit self) {
   if @now > latest and not @short_at.any(at => since <= at <= latest) { @unexplained += 1 }
 }
 
-fn Run.poll_until_all_are_taken(edit self) {
-  while @counters.waiting > 0 { @poll() }
-}
-
 fn Setup.allowed_wait(self) -> Int {
   if @warm_up >= @target_wait { @warm_up + @target_wait } else { @target_wait }
 }
@@ -215,42 +255,42 @@ fn Setup.leeway(self) -> Int { 2 * @poll + @slowest() }
 fn Setup.longest_allowed(self) -> Int { @allowed_wait() + @leeway() }
 fn Setup.longest_task_time(self) -> Duration { tick * (@slowest() + 2 * @poll) }
 
-fn Run.largest_pool(self) -> Int { @sizes.max() else 0 }
-fn Run.longest_task_time(self) -> Duration { @task_times.max() else 0s }
+fn Lane.largest_pool(self) -> Int { @sizes.max() else 0 }
+fn Lane.longest_task_time(self) -> Duration { @task_times.max() else 0s }
 
 test "a batch is taken within its target wait, without filling every slot" {
   var run = Run.new(Setup { window: each(4, 12) })
   for _ in 0..each(0, 1, 20) { run.poll() }
-  run.add(300)
+  run.video().add(300)
   run.poll_until_all_are_taken()
-  expect run.longest_wait <= run.setup.longest_allowed()
-  expect run.largest_pool() <= 16 and run.most_at_once <= 16
+  expect run.video().longest_wait <= run.video().setup.longest_allowed()
+  expect run.video().largest_pool() <= 16 and run.video().most_at_once <= 16
 }
 
 test "a pool shrinks while tasks wait, if fewer workers would be on time" {
   // The first task is a slow one, so too many workers are started.
   var run = Run.new(Setup { task_time: 20 })
-  run.add(300)
-  while run.counters.running == 0 { run.poll() }
-  run.setup.task_time = 10
+  run.video().add(300)
+  while run.video().counters.running == 0 { run.poll() }
+  run.video().setup.task_time = 10
   run.poll_until_all_are_taken()
-  expect run.largest_pool() > 20
-  expect run.sizes.size >= 25 and run.sizes[12..].all(size => size <= 11)
+  expect run.video().largest_pool() > 20
+  expect run.video().sizes.size >= 25 and run.video().sizes[12..].all(size => size <= 11)
 }
 
 type Past = new_scaler | idle | timed_a_task
 
 // Eleven workers would take these hundred three-second tasks in time.
-fn run_slow_batch(past: Past) -> Run {
+fn run_slow_batch(past: Past) -> Lane {
   var run = Run.new(Setup { slots: 100, minimum: 1, poll: 5, window: 12, task_time: 30 })
-  if past is :timed_a_task { run.add(1) }
+  if past is :timed_a_task { run.video().add(1) }
   if past is not :new_scaler {
     for _ in 0..40 { run.poll() }
   }
 
-  run.add(100)
+  run.video().add(100)
   run.poll_until_all_are_taken()
-  run
+  run.video()
 }
 
 test "a batch's tasks don't seem slower as its pool grows" {
@@ -258,10 +298,10 @@ test "a batch's tasks don't seem slower as its pool grows" {
 }
 
 test "a batch isn't expected to come again, and takes about the workers that it needs" {
-  run = run_slow_batch(each(Past.all))
-  expect run.largest_pool() <= 16 and run.most_at_once <= 16
-  expect run.longest_wait <= run.setup.allowed_wait()
-  for line in run.log {
+  video = run_slow_batch(each(Past.all))
+  expect video.largest_pool() <= 16 and video.most_at_once <= 16
+  expect video.longest_wait <= video.setup.allowed_wait()
+  for line in video.log {
     expect line.contains("+ 0 due in") or not line.contains("due in")
     expect not line.contains("SHORT")
   }
@@ -279,26 +319,26 @@ table Case    | setup: Setup                              | batches: List<(Int, 
 
 const quick = Setup { slots: 18, poll: 2, window: 2, target_wait: 30, warm_up: 0, task_time: 4 }
 
-fn run_batches(setup: Setup, batches: [(Int, Int)], missing: Int?) -> Run {
+fn run_batches(setup: Setup, batches: [(Int, Int)], missing: Int?) -> Lane {
   var run = Run.new(setup)
   for number in 1..=60 {
     for (at, tasks) in batches {
-      if at == number { run.add(tasks) }
+      if at == number { run.video().add(tasks) }
     }
 
     run.poll(is_missing: missing == number)
   }
 
-  expect run.counters.waiting == 0
-  run
+  expect run.video().counters.waiting == 0
+  run.video()
 }
 
 test "tasks are on time unless the slots or the maximum run out, and then the log says so" {
   case = each(Case.all)
-  run = run_batches(case.setup, case.batches, case.missing)
-  expect (run.longest_wait <= case.setup.longest_allowed()) == case.has_room
-  expect case.has_room or not run.short_at.is_empty()
-  expect run.unexplained == 0
+  video = run_batches(case.setup, case.batches, case.missing)
+  expect (video.longest_wait <= case.setup.longest_allowed()) == case.has_room
+  expect case.has_room or not video.short_at.is_empty()
+  expect video.unexplained == 0
 }
 
 // About seven workers would do for each of these.
@@ -315,8 +355,8 @@ const roomy = Setup { poll: 2, target_wait: 40, warm_up: 0, task_time: 6 }
 
 test "tasks are on time with most of the slots left free" {
   load = each(Load.all)
-  run = run_batches(load.setup, load.batches, load.missing)
-  expect run.longest_wait <= load.setup.longest_allowed() and run.most_at_once <= 16
+  video = run_batches(load.setup, load.batches, load.missing)
+  expect video.longest_wait <= load.setup.longest_allowed() and video.most_at_once <= 16
 }
 
 type Few = Int where 1 <= it <= 10
@@ -335,44 +375,38 @@ type Traffic =
   | burst(tasks: Many, ticks_after_a_poll: Few, polls: Several)
   | trickle(ticks_apart: Few, polls: Several)
 
-fn Run.play(edit self, traffic: Traffic) {
-  match traffic {
-    :batch(tasks, polls) => {
-      @add(tasks)
-      for _ in 0..polls { @poll() }
-    }
-    :stream(tasks, polls) => for _ in 0..polls {
-      @add(tasks)
-      @poll()
-    }
-    :gap(tasks) => {
-      @add(tasks)
-      @poll(is_missing: true)
-    }
-    :burst(tasks, ticks, polls) => {
-      @coming.push_back((@now + ticks % @setup.poll, tasks))
-      for _ in 0..polls { @poll() }
-    }
-    :trickle(ticks_apart, polls) => {
-      for ticks in 0..polls * @setup.poll by ticks_apart { @coming.push_back((@now + ticks, 1)) }
-      for _ in 0..polls { @poll() }
-    }
+fn Traffic.turns(self, poll: Int) -> List<Turn> {
+  match self {
+    :batch(tasks, polls) => [Turn { tasks }] + List.filled(polls - 1, Turn {})
+    :stream(tasks, polls) => List.filled(polls, Turn { tasks })
+    :gap(tasks) => [Turn { tasks, is_missing: true }]
+    :burst(tasks, ticks, polls) =>
+      [Turn { later: List.filled(ticks % poll, 0) + [tasks] }] + List.filled(polls - 1, Turn {})
+    :trickle(ticks_apart, polls) => List.filled_by(polls, number => Turn {
+      later: List.filled_by(poll, ticks => if (number * poll + ticks) % ticks_apart == 0 {
+        1
+      } else {
+        0
+      }),
+    })
   }
+}
+
+fn Run.play(edit self, traffic: Traffic) {
+  for turn in traffic.turns(@video().setup.poll) { @take_turns([turn]) }
 }
 
 // Some traffic, which may follow a reset.
 data Spell { has_reset: Bool, traffic: Traffic }
 
+fn Spell.turns(self, poll: Int) -> List<Turn> {
+  var turns = @traffic.turns(poll)
+  turns[0].has_reset = @has_reset
+  turns
+}
+
 fn Run.play_all(edit self, day: [Spell]) {
-  for i, spell in day {
-    if spell.has_reset {
-      @reset_totals()
-      @counters.epoch = "{i}"
-    }
-
-    @play(spell.traffic)
-  }
-
+  for turn in day.flat_map(spell => spell.turns(@video().setup.poll)) { @take_turns([turn]) }
   @poll_until_all_are_taken()
 }
 
@@ -388,7 +422,7 @@ test "given room, every task is taken in time, whatever the traffic" (
   var run =
     Run.new(Setup { slots: 100_000, minimum, poll, window, target_wait, warm_up, task_time })
   run.play_all(day)
-  expect run.most_late <= run.setup.leeway()
+  expect run.video().most_late <= run.video().setup.leeway()
 }
 
 test "tasks of mixed lengths are on time, and seem no slower, as if all were like the slowest" (
@@ -404,8 +438,8 @@ test "tasks of mixed lengths are on time, and seem no slower, as if all were lik
   steady = Setup { slots: 100_000, minimum, poll, window, target_wait, warm_up, task_time }
   var run = Run.new(Setup { ..steady, extra_times: copy extra[..] })
   run.play_all(day)
-  expect run.most_late <= run.setup.leeway()
-  expect run.longest_task_time() <= run.setup.longest_task_time()
+  expect run.video().most_late <= run.video().setup.leeway()
+  expect run.video().longest_task_time() <= run.video().setup.longest_task_time()
 }
 
 // These days were generated, and each makes its tasks look quicker than they are.
@@ -440,7 +474,7 @@ test "tasks are on time though they outlast the window, or ran unseen between po
   var run = Run.new(setup)
   for traffic in day { run.play(traffic) }
   run.poll_until_all_are_taken()
-  expect run.most_late <= setup.leeway()
+  expect run.video().most_late <= setup.leeway()
 }
 
 test "a task is only late if the log gave a shortfall while it waited, and before it was late" (
@@ -455,38 +489,38 @@ test "a task is only late if the log gave a shortfall while it waited, and befor
 ) {
   var run = Run.new(Setup { slots, maximum, poll, window, target_wait, warm_up, task_time })
   run.play_all(day)
-  expect run.unexplained == 0
+  expect run.video().unexplained == 0
 }
 
 test "tasks that wait through a reset are still on time, and it shrinks no pool" {
   var run = Run.new(Setup {})
-  run.add(300)
+  run.video().add(300)
   for _ in 0..each(5, 15, 25) { run.poll() }
-  run.reset_totals()
-  for _ in 0..run.setup.window + 2 { run.poll() }
-  expect run.sizes.last_items(run.setup.window + 3).is_sorted()
+  run.video().reset_totals()
+  for _ in 0..run.video().setup.window + 2 { run.poll() }
+  expect run.video().sizes.last_items(run.video().setup.window + 3).is_sorted()
 
   run.poll_until_all_are_taken()
-  expect run.longest_wait <= run.setup.longest_allowed()
+  expect run.video().longest_wait <= run.video().setup.longest_allowed()
 }
 
 test "if a reset wipes out arrivals that no poll counted, new tasks may be overdue early" {
   // Twenty tasks are taken between two readings, and twenty arrive, so it seems that none moved.
   var run = Run.new(Setup { maximum: 1, poll: 100, target_wait: 250, warm_up: 0 })
-  run.add(40)
+  run.video().add(40)
   run.poll()
-  run.add(20)
+  run.video().add(20)
   run.poll(is_missing: true)
-  run.reset_totals()
+  run.video().reset_totals()
   run.poll()
-  expect run.shown.count(since => since == 0) == 10
+  expect run.video().shown.count(since => since == 0) == 10
   run.poll()
-  expect run.log[3].contains("| 30 overdue |")
+  expect run.video().log[3].contains("| 30 overdue |")
 
   // Tasks that come after those are counted exactly again.
-  run.add(40)
+  run.video().add(40)
   for _ in 0..4 { run.poll() }
-  expect run.mistakable == 0 and run.log[7].contains("| 30 overdue |")
+  expect run.video().mistakable == 0 and run.video().log[7].contains("| 30 overdue |")
 }
 
 test "overdue tasks are counted and keep their pool, through any gaps and resets" (
@@ -513,7 +547,7 @@ test "steady tasks never seem more than two polls slower than they are, whatever
 ) {
   var run = Run.new(Setup { slots: 1000, minimum, poll, window, target_wait, warm_up, task_time })
   run.play_all(day)
-  expect run.longest_task_time() <= run.setup.longest_task_time()
+  expect run.video().longest_task_time() <= run.video().setup.longest_task_time()
 }
 
 test "tasks that were fetched ahead don't seem slower while new workers warm up" (
@@ -524,9 +558,9 @@ test "tasks that were fetched ahead don't seem slower while new workers warm up"
   task_time: Several,
 ) {
   var run = Run.new(Setup { fetched, poll, window, target_wait: 50, warm_up, task_time })
-  run.add(200)
+  run.video().add(200)
   run.poll_until_all_are_taken()
-  expect run.longest_task_time() <= run.setup.longest_task_time()
+  expect run.video().longest_task_time() <= run.video().setup.longest_task_time()
 }
 
 test "once timed, steady tasks never seem a whole poll quicker than they are" (
@@ -538,22 +572,22 @@ test "once timed, steady tasks never seem a whole poll quicker than they are" (
   day: [Spell; 5],
 ) {
   var run = Run.new(Setup { slots: 1000, poll, window, target_wait, warm_up, task_time })
-  run.add(1)
-  while run.counters.completed == 0 { run.poll() }
+  run.video().add(1)
+  while run.video().counters.completed == 0 { run.poll() }
   run.poll()
-  run.task_times.clear()
+  run.video().task_times.clear()
 
   run.play_all(day)
-  for time in run.task_times { expect time > tick * (task_time - poll) }
+  for time in run.video().task_times { expect time > tick * (task_time - poll) }
 }
 
 test "tasks that really slow down, or hang, raise the task time and the pool" {
   var run = Run.new(Setup {})
   run.play(:stream(5, 40))
-  expect run.task_times.last() == 1s and run.sizes.last() == 6
+  expect run.video().task_times.last() == 1s and run.video().sizes.last() == 6
 
-  run.setup.task_time = each(50, 1_000_000)
+  run.video().setup.task_time = each(50, 1_000_000)
   for _ in 0..2 { run.play(:stream(5, 25)) }
-  expect (run.task_times.last() else 0s) >= min(tick * run.setup.task_time, 20s)
-  expect (run.sizes.last() else 0) >= 25
+  expect (run.video().task_times.last() else 0s) >= min(tick * run.video().setup.task_time, 20s)
+  expect (run.video().sizes.last() else 0) >= 25
 }
