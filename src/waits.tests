@@ -1,4 +1,4 @@
-// These tests follow every task of one simulated queue, to see how long it really waits. Time is
+// These tests follow every task of simulated queues, to see how long it really waits. Time is
 // counted in ticks of 100ms.
 import ./config { Config, Queue }
 import ./fleet { Fleet, WorkerId }
@@ -109,9 +109,27 @@ fn Run.take_turns(edit self, turns: [Turn]) {
   for i, edit lane in @lanes { lane.follow(plan, i) }
   for ticks in 0..@video().setup.poll {
     while @workers.admit(@time()) is some(id) { @lanes[id.pool].start(id) }
+    if ticks == 0 and @lanes.size > 1 { @read_slot_use() }
     for i, edit lane in @lanes {
       lane.add(turns[i].later.get(ticks) else 0)
       lane.work(edit @workers)
+    }
+  }
+}
+
+fn Run.slot_use(self) -> Text {
+  report.slot_use(@workers, @lanes.map(lane => lane.queue), @time())
+}
+
+// A queue that has been given slots is still short of them while another's workers are departing.
+// Only the line for the slots shows that.
+fn Run.read_slot_use(edit self) {
+  expect @lanes.sum(lane => lane.processes.size) <= @workers.slots
+  line = @slot_use()
+  for i, edit lane in @lanes {
+    if @workers.pools[i].active.size < @workers.pools[i].target {
+      expect line.ends_with(" yet to start") and not line.contains("+ 0 departing")
+      lane.short_at.push(lane.now)
     }
   }
 }
@@ -185,7 +203,9 @@ fn Lane.expect_overdue_tasks_to_count(self, logged: Int, line: Str) {
 }
 
 fn Lane.show(edit self) {
-  if @shown.is_empty() {
+  // If other queues have all the slots, no task can be timed until this one gets a worker.
+  awaits_a_slot = @timing is :possible_at(_) and @processes.all(process => process.is_leaving)
+  if @shown.is_empty() or awaits_a_slot {
     @timing = :possible_at(@now + @setup.warm_up + @setup.slowest() + @setup.poll)
   } else if @timing is :possible_at(time) and time <= @now and @unmeasured == 0 {
     @timing = :done_at(@now)
@@ -405,8 +425,15 @@ fn Spell.turns(self, poll: Int) -> List<Turn> {
   turns
 }
 
-fn Run.play_all(edit self, day: [Spell]) {
-  for turn in day.flat_map(spell => spell.turns(@video().setup.poll)) { @take_turns([turn]) }
+fn Run.play_all(edit self, day: [Spell]) { @play_together([copy day]) }
+
+// Takes a day for each queue.
+fn Run.play_together(edit self, days: [List<Spell>]) {
+  turns = days.map(day => day.flat_map(spell => spell.turns(@video().setup.poll)))
+  for number in 0..(turns.map(each => each.size).max() else 0) {
+    @take_turns(turns.map(each => each.get(number) else Turn {}))
+  }
+
   @poll_until_all_are_taken()
 }
 
@@ -590,4 +617,79 @@ test "tasks that really slow down, or hang, raise the task time and the pool" {
   for _ in 0..2 { run.play(:stream(5, 25)) }
   expect (run.video().task_times.last() else 0s) >= min(tick * run.video().setup.task_time, 20s)
   expect (run.video().sizes.last() else 0) >= 25
+}
+
+// One of several queues that share the slots.
+data Rival {
+  minimum: Minimum,
+  maximum: Several?,  // above its minimum
+  target_wait: Many,
+  warm_up: WarmUp,
+  task_time: Several,
+  day: [Spell; 3],
+}
+
+// The slots are the minimums, and `extra_slots` more.
+fn run_rivals(rivals: [Rival], extra_slots: Int, poll: Int, window: Int) -> List<Lane> {
+  slots = rivals.sum(rival => rival.minimum) + extra_slots
+  var run = Run.of(List.filled_by(rivals.size, i => {
+    Rival { minimum, maximum, target_wait, warm_up, task_time, .. } = rivals[i]
+    Lane.new("q{i}", Setup {
+      slots,
+      minimum,
+      maximum: maximum.map(extra => minimum + extra),
+      poll,
+      window,
+      target_wait,
+      warm_up,
+      task_time,
+    })
+  }))
+
+  run.play_together(rivals.map(rival => copy rival.day[..]))
+  run.lanes
+}
+
+test "given room, queues are scaled as each would be alone, and are on time" (
+  poll: Few,
+  window: Few,
+  rivals: [Rival; 3],
+) {
+  for i, lane in run_rivals(rivals, 100_000, poll, window) {
+    alone = run_rivals([rivals[i]], 100_000, poll, window)[0]
+    expect lane.sizes.first_items(alone.sizes.size) == alone.sizes
+    expect lane.unexplained == 0
+    expect rivals[i].maximum is not none or lane.most_late <= lane.setup.leeway()
+  }
+}
+
+test "when queues compete, a task is only late if the log showed that its queue lacked slots" (
+  extra_slots: Several,
+  poll: Few,
+  window: Few,
+  rivals: [Rival; 3],
+) {
+  for lane in run_rivals(rivals, extra_slots, poll, window) { expect lane.unexplained == 0 }
+}
+
+test "a queue that's given a slot waits for its departing worker, and only the slots' line says so" {
+  setup = Setup { slots: 2, target_wait: 10, warm_up: 0 }
+  var run = Run.of([Lane.new("slow", Setup { ..setup, task_time: 300 }), Lane.new("quick", setup)])
+  run.take_turns([Turn { tasks: 2 }, Turn {}])
+  for _ in 0..5 { run.take_turns([Turn {}, Turn {}]) }
+  run.take_turns([Turn {}, Turn { tasks: 1 }])
+  for _ in 0..9 { run.take_turns([Turn {}, Turn {}]) }
+
+  expect run.lanes[1].log[15].starts_with("quick: 1 -> 1 workers | needs 1 | 1 overdue |")
+  expect run.slot_use() == "slots: 0 starting + 1 working + 1 departing = 2 of 2 | 1 yet to start"
+}
+
+test "a queue that had no slot times its first task once it gets one" {
+  setup = Setup { slots: 1, poll: 1, window: 1, target_wait: 1, warm_up: 0, task_time: 1 }
+  var run = Run.of([Lane.new("first", setup), Lane.new("second", Setup { ..setup, warm_up: 11 })])
+  for _ in 0..8 { run.take_turns([Turn { tasks: 1 }, Turn { tasks: 1 }]) }
+  for _ in 0..5 { run.take_turns([Turn {}, Turn { tasks: 1 }]) }
+  run.poll_until_all_are_taken()
+  expect run.lanes[1].longest_wait > run.lanes[1].setup.longest_allowed()
+  expect run.lanes[1].unexplained == 0
 }
