@@ -68,8 +68,13 @@ A pool shrinks once fewer workers would have been on time for a whole window.
 still running counts once it has taken longer than that, so tasks that slow down or hang raise it.
 When tasks all take the same time, it's never more than two polls above that, however fast the pool
 grows, and before the first task finishes.
-- For tasks that take about a poll or less, even part of a poll is a large error. Their pool can still
-  overshoot, if its first workers begin just before a poll. A shorter `poll_seconds` helps.
+- For tasks that take about a poll or less, even part of a poll is a large error. A steady pool times a
+  backlog of them closely, and workers that join it then don't make them seem slower. But no poll shows
+  when a backlog's first workers began, or when its last ran out of tasks. Those polls can make tasks
+  seem half as long as they are, or up to a poll long, and the pool can overshoot. A shorter
+  `poll_seconds` helps.
+- Tasks count as taking no time if the polls on both sides of them find every worker idle. So light
+  traffic can wear the task time down, and the next backlog then has to be timed afresh.
 - If workers fetch tasks ahead, and the probe counts those as `running`, idle workers can look busy and
   tasks slower. Count them as `waiting` if you can.
 

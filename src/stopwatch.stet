@@ -48,7 +48,7 @@ pub fn Stopwatch.measure(
   begun = busy - @busy()
   unseen = max(completed - busy_before, 0)
   usual = @task_time / 2
-  part = part_of(elapsed, ended, begun, unseen, usual)
+  part = part_of(elapsed, ended, begun, unseen, usual, was_backed_up)
   for edit group in finished {
     group.time += if group.missed_start { part * 2 } else { part }
   }
@@ -117,7 +117,14 @@ fn remove_oldest(edit groups: List<Group>, most: Count) -> List<Group> {
 
 // Shares out the time of the workers that changed tasks between two polls. A task that `ended` or
 // has `begun` gets one part, and one that did both `unseen` gets two.
-fn part_of(elapsed: Elapsed, ended: Count, begun: Count, unseen: Count, usual: Elapsed) -> Elapsed {
+fn part_of(
+  elapsed: Elapsed,
+  ended: Count,
+  begun: Count,
+  unseen: Count,
+  usual: Elapsed,
+  was_backed_up: Bool,
+) -> Elapsed {
   claim result.micros() * 2 <= elapsed.micros()
 
   seen = i128(ended) + begun
@@ -131,7 +138,11 @@ fn part_of(elapsed: Elapsed, ended: Count, begun: Count, unseen: Count, usual: E
   half = i128(elapsed.micros() / 2)
   likely = half * seen / parts
   most = half * min(i128(max(ended, begun)) * 2, parts) / parts
-  usual.clamp(1us * Int(likely), 1us * Int(most))
+
+  // In a backlog it joined or left the pool, and may have worked for next to none of the time. So
+  // it's no reason to think that tasks are slower than usual either.
+  least = if was_backed_up and usual > 0s { half * min(ended, begun) * 2 / parts } else { likely }
+  usual.clamp(1us * Int(least), 1us * Int(most))
 }
 
 // A task time that's too short would let workers go that can't be replaced in time.

@@ -608,6 +608,73 @@ test "once timed, steady tasks never seem a whole poll quicker than they are" (
   for time in run.video().task_times { expect time > tick * (task_time - poll) }
 }
 
+// Polls are five seconds apart, as by default, and a task takes from a fiftieth to a fifth of that.
+fn short_tasks(task_time: Few, window: Few, warm_up: LongWarmUp) -> Setup {
+  Setup { slots: 1000, minimum: 1, poll: 50, window, target_wait: 600, warm_up, task_time }
+}
+
+type LongWarmUp = Int where 0 <= it <= 120
+
+test "a steady pool times a backlog of short tasks to within a tenth, after a window" (
+  workers: Few,
+  task_time: Few,
+  window: Few,
+  warm_up: LongWarmUp,
+  day: [Spell; 2],
+) {
+  var run =
+    Run.new(Setup { ..short_tasks(task_time, window, warm_up), minimum: workers, maximum: workers })
+  run.play_all(day)
+
+  // It may take three polls for the workers to warm up, and two for a reset to pass.
+  run.video().add(workers * (window + 11) * run.video().setup.poll.ceil_div(task_time))
+  for _ in 0..window + 5 { run.poll() }
+  run.video().task_times.clear()
+  for _ in 0..5 { run.poll() }
+  actual = tick * task_time
+  for time in run.video().task_times { expect (time - actual).abs() <= actual / 10 }
+}
+
+// A warm worker times a first batch. After a lull comes one with a minute's work for `workers`. The
+// task times that are kept are the last from the lull, and those for which the second one waited.
+fn run_short_batches(setup: Setup, first: Int, workers: Int) -> Lane {
+  var run = Run.new(setup)
+  for _ in 0..3 { run.poll() }
+  run.video().add(first)
+  for _ in 0..20 { run.poll() }
+  run.video().task_times = copy run.video().task_times.last_items(1)
+  run.video().add(workers * setup.target_wait / setup.task_time)
+  run.poll_until_all_are_taken()
+  run.video()
+}
+
+// The first batch's end may have left an error, as no poll can tell when its workers ran out of
+// tasks.
+test "as their pool grows, short tasks are timed to within a quarter, or no worse than before" (
+  more_tasks: Many,
+  workers: Several,
+  task_time: Few,
+  window: Few,
+  warm_up: LongWarmUp,
+) {
+  setup = short_tasks(task_time, window, warm_up)
+  video = run_short_batches(setup, first: 2 * setup.poll / task_time + more_tasks, workers)
+  actual = tick * task_time
+  before = video.task_times[0]
+  expect before >= actual / 2
+  for time in video.task_times {
+    expect min(before, actual) * 3 / 4 <= time <= max(before, actual) * 5 / 4
+  }
+
+  expect video.longest_wait <= setup.longest_allowed()
+}
+
+test "short tasks don't seem slow because new workers begin just before a poll" {
+  setup = short_tasks(task_time: 10, window: 10, warm_up: each(40, 49))
+  video = run_short_batches(setup, first: 20, workers: 20)
+  expect video.longest_task_time() <= 1.1s and video.largest_pool() <= 24
+}
+
 test "tasks that really slow down, or hang, raise the task time and the pool" {
   var run = Run.new(Setup {})
   run.play(:stream(5, 40))
