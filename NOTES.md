@@ -33,8 +33,8 @@ None.
   each task that's late or running, and any others as spare.
 - A config whose minimums add up to more than the slots is refused.
 - Tasks that raise `waiting` but not `arrived`, as retries may, count as new.
-- The task time is measured over more than the window if few tasks finished in it, and leaves out
-  quieter polls once a backlog has been timed.
+- The task time is measured over more than the window if few tasks finished in it. While a backlog is
+  being timed it leaves out quieter polls, and the poll in which the workers began once there's another.
 - A task that's running all through missing readings is timed through them. One whose start was missed,
   before the first reading, in a gap or at a reset, can raise the task time but not lower it.
 - A task that stops running without being completed is left out of the task time.

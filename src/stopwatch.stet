@@ -14,6 +14,7 @@ data Batch {
   groups: List<Group>,
   in_hand: Count,       // how many others were running at its end
   was_backed_up: Bool,  // tasks waited throughout, so no worker sat idle unseen
+  began_idle: Bool,     // no worker was busy at its start, so how long they worked is a guess
 }
 
 // Of tasks that began together, the first to finish were timed the shortest. So a batch is kept
@@ -62,7 +63,7 @@ pub fn Stopwatch.measure(
   timed = finished.filter(group => not group.missed_start)
   partly_timed = finished.filter(group => group.missed_start) + @in_hand
   if not timed.is_empty() {
-    @add_batch(Batch { groups: timed, in_hand: busy, was_backed_up })
+    @add_batch(Batch { groups: timed, in_hand: busy, was_backed_up, began_idle: busy_before == 0 })
   }
 
   // Only a task that was timed from start to end can show that tasks are quicker than they seemed.
@@ -153,7 +154,8 @@ fn Stopwatch.add_batch(edit self, take batch: Batch) {
   var kept = 0, completed = 0.0
   for each in reverse @batches {
     // Tasks that ran between polls seem to have taken no time, so a backlog is timed by itself.
-    if is_backed_up and not each.was_backed_up { break }
+    // The poll in which its workers began only stands in until there's a later one.
+    if is_backed_up and (not each.was_backed_up or (each.began_idle and kept > 0)) { break }
     if kept >= @window and completed >= F64(each.in_hand) * tasks_for_each_in_hand { break }
 
     kept += 1

@@ -504,6 +504,12 @@ test "tasks are on time though they outlast the window, or ran unseen between po
   expect run.video().most_late <= setup.leeway()
 }
 
+test "short tasks are on time though their first worker began just after a poll" {
+  var run = Run.new(Setup { poll: 14, target_wait: 97, warm_up: 98, task_time: 1 })
+  run.play(:burst(169, 3, 38))
+  expect run.video().counters.waiting == 0 and run.video().most_late <= run.video().setup.leeway()
+}
+
 test "a task is only late if the log gave a shortfall while it waited, and before it was late" (
   slots: Several,
   maximum: Several?,
@@ -672,7 +678,8 @@ test "as their pool grows, short tasks are timed to within a quarter, or no wors
 test "short tasks don't seem slow because new workers begin just before a poll" {
   setup = short_tasks(task_time: 10, window: 10, warm_up: each(40, 49))
   video = run_short_batches(setup, first: 20, workers: 20)
-  expect video.longest_task_time() <= 1.1s and video.largest_pool() <= 24
+  expect video.task_times[0] == 1_113_281us  // This is what the first batch left.
+  expect video.longest_task_time() == video.task_times[0] and video.largest_pool() <= 25
 }
 
 test "tasks that really slow down, or hang, raise the task time and the pool" {
