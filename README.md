@@ -131,6 +131,8 @@ These are about the scaler's ledger of workers, and the decisions that it makes.
   one, unless that pool is waiting for the next poll after a worker ended unasked.
 - The workers that are passed on to be asked to leave, at a poll or when the scaler stops, are all
   those that it has just marked as departing, and no others. At a poll, they're their pool's newest.
+  Asking sends no signal but SIGTERM, to the worker alone, and starts no time limit but its queue's
+  `kill_after_seconds`.
 - A pool is held at a missing reading and the next, and from a reset until `window_polls` have been
   measured after it. Its target doesn't fall then, and none of its workers is picked to leave. No other
   pool loses a slot that it would have kept, whatever that queue really wanted. At any other poll but

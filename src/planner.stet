@@ -46,6 +46,7 @@ pub spec fn Tracker.is_for(self, queue: Queue, settings: Config) -> Bool {
 pub fn trackers_for(settings: Config) -> List<Tracker> {
   claim result.size == settings.queues.size
   claim every i, tracker in result { tracker.is_for(settings.queues[i], settings) }
+  claim every tracker in result { tracker.meter.spans_to_settle == 0 }
 
   window = settings.window
   settings.queues.map(queue => {

@@ -59,6 +59,11 @@ fn Processes.start(edit self, id: WorkerId) {
 
 // Asks each worker to finish its current task and leave.
 pub fn Processes.dismiss(edit self, ids: [WorkerId]) {
+  claim before Exec.signal(_, signal, group) { signal is :term and not group }
+  claim before Children<WorkerId>.set_time_limit(_, id, limit) {
+    ids.has(id) and (old @queues)[id.pool].kill_after == limit
+  }
+
   for id in ids {
     child = @running.child(id) else continue  // It has ended, and will be reaped next.
 

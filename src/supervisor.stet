@@ -80,6 +80,9 @@ fn Supervisor.decide(edit self, poll: Poll) {
 fn Supervisor.drain(edit self) {
   claim Fleet.disband called
   claim after Fleet.disband returned ids { Processes.dismiss(ids: ids) called }
+  claim before Processes.dismiss(_, ids) {
+    last Fleet.disband returned everyone and everyone == ids
+  }
 
   log("stopping: every worker may finish its current task")
   @running.dismiss(@workers.disband())
