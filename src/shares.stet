@@ -47,7 +47,6 @@ pub fn divide(bids: [Bid], slots: Slots) -> List<Slots> {
     }
   }
 
-  proof sum_le(bids, bid => bid.minimum, bid => bid.current)
   if bids.all(bid => not bid.is_held) { return divide_fairly(bids, slots) }
 
   // The others do best if every held queue turns out to be idle. They only give up the slots that

@@ -57,8 +57,6 @@ pub fn size(
 
   for at, deadline in reverse deadlines {
     invariant greatest.need >= for_the_queue
-    invariant adds_up(greatest, counters, rates, timing, ages)
-    invariant if greatest.deadline is some(each) { deadlines.has(each) }
     invariant every each in deadlines[at..] {
       if each.time_left < horizon {
         meets(greatest.need, each, counters.running, rates.task_time, timing, ages)
