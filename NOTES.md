@@ -1,14 +1,15 @@
 # Notes
 
 ## Open questions
-None.
+- Should a queue's decision say `SHORT` while it waits for another queue's departing workers to free
+  the slots that it has been given? For now it doesn't, and only the line for the slots shows it.
 
 ## Rules that must always hold
 1. Starting, working and departing workers together never exceed the slot limit.
-2. Every queue gets its minimum before any gets extra.
+2. Every queue gets its minimum before any gets extra, and no pool's target is above its maximum.
 3. A missing reading or a counter that has reset never causes a pool to shrink: neither that queue's
    pool, nor another's.
-4. A surplus worker gets to finish its current task.
+4. Every surplus worker is asked to leave, and gets to finish its current task.
 5. A queue gets the workers to take each task within its target wait, unless the slots or its own
    maximum run out, and then the log says so.
 6. Every decision is logged with its arithmetic, the time left that it used, any shortfall and any

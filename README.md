@@ -157,13 +157,20 @@ These are about the scaler's ledger of workers, and the decisions that it makes.
   are. The task time never falls at a poll that finds nothing completed.
 
 ## What's only tested
-- That tasks really are taken in time, or else the log shows a shortfall. Also working out each task's
-  time left, and which are overdue. src/waits.tests follows every task through generated traffic.
-- Timing each task, and so that steady tasks never seem more than two polls slower than they are.
-- The other estimates: the rates and the forecast. Also that a
-  batch takes about the workers that it needs, and that a gap or a reset doesn't lower the need
-  at a later poll. The tests run the pools against simulated queues.
-- That real processes follow the ledger, and get to finish their tasks. Also the probes, the lock, the
-  signals and the log. src/main.tests uses fakes and injected faults, and test/ uses real processes.
+- That tasks really are taken in time, or else the log shows a lack of slots while they wait.
+  src/waits.tests follows every task of one queue or three, through generated traffic with gaps, resets
+  and arrivals between polls. It lets each backlog be timed afresh. Tasks of mixed lengths are allowed
+  the slowest one's time. That's no promise: with long polls and warm-ups, a rare mix is later.
+- Working out each task's time left, and which are overdue.
+- Timing each task, and so that steady tasks never seem more than two polls slower than they are. For
+  tasks of a fiftieth to a fifth of a poll, a steady pool is within a tenth after a window of backlog.
+  A growing one is within a quarter of their real time, or of the estimate that it began with.
+- The rates and the forecast. Also that a batch takes about the workers that it needs, that spare ones
+  do leave after the window, and that a gap or a reset doesn't lower the need at a later poll. The
+  tests run the pools against simulated queues.
+- The log's wording. src/report.tests reads generated decisions back, and redoes their sums.
+- That real processes follow the ledger, and get to finish their tasks. Also the probes, the lock,
+  and that the signals and the log's lines are sent. src/main.tests uses fakes and injected faults, and
+  test/ uses real processes.
 
 The config's rules are checked as it's read.
