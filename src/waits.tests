@@ -28,9 +28,19 @@ data Process { id: WorkerId, free_at: Int, is_busy: Bool = false, is_leaving: Bo
 // Whether the polls have had the chance to time a task of the present backlog.
 type TaskTiming = possible_at(Int) | done_at(Int)
 
+// What a reset does to the counters. The tasks themselves stay as they are.
+type Reset =
+  | zeroed
+  | recounted  // `arrived` starts again from the tasks that the queue has
+  | completed_only
+  | epoch_only
+  | passing_zeros(polls: Few)  // the probe prints nothing but zeros, and then carries on as before
+
+const zeros = Counters { waiting: 0, running: 0, arrived: 0, completed: 0 }
+
 // What happens to a queue from just before one poll until the next.
 data Turn {
-  has_reset: Bool = false,
+  reset: Reset? = none,
   tasks: Int = 0,
   is_missing: Bool = false,
   later: List<Int> = [],  // the tasks that arrive at each tick after the poll
@@ -42,7 +52,9 @@ type Lane {
   queue: Queue,
   now: Int = 0,
   processes: List<Process> = [],
-  counters: Counters = Counters { waiting: 0, running: 0, arrived: 0, completed: 0 },
+  counters: Counters = zeros,
+  printed: Counters = zeros,  // the last reading
+  zeros_to_print: Int = 0,
   // When a poll first showed each waiting task, oldest first. The newest may not be here yet.
   shown: Deque<Int> = Deque(),
   taken: Int = 0,
@@ -153,21 +165,43 @@ fn Lane.reset_totals(edit self) {
   }
 }
 
-// Plays a turn as far as its poll, and returns what the probe prints.
-fn Lane.read(edit self, turn: Turn) -> Counters? {
-  if turn.has_reset {
-    @reset_totals()
-    @counters.epoch = "{@now}"
+fn Lane.reset(edit self, reset: Reset) {
+  Counters { waiting, running, arrived, completed, .. } = copy @counters
+  totals = match reset {
+    :zeroed => (0, 0)
+    :recounted => (waiting + running, 0)
+    :completed_only => (arrived, 0)
+    :epoch_only => (arrived, completed)
+    :passing_zeros(polls) => {
+      // Zeros are an empty queue, and no reset, if no total falls or they outlast the settling.
+      if @printed.arrived > 0 { @zeros_to_print = min(polls, @setup.window + 2) }
+      return
+    }
   }
 
+  @reset_totals()
+  @counters = Counters { waiting, running, arrived: totals.0, completed: totals.1, epoch: "{@now}" }
+}
+
+// Plays a turn as far as its poll, and returns what the probe prints.
+fn Lane.read(edit self, turn: Turn) -> Counters? {
+  if turn.reset is some(reset) { @reset(reset) }
   @add(turn.tasks)
   if turn.is_missing {
     @unmeasured = max(@unmeasured, 1)
     return none
   }
 
-  @show()
-  Counters { ..@counters, running: @counters.running * @setup.fetched }
+  if @zeros_to_print > 0 {
+    @zeros_to_print -= 1
+    @unmeasured = max(@unmeasured, 1)
+    @printed = Counters { ..zeros, epoch: @printed.epoch }
+  } else {
+    @show()
+    @printed = Counters { ..@counters, running: @counters.running * @setup.fetched }
+  }
+
+  @printed
 }
 
 fn Lane.follow(edit self, plan: Plan, position: Size) {
@@ -179,7 +213,10 @@ fn Lane.follow(edit self, plan: Plan, position: Size) {
   @log.push(line)
   if assessment.demand is some(demand) {
     @task_times.push(demand.rates.task_time)
-    @expect_overdue_tasks_to_count(demand.overdue, line)
+    if demand.counters.waiting == @counters.waiting {
+      @expect_overdue_tasks_to_count(demand.overdue, line)
+    }
+
     if demand.overdue > 0 {
       expect target >= assessment.bid.current or plan.targets.sum() == @setup.slots
     }
@@ -421,7 +458,7 @@ data Spell { has_reset: Bool, traffic: Traffic }
 
 fn Spell.turns(self, poll: Int) -> List<Turn> {
   var turns = @traffic.turns(poll)
-  turns[0].has_reset = @has_reset
+  if @has_reset { turns[0].reset = :zeroed }
   turns
 }
 
@@ -535,6 +572,32 @@ test "tasks that wait through a reset are still on time, and it shrinks no pool"
 
   run.poll_until_all_are_taken()
   expect run.video().longest_wait <= run.video().setup.longest_allowed()
+}
+
+// Polls are as by default, and a task may wait for ten minutes.
+const patient = Setup { poll: 50, window: 12, target_wait: 6000 }
+
+test "a reset halfway through a long wait doesn't shrink the pool after it has settled" {
+  var run = Run.new(patient)
+  run.video().add(6000)
+  for _ in 0..60 { run.poll() }
+  reset = each(Reset.recounted, :completed_only, :epoch_only, :passing_zeros(1), :passing_zeros(3))
+  run.take_turns([Turn { reset }])
+  for _ in 0..40 { run.poll() }
+  expect run.video().sizes[59..].all(size => size == 10)
+
+  run.poll_until_all_are_taken()
+  expect run.video().longest_wait <= patient.target_wait
+}
+
+test "totals that come back after passing zeros don't make tasks seem quick, and shrink the pool" {
+  var run = Run.new(Setup { ..patient, task_time: 3000 })
+  run.video().counters = Counters { ..zeros, arrived: 100_000, completed: 100_000 }
+  for _ in 0..20 { run.play(:batch(10, 30)) }
+  run.video().sizes.clear()
+  run.video().reset(:passing_zeros(each(1, 2, 10)))
+  for _ in 0..4 { run.play(:batch(10, 30)) }
+  expect run.video().sizes.all(size => size >= 19)
 }
 
 test "if a reset wipes out arrivals that no poll counted, new tasks may be overdue early" {
