@@ -454,11 +454,11 @@ fn Run.play(edit self, traffic: Traffic) {
 }
 
 // Some traffic, which may follow a reset.
-data Spell { has_reset: Bool, traffic: Traffic }
+data Spell { reset: Reset?, traffic: Traffic }
 
 fn Spell.turns(self, poll: Int) -> List<Turn> {
   var turns = @traffic.turns(poll)
-  if @has_reset { turns[0].reset = :zeroed }
+  turns[0].reset = @reset
   turns
 }
 
