@@ -25,6 +25,8 @@
   pool is held counts as the last trusted poll's.
 - A missing reading doesn't move the rates' window on. A queue with no readings keeps its workers for
   good, even if others go short, and its decisions give no count of overdue tasks.
+- The first poll at which totals are back at their values from before a reset gives no rates, and times
+  no task.
 - Without an `epoch`, totals that reset and pass their old values between two polls look like a lull.
 - Queues have no priorities, and an odd slot goes to the one that's listed first. With more busy
   queues than slots, only a minimum guarantees a queue a worker.

@@ -53,11 +53,11 @@ and one task's time. A probe only gives counts, so there are limits to that:
 - A wait counts from the first poll that shows the task, not from when it was added. A new scaler
   counts from its own first poll.
 - Tasks are assumed to be taken oldest first. In any other order, some may wait longer unnoticed.
-- Neither later arrivals nor a missing reading restart a wait. After a reset, waiting tasks may count
-  from that reading, or from the next that shows them.
-- If a reset wipes out arrivals that no poll had counted, no count can tell those tasks from older ones.
-  Up to that many may then be logged as overdue early, and the pool may be larger than it need be, until
-  the tasks that were waiting at the reset have been taken.
+- Later arrivals, a missing reading and a reset don't restart a wait. Nor does a probe that prints
+  nothing but zeros, unless that lasts until the reset has settled. Then the queue counts as emptied.
+- No count can tell the tasks that arrived between the readings on either side of a reset from older
+  ones. Up to that many may be logged as overdue early, and the pool may be larger than it need be,
+  until the tasks that were waiting at the reset have been taken.
 - A queue has one worker until a task has been timed, and new workers then have to warm up. Tasks that
   no poll sees running can't be timed. If the warm-up is as long as the target wait, it's added to it.
 

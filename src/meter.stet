@@ -13,6 +13,10 @@ pub data Counters is Json {
   epoch: Text = "",  // changes when the counters start again, to show a reset that they've outgrown
 }
 
+fn Counters.are_zeros(self) -> Bool {
+  @waiting == 0 and @running == 0 and @arrived == 0 and @completed == 0
+}
+
 pub data Reading { counters: Counters, at: MonotonicTime }
 
 // A reading is only trusted if it carries on from the one before. After a reset it's `settling` for
@@ -48,6 +52,7 @@ pub type Meter {
   pub readonly last_seen: Counters? = none,  // unlike the baseline, this outlasts a gap
   last_seen_at: MonotonicTime? = none,
   pub readonly spans_to_settle: Count = 0,
+  before_reset: Counters? = none,  // until the totals are back at these
   spans: List<Span> = [],
   most_fetched: Fetched = 1,
   stopwatch: Stopwatch,
@@ -97,10 +102,10 @@ pub fn Meter.observe(edit self, reading: Reading?, workers: Count, starting: Cou
   seen = replace(edit @last_seen, latest.counters) else latest.counters
   elapsed = latest.at - (replace(edit @last_seen_at, latest.at) else latest.at)
 
-  // A reset reading isn't a baseline either. It may be a probe's passing zeros, and the way back up
-  // would then look like a flood of work.
+  // A reset reading isn't a baseline either, since it may be a probe's passing zeros.
   if has_reset(seen, latest.counters) {
     @spans_to_settle = @window
+    @before_reset = seen
     @stopwatch.lose_track()
     return :reset
   }
@@ -116,15 +121,23 @@ pub fn Meter.observe(edit self, reading: Reading?, workers: Count, starting: Cou
   busy = min(min(running, workers), ready)
 
   completed = latest.counters.completed - seen.completed
+  is_back = @is_back(latest.counters)
+  if is_back { @before_reset = none }
+
   @baseline = latest
   if previous is none or elapsed <= 0s {
     @stopwatch.skip(max(elapsed, 0s), completed, busy)
     return :no_baseline
   }
 
-  arrived = latest.counters.arrived - seen.arrived
-  push_recent(edit @spans, Span { elapsed, arrived, completed }, @window)
-  @stopwatch.measure(elapsed, completed, busy, was_backed_up: latest.counters.waiting > arrived)
+  if is_back {
+    @stopwatch.skip(elapsed, completed, busy)
+  } else {
+    arrived = latest.counters.arrived - seen.arrived
+    push_recent(edit @spans, Span { elapsed, arrived, completed }, @window)
+    @stopwatch.measure(elapsed, completed, busy, was_backed_up: latest.counters.waiting > arrived)
+  }
+
   if @spans_to_settle == 0 { return :trusted }
 
   @spans_to_settle -= 1
@@ -168,14 +181,28 @@ fn has_reset(earlier: Counters, later: Counters) -> Bool {
     or later.epoch != earlier.epoch
 }
 
-// How many tasks `latest` shows to have arrived since the last reading, even across a gap. After a
-// reset, only those that came since then are known.
+// Whether `latest` is the first reading to have the totals from before a reset again. They may have
+// only been hidden, and the way back up would then look like a flood of work.
+fn Meter.is_back(self, latest: Counters) -> Bool {
+  @before_reset is some(before) and not has_reset(before, latest)
+}
+
+// Whether `latest` may be a probe's passing zeros, and not an empty queue.
+pub fn Meter.doubts_zeros(self, latest: Counters) -> Bool {
+  latest.are_zeros()
+    and (@spans_to_settle > 0 or (@last_seen is some(seen) and has_reset(seen, latest)))
+}
+
+// How many tasks `latest` shows to have arrived since the last reading, even across a gap or
+// passing zeros. A total that has started again may count older tasks too, so it shows none.
 pub fn Meter.new_arrivals(self, latest: Counters) -> Count {
-  if @last_seen is some(seen) and not has_reset(seen, latest) {
-    return latest.arrived - seen.arrived
+  seen = @last_seen else return 0
+  if has_reset(seen, latest) { return 0 }
+  if @before_reset is some(before) and @is_back(latest) {
+    return latest.arrived - max(before.arrived, seen.arrived)
   }
 
-  latest.arrived
+  if seen.are_zeros() { 0 } else { latest.arrived - seen.arrived }
 }
 
 // Adds an item, and forgets the oldest if there are then more than `window`.

@@ -113,6 +113,18 @@ test "a passing reading of zeros isn't followed by a flood" {
   expect meter.rates() == Rates { ..steady_rates, forecast: 5.0 }
 }
 
+test "a total that comes back isn't a flood, however long it was gone" {
+  var meter = steady()
+  (arrived, completed) = each((0, 0), (0, 940), (1050, 0))
+  for _ in 0..each(2, 20) { _ = meter.read(0, arrived, completed) }
+  before = meter.rates()
+  _ = meter.read(2, 1150, 1020)
+  expect meter.rates() == before
+
+  _ = meter.read(2, 1200, 1060)
+  expect meter.rates().completions > 0.0
+}
+
 test "a reset is noticed across a gap, and trust returns after a whole window" {
   var meter = steady()
   expect meter.observe(none, 8) == :missing
@@ -120,13 +132,13 @@ test "a reset is noticed across a gap, and trust returns after a whole window" {
   expect trusts == [:reset, :no_baseline, :settling, :settling, :settling, :trusted]
 }
 
-test "arrivals are counted across a gap, and from zero after a reset" {
+test "arrivals are counted across a gap, but not across a reset" {
   var meter = steady()
   _ = meter.observe(none, 8)
   later = Counters { waiting: 0, running: 0, arrived: 1070, completed: 950 }
   expect meter.new_arrivals(later) == 20
-  expect meter.new_arrivals(Counters { ..later, arrived: 3 }) == 3
-  expect meter.new_arrivals(Counters { ..later, epoch: "b" }) == 1070
+  expect meter.new_arrivals(Counters { ..later, arrived: 3 }) == 0
+  expect meter.new_arrivals(Counters { ..later, epoch: "b" }) == 0
 }
 
 test "any counters give finite rates" (readings: List<(Count, Count, Count)>) {

@@ -1,5 +1,5 @@
 // Turns one poll of every queue into the size of every pool.
-import ./backlog { Backlog }
+import ./backlog { Backlog, Deadline }
 import ./config { Config, Queue }
 import ./fleet { Fleet, Pool, WorkerId }
 import ./meter { Count, Counters, Meter, Rates, Reading, Trust }
@@ -176,7 +176,7 @@ fn Tracker.assess(
   claim @recent_needs.are_within(result.peak) and result.bid.wanted >= min(result.peak, pool.target)
 
   // This comes first, while the meter still has the reading before.
-  if reading is some(latest) {
+  if reading is some(latest) and not @meter.doubts_zeros(latest.counters) {
     @backlog.observe(latest.counters.waiting, @meter.new_arrivals(latest.counters), latest.at)
   }
 
@@ -208,12 +208,15 @@ fn Tracker.demand(self, reading: Reading, pool: Pool, now: MonotonicTime) -> Dem
   claim is_demand_of(result, reading, pool, @timing, now)
 
   counters = reading.counters
-  deadlines = @backlog.deadlines(reading.at)
+
+  // Through zeros that are in doubt, the backlog is only kept in case its tasks come back.
+  deadlines: List<Deadline> = if counters.waiting > 0 { @backlog.deadlines(reading.at) } else { [] }
+  overdue = if counters.waiting > 0 { @backlog.overdue(reading.at) } else { 0 }
   rates = @meter.rates()
   ages = pool.active.map(worker => now - worker.started)
   Demand {
     counters,
-    overdue: @backlog.overdue(reading.at),
+    overdue,
     rates,
     sizing: sizing.size(counters, deadlines, rates, @timing, ages),
   }

@@ -65,7 +65,8 @@ type Lane {
   timing: TaskTiming = :possible_at(0),
   unmeasured: Int = 1,  // how many of the next readings have none before them to be compared with
   uncounted: Int = 0,  // arrivals since the last reading
-  lost: Int = 0,  // arrivals that a reset wiped out before a poll had counted them
+  has_reset: Bool = false,  // since the last reading that wasn't all zeros
+  lost: Int = 0,  // arrivals that no poll could count, because of a reset
   mistakable: Int = 0,  // how many of the oldest tasks may seem older because of those
   sizes: List<Int> = [],  // the pool's target after each poll
   most_at_once: Int = 0,  // processes, even if they're departing
@@ -159,10 +160,7 @@ fn Lane.add(edit self, tasks: Int) {
 fn Lane.reset_totals(edit self) {
   @counters = Counters { ..@counters, arrived: 0, completed: 0 }
   @unmeasured = 2
-  if @uncounted > 0 {
-    @lost += replace(edit @uncounted, 0)
-    @mistakable = @counters.waiting
-  }
+  @has_reset = true
 }
 
 fn Lane.reset(edit self, reset: Reset) {
@@ -194,6 +192,10 @@ fn Lane.read(edit self, turn: Turn) -> Counters? {
 
   if @zeros_to_print > 0 {
     @zeros_to_print -= 1
+    if @timing is :possible_at(time) {  // No task can be timed until the readings return.
+      @timing = :possible_at(max(time, @now + @setup.slowest() + 2 * @setup.poll))
+    }
+
     @unmeasured = max(@unmeasured, 1)
     @printed = Counters { ..zeros, epoch: @printed.epoch }
   } else {
@@ -228,7 +230,8 @@ fn Lane.follow(edit self, plan: Plan, position: Size) {
 }
 
 // Every decision in every test has to pass this. No count can tell lost arrivals from old tasks, so
-// each may add one to the overdue, until the tasks that were waiting at the reset have been taken.
+// each may add one to the overdue, until the tasks that were waiting after the reset have been
+// taken.
 fn Lane.expect_overdue_tasks_to_count(self, logged: Int, line: Str) {
   overdue = @shown.count(since => @now - since > @setup.allowed_wait())
   expect overdue <= logged <= max(overdue, min(overdue + @lost, @mistakable))
@@ -249,6 +252,12 @@ fn Lane.show(edit self) {
   }
 
   while @shown.size < @counters.waiting { @shown.push_back(@now) }
+  if @has_reset and @uncounted > 0 {
+    @lost += @uncounted
+    @mistakable = @counters.waiting
+  }
+
+  if @counters != (Counters { ..zeros, epoch: @counters.epoch }) { @has_reset = false }
   @uncounted = 0
   @unmeasured = max(@unmeasured - 1, 0)
 }
@@ -607,7 +616,7 @@ test "if a reset wipes out arrivals that no poll counted, new tasks may be overd
   run.poll()
   run.video().add(20)
   run.poll(is_missing: true)
-  run.video().reset_totals()
+  run.video().reset(:zeroed)
   run.poll()
   expect run.video().shown.count(since => since == 0) == 10
   run.poll()
