@@ -765,6 +765,31 @@ test "tasks that really slow down, or hang, raise the task time and the pool" {
   expect (run.video().sizes.last() else 0) >= 25
 }
 
+const everyday = Setup { slots: 100, minimum: 1, poll: 50, window: 12, warm_up: 20 }
+
+test "tasks don't wait behind one that hangs, however many quick ones came before it" {
+  var run = Run.new(everyday)
+  run.video().add(6000)
+  for _ in 0..60 { run.poll() }
+  run.video().setup.task_time = 36_000
+  run.play(:batch(1, 1))
+  run.video().setup.task_time = 10
+  run.play(:batch(2, 10))
+  expect run.video().counters.waiting == 0
+}
+
+test "a queue whose tasks can't be timed isn't left with one worker" {
+  // Either every other reading is missing, or the probe never shows a task as running.
+  is_flaky = each(true, false)
+  var run = Run.new(Setup { ..everyday, fetched: if is_flaky { 1 } else { 0 } })
+  for number in 0..120 {
+    run.take_turns([Turn { tasks: 25, is_missing: is_flaky and number % 2 == 1 }])
+  }
+
+  // Five workers would keep up, and one would leave 2,400 tasks waiting by now.
+  expect run.video().counters.waiting <= 400
+}
+
 // One of several queues that share the slots.
 data Rival {
   minimum: Minimum,
