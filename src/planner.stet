@@ -136,6 +136,15 @@ pub fn decide(
     }
   }
 
+  // Whatever the task time seems to be, tasks aren't left overdue while their pool could grow.
+  claim every i, was in old workers.pools {
+    if is_failing(was, result.assessments[i].demand, trackers[i].timing, now) {
+      result.targets[i] > was.active.size
+        or not trackers[i].queue.allows(result.targets[i] + 1)
+        or result.targets.sum() == workers.slots
+    }
+  }
+
   var assessments = List<Assessment>()
   for i in 0..trackers.size {
     assessments.push(trackers[i].assess(readings[i], workers.pools[i], workers.slots, now))
@@ -235,4 +244,13 @@ spec fn is_demand_of(
     and found.counters == latest.counters
     and sizing.adds_up(found.sizing, latest.counters, found.rates, timing, ages)
     and sizing.covers_the_queue(found.sizing.need, latest.counters, found.rates, timing, ages)
+}
+
+// Whether tasks are overdue, though the pool has warmed up, is at work, and has no worker to spare.
+spec fn is_failing(pool: Pool, demand: Demand?, timing: Timing, now: MonotonicTime) -> Bool {
+  demand is some(found)
+    and found.overdue > 0
+    and pool.active.all(worker => now - worker.started >= timing.warm_up)
+    and (found.counters.running > 0 or found.rates.completions > 0.0)
+    and found.overdue + found.counters.running > pool.active.size
 }
