@@ -42,7 +42,7 @@
   before the first reading, in a gap or at a reset, can raise the task time but not lower it.
 - A task that stops running without being completed is left out of the task time.
 - A forecast that's the same as `in` to three decimal places isn't shown.
-- Until one of its tasks has been seen running, a queue with work needs one worker.
+- Until one of its tasks has been timed or is overdue, a queue with work needs one worker.
 - If the warm-up is as long as the target wait, or longer, the wait is counted from the warm-up's end.
   A task is then overdue only after both.
 - A worker is taken to be busy with one task at a time, and a queue to have no workers but the scaler's.

@@ -58,8 +58,11 @@ and one task's time. A probe only gives counts, so there are limits to that:
 - No count can tell the tasks that arrived between the readings on either side of a reset from older
   ones. Up to that many may be logged as overdue early, and the pool may be larger than it need be,
   until the tasks that were waiting at the reset have been taken.
-- A queue has one worker until a task has been timed, and new workers then have to warm up. Tasks that
-  no poll sees running can't be timed. If the warm-up is as long as the target wait, it's added to it.
+- A queue has one worker until a task has been timed, and new workers then have to warm up. If the
+  warm-up is as long as the target wait, it's added to it.
+- Tasks can't be timed if no poll sees them running, or no two readings in a row arrive. And one task
+  that hangs barely moves the average of many. Such a pool grows only once tasks are overdue, and then
+  by one worker at a time.
 
 A pool shrinks once fewer workers would have been on time for a whole window.
 
@@ -110,6 +113,8 @@ many workers or more, the line has their sum instead, with the time that they ha
 If a pool is behind, and they have less than a warm-up and a poll left, it keeps its workers and is
 sized for that longer time, as in `0s left for the oldest 64 of 90, so catching up in 2s`. While tasks
 are past their target, the line says `64 overdue`, and the pool gives up workers only to another queue.
+It also needs at least one more each time that its workers have all warmed up, as in `but 6 left tasks
+overdue, so it needs one more`, unless no task is running or was completed within the window.
 
 Slots go first to every minimum, then evenly to the queues that need more, and last to spare workers
 that were needed within the window. A pool can lose workers to a queue with a better right to them.
@@ -145,14 +150,15 @@ These are about the scaler's ledger of workers, and the decisions that it makes.
 - Given the task time, the forecast and the deadlines, each step of a decision's arithmetic follows
   from that queue's reading, settings and workers: the tasks, the work, and what each worker can do in
   time after its warm-up. The need is the smallest pool that covers that work, or the present pool if
-  that's behind and is larger, but no more than one worker for each task. It's always enough for the
-  whole queue and what's due, and a queue with a waiting task always needs one.
+  that's behind and is larger, with one more if it has left tasks overdue. It's no more than one worker
+  for each task, and always enough for the whole queue and what's due. A waiting task always needs one.
 - A queue only gets less than its need if it's at its `max`, or every slot is assigned.
 - Given the task time, and the time left for the tasks that each earlier poll showed, the need is
   enough to clear those in that time, or is a worker for each. With less than a warm-up and a poll
   left, it may be enough for that longer time instead, and is then no less than the present pool.
 - A pool that's found to have overdue tasks asks for all its workers, and shrinks only if every slot
-  is assigned.
+  is assigned. If they've warmed up, aren't all idle, and are fewer than the overdue and running tasks,
+  it grows whatever the task time, unless it's at its `max` or every slot is assigned.
 - Given how long each task was timed at, their average is never above the longest, however many there
   are. The task time never falls at a poll that finds nothing completed.
 

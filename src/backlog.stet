@@ -42,6 +42,9 @@ pub fn Backlog.deadlines(self, at: MonotonicTime) -> List<Deadline> {
 }
 
 pub fn Backlog.overdue(self, at: MonotonicTime) -> Count {
+  claim result == 0
+    or any deadline in @deadlines(at) { deadline.waiting == result and deadline.time_left < 0s }
+
   @cohorts.last_where(cohort => @time_left(cohort, at) < 0s)?.waiting else 0
 }
 

@@ -172,6 +172,10 @@ fn Tracker.assess(
 
   claim @queue == old @queue and @timing == old @timing
   claim is_demand_of(result.demand, reading, pool, @timing, now)
+  claim if is_failing(pool, result.demand, @timing, now) {
+    result.need().workers > pool.active.size
+  }
+
   claim if @queue.allows(pool.target) { @queue.allows(result.bid.wanted) }
 
   // It asks for all that it needs, as far as it could have that.
@@ -215,6 +219,7 @@ fn Tracker.assess(
 
 fn Tracker.demand(self, reading: Reading, pool: Pool, now: MonotonicTime) -> Demand {
   claim is_demand_of(result, reading, pool, @timing, now)
+  claim if is_failing(pool, result, @timing, now) { result.sizing.need > pool.active.size }
 
   counters = reading.counters
 

@@ -337,6 +337,9 @@ test "whatever a decision is made from, a reader can redo its sums from the log"
   expect total >= work and inputs.work_done(workers - 1, time) < work
   if need < workers {
     expect need == tasks and line.ends_with("| but one worker for each task is enough")
+  } else if need > max(workers, inputs.ages.size) {
+    expect line.ends_with("| but {need - 1} left tasks overdue, so it needs one more")
+    expect need == inputs.ages.size + 1 and need <= tasks and line.contains("| 0s left for")
   } else if need > workers {
     expect line.ends_with("| but it's behind, so it still needs {need}")
     expect need == min(inputs.ages.size, tasks) and line.contains("so catching up in")

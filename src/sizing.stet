@@ -24,6 +24,7 @@ pub data Sizing {
   supply: List<Duration>,  // how much of that each of the pool's workers can do in time
   new_supply: Duration,    // and how much a new one could
   workers_for_work: Count,
+  adds_one: Bool = false,  // the pool has left tasks overdue, so it's too small whatever that says
   need: Count,
 }
 
@@ -45,6 +46,10 @@ pub fn size(
     }
   }
 
+  claim every deadline in deadlines {
+    makes_up_for(result.need, deadline, counters, rates, timing, ages)
+  }
+
   // A task is never left with nobody to do it, whatever the rates seem to be.
   claim if counters.waiting > 0 { result.need > 0 }
 
@@ -63,10 +68,14 @@ pub fn size(
       }
     }
 
+    invariant every each in deadlines[at..] {
+      makes_up_for(greatest.need, each, counters, rates, timing, ages)
+    }
+
     // Tasks that have all their time left are covered above.
     if deadline.time_left >= horizon { continue }
 
-    sizing = to_meet(deadline, counters.running, rates.task_time, timing, ages)
+    sizing = to_meet(deadline, counters, rates, timing, ages)
     if sizing.need >= greatest.need { greatest = sizing }
   }
 
@@ -76,26 +85,33 @@ pub fn size(
 // Later tasks wait behind the deadline's, so only the running ones are in their way.
 fn to_meet(
   deadline: Deadline,
-  running: Count,
-  task_time: Duration,
+  counters: Counters,
+  rates: Rates,
   timing: Timing,
   ages: [Duration],
 ) -> Sizing {
-  claim result.deadline == deadline
-    and is_for_deadline(result, deadline, running, task_time, timing, ages)
-  claim follows_from_tasks(result, task_time, timing, ages)
-  claim meets(result.need, deadline, running, task_time, timing, ages)
+  claim result.deadline == deadline and adds_up(result, counters, rates, timing, ages)
+  claim meets(result.need, deadline, counters.running, rates.task_time, timing, ages)
+  claim makes_up_for(result.need, deadline, counters, rates, timing, ages)
 
-  tasks = deadline.waiting.saturating_add(running)
+  task_time = rates.task_time
+  tasks = deadline.waiting.saturating_add(counters.running)
   supply = supply_within(deadline.time_left, timing, ages)
   is_on_course = deadline.time_left > 0s and supply.sum() >= task_time * tasks
   if is_on_course or deadline.time_left >= timing.catch_up() {
     return Sizing { ..to_clear(tasks, deadline.time_left, task_time, timing, ages), deadline }
   }
 
+  // Overdue tasks show that the task time can't be right: a worker may have hung, or no poll could
+  // time a task. More workers won't help if all are idle, and any that are starting come first.
+  adds_one = deadline.time_left < 0s
+    and (counters.running > 0 or rates.completions > 0.0)
+    and ages.all(age => age >= timing.warm_up)
+  least = ages.size + if adds_one { 1 } else { 0 }
+
   // The extra time is only for new workers to warm up in, and is no reason to let any go.
   late = to_clear(tasks, timing.catch_up(), task_time, timing, ages)
-  Sizing { ..late, deadline, need: max(late.need, min(ages.size, tasks)) }
+  Sizing { ..late, deadline, adds_one, need: max(late.need, min(least, tasks)) }
 }
 
 fn to_clear(
@@ -105,7 +121,7 @@ fn to_clear(
   timing: Timing,
   ages: [Duration],
 ) -> Sizing {
-  claim result.deadline is none and result.expected == 0
+  claim result.deadline is none and result.expected == 0 and not result.adds_one
   claim result.tasks == tasks and result.horizon == horizon
   claim follows_from_tasks(result, task_time, timing, ages)
   claim result.need >= tasks
@@ -162,9 +178,11 @@ pub spec fn adds_up(
   ages: [Duration],
 ) -> Bool {
   follows_from_tasks(steps, rates.task_time, timing, ages) and match steps.deadline {
-    some(deadline) =>
-      is_for_deadline(steps, deadline, counters.running, rates.task_time, timing, ages)
+    some(deadline) => is_for_deadline(
+      steps, deadline, counters.running, rates.task_time, timing, ages,
+    ) and steps.adds_one == has_missed(deadline, counters, rates, timing, ages)
     none => steps.horizon == whole_wait(timing)
+      and not steps.adds_one
       and steps.expected == due(rates, timing)
       and steps.tasks == all_tasks(counters, rates, timing)
   }
@@ -188,7 +206,8 @@ spec fn is_for_deadline(
       == if would_miss { max(deadline.time_left, soonest) } else { deadline.time_left }
 }
 
-// The need is the smallest pool that covers the work, unless a pool that's behind is larger.
+// The need is the smallest pool that covers the work, unless a pool that's behind is larger, with
+// any worker that it adds.
 spec fn follows_from_tasks(
   steps: Sizing,
   task_time: Duration,
@@ -196,7 +215,7 @@ spec fn follows_from_tasks(
   ages: [Duration],
 ) -> Bool {
   is_behind = steps.deadline is some(deadline) and deadline.time_left < steps.horizon
-  least = if is_behind { max(ages.size, 1) } else { 1 }
+  least = if steps.adds_one { ages.size + 1 } else if is_behind { max(ages.size, 1) } else { 1 }
   steps.work == task_time * steps.tasks
     and steps.supply == times_at_work(steps.horizon, timing.warm_up, ages)
     and steps.new_supply == time_at_work(steps.horizon, timing.warm_up, 0s)
@@ -248,6 +267,36 @@ spec fn meets(
     or (deadline.time_left < soonest
       and workers >= ages.size
       and can_do(workers, work, soonest, timing.warm_up, ages))
+}
+
+// Whether a pool that has warmed up, and isn't idle, has let a deadline pass.
+spec fn has_missed(
+  deadline: Deadline,
+  counters: Counters,
+  rates: Rates,
+  timing: Timing,
+  ages: [Duration],
+) -> Bool {
+  deadline.time_left < 0s
+    and (counters.running > 0 or rates.completions > 0.0)
+    and every age in ages { age >= timing.warm_up }
+}
+
+// Whether these workers are more than a pool that missed the deadline, or one for each of its
+// tasks.
+pub spec fn makes_up_for(
+  workers: Int,
+  deadline: Deadline,
+  counters: Counters,
+  rates: Rates,
+  timing: Timing,
+  ages: [Duration],
+) -> Bool {
+  if has_missed(deadline, counters, rates, timing, ages) {
+    workers > ages.size or workers >= deadline.waiting + counters.running
+  } else {
+    true
+  }
 }
 
 spec fn can_do(

@@ -64,6 +64,23 @@ test "a pool that's behind lets nobody go, and adds workers only if they'd find 
   expect need(130, warm_up: 20s, ages: ages, deadlines: [oldest(130, left)]) == 10
 }
 
+test "a pool that has left tasks overdue adds a worker, unless it's idle or one is starting" {
+  counters = Counters { waiting: 5, running: each(0, 2), arrived: 0, completed: 0 }
+  rates = Rates {
+    arrivals: 0.0,
+    forecast: 0.0,
+    completions: each(0.0, 0.1),
+    task_time: each(0s, 1s),
+  }
+
+  timing = Timing { target_wait: 30s, warm_up: 20s, poll_interval: 5s }
+  is_idle = counters.running == 0 and rates.completions == 0.0
+  expect size(counters, [oldest(5, -1ms)], rates, timing, [1h, 20s]).need
+    == if is_idle { 2 } else { 3 }
+  expect size(counters, [oldest(5, -1ms)], rates, timing, [1h, 19s]).need == 2
+  expect size(counters, [oldest(5, 0s)], rates, timing, [1h, 20s]).need == 2
+}
+
 test "the largest counters don't overflow" {
   expect need(Int.max_value(), arrivals: 1e25, task_time: 24h) > 1_000_000_000
   expect need(Int.max_value(), deadlines: [oldest(Int.max_value(), each(1ms, -1h))]) > 1_000_000_000
