@@ -843,7 +843,7 @@ test "when queues compete, a task is only late if the log showed that its queue 
   for lane in run_rivals(rivals, extra_slots, poll, window) { expect lane.unexplained == 0 }
 }
 
-test "a queue that's given a slot waits for its departing worker, and only the slots' line says so" {
+test "a queue that's given a slot waits for its departing worker, and is short until then" {
   setup = Setup { slots: 2, target_wait: 10, warm_up: 0 }
   var run = Run.of([Lane.new("slow", Setup { ..setup, task_time: 300 }), Lane.new("quick", setup)])
   run.take_turns([Turn { tasks: 2 }, Turn {}])
@@ -851,7 +851,9 @@ test "a queue that's given a slot waits for its departing worker, and only the s
   run.take_turns([Turn {}, Turn { tasks: 1 }])
   for _ in 0..9 { run.take_turns([Turn {}, Turn {}]) }
 
-  expect run.lanes[1].log[15].starts_with("quick: 1 -> 1 workers | needs 1 | 1 overdue |")
+  expect run.lanes[1].log[15].starts_with(
+    "quick: 1 -> 1 workers | needs 1 | SHORT by 1: waiting for departing workers' slots | 1 overdue |"
+  )
   expect run.slot_use() == "slots: 0 starting + 1 working + 1 departing = 2 of 2 | 1 yet to start"
 }
 
