@@ -122,7 +122,7 @@ fn Run.take_turns(edit self, turns: [Turn]) {
   for i, edit lane in @lanes { lane.follow(plan, i) }
   for ticks in 0..@video().setup.poll {
     while @workers.admit(@time()) is some(id) { @lanes[id.pool].start(id) }
-    if ticks == 0 and @lanes.size > 1 { @read_slot_use() }
+    if ticks == 0 { @check_shortfalls(plan) }
     for i, edit lane in @lanes {
       lane.add(turns[i].later.get(ticks) else 0)
       lane.work(edit @workers)
@@ -134,17 +134,24 @@ fn Run.slot_use(self) -> Text {
   report.slot_use(@workers, @lanes.map(lane => lane.queue), @time())
 }
 
-// A queue that has been given slots is still short of them while another's workers are departing.
-// Only the line for the slots shows that.
-fn Run.read_slot_use(edit self) {
+// Once all that can start have, a decision's shortfalls add up to the workers that its queue lacks.
+fn Run.check_shortfalls(self, plan: Plan) {
   expect @lanes.sum(lane => lane.processes.size) <= @workers.slots
-  line = @slot_use()
-  for i, edit lane in @lanes {
-    if @workers.pools[i].active.size < @workers.pools[i].target {
-      expect line.ends_with(" yet to start") and not line.contains("+ 0 departing")
-      lane.short_at.push(lane.now)
+  slots_line = @slot_use()
+  for i, lane in @lanes {
+    has = lane.processes.count(process => not process.is_leaving)
+    need = plan.assessments[i].demand?.sizing.need else 0
+    expect shortfall(lane.log[lane.log.size - 1]) == max(need - has, 0)
+    if has < plan.targets[i] {
+      expect slots_line.ends_with(" yet to start") and not slots_line.contains("+ 0 departing")
     }
   }
+}
+
+fn shortfall(line: Str) -> Int {
+  line.split_text(" | ")
+    .filter_map(part => part.strip_prefix("SHORT by ")?.cut(':').0.to_int())
+    .sum()
 }
 
 fn Run.poll_until_all_are_taken(edit self) {
@@ -834,7 +841,7 @@ test "given room, queues are scaled as each would be alone, and are on time" (
   }
 }
 
-test "when queues compete, a task is only late if the log showed that its queue lacked slots" (
+test "when queues compete, a task is only late if its own queue's decisions gave a shortfall" (
   extra_slots: Several,
   poll: Few,
   window: Few,
