@@ -1,8 +1,7 @@
 # Notes
 
 ## Open questions
-- Should a queue's decision say `SHORT` while it waits for another queue's departing workers to free
-  the slots that it has been given? For now it doesn't, and only the line for the slots shows it.
+None.
 
 ## Rules that must always hold
 1. Starting, working and departing workers together never exceed the slot limit.

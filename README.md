@@ -118,8 +118,8 @@ overdue, so it needs one more`, unless no task is running or was completed withi
 
 Slots go first to every minimum, then evenly to the queues that need more, and last to spare workers
 that were needed within the window. A pool can lose workers to a queue with a better right to them.
-That queue gets each slot once its departing worker has ended. Its line has no `SHORT` for that wait,
-even if its tasks are overdue: the line for the slots says how many workers are `yet to start`.
+That queue gets each slot once its departing worker has ended, and until then its line says `SHORT by
+2: waiting for departing workers' slots`. If a line has two `SHORT`s, they add up.
 
 ## Stopping
 At SIGTERM, SIGHUP or Ctrl-C, the scaler asks every worker to leave, waits for them, and exits with 0.

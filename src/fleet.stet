@@ -79,6 +79,15 @@ pub fn Fleet.admit(edit self, now: MonotonicTime) -> WorkerId? {
   id
 }
 
+// How many workers each pool will have once all that may start now have started.
+pub fn Fleet.sizes_when_filled(self, now: MonotonicTime) -> List<Size> {
+  claim result.size == @pools.size
+
+  var filled = copy self
+  while filled.admit(now) is not none {}
+  filled.pools.map(pool => pool.active.size)
+}
+
 fn Fleet.next_to_grow(self) -> Size? {
   if @pools.find_where(pool => pool.is_below(pool.minimum)) is some(at) { return at }
   if @pools.sum(pool => pool.reserved()) >= @slots { return none }

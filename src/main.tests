@@ -156,6 +156,7 @@ test "a slot passes to another queue only when its departing worker has ended" {
     wait(45s)
     expect logged(scaler, "a: worker 2 asked to leave") == 1 and starts("work-b") == 0
     expect logged(scaler, "1 working + 1 departing = 2 of 2 | 1 yet to start") > 0
+    expect logged(scaler, "b: 1 -> 1 workers | needs 1 | SHORT by 1: waiting for departing") == 8
     wait(9s)
     expect starts("work-b") == 1
   })

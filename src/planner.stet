@@ -23,7 +23,12 @@ spec fn Assessment.need(self) -> Need {
 }
 
 // Each list but `surplus` has an item for each queue.
-pub data Plan { assessments: List<Assessment>, targets: List<Slots>, surplus: List<WorkerId> }
+pub data Plan {
+  assessments: List<Assessment>,
+  targets: List<Slots>,
+  seated: List<Size>,  // how much of each target has a slot before any departing worker ends
+  surplus: List<WorkerId>,
+}
 
 // What's remembered of one queue from poll to poll.
 pub type Tracker {
@@ -152,7 +157,7 @@ pub fn decide(
 
   targets = shares.divide(assessments.map(each => each.bid), workers.slots)
   surplus = workers.retarget(targets)
-  Plan { assessments, targets, surplus }
+  Plan { assessments, targets, seated: workers.sizes_when_filled(now), surplus }
 }
 
 fn Tracker.assess(

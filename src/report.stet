@@ -8,13 +8,23 @@ import ./shares { Slots }
 import ./sizing { Sizing }
 
 // Says what the queue was given and why, and then how its need was worked out.
-pub fn decision(queue: Queue, assessment: Assessment, target: Slots, slots: Slots) -> Text {
+pub fn decision(
+  queue: Queue,
+  assessment: Assessment,
+  target: Slots,
+  seated: Size,
+  slots: Slots,
+) -> Text {
   var parts: List<Text> = ["{queue.name}: {assessment.bid.current} -> {target} workers"]
   if doubt(assessment.trust) is some(reason) { parts.push("won't shrink: {reason}") }
   if assessment.demand is some(demand) {
     need = demand.sizing.need
     parts.push("needs {need}")
     if need > target { parts.push(shortfall(queue, need, target, slots)) }
+    if min(need, target) > seated {
+      parts.push("SHORT by {min(need, target) - seated}: waiting for departing workers' slots")
+    }
+
     if demand.overdue > 0 { parts.push("{demand.overdue} overdue") }
     if need < target and target == queue.minimum {
       parts.push("at its minimum")

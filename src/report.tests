@@ -34,7 +34,7 @@ fn line(
     bid: Bid { minimum: 1, current: 3, wanted: target, is_held: trust is not :trusted },
   }
 
-  decision(mail, assessment, target, slots: 8)
+  decision(mail, assessment, target, seated: target, slots: 8)
 }
 
 test "a decision shows every step of its arithmetic" {
@@ -161,7 +161,7 @@ fn line_after(spells: [Spell], window: Few) -> Text {
     arrived += spell.per_second * spell.seconds
     counters = Counters { waiting: 0, running: 0, arrived, completed: 0 }
     plan = planner.decide(edit trackers, edit workers, [Reading { counters, at }], at)
-    last = decision(queue, plan.assessments[0], plan.targets[0], slots: 8)
+    last = decision(queue, plan.assessments[0], plan.targets[0], plan.seated[0], slots: 8)
   }
 
   last
@@ -239,7 +239,7 @@ fn Inputs.line(self) -> Text {
     bid: Bid { minimum: 0, current: 0, wanted: @target },
   }
 
-  decision(queue, assessment, @target, slots: 300)
+  decision(queue, assessment, @target, seated: @target, slots: 300)
 }
 
 // What the oldest `workers` can do in `time`, if any that the pool lacks are started now.
