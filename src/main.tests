@@ -260,6 +260,18 @@ test "a worker that can't be started is tried again, and holds no slot meanwhile
   })
 }
 
+test "a pool whose program can't be started tries once for each poll, and isn't said to be working" {
+  with_machine(() => {
+    Exec.register("work-a", Script { steps: [:sleep(2s)] })
+    scaler = start_scaler(50, [queue("a", `,"min":50`)])
+    wait(1s)
+    Exec.register("work-a", Script { runnable: false })
+    wait(10s)
+    expect logged(scaler, "ended unasked: its program can't be run") == 2
+    expect scaler.stdout().ends_with("0 working + 0 departing = 0 of 50 | 50 yet to start\n")
+  })
+}
+
 // Replays the log's starts and ends.
 fn most_processes_at_once(scaler: HostProcess) -> Int {
   var alive = Set<Text>(), most = 0
