@@ -272,17 +272,41 @@ test "a pool whose program can't be started tries once for each poll, and isn't 
   })
 }
 
-// Replays the log's starts and ends.
+// Replays the log's starts and ends. Each count of the slots has to be of just those processes.
 fn most_processes_at_once(scaler: HostProcess) -> Int {
   var alive = Set<Text>(), most = 0
   for line in scaler.stdout().lines() {
-    [_, _, "worker", serial, event, ..] = line.words().list() else continue
+    words = line.words().list()
+    if words.get(1) == "slots:" { expect line.contains(" = {alive.size} of ") }
+
+    [_, _, "worker", serial, event, ..] = words else continue
     if event == "started," { alive.add(serial) }
     if event is "left:" | "ended" { alive.swap_remove(serial) }
     most = max(most, alive.size)
   }
 
   most
+}
+
+type Fate = works | crashes | cannot_start
+
+test "however workers fare, the slots' line counts the processes that exist" (fates: [Fate; 4]) {
+  with_machine(() => {
+    set_counters("a", waiting: 100, running: 1)
+    scaler = start_scaler(5, [queue("a", `,"min":2`)])
+    wait(1s)
+    for fate in fates {
+      Exec.register("work-a", match fate {
+        :works => Script { steps: [:sleep(7s)] }
+        :crashes => Script { code: 1 }
+        :cannot_start => Script { runnable: false }
+      })
+
+      wait(5s)
+    }
+
+    expect most_processes_at_once(scaler) <= 5
+  })
 }
 
 test "whatever fails while slots change hands, the limit holds and the scaler recovers" {
