@@ -30,10 +30,12 @@ pub fn command(words: CommandLine) -> Command { exec.any_program(words[0], words
 
 // Starts every worker that the fleet has room for.
 pub fn Processes.start_admitted(edit self, edit workers: Fleet) {
-  while not tasks.is_canceled() and workers.admit(Clock.monotonic()) is some(id) { @start(id) }
+  while not tasks.is_canceled() and workers.admit(Clock.monotonic()) is some(id) {
+    @start(edit workers, id)
+  }
 }
 
-fn Processes.start(edit self, id: WorkerId) {
+fn Processes.start(edit self, edit workers: Fleet, id: WorkerId) {
   queue = @queues[id.pool]
   options = exec.Start {
     output: @output,
@@ -49,9 +51,13 @@ fn Processes.start(edit self, id: WorkerId) {
   }
 
   started = exec.start(command(queue.worker), options)
-  if started is :started(child) { log("{@name(id)} started, pid {Exec.pid(child)}") }
+  match started {
+    :started(child) => log("{@name(id)} started, pid {Exec.pid(child)}")
+    :not_runnable => return @release(edit workers, id, :not_runnable)
+    :failed(reason) => return @release(edit workers, id, :failed(reason))
+  }
 
-  // A start that failed comes back from `wait` as an exit. The kill is for `kill_after`.
+  // The kill is for `kill_after`.
   if not @running.add(id, started, stop: exec.StopOptions { signal: :kill }) {
     panic("the fleet never repeats an id")
   }
@@ -86,10 +92,14 @@ pub fn Processes.is_empty(self) -> Bool { @running.is_empty() }
 pub fn Processes.reap(edit self, edit workers: Fleet) {
   while @running.next() is some(event) {
     :exited(id, result) = event else panic("workers have no pipes")
-    match workers.release(id) {
-      :asked => log("{@name(id)} left: {describe(result.status)}")
-      :unasked => log("{@name(id)} ended unasked: {describe(result.status)}")
-    }
+    @release(edit workers, id, result.status)
+  }
+}
+
+fn Processes.release(self, edit workers: Fleet, id: WorkerId, status: exec.ExitStatus) {
+  match workers.release(id) {
+    :asked => log("{@name(id)} left: {describe(status)}")
+    :unasked => log("{@name(id)} ended unasked: {describe(status)}")
   }
 }
 
