@@ -1,0 +1,43 @@
+#!/bin/sh
+# However few files the scaler may open, its probes still run when its pools are at their largest,
+# and so the pools shrink again.
+set -e
+
+wait_for() {
+  for _ in $(seq 300); do
+    if "$@"; then return; fi
+    sleep 0.1
+  done
+  echo "still not true: $*"
+  tail log
+  exit 1
+}
+
+# show WAITING RUNNING
+show() {
+  echo "{\"waiting\": $1, \"running\": $2, \"arrived\": 0, \"completed\": 0}" > next
+  mv next reading
+}
+
+is_full() { test "$(grep -c 'slots: .* = \([0-9]*\) of \1$' log)" -ge 2; }
+is_empty() { grep slots: log | tail -n 1 | grep -q ' = 0 of '; }
+trap 'kill $scaler 2> /dev/null || true' EXIT
+
+# check OPEN_FILES SLOTS QUEUES
+check() {
+  queues=$(seq -s , -f '{"name": "q%g", "probe": ["cat", "reading"], "worker": ["sleep", "120"],
+    "target_wait_seconds": 1}' "$3")
+  echo "{\"slots\": $2, \"poll_seconds\": 1, \"window_polls\": 1, \"queues\": [$queues]}" > config.json
+  show 100000 1
+  : > log
+  (ulimit -n "$1" && exec "$PROGRAM" config.json > log) &
+  scaler=$!
+  wait_for is_full
+  show 0 0
+  wait_for is_empty
+  kill -TERM $scaler
+  wait $scaler
+  if grep 'too many files' log; then exit 1; fi
+}
+
+check 256 120 1
