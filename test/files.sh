@@ -41,3 +41,6 @@ check() {
 }
 
 check 256 120 1
+check 128 100000 3
+check 512 100000 40
+check 1024 600 2
