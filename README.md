@@ -36,6 +36,10 @@ Ctrl-C when you've seen enough:
 | `warm_up_seconds` | 0 | How long a new worker takes to begin work |
 | `kill_after_seconds` | none | How long a worker may take to leave, once asked, before it's killed |
 
+Each worker takes three of the files that the scaler may open. If the hard limit (`ulimit -Hn`) is too
+low for the slots and the probes, the scaler uses fewer slots, and logs that as it starts. If the minimums
+don't fit, it exits with 2.
+
 **A probe** prints the queue's counters and exits with 0. Anything else is a missing reading.
 
     {"waiting": 120, "running": 2, "arrived": 5000, "completed": 4878}

@@ -4,6 +4,7 @@ import exec
 import io
 import settings
 import sockets
+import unix
 import ./config { Config }
 import ./processes
 import ./report { log }
@@ -28,6 +29,26 @@ fn check_programs(setup: Config) {
   }
 }
 
+// The files that the runtime opens, with some to spare for itself and for starting a probe.
+const own_files = 64
+const files_for_each_probe = 8
+const files_for_each_worker = 3
+
+// If workers took all the files that the scaler may open, no probe could run. Every pool would then
+// be held, and so would never give a file back.
+fn fit_to_open_files(setup: Config) -> Config {
+  :ok(limit, _) = Process.resource_limit(:files) else return setup
+  room =
+    (limit - own_files - files_for_each_probe * setup.queues.size).floor_div(files_for_each_worker)
+  if room >= setup.slots { return setup }
+  if room < max(setup.queues.sum(queue => queue.minimum), 1) {
+    fail error.other("the limit of {limit} open files is too low for these queues")
+  }
+
+  log("using {room} of the {setup.slots} slots, since the limit on open files is {limit}")
+  Config { ..setup, slots: room }
+}
+
 // Waits for any other scaler of these slots, and for any workers that a killed one left behind.
 fn take_lock(path: Path) -> io.File {
   file = io.open_to_write(path)
@@ -41,11 +62,12 @@ fn take_lock(path: Path) -> io.File {
 
 fn main() -> u8 {
   options = cli.read<Options>("scaler") catch e { return cli.report(e) }
-  setup = settings.json_file<Config>(options.config.path()) catch e {
+  wanted = settings.json_file<Config>(options.config.path()) catch e {
     return io.report(2, "scaler: {e}")
   }
 
-  check_programs(setup) catch e { return io.report(2, "scaler: {e}") }
+  check_programs(wanted) catch e { return io.report(2, "scaler: {e}") }
+  setup = fit_to_open_files(wanted) catch e { return io.report(2, "scaler: {e}") }
 
   lock_path: Path = options.lock?.path() else "scaler.lock"
   lock = take_lock(lock_path) catch e { return io.report(1, "scaler: {e}") }

@@ -44,3 +44,10 @@ check 256 120 1
 check 128 100000 3
 check 512 100000 40
 check 1024 600 2
+grep -q 'using 314 of the 600 slots, since the limit on open files is 1024' log
+
+# Minimums that can't be met are refused.
+sed 's/"name"/"min": 200, "name"/g' config.json > greedy.json
+(ulimit -n 1024 && exec timeout 30 "$PROGRAM" greedy.json 2> error) || echo $? > status
+test "$(cat status)" = 2
+grep -q 'the limit of 1024 open files is too low' error
