@@ -54,3 +54,4 @@ None.
 - Every probe and worker program has to exist when the scaler starts. The config is read only then.
 - The scaler pauses while its log isn't being read. If the reader closes it, the scaler stops as at
   SIGTERM, but exits with 141.
+- A line that can't be logged, as on a full disk, goes to standard error, and the scaler carries on.

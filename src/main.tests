@@ -272,10 +272,20 @@ test "a pool whose program can't be started tries once for each poll, and isn't 
   })
 }
 
+// The log's lines in order. If an injected fault keeps one out, it's only lost if another keeps it
+// from standard error too.
+fn whole_log(scaler: HostProcess) -> List<Text> {
+  lines = Stdout.write_unbuffered.calls.map(call => "{call.args.data.utf8_lossy().trim_end()}")
+  printed = scaler.stdout() + scaler.stderr()
+  expect lines.count(line => not printed.contains(line))
+    <= Stderr.write.calls.count(call => call.result is :failed(_))
+  lines
+}
+
 // Replays the log's starts and ends. Each count of the slots has to be of just those processes.
 fn most_processes_at_once(scaler: HostProcess) -> Int {
   var alive = Set<Text>(), most = 0
-  for line in scaler.stdout().lines() {
+  for line in whole_log(scaler) {
     words = line.words().list()
     if words.get(1) == "slots:" { expect line.contains(" = {alive.size} of ") }
 

@@ -1,4 +1,6 @@
 // Words each decision for the log, with its arithmetic.
+import io
+import tasks
 import ./backlog { Deadline }
 import ./config { Queue }
 import ./fleet { Fleet }
@@ -143,4 +145,14 @@ pub fn slot_use(workers: Fleet, queues: [Queue], now: MonotonicTime) -> Text {
   line
 }
 
-pub fn log(line: Str) { Console.print("{Clock.now()} {line}") }
+// Console.print would drop every line after the first that it couldn't write.
+pub fn log(line: Str) {
+  stamped = "{Clock.now()} {line}"
+  tasks.uncanceled(forever, () => io.write_stdout("{stamped}\n")) catch e {
+    if e.reason is :closed {
+      Console.print(stamped)  // A print to a closed pipe is what stops the scaler.
+    } else {
+      io.print_error("scaler: couldn't log ({e.unquoted()}): {stamped}")
+    }
+  }
+}
