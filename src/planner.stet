@@ -22,6 +22,11 @@ spec fn Assessment.need(self) -> Need {
   Need { workers: @demand?.sizing.need else 0, is_trusted: not @bid.is_held }
 }
 
+spec fn Assessment.bids_honestly(self) -> Bool {
+  needed = @bid.wanted - @bid.spare
+  needed <= max(@need().workers, @bid.minimum) and @bid.wanted <= max(needed, @bid.current)
+}
+
 // Each list but `surplus` has an item for each queue.
 pub data Plan {
   assessments: List<Assessment>,
@@ -85,6 +90,10 @@ pub fn decide(
     result.assessments[i].bid.current == was.target
       and result.assessments[i].bid.minimum == was.minimum
   }
+
+  // No queue gets a better right to a slot by calling a spare worker needed, or asks for a new one
+  // that it doesn't need.
+  claim every each in result.assessments { each.bids_honestly() }
 
   // No pool grows beyond its queue's maximum.
   claim every i, was in old workers.pools {
@@ -183,7 +192,8 @@ fn Tracker.assess(
 
   claim if @queue.allows(pool.target) { @queue.allows(result.bid.wanted) }
 
-  // It asks for all that it needs, as far as it could have that.
+  // It asks for all that it needs, as far as it could have that, and any more are spare.
+  claim result.bids_honestly()
   claim if result.demand is some(demand) {
     result.bid.wanted - result.bid.spare >= min(demand.sizing.need, @queue.maximum else slots)
   }

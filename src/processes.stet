@@ -30,6 +30,9 @@ pub fn command(words: CommandLine) -> Command { exec.any_program(words[0], words
 
 // Starts every worker that the fleet has room for.
 pub fn Processes.start_admitted(edit self, edit workers: Fleet) {
+  // No worker is started without a slot.
+  claim before Processes.start(_, _, id) { last Fleet.admit returned admitted and admitted == id }
+
   while not tasks.is_canceled() and workers.admit(Clock.monotonic()) is some(id) {
     @start(edit workers, id)
   }
