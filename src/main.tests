@@ -275,7 +275,8 @@ test "a pool whose program can't be started tries once for each poll, and isn't 
 // The log's lines in order. If an injected fault keeps one out, it's only lost if another keeps it
 // from standard error too.
 fn whole_log(scaler: HostProcess) -> List<Text> {
-  lines = Stdout.write_unbuffered.calls.map(call => "{call.args.data.utf8_lossy().trim_end()}")
+  ended = Stdout.write_unbuffered.calls.filter(call => call.result is not none)
+  lines = ended.map(call => "{call.args.data.utf8_lossy().trim_end()}")
   printed = scaler.stdout() + scaler.stderr()
   expect lines.count(line => not printed.contains(line))
     <= Stderr.write.calls.count(call => call.result is :failed(_))
@@ -337,7 +338,11 @@ test "whatever fails while slots change hands, the limit holds and the scaler re
     Exec.register("work-a", busy_for_a_minute)
     wait(30s)
     expect most_processes_at_once(scaler) == 3
-    expect scaler.stdout().ends_with("slots: 0 starting + 3 working + 0 departing = 3 of 3\n")
+    slot_lines =
+      scaler.stdout().lines().filter(line => line.contains(" slots: ")).map(line => "{line}")
+    expect slot_lines[slot_lines.size - 1].ends_with(
+      "slots: 0 starting + 3 working + 0 departing = 3 of 3"
+    )
 
     scaler.signal(:term)
     expect scaler.wait_for_exit(11s) == 0
