@@ -1,7 +1,21 @@
 # Notes
 
 ## Open questions
-None.
+Each says what's built, and then the alternative.
+- Should a queue whose probe stays broken keep its workers for good, even idle ones that leave another
+  queue with none? It does, by rule 3. They could be given up after a set time.
+- Should a backlog be timed by its completions for each warm worker? Only time seen as `running` counts,
+  so workers that pause between tasks get too small a pool until tasks are overdue, and it then swings.
+  Timing by completions would fix that, but a warm-up that's set too short would then inflate the pool.
+- Should tasks be timed across a missing reading? They aren't, in case it hides a reset. So a queue
+  that misses every other reading grows only once tasks are overdue, and never shrinks.
+- Should a pool keep its task time through traffic that's cleared between polls? It wears down, so 100
+  half-second tasks after each default poll can swing a pool between 6 workers and 43. Keeping it would
+  hold on to more workers when tasks really get quicker.
+- Should a slow probe delay the other queues? It does, by up to a poll, and that can rarely leave their
+  tasks many polls late. Deciding without it would count more of its readings as missing.
+- Should a queue whose workers keep crashing give up its share of the slots? It keeps it, unused, and
+  shows no `SHORT` for those workers. Giving it up would slow its recovery.
 
 ## Rules that must always hold
 1. Starting, working and departing workers together never exceed the slot limit.
@@ -18,8 +32,8 @@ None.
 
 ## Other rules
 - A pool is held at a queue's first reading, at a missing one and the next, and from a reset until a
-  whole window has been measured after it. A held pool may grow into free slots, but takes none from
-  another.
+  whole window has been measured after it. A held pool may grow into slots that are free or being given
+  up anyway, but no other pool shrinks for its sake.
 - Only a trusted poll moves on the window for which spare workers are kept. A need that's found while a
   pool is held counts as the last trusted poll's.
 - A missing reading doesn't move the rates' window on. A queue with no readings keeps its workers for
@@ -30,7 +44,8 @@ None.
 - Queues have no priorities, and an odd slot goes to the one that's listed first. With more busy
   queues than slots, only a minimum guarantees a queue a worker.
 - A queue that's too late to be on time needs the workers that would clear its late tasks in one warm-up
-  and one poll, but no more than one for each task.
+  and one poll, and at least one more than it has if those have warmed up and left tasks overdue. But it
+  needs no more than one for each task.
 - Overdue tasks give no priority over other queues. Their pool's workers count as needed, up to one for
   each task that's late or running, and any others as spare.
 - A config whose minimums add up to more than the slots is refused.
@@ -39,7 +54,8 @@ None.
   being timed it leaves out quieter polls, and the poll in which the workers began once there's another.
 - A task that's running all through missing readings is timed through them. One whose start was missed,
   before the first reading, in a gap or at a reset, can raise the task time but not lower it.
-- A task that stops running without being completed is left out of the task time.
+- A task that stops running without being completed is left out of the task time, if its worker is then
+  idle or gone. Otherwise its time is added to the next task's.
 - A forecast that's the same as `in` to three decimal places isn't shown.
 - Until one of its tasks has been timed or is overdue, a queue with work needs one worker.
 - If the warm-up is as long as the target wait, or longer, the wait is counted from the warm-up's end.
@@ -51,7 +67,9 @@ None.
   code. Its pool starts no other until then.
 - A worker keeps its slot until all the processes that it started have ended too. Probes take no slot.
 - Decisions wait for the slowest probe, which is killed after one poll interval, or 1 MiB of output.
+- Only the limit on open files is allowed for. Workers that use up a limit on processes can stop the
+  probes from running, and every pool is then held.
 - Every probe and worker program has to exist when the scaler starts. The config is read only then.
-- The scaler pauses while its log isn't being read. If the reader closes it, the scaler stops as at
-  SIGTERM, but exits with 141.
+- The scaler pauses while its log isn't being read, even if it's asked to stop. If the reader closes it,
+  the scaler stops as at SIGTERM, but exits with 141.
 - A line that can't be logged, as on a full disk, goes to standard error, and the scaler carries on.

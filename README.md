@@ -46,14 +46,16 @@ don't fit, it exits with 2.
 
 The first two are the tasks that are queued and in workers' hands now. The others are running totals,
 and have reset if either goes down. If you can, add `"epoch"`, a string that changes at each reset,
-such as the broker's start time. It shows a reset that the totals have already outgrown.
+such as the broker's start time. It shows a reset that the totals have already outgrown. Leave tasks
+that no worker may take yet out of `waiting`, or they'll be overdue and draw workers. Count tasks that
+failed as `completed`, or the others will seem slow.
 
 **A worker** takes tasks until it gets SIGTERM, and then finishes its current one and exits. A wrapper
 script should end with `exec`, or everything that it started gets the SIGTERM too.
 
 ## The target wait
-Given room and steady task times, every task is taken within its target wait, give or take two polls
-and one task's time. A probe only gives counts, so there are limits to that:
+Given room, steady task times and prompt probes, every task is taken within its target wait, give or
+take two polls and one task's time. A probe only gives counts, so there are limits to that:
 - A wait counts from the first poll that shows the task, not from when it was added. A new scaler
   counts from its own first poll.
 - Tasks are assumed to be taken oldest first. In any other order, some may wait longer unnoticed.
@@ -66,7 +68,8 @@ and one task's time. A probe only gives counts, so there are limits to that:
   warm-up is as long as the target wait, it's added to it.
 - Tasks can't be timed if no poll sees them running, or no two readings in a row arrive. And one task
   that hangs barely moves the average of many. Such a pool grows only once tasks are overdue, and then
-  by one worker at a time.
+  by one worker at a time. So does one whose workers spend much of their time between tasks.
+- Every decision waits for the slowest probe of any queue, which may take a whole poll.
 
 A pool shrinks once fewer workers would have been on time for a whole window.
 
@@ -133,7 +136,8 @@ for it. A bad config exits with 2.
 
 ## What's proved
 These are about the scaler's ledger of workers, and the decisions that it makes.
-- Starting, working and departing workers together never exceed the slots.
+- Starting, working and departing workers together never exceed the slots, and each was given a slot
+  before it was started.
 - No pool's target is above its queue's `max`, nor below its `min` until the scaler stops. Starting
   and working processes keep within the target, though departing ones may add to it.
 - A slot is always free for each worker that a minimum lacks. No extra worker is admitted ahead of
@@ -150,7 +154,8 @@ These are about the scaler's ledger of workers, and the decisions that it makes.
   a window of trusted polls has followed that one.
 - No rate is measured across a gap or a reset, and the task time stays as it was at that poll.
 - No slot is left unassigned while a queue asks for more. When every reading is trusted, the slots are
-  divided in the order given above.
+  divided in the order given above. No queue asks for a new worker beyond its need or its minimum, or
+  counts a spare one as needed.
 - Given the task time, the forecast and the deadlines, each step of a decision's arithmetic follows
   from that queue's reading, settings and workers: the tasks, the work, and what each worker can do in
   time after its warm-up. The need is the smallest pool that covers that work, or the present pool if
@@ -167,20 +172,22 @@ These are about the scaler's ledger of workers, and the decisions that it makes.
   are. The task time never falls at a poll that finds nothing completed.
 
 ## What's only tested
-- That tasks really are taken in time, or else the log shows a lack of slots while they wait.
-  src/waits.tests follows every task of one queue or three, through generated traffic with gaps, resets
-  and arrivals between polls. It lets each backlog be timed afresh. Tasks of mixed lengths are allowed
-  the slowest one's time. That's no promise: with long polls and warm-ups, a rare mix is later.
+- That tasks really are taken in time, or else their queue's line says `SHORT` while they wait.
+  src/waits.tests follows every task of one queue or three, through generated traffic with gaps, five
+  kinds of reset and arrivals between polls. Its probes take no time, and it lets each backlog be timed
+  afresh. Tasks of mixed lengths are allowed the slowest one's time. That's no promise: with long polls
+  and warm-ups, a rare mix is later.
 - Working out each task's time left, and which are overdue.
 - Timing each task, and so that steady tasks never seem more than two polls slower than they are. For
   tasks of a fiftieth to a fifth of a poll, a steady pool is within a tenth after a window of backlog.
   A growing one is within a quarter of their real time, or of the estimate that it began with.
 - The rates and the forecast. Also that a batch takes about the workers that it needs, that spare ones
-  do leave after the window, and that a gap or a reset doesn't lower the need at a later poll. The
+  do leave after the window, and that a gap or a reset doesn't shrink a pool after it has settled. The
   tests run the pools against simulated queues.
-- The log's wording. src/report.tests reads generated decisions back, and redoes their sums.
+- The log's wording, and its shortfalls. src/report.tests reads generated decisions back, and redoes
+  their sums.
 - That real processes follow the ledger, and get to finish their tasks. Also the probes, the lock,
-  and that the signals and the log's lines are sent. src/main.tests uses fakes and injected faults, and
-  test/ uses real processes.
+  the limit on open files, and that the signals and the log's lines are sent. src/main.tests uses fakes
+  and injected faults, and test/ uses real processes.
 
 The config's rules are checked as it's read.

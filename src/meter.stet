@@ -78,7 +78,7 @@ pub fn Meter.observe(edit self, reading: Reading?, workers: Count, starting: Cou
   claim @window == old @window and @polls == old @polls + [reading]
   claim if is_in_doubt(@polls, @window) { result is not :trusted }
 
-  // Trust returns after exactly a window of measured spans, however many gaps are among them.
+  // Trust returns after exactly a window of spans, however many gaps are among them.
   claim (result is :trusted) == (carries_on(old @baseline, reading) and old @spans_to_settle == 0)
   claim @spans_to_settle == match result {
     :reset => @window
