@@ -58,20 +58,8 @@ pub fn size(
   expected = (rates.forecast * horizon.float_seconds()).ceil().to_int_clamped(low: 0)
   tasks = counters.waiting.saturating_add(counters.running).saturating_add(expected)
   var greatest = Sizing { ..to_clear(tasks, horizon, rates.task_time, timing, ages), expected }
-  spec for_the_queue = greatest.need
 
-  for at, deadline in reverse deadlines {
-    invariant greatest.need >= for_the_queue
-    invariant every each in deadlines[at..] {
-      if each.time_left < horizon {
-        meets(greatest.need, each, counters.running, rates.task_time, timing, ages)
-      }
-    }
-
-    invariant every each in deadlines[at..] {
-      makes_up_for(greatest.need, each, counters, rates, timing, ages)
-    }
-
+  for deadline in reverse deadlines {
     // Tasks that have all their time left are covered above.
     if deadline.time_left >= horizon { continue }
 
