@@ -24,7 +24,7 @@ pub data Sizing {
   supply: List<Duration>,  // how much of that each of the pool's workers can do in time
   new_supply: Duration,    // and how much a new one could
   workers_for_work: Count,
-  adds_one: Bool = false,  // the pool has left tasks overdue, so it's too small whatever that says
+  adds_one: Bool = false,  // the pool has left tasks overdue, so it needs one more than it has
   need: Count,
 }
 
