@@ -348,3 +348,59 @@ test "whatever fails while slots change hands, the limit holds and the scaler re
     expect scaler.wait_for_exit(11s) == 0
   })
 }
+
+// Those that have started and not ended, even if they're departing.
+fn processes_of(scaler: HostProcess, name: Str) -> Int {
+  lines = scaler.stdout().lines().filter(line => line.contains(" {name}: worker "))
+  lines.count(line => line.contains(" started, "))
+    - lines.count(line => line.contains(": exit code ") or line.contains(": killed "))
+}
+
+// Two swamped queues share 8 slots. At the tenth poll a's workers begin to end, and so does each
+// that replaces them.
+data Deploy {
+  a_settings: Text = "",
+  b_settings: Text = "",
+  lives: Duration = 0s,  // how long each new worker lasts
+  code: Int = 1,
+  spared: Int = 0,  // how many of the old workers carry on
+  mended_at: Int? = none,
+  missing_from: Int? = none,
+}
+
+// Each case gives the queue to watch, and how many workers it has after each of two polls.
+table BadDeploy | deploy: Deploy                               | watch: Str        | first: (Int, Int) | last: (Int, Int) {
+  all_crash     | Deploy {}                                    | "b"               | (9, 4)            | (22, 7)
+  two_spared    | Deploy { spared: 2 }                         | "b"               | (9, 4)            | (22, 5)
+  has_minimum   | Deploy { a_settings: `,"min":3` }            | "b"               | (9, 2)            | (22, 5)
+  warming_up    | Deploy { a_settings: `,"warm_up_seconds":15`, lives: 12s } | "b" | (9, 4)            | (29, 7)
+  mended        | Deploy { mended_at: 20 }                     | "b"               | (19, 7)           | (30, 4)
+  no_rival      | Deploy { b_settings: `,"max":2`, lives: 7s } | "a"               | (9, 6)            | (26, 6)
+  clean_exits   | Deploy { code: 0 }                           | "b"               | (9, 4)            | (22, 4)
+  held          | Deploy { missing_from: 10 }                  | "b"               | (9, 4)            | (22, 4)
+}
+
+test "a queue whose new workers keep crashing leaves its slots to one that can use them" {
+  case = each(BadDeploy.all)
+  Deploy { a_settings, b_settings, lives, code, spared, mended_at, missing_from } = case.deploy
+  with_machine(() => {
+    for name in ["a", "b"] { set_counters(name, waiting: 500, running: 8) }
+    healthy = Script { steps: [:sleep(24h)] }
+    Exec.register("work-a", Script { code, steps: [:sleep(47s)] })
+    for _ in 0..spared { Exec.register_once("work-a", healthy) }
+    scaler = start_scaler(8, [queue("a", a_settings), queue("b", b_settings)])
+    for poll in 1..=case.last.0 {
+      if poll == 10 {
+        Exec.register("work-a", Script { code, steps: [:sleep(lives)] })
+      }
+
+      if mended_at == poll { Exec.register("work-a", healthy) }
+      if missing_from == poll { Exec.register("count-a", Script { code: 1 }) }
+
+      wait(if poll == 1 { 1s } else { 5s })
+      for (at, workers) in [case.first, case.last] {
+        if at == poll { expect processes_of(scaler, case.watch) == workers }
+      }
+    }
+  })
+}
