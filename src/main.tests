@@ -2,6 +2,7 @@
 // real processes.
 import exec { Script }
 import json
+import time
 import server/scenarios { CommandResult, HostProcess, run_command, start_command, wait, write_file }
 import ./meter { Counters }
 
@@ -402,5 +403,143 @@ test "a queue whose new workers keep crashing leaves its slots to one that can u
         if at == poll { expect processes_of(scaler, case.watch) == workers }
       }
     }
+  })
+}
+
+// What the log says of one worker.
+data Life { serial: Text, started: Moment, is_asked: Bool = false, ended: Moment? = none }
+
+// What the log says of one queue so far.
+data History {
+  minimum: Int,
+  time_to_establish: Duration,
+  lives: List<Life> = [],
+  has_failed: Bool = false,         // since the last poll
+  failed_polls: List<Moment> = [],  // those at which a start had failed since the poll before
+  decision: Text = "",              // the last one
+  ration: Int? = none,              // all that it could compete for then, if it was crashing
+}
+
+fn History.target(self) -> Int { number_after(" -> ", @decision) }
+fn History.need(self) -> Int { number_after(" | needs ", @decision) }
+
+fn number_after(mark: Str, line: Str) -> Int {
+  line.cut_text(mark).1?.cut(' ').0.to_int() else panic("no number after {mark} in {line}")
+}
+
+fn History.read_event(edit self, at: Moment, serial: Str, event: Str) {
+  if event.starts_with("started") { @lives.push(Life { serial, started: at }) }
+  edit life = @lives.first_where(each => each.serial == serial) else {
+    @has_failed = true  // It couldn't be started.
+    return
+  }
+
+  if event == "asked to leave" { life.is_asked = true }
+  if event.starts_with("left") or event.starts_with("ended") { life.ended = at }
+  if event.starts_with("ended") and not event.ends_with("exit code 0") {
+    if at - life.started < @time_to_establish { @has_failed = true }
+  }
+}
+
+// Works out from the whole history whether the queue is crashing, in the README's words.
+fn History.read_decision(edit self, at: Moment, decision: Str) {
+  if replace(edit @has_failed, false) { @failed_polls.push(at) }
+  established = @lives.filter(life => life.started + @time_to_establish <= (life.ended else at))
+  count = @failed_polls.count(poll => {
+    established.all(life => life.started + @time_to_establish <= poll)
+  })
+
+  staying = established.count(life => life.ended is none and not life.is_asked)
+  @ration = if count >= 3 { max(staying + 1, @minimum) } else { none }
+  @decision = decision
+  expect decision.contains("| its new workers keep crashing") == (@ration is not none)
+}
+
+fn expect_no_slot_to_be_wasted(queues: [History], slots: Int) {
+  if queues.any(each => each.decision.contains("won't shrink")) { return }
+
+  if queues.any(each => each.need() > each.target()) {
+    expect queues.sum(each => each.target()) == slots
+  }
+
+  if queues.any(each => min(each.need(), each.ration else slots) > each.target()) {
+    for each in queues { expect each.target() <= (each.ration else slots) }
+  }
+}
+
+type Seconds = Int where 0 <= it <= 20
+type Few = Int where 0 <= it <= 2
+type Build = healthy | unrunnable | crashes(Seconds) | quits(Seconds)
+type Load = swamped | idle | unreadable
+
+// Departing workers take their time, so slots don't only change hands at polls.
+fn Build.script(self) -> Script {
+  match self {
+    :healthy => Script { steps: [:sleep(30s)], ignores_signals: true }
+    :unrunnable => Script { runnable: false }
+    :crashes(after) => Script { code: 1, steps: [:sleep(1s * after)], ignores_signals: true }
+    :quits(after) => Script { steps: [:sleep(1s * after)] }
+  }
+}
+
+// Each stage lasts for four polls.
+data Rival { minimum: Few, warm_up: Few, stages: [(Build, Load); 4] }
+
+const rival_names = ["a", "b", "c"]
+
+fn play_rivals(rivals: [Rival], slots: Int) -> HostProcess {
+  for name in rival_names {
+    Exec.register("work-{name}", Build.healthy.script())
+    set_counters(name, waiting: 500, running: 8)
+  }
+
+  // The half second keeps a worker from being established just as it ends, or just at a poll.
+  scaler = start_scaler(slots, List.filled_by(rivals.size, i => {
+    queue(rival_names[i], ",\"min\":{rivals[i].minimum},\"warm_up_seconds\":{rivals[i].warm_up}.5")
+  }))
+
+  wait(1s)
+  for stage in 0..4 {
+    for i, name in rival_names {
+      (build, load) = rivals[i].stages[stage]
+      Exec.register("work-{name}", build.script())
+      match load {
+        :swamped => set_counters(name, waiting: 500, running: 8)
+        :idle => set_counters(name, waiting: 0)
+        :unreadable => Exec.register("count-{name}", Script { code: 1 })
+      }
+    }
+
+    wait(20s)
+  }
+
+  scaler
+}
+
+test "whatever becomes of their workers, crashing queues take no slot that another needs" (
+  rivals: [Rival; 3],
+) {
+  with_machine(() => {
+    slots = 7
+    scaler = play_rivals(rivals, slots)
+    var queues = rivals.map(rival => History {
+      minimum: rival.minimum,
+      time_to_establish: 1s * rival.warm_up + 500ms + 2 * 5s,
+    })
+
+    for line in whole_log(scaler) {
+      [stamp, subject, kind, ..] = line.words().list() else continue
+      at = time.parse(stamp) else panic("no time in {line}")
+      if subject == "slots:" { expect_no_slot_to_be_wasted(queues, slots) }
+
+      edit history = queues[rival_names.find(subject.trim_suffix(":")) else continue]
+      if line.contains(" workers | ") { history.read_decision(at, line) }
+      if kind == "worker"
+          and line.cut_text(": worker ").1?.cut(' ') is some((serial, some(event))) {
+        history.read_event(at, serial, event)
+      }
+    }
+
+    expect most_processes_at_once(scaler) <= slots
   })
 }
