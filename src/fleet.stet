@@ -5,12 +5,23 @@ import ./shares { Slots }
 pub data WorkerId { pool: Size, serial: Int }
 pub data Worker { serial: Int, started: MonotonicTime }
 
+pub type Ending = asked | unasked
+pub type Exit = clean | crashed | never_started  // Only exit code 0 is clean.
+
+// A worker whose slot has been freed.
+pub data Ended { started: MonotonicTime, freed: MonotonicTime, ending: Ending, exit: Exit }
+
+pub fn Ended.last_alive(self) -> MonotonicTime {
+  if @exit is :never_started { @started } else { @freed }
+}
+
 // One queue's workers.
 pub data Pool {
   minimum: Slots,
   target: Slots,
   active: List<Worker> = [],  // those that are starting or working, oldest first
   departing: List<Worker> = [],
+  ended: List<Ended> = [],  // since the targets were last set
   // A worker ended unasked. None starts until the next targets are set, so that a broken program
   // isn't run in a tight loop.
   is_paused: Bool = false,
@@ -153,6 +164,7 @@ pub spec fn is_resized(was: Pool, target: Int, now: Pool) -> Bool {
   now.target == target
     and now.minimum == was.minimum
     and not now.is_paused
+    and now.ended.size == 0
     and now.active.size == min(was.active.size, target)
     and now.active == was.active[..now.active.size]
     and now.departing == was.departing + was.active[now.active.size..]
@@ -193,10 +205,8 @@ pub fn Fleet.disband(edit self) -> List<WorkerId> {
   everyone
 }
 
-pub type Ending = asked | unasked
-
 // Frees the slot of a worker whose process has ended, or never started.
-pub fn Fleet.release(edit self, id: WorkerId) -> Ending {
+pub fn Fleet.release(edit self, id: WorkerId, exit: Exit, now: MonotonicTime) -> Ending {
   require id.pool < @pools.size
   claim @slots == old @slots and @pools.size == old @pools.size
   claim every i, was in old @pools {
@@ -205,13 +215,15 @@ pub fn Fleet.release(edit self, id: WorkerId) -> Ending {
 
   edit pool = @pools[id.pool]
   if pool.departing.find_where(worker => worker.serial == id.serial) is some(at) {
-    _ = pool.departing.remove(at)
+    worker = pool.departing.remove(at)
+    pool.ended.push(Ended { started: worker.started, freed: now, ending: :asked, exit })
     return :asked
   }
 
   at = pool.active.find_where(worker => worker.serial == id.serial)
     else panic("a worker ends only once")
-  _ = pool.active.remove(at)
+  worker = pool.active.remove(at)
+  pool.ended.push(Ended { started: worker.started, freed: now, ending: :unasked, exit })
   pool.is_paused = true
   :unasked
 }

@@ -7,6 +7,8 @@ fn Fleet.fill(edit self) -> List<WorkerId> {
   admitted
 }
 
+fn Fleet.end(edit self, id: WorkerId) -> Ending { @release(id, :clean, Clock.monotonic()) }
+
 fn pools_of(ids: [WorkerId]) -> List<Size> { ids.map(id => id.pool) }
 
 test "every minimum starts before any extra, and the extras take turns" {
@@ -22,7 +24,7 @@ test "the newest workers leave, and keep their slots until they've ended" {
   expect fleet.retarget([1, 2]) == first[1..]
   expect fleet.fill().is_empty()
 
-  expect fleet.release(first[2]) == :asked
+  expect fleet.end(first[2]) == :asked
   expect pools_of(fleet.fill()) == [1]
 }
 
@@ -31,7 +33,7 @@ test "a crashed worker's slot is kept for its minimum, and filled at the next de
   _ = fleet.retarget([1, 2, 0])
   first = fleet.fill()
   _ = fleet.retarget([1, 0, 2])
-  expect fleet.release(first[0]) == :unasked
+  expect fleet.end(first[0]) == :unasked
   expect fleet.fill().is_empty()
 
   _ = fleet.retarget([1, 0, 2])
@@ -44,7 +46,7 @@ test "disbanding asks each worker once, and nobody starts afterward" {
   first = fleet.fill()
   _ = fleet.retarget([2])
   expect fleet.disband() == first[..2]
-  for id in first { expect fleet.release(id) == :asked }
+  for id in first { expect fleet.end(id) == :asked }
   expect fleet.fill().is_empty()
 }
 
@@ -72,7 +74,7 @@ test "the ledger agrees with a plain list of processes" (steps: List<Step>) {
       }
       :end_one(choice) => if not alive.is_empty() {
         id = alive.remove(Int(choice) % alive.size)
-        expect (fleet.release(id) == :asked) == asked.has(id)
+        expect (fleet.end(id) == :asked) == asked.has(id)
       }
     }
 

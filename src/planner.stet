@@ -1,6 +1,7 @@
 // Turns one poll of every queue into the size of every pool.
 import ./backlog { Backlog, Deadline }
 import ./config { Config, Queue }
+import ./crashes { Crashes }
 import ./fleet { Fleet, Pool, WorkerId }
 import ./meter { Count, Counters, Meter, Rates, Reading, Trust }
 import ./needs { Need, RecentNeeds }
@@ -42,6 +43,7 @@ pub type Tracker {
   pub readonly meter: Meter,
   backlog: Backlog,
   pub readonly recent_needs: RecentNeeds,
+  pub readonly crashes: Crashes,
 }
   claim @recent_needs.window == @meter.window
 
@@ -67,6 +69,7 @@ pub fn trackers_for(settings: Config) -> List<Tracker> {
       meter: Meter.new(window),
       backlog: Backlog.new(timing.allowed_wait()),
       recent_needs: RecentNeeds.new(window),
+      crashes: Crashes.new(timing),
     }
   })
 }
@@ -213,6 +216,7 @@ fn Tracker.assess(
   demand = reading.map(latest => @demand(latest, pool, now))
   need = demand?.sizing.need else 0
   @recent_needs.add(Need { workers: need, is_trusted: trust is :trusted })
+  @crashes.observe(pool, now)
 
   needed = max(min(need, @queue.maximum else slots), pool.minimum)
 
@@ -227,6 +231,7 @@ fn Tracker.assess(
     wanted,
     spare: wanted - needed,
     is_held: trust is not :trusted,
+    ration: @crashes.ration(pool, now),
   }
 
   Assessment { trust, demand, peak, bid }

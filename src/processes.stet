@@ -5,7 +5,7 @@ import exec
 import net
 import tasks
 import ./config { CommandLine, Queue }
-import ./fleet { Fleet, WorkerId }
+import ./fleet { Exit, Fleet, WorkerId }
 import ./report { log }
 
 pub type Processes {
@@ -100,13 +100,19 @@ pub fn Processes.reap(edit self, edit workers: Fleet) {
 }
 
 fn Processes.release(self, edit workers: Fleet, id: WorkerId, status: exec.ExitStatus) {
-  match workers.release(id) {
+  match workers.release(id, exit_of(status), Clock.monotonic()) {
     :asked => log("{@name(id)} left: {describe(status)}")
     :unasked => log("{@name(id)} ended unasked: {describe(status)}")
   }
 }
 
 fn Processes.name(self, id: WorkerId) -> Text { "{@queues[id.pool].name}: worker {id.serial}" }
+
+table exit_of(status: exec.ExitStatus) -> Exit {
+  :exited(0)                  => :clean
+  :not_runnable or :failed(_) => :never_started
+  else                        => :crashed
+}
 
 fn describe(status: exec.ExitStatus) -> Text {
   match status {

@@ -19,6 +19,7 @@ pub fn decision(
 ) -> Text {
   var parts: List<Text> = ["{queue.name}: {assessment.bid.current} -> {target} workers"]
   if doubt(assessment.trust) is some(reason) { parts.push("won't shrink: {reason}") }
+  if assessment.bid.ration is not none { parts.push("its new workers keep crashing") }
   if assessment.demand is some(demand) {
     need = demand.sizing.need
     parts.push("needs {need}")

@@ -20,6 +20,7 @@ fn line(
   rates: Rates = Rates { arrivals: 0.0, forecast: 0.0, completions: 0.0, task_time: 500ms },
   deadlines: [Deadline] = [],
   overdue: Int = 0,
+  ration: Int? = none,
 ) -> Text {
   counters = Counters { waiting, running: 0, arrived: 0, completed: 0 }
   steps = sizing.size(counters, deadlines, rates, mail.timing(5s), [1h, 1h, 4s])
@@ -31,7 +32,7 @@ fn line(
       Demand { counters, overdue, rates, sizing: steps }
     },
     peak: 3,
-    bid: Bid { minimum: 1, current: 3, wanted: target, is_held: trust is not :trusted },
+    bid: Bid { minimum: 1, current: 3, wanted: target, is_held: trust is not :trusted, ration },
   }
 
   decision(mail, assessment, target, seated: target, slots: 8)
@@ -127,6 +128,13 @@ test "a pool that's larger than its need says why" {
   expect line(0, 3).contains("| needs 0 | needed 3 within the window |")
   expect line(0, 3, :reset).contains("| won't shrink: the counters have reset | needs 0 | in 0/s")
   expect line(0, 3, :missing) == "mail: 3 -> 3 workers | won't shrink: the reading is missing"
+}
+
+test "a crashing queue's decision says so, and is otherwise the same" {
+  expect line(400, 1, ration: 1)
+    == line(400, 1).replace("| needs 9 |", "| its new workers keep crashing | needs 9 |")
+  expect line(0, 3, :missing, ration: 1)
+    == "mail: 3 -> 3 workers | won't shrink: the reading is missing | its new workers keep crashing"
 }
 
 test "a need that doesn't follow from the work says why" {

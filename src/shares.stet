@@ -12,6 +12,7 @@ pub data Bid {
   wanted: Slots,
   spare: Slots = 0,       // how many of those it doesn't need, and only keeps in case work returns
   is_held: Bool = false,  // its readings can't be trusted, so it may really want any number
+  ration: Int? = none,    // if its new workers keep crashing, any beyond this many come last of all
 } where minimum <= current and minimum + spare <= wanted
 
 // Returns each bid's number of slots.

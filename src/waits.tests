@@ -121,11 +121,12 @@ fn Run.take_turns(edit self, turns: [Turn]) {
   plan = planner.decide(edit @trackers, edit @workers, readings, @time())
   for i, edit lane in @lanes { lane.follow(plan, i) }
   for ticks in 0..@video().setup.poll {
-    while @workers.admit(@time()) is some(id) { @lanes[id.pool].start(id) }
+    now = @time()
+    while @workers.admit(now) is some(id) { @lanes[id.pool].start(id) }
     if ticks == 0 { @check_shortfalls(plan) }
     for i, edit lane in @lanes {
       lane.add(turns[i].later.get(ticks) else 0)
-      lane.work(edit @workers)
+      lane.work(edit @workers, now)
     }
   }
 }
@@ -273,7 +274,7 @@ fn Lane.start(edit self, id: WorkerId) {
   @processes.push(Process { id, free_at: @now + @setup.warm_up })
 }
 
-fn Lane.work(edit self, edit workers: Fleet) {
+fn Lane.work(edit self, edit workers: Fleet, time: MonotonicTime) {
   @most_at_once = max(@most_at_once, @processes.size)
   for was in replace(edit @processes, []) {
     var process = was
@@ -284,7 +285,7 @@ fn Lane.work(edit self, edit workers: Fleet) {
     }
 
     if process.is_leaving and not process.is_busy {
-      _ = workers.release(process.id)
+      _ = workers.release(process.id, :clean, time)
       continue
     }
 
