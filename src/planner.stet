@@ -46,6 +46,7 @@ pub type Tracker {
   pub readonly crashes: Crashes,
 }
   claim @recent_needs.window == @meter.window
+  claim @crashes.time_to_establish == @timing.warm_up + @timing.poll_interval * 2
 
 pub spec fn Tracker.is_for(self, queue: Queue, settings: Config) -> Bool {
   @queue == queue
@@ -162,6 +163,22 @@ pub fn decide(
     }
   }
 
+  // A crashing queue is given nothing beyond its minimum, or its established workers and one more,
+  // while one that isn't crashing lacks a slot that it asks for.
+  claim every i, was in old workers.pools {
+    trackers[i].gives_ration(result.assessments[i].bid.ration, was, now)
+  }
+
+  claim if result.assessments.all(each => not each.bid.is_held) {
+    every i, crashing in result.assessments {
+      every j, other in result.assessments {
+        if crashing.bid.ration is some(most) and result.targets[i] > most {
+          other.bid.ration is not none or result.targets[j] >= other.bid.wanted
+        }
+      }
+    }
+  }
+
   var assessments = List<Assessment>()
   for i in 0..trackers.size {
     assessments.push(trackers[i].assess(readings[i], workers.pools[i], workers.slots, now))
@@ -194,6 +211,7 @@ fn Tracker.assess(
   }
 
   claim if @queue.allows(pool.target) { @queue.allows(result.bid.wanted) }
+  claim @gives_ration(result.bid.ration, pool, now)
 
   // It asks for all that it needs, as far as it could have that, and any more are spare.
   claim result.bids_honestly()
@@ -269,6 +287,13 @@ spec fn is_demand_of(
     and found.counters == latest.counters
     and sizing.adds_up(found.sizing, latest.counters, found.rates, timing, ages)
     and sizing.covers_the_queue(found.sizing.need, latest.counters, found.rates, timing, ages)
+}
+
+spec fn Tracker.gives_ration(self, ration: Int?, pool: Pool, now: MonotonicTime) -> Bool {
+  most = ration else return @crashes.failed_polls < 3
+  long_enough = @timing.warm_up + @timing.poll_interval * 2
+  established = pool.active.count(worker => now - worker.started >= long_enough)
+  @crashes.failed_polls >= 3 and most == max(pool.minimum, established + 1)
 }
 
 // Whether tasks are overdue, though the pool has warmed up, is at work, and has no worker to spare.
