@@ -13,7 +13,9 @@ pub data Bid {
   spare: Slots = 0,       // how many of those it doesn't need, and only keeps in case work returns
   is_held: Bool = false,  // its readings can't be trusted, so it may really want any number
   ration: Int? = none,    // if its new workers keep crashing, any beyond this many come last of all
-} where minimum <= current and minimum + spare <= wanted
+} where minimum <= current and minimum + spare <= wanted and minimum <= (ration else minimum)
+
+spec fn Bid.is_within_ration(self, workers: Int) -> Bool { workers <= (@ration else workers) }
 
 // Returns each bid's number of slots.
 pub fn divide(bids: [Bid], slots: Slots) -> List<Slots> {
@@ -28,10 +30,18 @@ pub fn divide(bids: [Bid], slots: Slots) -> List<Slots> {
   claim result.sum() == slots or every i in 0..bids.size { result[i] >= bids[i].wanted }
   claim if bids.all(bid => not bid.is_held) { is_fair(bids, slots, result) }
 
-  // No queue keeps a spare worker while another lacks one that it needs.
+  // No queue keeps a spare worker while another lacks one that it needs, within any ration.
   claim if bids.all(bid => not bid.is_held) {
-    (every i in 0..bids.size { result[i] >= bids[i].wanted - bids[i].spare })
-      or (every i in 0..bids.size { result[i] <= bids[i].wanted - bids[i].spare })
+    (every i in 0..bids.size {
+      result[i] >= bids[i].wanted - bids[i].spare or not bids[i].is_within_ration(result[i] + 1)
+    }) or (every i in 0..bids.size { result[i] <= bids[i].wanted - bids[i].spare })
+  }
+
+  // No queue goes beyond its ration while another lacks any slot that it wants within its own.
+  claim if bids.all(bid => not bid.is_held) {
+    (every i in 0..bids.size {
+      result[i] >= bids[i].wanted or not bids[i].is_within_ration(result[i] + 1)
+    }) or (every i in 0..bids.size { bids[i].is_within_ration(result[i]) })
   }
 
   // A held queue loses nothing.
@@ -88,7 +98,9 @@ pub spec fn could_be(bids: [Bid], truth: [Bid]) -> Bool {
   }
 }
 
-spec fn asks_the_same(a: Bid, b: Bid) -> Bool { a.wanted == b.wanted and a.spare == b.spare }
+spec fn asks_the_same(a: Bid, b: Bid) -> Bool {
+  a.wanted == b.wanted and a.spare == b.spare and a.ration == b.ration
+}
 
 // Whether `shares` is the right division of the slots.
 pub spec fn is_fair(bids: [Bid], slots: Int, shares: [Slots]) -> Bool {
@@ -107,8 +119,8 @@ pub spec fn is_fair(bids: [Bid], slots: Int, shares: [Slots]) -> Bool {
     })
 }
 
-// A needed slot goes before a spare one. Then it goes to the queue with the fewest above its
-// minimum, and then to the earlier one.
+// A needed slot goes before a spare one, and any beyond a ration come last. Then it goes to the
+// queue with the fewest above its minimum, and then to the earlier one.
 spec fn goes_first(bids: [Bid], a: Int, a_has: Int, b: Int, b_has: Int) -> Bool {
   require 0 <= a < bids.size and 0 <= b < bids.size
 
@@ -116,7 +128,14 @@ spec fn goes_first(bids: [Bid], a: Int, a_has: Int, b: Int, b_has: Int) -> Bool 
   b_extra = b_has - bids[b].minimum
   a_needs = a_has < bids[a].wanted - bids[a].spare
   b_needs = b_has < bids[b].wanted - bids[b].spare
-  if a_needs != b_needs { a_needs } else { a_extra < b_extra or (a_extra == b_extra and a <= b) }
+  a_competes = bids[a].is_within_ration(a_has + 1)
+  b_competes = bids[b].is_within_ration(b_has + 1)
+  if a_competes != b_competes { return a_competes }
+  if a_competes and a_needs != b_needs {
+    a_needs
+  } else {
+    a_extra < b_extra or (a_extra == b_extra and a <= b)
+  }
 }
 
 // Hands out the slots that `floors` leaves over, one at a time.
@@ -173,4 +192,12 @@ fn next_in_turn(bids: [Bid], shares: [Slots]) -> Size? {
 }
 
 // The bid with the lowest rank gets the next slot.
-fn Bid.rank(self, share: Slots) -> (Bool, Int) { (share >= @wanted - @spare, share - @minimum) }
+fn Bid.rank(self, share: Slots) -> (Int, Int) { (Int(@tier(share)), share - @minimum) }
+
+type Tier = needed | spare | beyond_ration
+
+// What the bid's next slot would be to it.
+fn Bid.tier(self, share: Slots) -> Tier {
+  if @ration is some(most) and share >= most { return :beyond_ration }
+  if share < @wanted - @spare { :needed } else { :spare }
+}

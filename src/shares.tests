@@ -41,3 +41,30 @@ test "spare workers are kept only in slots that nobody needs" {
   expect divide([idle, running(1, 4)], 6) == [2, 4]
   expect divide([idle, running(1, 100)], 6) == [1, 5]
 }
+
+fn crashing(ration: Slots, wanted: Slots) -> Bid { Bid { minimum: 0, current: 0, wanted, ration } }
+
+test "a crashing queue competes for its ration, and no more" {
+  expect divide([crashing(1, 100), bid(0, 100)], 12) == [1, 11]
+  expect divide([crashing(5, 100), bid(0, 100)], 6) == [3, 3]
+  expect divide([Bid { ..crashing(3, 2), spare: 2 }, bid(0, 100)], 6) == [0, 6]
+}
+
+test "beyond its ration, a crashing queue gets only the slots that nobody else wants" {
+  idle = Bid { minimum: 0, current: 5, wanted: 5, spare: 5 }
+  expect divide([crashing(1, 100), idle], 6) == [1, 5]
+  expect divide([crashing(1, 100), idle], 8) == [3, 5]
+  expect divide([crashing(1, 100), Bid { ..idle, ration: 5 }], 6) == [1, 5]
+}
+
+test "crashing queues share the last slots evenly, needed or not" {
+  expect divide([crashing(1, 100), crashing(1, 100), bid(0, 2)], 9) == [4, 3, 2]
+  expect divide([crashing(3, 100), crashing(1, 100)], 8) == [4, 4]
+  expect divide([crashing(1, 100), Bid { ..crashing(1, 4), spare: 4 }], 6) == [3, 3]
+}
+
+test "a crashing queue that's held keeps its slots, and gives up none for another that's held" {
+  expect divide([Bid { ..held(4, 100), ration: 1 }, running(4, 100)], 8) == [4, 4]
+  expect divide([Bid { ..running(4, 100), ration: 1 }, held(4, 100)], 8) == [4, 4]
+  expect divide([Bid { ..running(4, 100), ration: 1 }, running(2, 100), held(2, 2)], 8) == [1, 5, 2]
+}
