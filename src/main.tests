@@ -406,6 +406,25 @@ test "a queue whose new workers keep crashing leaves its slots to one that can u
   })
 }
 
+test "while departing workers fill some slots, a crashing queue leaves the rest to others" {
+  with_machine(() => {
+    Exec.register("work-a", Script { code: 1, steps: [:sleep(22s)] })
+    Exec.register("work-c", Script { steps: [:sleep(24h)], ignores_signals: true })
+    for name in ["a", "c"] { set_counters(name, waiting: 500, running: 8) }
+    set_counters("b", waiting: 0)
+    scaler = start_scaler(8, [queue("a"), queue("b", `,"max":3`), queue("c", `,"max":4`)])
+    wait(21s)
+    Exec.register("work-a", Script { code: 1, steps: [:sleep(4s)] })
+    set_counters("c", waiting: 0)
+    wait(2m)
+    expect processes_of(scaler, "a") == 4 and logged(scaler, "asked to leave") == 4
+
+    set_counters("b", waiting: 500, running: 8)
+    wait(10s)
+    expect processes_of(scaler, "a") == 1 and processes_of(scaler, "b") == 3
+  })
+}
+
 // What the log says of one worker.
 data Life { serial: Text, started: Moment, is_asked: Bool = false, ended: Moment? = none }
 
