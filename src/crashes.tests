@@ -5,7 +5,7 @@ type Watch { crashes: Crashes, workers: Fleet, now: MonotonicTime }
 
 fn Watch.new(minimum: u8 = 0) -> Watch {
   var workers = Fleet.new(300, [minimum])
-  _ = workers.retarget([300])
+  _ = workers.retarget([300], [none])
   timing = Timing { target_wait: 30s, warm_up: 2s, poll_interval: 5s }
   Watch { crashes: Crashes.new(timing), workers, now: Clock.monotonic() }
 }
@@ -14,14 +14,14 @@ fn Watch.start(edit self) -> WorkerId { @workers.admit(@now) else panic("there's
 fn Watch.end(edit self, id: WorkerId, exit: Exit) { _ = @workers.release(id, exit, @now) }
 
 fn Watch.dismiss_all(edit self) {
-  for target in [0, 300] { _ = @workers.retarget([target]) }
+  for target in [0, 300] { _ = @workers.retarget([target], [none]) }
 }
 
 // Returns the queue's ration.
 fn Watch.poll(edit self, after: Duration = 5s) -> Count? {
   @now += after
   @crashes.observe(@workers.pools[0], @now)
-  _ = @workers.retarget([300])
+  _ = @workers.retarget([300], [none])
   @crashes.ration(@workers.pools[0], @now)
 }
 
@@ -90,6 +90,6 @@ test "old workers don't stop a queue from crashing, but add to its ration unless
   _ = watch.start()
   expect watch.poll() == with_old
 
-  _ = watch.workers.retarget([minimum])
+  _ = watch.workers.retarget([minimum], [none])
   expect watch.poll(after: 1s) == once_cut_back
 }

@@ -19,6 +19,7 @@ pub fn Ended.last_alive(self) -> MonotonicTime {
 pub data Pool {
   minimum: Slots,
   target: Slots,
+  ration: Int? = none,  // if its new workers keep crashing, any beyond this many come last of all
   active: List<Worker> = [],  // those that are starting or working, oldest first
   departing: List<Worker> = [],
   ended: List<Ended> = [],  // since the targets were last set
@@ -31,6 +32,11 @@ pub fn Pool.processes(self) -> Int { @active.size + @departing.size }
 
 // A pool that's below its minimum has the missing workers' slots kept for it.
 fn Pool.reserved(self) -> Int { max(@active.size, @minimum) + @departing.size }
+
+spec fn Pool.is_beyond_ration(self) -> Bool { @active.size > (@ration else @active.size) }
+
+// How many of its target's workers it has yet to start, leaving out any beyond its ration.
+spec fn Pool.lacks(self) -> Int { max(min(@target, @ration else @target) - @active.size, 0) }
 
 fn Pool.is_below(self, size: Int) -> Bool { not @is_paused and @active.size < size }
 
@@ -70,6 +76,11 @@ pub fn Fleet.admit(edit self, now: MonotonicTime) -> WorkerId? {
   // Nobody gets an extra worker while a pool that could start one is below its minimum.
   claim if result is some(id) and @pools[id.pool].active.size > @pools[id.pool].minimum {
     every pool in @pools { pool.is_paused or pool.active.size >= pool.minimum }
+  }
+
+  // A start beyond a ration leaves a free slot for each worker that any pool lacks within its own.
+  claim if result is some(id) and @pools[id.pool].is_beyond_ration() {
+    @pools.sum(pool => pool.processes() + pool.lacks()) <= @slots
   }
 
   // A pool only stays below its target if it's paused, or has its minimum and there's no room.
@@ -113,11 +124,13 @@ fn Fleet.next_to_grow(self) -> Size? {
 
 // Sets each pool's size, and returns the surplus workers, which the caller has to ask to leave.
 // They keep their slots until they're released.
-pub fn Fleet.retarget(edit self, targets: [Slots]) -> List<WorkerId> {
+pub fn Fleet.retarget(edit self, targets: [Slots], rations: [Int?]) -> List<WorkerId> {
+  proved require rations.size == @pools.size
   proved require targets.size == @pools.size and targets.sum() <= @slots
   proved require every i, pool in @pools { pool.minimum <= targets[i] }
   claim @slots == old @slots and @pools.size == old @pools.size
   claim every i, was in old @pools { is_resized(was, targets[i], @pools[i]) }
+  claim every i, pool in @pools { pool.ration == rations[i] }
   claim lists_those_who_left(result, old @pools, @pools)
   claim every id in result {
     id.pool < targets.size and targets[id.pool] < (old @pools)[id.pool].active.size
@@ -142,19 +155,20 @@ pub fn Fleet.retarget(edit self, targets: [Slots]) -> List<WorkerId> {
     }
   }
 
-  @pools = List.filled_by(@pools.size, i => @pools[i].resized(targets[i]))
+  @pools = List.filled_by(@pools.size, i => @pools[i].resized(targets[i], rations[i]))
   surplus
 }
 
 // The newest workers go first, since they may not have warmed up yet.
 fn Pool.surplus(self, target: Slots) -> [Worker] { @active[min(target, @active.size)..] }
 
-fn Pool.resized(self, target: Slots) -> Pool {
-  claim is_resized(self, target, result)
+fn Pool.resized(self, target: Slots, ration: Int?) -> Pool {
+  claim is_resized(self, target, result) and result.ration == ration
 
   Pool {
     minimum: @minimum,
     target,
+    ration,
     active: @active.first_items(target),
     departing: @departing + @surplus(target),
   }

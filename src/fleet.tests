@@ -7,21 +7,25 @@ fn Fleet.fill(edit self) -> List<WorkerId> {
   admitted
 }
 
+fn Fleet.resize(edit self, targets: [Slots]) -> List<WorkerId> {
+  @retarget(targets, List<Int?>.filled(targets.size, none))
+}
+
 fn Fleet.end(edit self, id: WorkerId) -> Ending { @release(id, :clean, Clock.monotonic()) }
 
 fn pools_of(ids: [WorkerId]) -> List<Size> { ids.map(id => id.pool) }
 
 test "every minimum starts before any extra, and the extras take turns" {
   var fleet = Fleet.new(7, [0, 2, 1])
-  _ = fleet.retarget([2, 4, 1])
+  _ = fleet.resize([2, 4, 1])
   expect pools_of(fleet.fill()) == [1, 1, 2, 0, 1, 0, 1]
 }
 
 test "the newest workers leave, and keep their slots until they've ended" {
   var fleet = Fleet.new(3, [0, 0])
-  _ = fleet.retarget([3, 0])
+  _ = fleet.resize([3, 0])
   first = fleet.fill()
-  expect fleet.retarget([1, 2]) == first[1..]
+  expect fleet.resize([1, 2]) == first[1..]
   expect fleet.fill().is_empty()
 
   expect fleet.end(first[2]) == :asked
@@ -30,21 +34,21 @@ test "the newest workers leave, and keep their slots until they've ended" {
 
 test "a crashed worker's slot is kept for its minimum, and filled at the next decision" {
   var fleet = Fleet.new(3, [1, 0, 0])
-  _ = fleet.retarget([1, 2, 0])
+  _ = fleet.resize([1, 2, 0])
   first = fleet.fill()
-  _ = fleet.retarget([1, 0, 2])
+  _ = fleet.resize([1, 0, 2])
   expect fleet.end(first[0]) == :unasked
   expect fleet.fill().is_empty()
 
-  _ = fleet.retarget([1, 0, 2])
+  _ = fleet.resize([1, 0, 2])
   expect pools_of(fleet.fill()) == [0]
 }
 
 test "disbanding asks each worker once, and nobody starts afterward" {
   var fleet = Fleet.new(3, [1])
-  _ = fleet.retarget([3])
+  _ = fleet.resize([3])
   first = fleet.fill()
-  _ = fleet.retarget([2])
+  _ = fleet.resize([2])
   expect fleet.disband() == first[..2]
   for id in first { expect fleet.end(id) == :asked }
   expect fleet.fill().is_empty()
@@ -63,7 +67,7 @@ test "the ledger agrees with a plain list of processes" (steps: List<Step>) {
           Bid { minimum: pool.minimum, current: pool.target, wanted: pool.minimum + [a, b, c][i] }
         })
 
-        for id in fleet.retarget(shares.divide(bids, 5)) {
+        for id in fleet.resize(shares.divide(bids, 5)) {
           expect alive.has(id) and not asked.has(id)
           asked.push(id)
         }

@@ -167,6 +167,7 @@ pub fn decide(
   // while one that isn't crashing lacks a slot that it asks for.
   claim every i, was in old workers.pools {
     trackers[i].gives_ration(result.assessments[i].bid.ration, was, now)
+      and workers.pools[i].ration == result.assessments[i].bid.ration
   }
 
   claim if result.assessments.all(each => not each.bid.is_held) {
@@ -185,7 +186,7 @@ pub fn decide(
   }
 
   targets = shares.divide(assessments.map(each => each.bid), workers.slots)
-  surplus = workers.retarget(targets)
+  surplus = workers.retarget(targets, assessments.map(each => each.bid.ration))
   Plan { assessments, targets, seated: workers.sizes_when_filled(now), surplus }
 }
 
