@@ -40,12 +40,19 @@ spec fn Pool.lacks(self) -> Int { max(min(@target, @ration else @target) - @acti
 
 fn Pool.is_below(self, size: Int) -> Bool { not @is_paused and @active.size < size }
 
+fn Pool.rationed_target(self) -> Int { min(@target, @ration else @target) }
+
+fn Pool.may_grow(self, are_slots_scarce: Bool) -> Bool {
+  @is_below(if are_slots_scarce { @rationed_target() } else { @target })
+}
+
 pub type Fleet { pub readonly slots: Slots, pub readonly pools: List<Pool>, launches: Int = 0 }
   claim @pools.sum(pool => pool.reserved()) <= @slots
   claim @pools.sum(pool => pool.target) <= @slots
   claim every pool in @pools {
     pool.minimum <= pool.target and pool.active.size <= pool.target
   }
+  claim every pool in @pools { pool.minimum <= (pool.ration else pool.minimum) }
 
 // Starting, working and departing workers together never exceed the limit, and they always leave
 // room for every worker that's missing from a minimum.
@@ -83,7 +90,8 @@ pub fn Fleet.admit(edit self, now: MonotonicTime) -> WorkerId? {
     @pools.sum(pool => pool.processes() + pool.lacks()) <= @slots
   }
 
-  // A pool only stays below its target if it's paused, or has its minimum and there's no room.
+  // A pool only stays below its target if it's paused, or has its minimum and there's no room, or
+  // has its ration and the others lack all the room that there is.
   claim if result is none {
     every pool in @pools {
       pool.is_paused
@@ -91,6 +99,8 @@ pub fn Fleet.admit(edit self, now: MonotonicTime) -> WorkerId? {
         or (pool.active.size >= pool.minimum
           and @pools.sum(each => max(each.active.size, each.minimum) + each.departing.size)
             == @slots)
+        or (pool.active.size >= (pool.ration else pool.target)
+          and @pools.sum(each => each.processes() + each.lacks()) >= @slots)
     }
   }
 
@@ -114,12 +124,17 @@ fn Fleet.next_to_grow(self) -> Size? {
   if @pools.find_where(pool => pool.is_below(pool.minimum)) is some(at) { return at }
   if @pools.sum(pool => pool.reserved()) >= @slots { return none }
 
+  // Departing workers may leave too few slots for every target.
+  are_slots_scarce = @pools.sum(
+    pool => max(pool.active.size, pool.rationed_target()) + pool.departing.size
+  ) >= @slots
+
   // Slots may come free one at a time, so each goes to the pool that has the fewest extra.
   at = try @pools.find_min_by(pool => {
-    if pool.is_below(pool.target) { pool.active.size - pool.minimum } else { Int.max_value() }
+    if pool.may_grow(are_slots_scarce) { pool.active.size - pool.minimum } else { Int.max_value() }
   })
 
-  if @pools[at].is_below(@pools[at].target) { at } else { none }
+  if @pools[at].may_grow(are_slots_scarce) { at } else { none }
 }
 
 // Sets each pool's size, and returns the surplus workers, which the caller has to ask to leave.
@@ -128,6 +143,7 @@ pub fn Fleet.retarget(edit self, targets: [Slots], rations: [Int?]) -> List<Work
   proved require rations.size == @pools.size
   proved require targets.size == @pools.size and targets.sum() <= @slots
   proved require every i, pool in @pools { pool.minimum <= targets[i] }
+  proved require every i, pool in @pools { pool.minimum <= (rations[i] else pool.minimum) }
   claim @slots == old @slots and @pools.size == old @pools.size
   claim every i, was in old @pools { is_resized(was, targets[i], @pools[i]) }
   claim every i, pool in @pools { pool.ration == rations[i] }

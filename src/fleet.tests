@@ -44,6 +44,22 @@ test "a crashed worker's slot is kept for its minimum, and filled at the next de
   expect pools_of(fleet.fill()) == [0]
 }
 
+test "a pool starts workers beyond its ration only in slots that no other is waiting for" {
+  var fleet = Fleet.new(6, [0, 0, 0])
+  _ = fleet.resize([0, 0, 2])
+  departing = fleet.fill()
+  _ = fleet.retarget([3, 3, 0], [1, none, none])
+  started = fleet.fill()
+  expect pools_of(started) == [0, 1, 1, 1]
+
+  // This slot is kept for the worker's replacement.
+  _ = fleet.end(started[1])
+  expect fleet.fill().is_empty()
+
+  for id in departing { _ = fleet.end(id) }
+  expect pools_of(fleet.fill()) == [0, 0]
+}
+
 test "disbanding asks each worker once, and nobody starts afterward" {
   var fleet = Fleet.new(3, [1])
   _ = fleet.resize([3])
