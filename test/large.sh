@@ -1,5 +1,5 @@
 #!/bin/sh
-# Fifty swamped queues share five hundred slots evenly.
+# Fifty swamped queues share five hundred slots evenly. Then one queue has them all, and crashes.
 set -e
 
 cat > probe <<'END'
@@ -24,3 +24,19 @@ wait $scaler
 test "$(grep ': 10 -> 10 workers' log | cut -d ' ' -f 2 | sort -u | wc -l)" = 50
 test "$(grep -c ' started, ' log)" = "$(grep -c ' left: ' log)"
 test "$(awk '/ started, / { if (++n > most) most = n } / left: / { n-- } END { print most }' log)" = 500
+
+# Its workers take longer to start than to be established, but each has ended long before that.
+cat > config.json <<'END'
+{"slots": 500, "poll_seconds": 0.1, "queues": [
+  {"name": "pdf", "probe": ["./probe"], "worker": ["false"], "min": 500, "target_wait_seconds": 30}]}
+END
+"$PROGRAM" config.json > log &
+scaler=$!
+for _ in $(seq 400); do
+  if grep -q 'keep crashing' log; then break; fi
+  sleep 0.1
+done
+
+kill -TERM $scaler
+wait $scaler
+grep -q 'keep crashing' log
