@@ -9,10 +9,10 @@ pub type Ending = asked | unasked
 pub type Exit = clean | crashed | never_started  // Only exit code 0 is clean.
 
 // A worker whose slot has been freed.
-pub data Ended { started: MonotonicTime, freed: MonotonicTime, ending: Ending, exit: Exit }
+pub data Ended { started: MonotonicTime, at: MonotonicTime, ending: Ending, exit: Exit }
 
 pub fn Ended.last_alive(self) -> MonotonicTime {
-  if @exit is :never_started { @started } else { @freed }
+  if @exit is :never_started { @started } else { @at }
 }
 
 // One queue's workers.
@@ -236,7 +236,7 @@ pub fn Fleet.disband(edit self) -> List<WorkerId> {
 }
 
 // Frees the slot of a worker whose process has ended, or never started.
-pub fn Fleet.release(edit self, id: WorkerId, exit: Exit, now: MonotonicTime) -> Ending {
+pub fn Fleet.release(edit self, id: WorkerId, exit: Exit, ended_at: MonotonicTime) -> Ending {
   require id.pool < @pools.size
   claim @slots == old @slots and @pools.size == old @pools.size
   claim every i, was in old @pools {
@@ -246,14 +246,14 @@ pub fn Fleet.release(edit self, id: WorkerId, exit: Exit, now: MonotonicTime) ->
   edit pool = @pools[id.pool]
   if pool.departing.find_where(worker => worker.serial == id.serial) is some(at) {
     worker = pool.departing.remove(at)
-    pool.ended.push(Ended { started: worker.started, freed: now, ending: :asked, exit })
+    pool.ended.push(Ended { started: worker.started, at: ended_at, ending: :asked, exit })
     return :asked
   }
 
   at = pool.active.find_where(worker => worker.serial == id.serial)
     else panic("a worker ends only once")
   worker = pool.active.remove(at)
-  pool.ended.push(Ended { started: worker.started, freed: now, ending: :unasked, exit })
+  pool.ended.push(Ended { started: worker.started, at: ended_at, ending: :unasked, exit })
   pool.is_paused = true
   :unasked
 }

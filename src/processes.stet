@@ -8,11 +8,14 @@ import ./config { CommandLine, Queue }
 import ./fleet { Exit, Fleet, WorkerId }
 import ./report { log }
 
+data Exited { id: WorkerId, status: exec.ExitStatus, at: MonotonicTime }
+
 pub type Processes {
   queues: List<Queue>,
   lock: net.ConnId,
   output: exec.Stdio,
   running: Children<WorkerId>,
+  unreaped: List<Exited> = [],
 }
 
 pub fn Processes.new(queues: [Queue], lock: net.ConnId) -> Processes {
@@ -35,6 +38,11 @@ pub fn Processes.start_admitted(edit self, edit workers: Fleet) {
 
   while not tasks.is_canceled() and workers.admit(Clock.monotonic()) is some(id) {
     @start(edit workers, id)
+
+    // A large pool can take longer to start than a worker does to be established, so each end is
+    // timed as it comes. Reaping it now would pause the pool before the rest had started.
+    _ = tasks.within(0s, () => @running.wait())
+    @note_exits()
   }
 }
 
@@ -56,8 +64,8 @@ fn Processes.start(edit self, edit workers: Fleet, id: WorkerId) {
   started = exec.start(command(queue.worker), options)
   match started {
     :started(child) => log("{@name(id)} started, pid {Exec.pid(child)}")
-    :not_runnable => return @release(edit workers, id, :not_runnable)
-    :failed(reason) => return @release(edit workers, id, :failed(reason))
+    :not_runnable => return @release(edit workers, exited_now(id, :not_runnable))
+    :failed(reason) => return @release(edit workers, exited_now(id, :failed(reason)))
   }
 
   // The kill is for `kill_after`.
@@ -87,20 +95,32 @@ pub fn Processes.dismiss(edit self, ids: [WorkerId]) {
 }
 
 // Waits until a worker has ended, or the task is canceled.
-pub fn Processes.wait(edit self) { @running.wait() }
+pub fn Processes.wait(edit self) {
+  if @unreaped.is_empty() { @running.wait() }
+}
 
-pub fn Processes.is_empty(self) -> Bool { @running.is_empty() }
+pub fn Processes.is_empty(self) -> Bool { @running.is_empty() and @unreaped.is_empty() }
 
-// Frees the slots of the workers that `wait` found to have ended.
+// Frees the slots of the workers that have been found to have ended.
 pub fn Processes.reap(edit self, edit workers: Fleet) {
+  @note_exits()
+  for exited in replace(edit @unreaped, []) { @release(edit workers, exited) }
+}
+
+fn Processes.note_exits(edit self) {
   while @running.next() is some(event) {
     :exited(id, result) = event else panic("workers have no pipes")
-    @release(edit workers, id, result.status)
+    @unreaped.push(exited_now(id, result.status))
   }
 }
 
-fn Processes.release(self, edit workers: Fleet, id: WorkerId, status: exec.ExitStatus) {
-  match workers.release(id, exit_of(status), Clock.monotonic()) {
+fn exited_now(id: WorkerId, status: exec.ExitStatus) -> Exited {
+  Exited { id, status, at: Clock.monotonic() }
+}
+
+fn Processes.release(self, edit workers: Fleet, exited: Exited) {
+  Exited { id, status, at } = exited
+  match workers.release(id, exit_of(status), at) {
     :asked => log("{@name(id)} left: {describe(status)}")
     :unasked => log("{@name(id)} ended unasked: {describe(status)}")
   }
