@@ -2,20 +2,10 @@
 
 ## Open questions
 Each says what's built, and then the alternative.
-- Should a queue whose probe stays broken keep its workers for good, even idle ones that leave another
-  queue with none? It does, by rule 3. They could be given up after a set time.
-- Should a backlog be timed by its completions for each warm worker? Only time seen as `running` counts,
-  so workers that pause between tasks get too small a pool until tasks are overdue, and it then swings.
-  Timing by completions would fix that, but a warm-up that's set too short would then inflate the pool.
-- Should tasks be timed across a missing reading? They aren't, in case it hides a reset. So a queue
-  that misses every other reading grows only once tasks are overdue, and never shrinks.
-- Should a pool keep its task time through traffic that's cleared between polls? It wears down, so 100
-  half-second tasks after each default poll can swing a pool between 6 workers and 43. Keeping it would
-  hold on to more workers when tasks really get quicker.
-- Should a slow probe delay the other queues? It does, by up to a poll, and that can rarely leave their
-  tasks many polls late. Deciding without it would count more of its readings as missing.
-- Should a queue whose workers keep crashing give up its share of the slots? It keeps it, unused, and
-  shows no `SHORT` for those workers. Giving it up would slow its recovery.
+- Should failed starts be forgotten after a time? Only a newly established worker clears them. So if a
+  queue's workers always exit with 0 before that, three polls with a failure, however far apart, leave it
+  crashing until the scaler restarts. Clearing the count at such an exit would mend that, but would
+  let off a queue whose workers only sometimes crash.
 
 ## Rules that must always hold
 1. Starting, working and departing workers together never exceed the slot limit.
@@ -29,6 +19,8 @@ Each says what's built, and then the alternative.
    overdue tasks.
 7. While tasks are overdue, their pool gives up workers only to a queue with a better right to them.
 8. Growing a pool never makes steady tasks seem more than two polls slower than they are.
+9. When every reading is trusted, a crashing queue is given nothing beyond its minimum, or its established
+   workers and one more, while a queue that isn't crashing lacks a slot that it asks for.
 
 ## Other rules
 - A pool is held at a queue's first reading, at a missing one and the next, and from a reset until a
@@ -36,8 +28,7 @@ Each says what's built, and then the alternative.
   up anyway, but no other pool shrinks for its sake.
 - Only a trusted poll moves on the window for which spare workers are kept. A need that's found while a
   pool is held counts as the last trusted poll's.
-- A missing reading doesn't move the rates' window on. A queue with no readings keeps its workers for
-  good, even if others go short, and its decisions give no count of overdue tasks.
+- A missing reading doesn't move the rates' window on, and its decision gives no count of overdue tasks.
 - The first poll at which totals are back at their values from before a reset gives no rates, and times
   no task.
 - Without an `epoch`, totals that reset and pass their old values between two polls look like a lull.
@@ -65,10 +56,18 @@ Each says what's built, and then the alternative.
   slot for as long as it takes to leave, unless its queue sets a limit.
 - A worker that ends unasked, or can't be started, is replaced at the next poll, whatever its exit
   code. Its pool starts no other until then.
-- A worker keeps its slot until all the processes that it started have ended too. Probes take no slot.
+- A worker lives, and keeps its slot, until all the processes that it started have ended too. Probes
+  take no slot.
+- A departing worker that becomes established clears its queue's count of failures, but isn't one of the
+  established workers that a crashing queue competes for.
+- If one start has failed and another worker has become established since the last poll, in either
+  order, the count is one.
+- Among crashing queues, each of the last slots goes to the one with the fewest above its minimum,
+  whether it needs that slot or would keep it as a spare.
+- While departing workers fill slots, a crashing queue starts a worker in one of its last slots only if
+  that leaves a slot for every worker with a better right. One that's already started isn't asked to
+  leave for that.
 - Decisions wait for the slowest probe, which is killed after one poll interval, or 1 MiB of output.
-- Only the limit on open files is allowed for. Workers that use up a limit on processes can stop the
-  probes from running, and every pool is then held.
 - Every probe and worker program has to exist when the scaler starts. The config is read only then.
 - The scaler pauses while its log isn't being read, even if it's asked to stop. If the reader closes it,
   the scaler stops as at SIGTERM, but exits with 141.

@@ -38,7 +38,8 @@ Ctrl-C when you've seen enough:
 
 Each worker takes three of the files that the scaler may open. If the hard limit (`ulimit -Hn`) is too
 low for the slots and the probes, the scaler uses fewer slots, and logs that as it starts. If the minimums
-don't fit, it exits with 2.
+don't fit, it exits with 2. A limit on processes (`ulimit -u`, or a container's) isn't allowed for.
+Workers that use it up can stop the probes, and no pool then shrinks, so leave room above the slots.
 
 **A probe** prints the queue's counters and exits with 0. Anything else is a missing reading.
 
@@ -48,7 +49,8 @@ The first two are the tasks that are queued and in workers' hands now. The other
 and have reset if either goes down. If you can, add `"epoch"`, a string that changes at each reset,
 such as the broker's start time. It shows a reset that the totals have already outgrown. Leave tasks
 that no worker may take yet out of `waiting`, or they'll be overdue and draw workers. Count tasks that
-failed as `completed`, or the others will seem slow.
+failed as `completed`, or the others will seem slow. A queue whose probe stays broken keeps its workers
+for good, even idle ones that leave another queue with none.
 
 **A worker** takes tasks until it gets SIGTERM, and then finishes its current one and exits. A wrapper
 script should end with `exec`, or everything that it started gets the SIGTERM too.
@@ -68,8 +70,11 @@ take two polls and one task's time. A probe only gives counts, so there are limi
   warm-up is as long as the target wait, it's added to it.
 - Tasks can't be timed if no poll sees them running, or no two readings in a row arrive. And one task
   that hangs barely moves the average of many. Such a pool grows only once tasks are overdue, and then
-  by one worker at a time. So does one whose workers spend much of their time between tasks.
-- Every decision waits for the slowest probe of any queue, which may take a whole poll.
+  by one worker at a time. One that misses every other reading also never shrinks.
+- Only time that's seen as `running` counts. If workers spend much of their time between tasks, their
+  pool is too small until tasks are overdue, and it then swings.
+- Every decision waits for the slowest probe of any queue, which may take a whole poll. That can rarely
+  leave another queue's tasks many polls late.
 
 A pool shrinks once fewer workers would have been on time for a whole window.
 
@@ -84,7 +89,9 @@ grows, and before the first task finishes.
   seem half as long as they are, or up to a poll long, and the pool can overshoot. A shorter
   `poll_seconds` helps.
 - Tasks count as taking no time if the polls on both sides of them find every worker idle. So light
-  traffic can wear the task time down, and the next backlog then has to be timed afresh.
+  traffic can wear the task time down, and the next backlog then has to be timed afresh. A load that's
+  cleared between polls can swing a pool widely, as between 6 workers and 43 for 100 half-second tasks
+  after each default poll.
 - If workers fetch tasks ahead, and the probe counts those as `running`, idle workers can look busy and
   tasks slower. Count them as `waiting` if you can.
 
@@ -123,10 +130,33 @@ are past their target, the line says `64 overdue`, and the pool gives up workers
 It also needs at least one more each time that its workers have all warmed up, as in `but 6 left tasks
 overdue, so it needs one more`, unless no task is running or was completed within the window.
 
-Slots go first to every minimum, then evenly to the queues that need more, and last to spare workers
-that were needed within the window. A pool can lose workers to a queue with a better right to them.
-That queue gets each slot once its departing worker has ended, and until then its line says `SHORT by
-2: waiting for departing workers' slots`. If a line has two `SHORT`s, they add up.
+Slots go first to every minimum, then evenly to the queues that need more, and then to spare workers
+that were needed within the window. What's left goes to crashing queues, as below. A pool can lose
+workers to a queue with a better right to them. That queue gets each slot once its departing worker has
+ended, and until then its line says `SHORT by 2: waiting for departing workers' slots`. If a line has two
+`SHORT`s, they add up.
+
+## Workers that crash
+A queue whose new workers keep crashing leaves its share of the slots to queues that can use it.
+- A worker is *established* once it has lived for its queue's warm-up and two polls.
+- A start *fails* if the worker can't be started, or ends unasked before it's established, by a signal or
+  with an exit code other than 0.
+- The scaler counts the polls at which one of a queue's starts has failed since the poll before. From the
+  third, the queue is *crashing*. Whenever one of its workers becomes established, the count returns to
+  zero and the queue is no longer crashing.
+- A crashing queue competes as usual for its *ration*: its established workers and one more, or its
+  minimum if that's greater. Any others that it wants come last of all, after every other queue's needed
+  and spare workers, even if its tasks are overdue. Crashing queues share those last slots evenly.
+- So it still gets the slots that no other queue wants, and its workers are still replaced at the next
+  poll. A pool that's held by a missing reading or a reset keeps its target, crashing or not.
+
+Each of its decisions says so, even if its reading is missing. Its need and its `SHORT` are as usual.
+
+    pdf: 4 -> 1 workers | its new workers keep crashing | needs 9 | SHORT by 8: all 8 slots are assigned
+
+The limit of this rule is that workers that crash once they're established, or exit with 0, keep their
+queue's share. And a queue stays crashing until a new worker is established, even if it's idle, or its
+workers have been mended but leave by themselves before then.
 
 ## Stopping
 At SIGTERM, SIGHUP or Ctrl-C, the scaler asks every worker to leave, waits for them, and exits with 0.
@@ -156,6 +186,10 @@ These are about the scaler's ledger of workers, and the decisions that it makes.
 - No slot is left unassigned while a queue asks for more. When every reading is trusted, the slots are
   divided in the order given above. No queue asks for a new worker beyond its need or its minimum, or
   counts a spare one as needed.
+- Given each queue's count of polls with a failed start, it has a ration just when that's three or more,
+  and the ration is as above. When every reading is trusted, it's given nothing beyond that while a queue
+  that isn't crashing lacks a slot that it asks for. A worker is only started beyond the last poll's
+  ration if that leaves a free slot for each that any pool lacks of its target, up to its own ration.
 - Given the task time, the forecast and the deadlines, each step of a decision's arithmetic follows
   from that queue's reading, settings and workers: the tasks, the work, and what each worker can do in
   time after its warm-up. The need is the smallest pool that covers that work, or the present pool if
@@ -184,6 +218,8 @@ These are about the scaler's ledger of workers, and the decisions that it makes.
 - The rates and the forecast. Also that a batch takes about the workers that it needs, that spare ones
   do leave after the window, and that a gap or a reset doesn't shrink a pool after it has settled. The
   tests run the pools against simulated queues.
+- Telling which starts failed, counting those polls, and clearing the count. src/main.tests checks
+  generated runs against a model that reads the log, and test/crashes.sh uses real processes.
 - The log's wording, and its shortfalls. src/report.tests reads generated decisions back, and redoes
   their sums.
 - That real processes follow the ledger, and get to finish their tasks. Also the probes, the lock,
