@@ -58,6 +58,8 @@ Each says what's built, and then the alternative.
   code. Its pool starts no other until then.
 - A worker lives, and keeps its slot, until all the processes that it started have ended too. Probes
   take no slot.
+- A worker's life is timed until the scaler sees it end. That can be a quarter of a poll late while
+  many are being started, and later while the scaler is paused.
 - A departing worker that becomes established clears its queue's count of failures, but isn't one of the
   established workers that a crashing queue competes for.
 - If one start has failed and another worker has become established since the last poll, in either

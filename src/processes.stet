@@ -12,13 +12,14 @@ data Exited { id: WorkerId, status: exec.ExitStatus, at: MonotonicTime }
 
 pub type Processes {
   queues: List<Queue>,
+  poll_interval: Duration,
   lock: net.ConnId,
   output: exec.Stdio,
   running: Children<WorkerId>,
   unreaped: List<Exited> = [],
 }
 
-pub fn Processes.new(queues: [Queue], lock: net.ConnId) -> Processes {
+pub fn Processes.new(queues: [Queue], poll_interval: Duration, lock: net.ConnId) -> Processes {
   // What the workers print goes to standard error if it can, to keep it out of the log.
   output: exec.Stdio = if Exec.standard_stream(:error) is :ok(conn) {
     :conn(conn)
@@ -26,7 +27,13 @@ pub fn Processes.new(queues: [Queue], lock: net.ConnId) -> Processes {
     :inherit
   }
 
-  Processes { queues, lock, output, running: Children<WorkerId>.new(max_queued_bytes: 0) }
+  Processes {
+    queues,
+    poll_interval,
+    lock,
+    output,
+    running: Children<WorkerId>.new(max_queued_bytes: 0),
+  }
 }
 
 pub fn command(words: CommandLine) -> Command { exec.any_program(words[0], words[1..]) }
@@ -36,13 +43,18 @@ pub fn Processes.start_admitted(edit self, edit workers: Fleet) {
   // No worker is started without a slot.
   claim before Processes.start(_, _, id) { last Fleet.admit returned admitted and admitted == id }
 
+  var last_look = Clock.monotonic()
   while not tasks.is_canceled() and workers.admit(Clock.monotonic()) is some(id) {
     @start(edit workers, id)
 
-    // A large pool can take longer to start than a worker does to be established, so each end is
-    // timed as it comes. Reaping it now would pause the pool before the rest had started.
-    _ = tasks.within(0s, () => @running.wait())
-    @note_exits()
+    // A large pool can take longer to start than a worker does to be established, so ends are
+    // timed meanwhile, though not after each start, which would slow them all. Reaping one now
+    // would pause its pool before the rest had started.
+    if Clock.monotonic() - last_look >= @poll_interval / 4 {
+      _ = tasks.within(0s, () => @running.wait())
+      @note_exits()
+      last_look = Clock.monotonic()
+    }
   }
 }
 

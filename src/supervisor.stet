@@ -24,7 +24,7 @@ pub fn run(settings: Config, lock: net.ConnId) {
     settings,
     trackers: planner.trackers_for(settings),
     workers: Fleet.new(settings.slots, settings.queues.map(each => each.minimum)),
-    running: Processes.new(settings.queues, lock),
+    running: Processes.new(settings.queues, settings.poll_interval, lock),
   }
 
   queue.Queue<Poll>.new(1).with_handle(
