@@ -1,11 +1,7 @@
 # Notes
 
 ## Open questions
-Each says what's built, and then the alternative.
-- Should failed starts be forgotten after a time? Only a newly established worker clears them. So if a
-  queue's workers always exit with 0 before that, three polls with a failure, however far apart, leave it
-  crashing until the scaler restarts. Clearing the count at such an exit would mend that, but would
-  let off a queue whose workers only sometimes crash.
+None.
 
 ## Rules that must always hold
 1. Starting, working and departing workers together never exceed the slot limit.
@@ -21,19 +17,32 @@ Each says what's built, and then the alternative.
 8. Growing a pool never makes steady tasks seem more than two polls slower than they are.
 9. When every reading is trusted, a crashing queue is given nothing beyond its minimum, or its established
    workers and one more, while a queue that isn't crashing lacks a slot that it asks for.
+10. When every reading is trusted, no queue is given more than both its minimum and one worker while a
+    higher priority that isn't crashing lacks a worker that it needs and its maximum allows.
+11. When every reading is trusted, no queue is given more than both its minimum and one worker while
+    another that needs one, and may have one, gets none.
 
 ## Other rules
 - A pool is held at a queue's first reading, at a missing one and the next, and from a reset until a
   whole window has been measured after it. A held pool may grow into slots that are free or being given
-  up anyway, but no other pool shrinks for its sake.
+  up anyway, but no other pool shrinks for its sake, whatever their priorities. It competes for those
+  slots as usual, so it may get them ahead of the queue that they were given up for.
 - Only a trusted poll moves on the window for which spare workers are kept. A need that's found while a
   pool is held counts as the last trusted poll's.
 - A missing reading doesn't move the rates' window on, and its decision gives no count of overdue tasks.
 - The first poll at which totals are back at their values from before a reset gives no rates, and times
   no task.
 - Without an `epoch`, totals that reset and pass their old values between two polls look like a lull.
-- Queues have no priorities, and an odd slot goes to the one that's listed first. With more busy
-  queues than slots, only a minimum guarantees a queue a worker.
+- Slots go to minimums, first workers, other needed workers, spare ones, and then what crashing queues
+  want beyond their ration. After the minimums, each round goes by priority, then by the fewest workers
+  above the minimum for the weight, and then by listing.
+- A crashing queue gets a first worker as any other does. One that needs none gets none, and any worker
+  that it keeps is spare.
+- A slot that a departing worker frees goes to a pool below its minimum, then to one with no starting or
+  working worker, and then to the rest, whether the worker is needed or spare. The last two groups each
+  go by priority, weight and listing.
+- The slots that a decision says went to higher priorities are those queues' whole targets, with their
+  minimums, even if they're held or crashing.
 - A queue that's too late to be on time needs the workers that would clear its late tasks in one warm-up
   and one poll, and at least one more than it has if those have warmed up and left tasks overdue. But it
   needs no more than one for each task.
@@ -64,8 +73,9 @@ Each says what's built, and then the alternative.
   established workers that a crashing queue competes for.
 - If one start has failed and another worker has become established since the last poll, in either
   order, the count is one.
-- Among crashing queues, each of the last slots goes to the one with the fewest above its minimum,
-  whether it needs that slot or would keep it as a spare.
+- Failed starts aren't forgotten with time. Only a newly established worker clears them.
+- Among crashing queues, each of the last slots goes by priority, weight and listing, whether the queue
+  needs that slot or would keep it as a spare.
 - While departing workers fill slots, a crashing queue starts a worker in one of its last slots only if
   that leaves a slot for every worker with a better right. One that's already started isn't asked to
   leave for that.
