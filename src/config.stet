@@ -2,7 +2,7 @@
 import json { Json }
 import time
 import ./meter { Window }
-import ./shares { Slots }
+import ./shares { Priority, Slots, Weight }
 import ./sizing { Timing }
 
 pub data Config {
@@ -26,6 +26,8 @@ pub data Queue {
   worker: CommandLine,
   minimum: Slots = 0,
   maximum: Slots? = none,
+  priority: Priority = 0,
+  weight: Weight = 1,
   target_wait: Period,
   warm_up: Delay = 0s,
   kill_after: Period? = none,  // how long a worker may take to leave

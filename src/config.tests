@@ -19,6 +19,7 @@ test "most settings have defaults" {
   mail = Queue { name: "mail", probe: ["count"], worker: ["work"], target_wait: 30s }
   expect parse([queue("mail")])
     == Config { slots: 4, poll_interval: 5s, window: 12, queues: [mail] }
+  expect mail.priority == 0 and mail.weight == 1
 }
 
 test "times may have fractions" {
@@ -40,4 +41,16 @@ test "other mistakes are named" {
     == `"queues[0].worker": must name a program`
   expect complaint([queue("a").replace("30", "0")])
     == `"queues[0].target_wait_seconds": must be above 0, and at most 1000000000`
+}
+
+test "a queue may have a priority and a weight" {
+  (priority, weight) = each((-100, 100), (100, 1))
+  parsed = parse([queue("a", ",\"priority\":{priority},\"weight\":{weight}")]).queues[0]
+  expect parsed.priority == priority and parsed.weight == weight
+}
+
+test "any other priority or weight is refused by name" {
+  (setting, too_low) = each(("priority", "-101"), ("weight", "0"))
+  value = each(too_low, "101", "1.5", `"1"`, "null", "true", "99999999999999999999")
+  expect complaint([queue("a", ",\"{setting}\":{value}")]).contains(setting)
 }

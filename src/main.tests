@@ -85,6 +85,12 @@ test "a bad config starts nothing" {
     write_config(1, [queue("a", `,"min":1,"warmup":3`)])
     expect run_command("config.json").exit_code == 2
 
+    write_config(8, [queue("a", `,"weight":0`)])
+    expect run_command("config.json") == CommandResult {
+      exit_code: 2,
+      stderr: "scaler: \"config.json\":1: weight must be 1 to 100\n",
+    }
+
     write_config(1, [queue("a", `,"min":1`), queue("c")])
     expect run_command("config.json") == CommandResult {
       exit_code: 2,

@@ -18,6 +18,8 @@ pub fn decision(
   slots: Slots,
 ) -> Text {
   var parts: List<Text> = ["{queue.name}: {assessment.bid.current} -> {target} workers"]
+  if queue.priority != 0 { parts.push("priority {queue.priority}") }
+  if queue.weight != 1 { parts.push("weight {queue.weight}") }
   if doubt(assessment.trust) is some(reason) { parts.push("won't shrink: {reason}") }
   if assessment.bid.ration is not none { parts.push("its new workers keep crashing") }
   if assessment.demand is some(demand) {

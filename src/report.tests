@@ -21,9 +21,10 @@ fn line(
   deadlines: [Deadline] = [],
   overdue: Int = 0,
   ration: Int? = none,
+  queue: Queue = mail,
 ) -> Text {
   counters = Counters { waiting, running: 0, arrived: 0, completed: 0 }
-  steps = sizing.size(counters, deadlines, rates, mail.timing(5s), [1h, 1h, 4s])
+  steps = sizing.size(counters, deadlines, rates, queue.timing(5s), [1h, 1h, 4s])
   assessment = Assessment {
     trust,
     demand: if trust is :missing {
@@ -35,7 +36,7 @@ fn line(
     bid: Bid { minimum: 1, current: 3, wanted: target, is_held: trust is not :trusted, ration },
   }
 
-  decision(mail, assessment, target, seated: target, slots: 8)
+  decision(queue, assessment, target, seated: target, slots: 8)
 }
 
 test "a decision shows every step of its arithmetic" {
@@ -135,6 +136,16 @@ test "a crashing queue's decision says so, and is otherwise the same" {
     == line(400, 1).replace("| needs 9 |", "| its new workers keep crashing | needs 9 |")
   expect line(0, 3, :missing, ration: 1)
     == "mail: 3 -> 3 workers | won't shrink: the reading is missing | its new workers keep crashing"
+}
+
+test "a priority or a weight that isn't the default comes straight after the pool's size" {
+  (priority, weight, shown) =
+    each((-1, 2, "priority -1 | weight 2"), (100, 1, "priority 100"), (0, 100, "weight 100"))
+
+  trust = each(Trust.all)
+  ration = each(none, some(1))
+  expect line(400, 3, trust, ration: ration, queue: Queue { ..mail, priority, weight })
+    == line(400, 3, trust, ration: ration).replace("-> 3 workers |", "-> 3 workers | {shown} |")
 }
 
 test "a need that doesn't follow from the work says why" {

@@ -4,6 +4,8 @@
 pub const max_slots = 1 << 22
 
 pub type Slots = Int where 0 <= it <= max_slots
+pub type Priority = Int where -100 <= it <= 100
+pub type Weight = Int where 1 <= it <= 100
 
 // What one queue asks for.
 pub data Bid {
