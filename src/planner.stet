@@ -180,6 +180,18 @@ pub fn decide(
     }
   }
 
+  // Nobody is given more than both its minimum and one worker while a queue that needs one, and may
+  // have one, gets none.
+  claim if result.assessments.all(each => not each.bid.is_held) {
+    every i, given in result.assessments {
+      every j, other in result.assessments {
+        if result.targets[j] == 0 and other.need().workers > 0 and trackers[j].queue.allows(1) {
+          result.targets[i] <= max(given.bid.minimum, 1)
+        }
+      }
+    }
+  }
+
   var assessments = List<Assessment>()
   for i in 0..trackers.size {
     assessments.push(trackers[i].assess(readings[i], workers.pools[i], workers.slots, now))

@@ -15,7 +15,10 @@ pub data Bid {
   spare: Slots = 0,       // how many of those it doesn't need, and only keeps in case work returns
   is_held: Bool = false,  // its readings can't be trusted, so it may really want any number
   ration: Int? = none,    // if its new workers keep crashing, any beyond this many come last of all
-} where minimum <= current and minimum + spare <= wanted and minimum <= (ration else minimum)
+}
+  where minimum <= current and minimum + spare <= wanted,
+    minimum <= (ration else minimum),
+    ration != 0
 
 spec fn Bid.is_within_ration(self, workers: Int) -> Bool { workers <= (@ration else workers) }
 
@@ -37,6 +40,12 @@ pub fn divide(bids: [Bid], slots: Slots) -> List<Slots> {
     (every i in 0..bids.size {
       result[i] >= bids[i].wanted - bids[i].spare or not bids[i].is_within_ration(result[i] + 1)
     }) or (every i in 0..bids.size { result[i] <= bids[i].wanted - bids[i].spare })
+  }
+
+  // No queue has more than both its minimum and one worker while another that needs one has none.
+  claim if bids.all(bid => not bid.is_held) {
+    (every i in 0..bids.size { result[i] > 0 or bids[i].wanted == bids[i].spare })
+      or (every i in 0..bids.size { result[i] <= max(bids[i].minimum, 1) })
   }
 
   // No queue goes beyond its ration while another lacks any slot that it wants within its own.
@@ -121,23 +130,26 @@ pub spec fn is_fair(bids: [Bid], slots: Int, shares: [Slots]) -> Bool {
     })
 }
 
-// A needed slot goes before a spare one, and any beyond a ration come last. Then it goes to the
-// queue with the fewest above its minimum, and then to the earlier one.
+// A slot goes to the earlier round, then to the queue with the fewest above its minimum, and then
+// to the earlier queue.
 spec fn goes_first(bids: [Bid], a: Int, a_has: Int, b: Int, b_has: Int) -> Bool {
   require 0 <= a < bids.size and 0 <= b < bids.size
 
+  a_round = bids[a].round_of(a_has + 1)
+  b_round = bids[b].round_of(b_has + 1)
+  if a_round != b_round { return a_round < b_round }
+
   a_extra = a_has - bids[a].minimum
   b_extra = b_has - bids[b].minimum
-  a_needs = a_has < bids[a].wanted - bids[a].spare
-  b_needs = b_has < bids[b].wanted - bids[b].spare
-  a_competes = bids[a].is_within_ration(a_has + 1)
-  b_competes = bids[b].is_within_ration(b_has + 1)
-  if a_competes != b_competes { return a_competes }
-  if a_competes and a_needs != b_needs {
-    a_needs
-  } else {
-    a_extra < b_extra or (a_extra == b_extra and a <= b)
-  }
+  a_extra < b_extra or (a_extra == b_extra and a <= b)
+}
+
+// The round in which the queue's nth worker gets its slot, as the README numbers them. The first is
+// for the minimums.
+spec fn Bid.round_of(self, nth: Int) -> Int {
+  if not @is_within_ration(nth) { return 5 }
+  if nth > @wanted - @spare { return 4 }
+  if nth > 1 { 3 } else { 2 }
 }
 
 // Hands out the slots that `floors` leaves over, one at a time.
@@ -196,10 +208,11 @@ fn next_in_turn(bids: [Bid], shares: [Slots]) -> Size? {
 // The bid with the lowest rank gets the next slot.
 fn Bid.rank(self, share: Slots) -> (Int, Int) { (Int(@tier(share)), share - @minimum) }
 
-type Tier = needed | spare | beyond_ration
+type Tier = first_worker | needed | spare | beyond_ration
 
 // What the bid's next slot would be to it.
 fn Bid.tier(self, share: Slots) -> Tier {
   if @ration is some(most) and share >= most { return :beyond_ration }
-  if share < @wanted - @spare { :needed } else { :spare }
+  if share >= @wanted - @spare { return :spare }
+  if share == 0 { :first_worker } else { :needed }
 }

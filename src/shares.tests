@@ -16,6 +16,15 @@ test "the extra slots are shared evenly, and a small request is met in full" {
 
 test "an odd slot goes to the earlier queue" { expect divide([bid(0, 9), bid(0, 9)], 5) == [3, 2] }
 
+test "a queue's first worker comes before any other's extra, while the slots last" {
+  expect divide([bid(1, 9), bid(0, 9)], 2) == [1, 1]
+  expect divide([bid(1, 9), bid(0, 0), bid(0, 9), bid(0, 9)], 2) == [1, 0, 1, 0]
+}
+
+test "a queue that needs no worker has no right to a first one" {
+  expect divide([Bid { minimum: 0, current: 1, wanted: 1, spare: 1 }, bid(1, 9)], 2) == [0, 2]
+}
+
 fn running(current: Slots, wanted: Slots) -> Bid { Bid { minimum: 0, current, wanted } }
 fn held(current: Slots, wanted: Slots) -> Bid { Bid { minimum: 0, current, wanted, is_held: true } }
 
@@ -47,6 +56,7 @@ fn crashing(ration: Slots, wanted: Slots) -> Bid { Bid { minimum: 0, current: 0,
 test "a crashing queue competes for its ration, and no more" {
   expect divide([crashing(1, 100), bid(0, 100)], 12) == [1, 11]
   expect divide([crashing(5, 100), bid(0, 100)], 6) == [3, 3]
+  expect divide([bid(1, 100), crashing(1, 100)], 2) == [1, 1]
   expect divide([Bid { ..crashing(3, 2), spare: 2 }, bid(0, 100)], 6) == [0, 6]
 }
 
