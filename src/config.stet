@@ -2,7 +2,7 @@
 import json { Json }
 import time
 import ./meter { Window }
-import ./shares { Priority, Slots, Weight }
+import ./shares { Precedence, Priority, Slots, Weight }
 import ./sizing { Timing }
 
 pub data Config {
@@ -43,6 +43,12 @@ pub Queue is Json {
 
 pub fn Queue.timing(self, poll_interval: Period) -> Timing {
   Timing { target_wait: @target_wait, warm_up: @warm_up, poll_interval }
+}
+
+pub fn Queue.precedence(self) -> Precedence { Precedence { priority: @priority, weight: @weight } }
+
+pub spec fn Queue.has_precedence(self, precedence: Precedence) -> Bool {
+  precedence.priority == @priority and precedence.weight == @weight
 }
 
 pub spec fn Queue.allows(self, workers: Int) -> Bool {

@@ -93,6 +93,7 @@ pub fn decide(
   claim every i, was in old workers.pools {
     result.assessments[i].bid.current == was.target
       and result.assessments[i].bid.minimum == was.minimum
+      and trackers[i].queue.has_precedence(result.assessments[i].bid.precedence)
   }
 
   // No queue gets a better right to a slot by calling a spare worker needed, or asks for a new one
@@ -192,6 +193,20 @@ pub fn decide(
     }
   }
 
+  // Nor while a higher priority that isn't crashing lacks a worker that it needs, and may have.
+  claim if result.assessments.all(each => not each.bid.is_held) {
+    every i, given in result.assessments {
+      every j, other in result.assessments {
+        if trackers[j].queue.priority > trackers[i].queue.priority
+            and other.bid.ration is none
+            and result.targets[j] < other.need().workers
+            and trackers[j].queue.allows(result.targets[j] + 1) {
+          result.targets[i] <= max(given.bid.minimum, 1)
+        }
+      }
+    }
+  }
+
   var assessments = List<Assessment>()
   for i in 0..trackers.size {
     assessments.push(trackers[i].assess(readings[i], workers.pools[i], workers.slots, now))
@@ -225,6 +240,7 @@ fn Tracker.assess(
 
   claim if @queue.allows(pool.target) { @queue.allows(result.bid.wanted) }
   claim @gives_ration(result.bid.ration, pool, now)
+  claim @queue.has_precedence(result.bid.precedence)
 
   // It asks for all that it needs, as far as it could have that, and any more are spare.
   claim result.bids_honestly()
@@ -263,6 +279,7 @@ fn Tracker.assess(
     spare: wanted - needed,
     is_held: trust is not :trusted,
     ration: @crashes.ration(pool, now),
+    precedence: @queue.precedence(),
   }
 
   Assessment { trust, demand, peak, bid }

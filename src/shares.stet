@@ -7,6 +7,26 @@ pub type Slots = Int where 0 <= it <= max_slots
 pub type Priority = Int where -100 <= it <= 100
 pub type Weight = Int where 1 <= it <= 100
 
+// How much a queue matters when the slots run out.
+pub data Precedence { priority: Priority = 0, weight: Weight = 1 }
+
+// One queue's place in the line for the next slot.
+pub data Rank {
+  tier: Int,  // the lowest goes first, whatever its precedence
+  precedence: Precedence,
+  extra: Int,  // the workers that it has above its minimum
+}
+
+pub fn Rank.is_ahead_of(self, other: Rank) -> Bool {
+  if @tier != other.tier { return @tier < other.tier }
+  if @precedence.priority != other.precedence.priority {
+    return @precedence.priority > other.precedence.priority
+  }
+
+  // This compares each one's extra workers divided by its weight, with no rounding.
+  @extra * other.precedence.weight < other.extra * @precedence.weight
+}
+
 // What one queue asks for.
 pub data Bid {
   minimum: Slots,
@@ -15,6 +35,7 @@ pub data Bid {
   spare: Slots = 0,       // how many of those it doesn't need, and only keeps in case work returns
   is_held: Bool = false,  // its readings can't be trusted, so it may really want any number
   ration: Int? = none,    // if its new workers keep crashing, any beyond this many come last of all
+  precedence: Precedence = Precedence {},
 }
   where minimum <= current and minimum + spare <= wanted,
     minimum <= (ration else minimum),
@@ -46,6 +67,19 @@ pub fn divide(bids: [Bid], slots: Slots) -> List<Slots> {
   claim if bids.all(bid => not bid.is_held) {
     (every i in 0..bids.size { result[i] > 0 or bids[i].wanted == bids[i].spare })
       or (every i in 0..bids.size { result[i] <= max(bids[i].minimum, 1) })
+  }
+
+  // Nor while a higher priority that isn't crashing lacks a worker that it needs.
+  claim if bids.all(bid => not bid.is_held) {
+    every low in 0..bids.size {
+      every high in 0..bids.size {
+        if bids[high].precedence.priority > bids[low].precedence.priority
+            and bids[high].ration is none
+            and result[high] < bids[high].wanted - bids[high].spare {
+          result[low] <= max(bids[low].minimum, 1)
+        }
+      }
+    }
   }
 
   // No queue goes beyond its ration while another lacks any slot that it wants within its own.
@@ -105,7 +139,9 @@ fn divide_fairly(bids: [Bid], slots: Slots) -> List<Slots> {
 // Whether `truth` is what the bids might have been if every reading had arrived.
 pub spec fn could_be(bids: [Bid], truth: [Bid]) -> Bool {
   truth.size == bids.size and every i in 0..bids.size {
-    truth[i].minimum == bids[i].minimum and (bids[i].is_held or asks_the_same(truth[i], bids[i]))
+    truth[i].minimum == bids[i].minimum
+      and truth[i].precedence == bids[i].precedence
+      and (bids[i].is_held or asks_the_same(truth[i], bids[i]))
   }
 }
 
@@ -130,8 +166,7 @@ pub spec fn is_fair(bids: [Bid], slots: Int, shares: [Slots]) -> Bool {
     })
 }
 
-// A slot goes to the earlier round, then to the queue with the fewest above its minimum, and then
-// to the earlier queue.
+// A slot goes to the earlier round, then by precedence, and then to the earlier queue.
 spec fn goes_first(bids: [Bid], a: Int, a_has: Int, b: Int, b_has: Int) -> Bool {
   require 0 <= a < bids.size and 0 <= b < bids.size
 
@@ -141,7 +176,21 @@ spec fn goes_first(bids: [Bid], a: Int, a_has: Int, b: Int, b_has: Int) -> Bool 
 
   a_extra = a_has - bids[a].minimum
   b_extra = b_has - bids[b].minimum
-  a_extra < b_extra or (a_extra == b_extra and a <= b)
+  precedes(bids[a].precedence, a_extra, bids[b].precedence, b_extra, wins_ties: a <= b)
+}
+
+// The higher priority goes first, and then the fewer workers above the minimum for each unit of
+// weight.
+pub spec fn precedes(
+  a: Precedence,
+  a_extra: Int,
+  b: Precedence,
+  b_extra: Int,
+  wins_ties: Bool,
+) -> Bool {
+  if a.priority != b.priority { return a.priority > b.priority }
+  if a_extra * b.weight == b_extra * a.weight { return wins_ties }
+  a_extra * b.weight < b_extra * a.weight
 }
 
 // The round in which the queue's nth worker gets its slot, as the README numbers them. The first is
@@ -197,7 +246,10 @@ fn next_in_turn(bids: [Bid], shares: [Slots]) -> Size? {
   var best: Size? = none
   for at, bid in bids {
     if shares[at] >= bid.wanted { continue }
-    if best is some(rival) and bids[rival].rank(shares[rival]) <= bid.rank(shares[at]) { continue }
+    if best is some(rival)
+        and not bid.rank(shares[at]).is_ahead_of(bids[rival].rank(shares[rival])) {
+      continue
+    }
 
     best = at
   }
@@ -205,8 +257,9 @@ fn next_in_turn(bids: [Bid], shares: [Slots]) -> Size? {
   best
 }
 
-// The bid with the lowest rank gets the next slot.
-fn Bid.rank(self, share: Slots) -> (Int, Int) { (Int(@tier(share)), share - @minimum) }
+fn Bid.rank(self, share: Slots) -> Rank {
+  Rank { tier: Int(@tier(share)), precedence: @precedence, extra: share - @minimum }
+}
 
 type Tier = first_worker | needed | spare | beyond_ration
 
