@@ -1,10 +1,11 @@
 import ./fleet { Exit, Fleet, WorkerId }
+import ./shares { Precedence }
 
 // One pool, polled every five seconds. Its workers are established after twelve.
 type Watch { crashes: Crashes, workers: Fleet, now: MonotonicTime }
 
 fn Watch.new(minimum: u8 = 0) -> Watch {
-  var workers = Fleet.new(300, [minimum])
+  var workers = Fleet.new(300, [minimum], [Precedence {}])
   _ = workers.retarget([300], [none])
   timing = Timing { target_wait: 30s, warm_up: 2s, poll_interval: 5s }
   Watch { crashes: Crashes.new(timing), workers, now: Clock.monotonic() }

@@ -1,6 +1,6 @@
 // The ledger of worker processes. It decides who may start and who has to leave, and knows nothing
 // of real processes, so its rules can be proved.
-import ./shares { Slots }
+import ./shares { Precedence, Rank, Slots }
 
 pub data WorkerId { pool: Size, serial: Int }
 pub data Worker { serial: Int, started: MonotonicTime }
@@ -18,6 +18,7 @@ pub fn Ended.last_alive(self) -> MonotonicTime {
 // One queue's workers.
 pub data Pool {
   minimum: Slots,
+  precedence: Precedence,
   target: Slots,
   ration: Int? = none,  // if its new workers keep crashing, any beyond this many come last of all
   active: List<Worker> = [],  // those that are starting or working, oldest first
@@ -46,6 +47,14 @@ fn Pool.may_grow(self, are_slots_scarce: Bool) -> Bool {
   @is_below(if are_slots_scarce { @rationed_target() } else { @target })
 }
 
+fn Pool.rank(self) -> Rank {
+  Rank {
+    tier: if @active.is_empty() { 0 } else { 1 },
+    precedence: @precedence,
+    extra: @active.size - @minimum,
+  }
+}
+
 pub type Fleet { pub readonly slots: Slots, pub readonly pools: List<Pool>, launches: Int = 0 }
   claim @pools.sum(pool => pool.reserved()) <= @slots
   claim @pools.sum(pool => pool.target) <= @slots
@@ -62,12 +71,17 @@ pub proof fn never_overfull(fleet: Fleet) {
     <= fleet.slots - fleet.pools.sum(pool => pool.active.size + pool.departing.size)
 }
 
-pub fn Fleet.new(slots: Slots, minimums: [Slots]) -> Fleet {
-  require minimums.sum() <= slots
+pub fn Fleet.new(slots: Slots, minimums: [Slots], precedences: [Precedence]) -> Fleet {
+  require minimums.sum() <= slots and precedences.size == minimums.size
   claim result.slots == slots and result.pools.size == minimums.size
   claim every i, pool in result.pools { pool.minimum == minimums[i] and pool.processes() == 0 }
+  claim every i, pool in result.pools { pool.precedence == precedences[i] }
 
-  Fleet { slots, pools: minimums.map(minimum => Pool { minimum, target: minimum }) }
+  pools = List.filled_by(minimums.size, i => {
+    Pool { minimum: minimums[i], precedence: precedences[i], target: minimums[i] }
+  })
+
+  Fleet { slots, pools }
 }
 
 // Gives a slot to one new worker, which the caller has to start. Returns none if no pool may grow.
@@ -83,6 +97,14 @@ pub fn Fleet.admit(edit self, now: MonotonicTime) -> WorkerId? {
   // Nobody gets an extra worker while a pool that could start one is below its minimum.
   claim if result is some(id) and @pools[id.pool].active.size > @pools[id.pool].minimum {
     every pool in @pools { pool.is_paused or pool.active.size >= pool.minimum }
+  }
+
+  // Nor does it get one ahead of a pool with a better right, that could start one within its
+  // ration.
+  claim if result is some(id) and @pools[id.pool].active.size > @pools[id.pool].minimum {
+    every i, was in old @pools {
+      was.is_paused or was.lacks() == 0 or starts_first(old @pools, id.pool, i)
+    }
   }
 
   // A start beyond a ration leaves a free slot for each worker that any pool lacks within its own.
@@ -111,6 +133,20 @@ pub fn Fleet.admit(edit self, now: MonotonicTime) -> WorkerId? {
   id
 }
 
+// A pool with no starting or working worker goes first. Otherwise it goes by precedence, and then
+// to the earlier pool.
+spec fn starts_first(pools: [Pool], a: Int, b: Int) -> Bool {
+  require 0 <= a < pools.size and 0 <= b < pools.size
+
+  a_has = pools[a].active.size
+  b_has = pools[b].active.size
+  if (a_has == 0) != (b_has == 0) { return a_has == 0 }
+
+  a_extra = a_has - pools[a].minimum
+  b_extra = b_has - pools[b].minimum
+  shares.precedes(pools[a].precedence, a_extra, pools[b].precedence, b_extra, wins_ties: a <= b)
+}
+
 // How many workers each pool will have once all that may start now have started.
 pub fn Fleet.sizes_when_filled(self, now: MonotonicTime) -> List<Size> {
   claim result.size == @pools.size
@@ -129,12 +165,16 @@ fn Fleet.next_to_grow(self) -> Size? {
     pool => max(pool.active.size, pool.rationed_target()) + pool.departing.size
   ) >= @slots
 
-  // Slots may come free one at a time, so each goes to the pool that has the fewest extra.
-  at = try @pools.find_min_by(pool => {
-    if pool.may_grow(are_slots_scarce) { pool.active.size - pool.minimum } else { Int.max_value() }
-  })
+  // Slots may come free one at a time, so each goes to the pool that has the best right to it.
+  var best: Size? = none
+  for at, pool in @pools {
+    if not pool.may_grow(are_slots_scarce) { continue }
+    if best is some(rival) and not pool.rank().is_ahead_of(@pools[rival].rank()) { continue }
 
-  if @pools[at].may_grow(are_slots_scarce) { at } else { none }
+    best = at
+  }
+
+  best
 }
 
 // Sets each pool's size, and returns the surplus workers, which the caller has to ask to leave.
@@ -183,6 +223,7 @@ fn Pool.resized(self, target: Slots, ration: Int?) -> Pool {
 
   Pool {
     minimum: @minimum,
+    precedence: @precedence,
     target,
     ration,
     active: @active.first_items(target),
@@ -193,6 +234,7 @@ fn Pool.resized(self, target: Slots, ration: Int?) -> Pool {
 pub spec fn is_resized(was: Pool, target: Int, now: Pool) -> Bool {
   now.target == target
     and now.minimum == was.minimum
+    and now.precedence == was.precedence
     and not now.is_paused
     and now.ended.size == 0
     and now.active.size == min(was.active.size, target)
@@ -230,8 +272,13 @@ pub fn Fleet.disband(edit self) -> List<WorkerId> {
     for worker in pool.active { everyone.push(WorkerId { pool: i, serial: worker.serial }) }
   }
 
-  @pools =
-    @pools.map(pool => Pool { minimum: 0, target: 0, departing: pool.departing + pool.active })
+  @pools = @pools.map(pool => Pool {
+    minimum: 0,
+    precedence: pool.precedence,
+    target: 0,
+    departing: pool.departing + pool.active,
+  })
+
   everyone
 }
 

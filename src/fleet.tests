@@ -1,5 +1,9 @@
 import ./shares { Bid }
 
+fn Fleet.of_equals(slots: Slots, minimums: [Slots]) -> Fleet {
+  Fleet.new(slots, minimums, minimums.map(_ => Precedence {}))
+}
+
 // Admits every worker that may start.
 fn Fleet.fill(edit self) -> List<WorkerId> {
   var admitted = List<WorkerId>()
@@ -16,13 +20,13 @@ fn Fleet.end(edit self, id: WorkerId) -> Ending { @release(id, :clean, Clock.mon
 fn pools_of(ids: [WorkerId]) -> List<Size> { ids.map(id => id.pool) }
 
 test "every minimum starts before any extra, and the extras take turns" {
-  var fleet = Fleet.new(7, [0, 2, 1])
+  var fleet = Fleet.of_equals(7, [0, 2, 1])
   _ = fleet.resize([2, 4, 1])
   expect pools_of(fleet.fill()) == [1, 1, 2, 0, 1, 0, 1]
 }
 
 test "the newest workers leave, and keep their slots until they've ended" {
-  var fleet = Fleet.new(3, [0, 0])
+  var fleet = Fleet.of_equals(3, [0, 0])
   _ = fleet.resize([3, 0])
   first = fleet.fill()
   expect fleet.resize([1, 2]) == first[1..]
@@ -33,7 +37,7 @@ test "the newest workers leave, and keep their slots until they've ended" {
 }
 
 test "a crashed worker's slot is kept for its minimum, and filled at the next decision" {
-  var fleet = Fleet.new(3, [1, 0, 0])
+  var fleet = Fleet.of_equals(3, [1, 0, 0])
   _ = fleet.resize([1, 2, 0])
   first = fleet.fill()
   _ = fleet.resize([1, 0, 2])
@@ -45,7 +49,7 @@ test "a crashed worker's slot is kept for its minimum, and filled at the next de
 }
 
 test "a pool starts workers beyond its ration only in slots that no other is waiting for" {
-  var fleet = Fleet.new(6, [0, 0, 0])
+  var fleet = Fleet.of_equals(6, [0, 0, 0])
   _ = fleet.resize([0, 0, 2])
   departing = fleet.fill()
   _ = fleet.retarget([3, 3, 0], [1, none, none])
@@ -60,8 +64,60 @@ test "a pool starts workers beyond its ration only in slots that no other is wai
   expect pools_of(fleet.fill()) == [0, 0]
 }
 
+// Another pool fills every slot above the minimums. It then loses them all to these pools' targets,
+// and its workers end one at a time. Returns the pool that got each of those slots.
+fn order_of_starts(minimums: [Slots], precedences: [Precedence], targets: [Slots]) -> List<Size> {
+  var fleet = Fleet.new(targets.sum(), minimums + [0], precedences + [Precedence {}])
+  _ = fleet.resize(minimums + [targets.sum() - minimums.sum()])
+  _ = fleet.fill()
+
+  var order = List<Size>()
+  for id in fleet.resize(targets + [0]) {
+    _ = fleet.end(id)
+    order.append(pools_of(fleet.fill()))
+  }
+
+  order
+}
+
+test "freed slots go to the pools that have no worker, and then to the rest, each by priority" {
+  precedences = [-1, 0, 9, 0].map(priority => Precedence { priority })
+  expect order_of_starts([0, 0, 1, 0], precedences, [2, 2, 3, 2]) == [1, 3, 0, 2, 2, 1, 3, 0]
+}
+
+test "among equal priorities, freed slots go by weight above the minimum, and then by listing" {
+  precedences = [Precedence {}, Precedence { weight: 3 }]
+  expect order_of_starts([0, 0], precedences, [2, 6]) == [0, 1, 1, 1, 0, 1, 1, 1]
+  expect order_of_starts([2, 0], precedences, [5, 7]) == [1, 0, 1, 1, 0, 1, 1, 1, 0, 1]
+}
+
+test "a pool whose workers are all departing has no worker, when a slot is freed" {
+  var fleet = Fleet.new(3, [0, 0], [Precedence { priority: 1 }, Precedence {}])
+  _ = fleet.resize([1, 2])
+  _ = fleet.fill()
+  departing = fleet.resize([3, 0])
+  _ = fleet.resize([2, 1])
+  _ = fleet.end(departing[0])
+  expect pools_of(fleet.fill()) == [1]
+}
+
+test "no priority gets a freed slot while its pool is paused, or for a start beyond its ration" {
+  var fleet = Fleet.new(4, [0, 0, 0], [9, 0, 0].map(priority => Precedence { priority }))
+  _ = fleet.resize([0, 0, 4])
+  departing = fleet.fill()
+  is_paused = each(true, false)
+  _ = fleet.retarget([2, 2, 0], [if is_paused { none } else { 1 }, none, none])
+  _ = fleet.end(departing[0])
+  first = fleet.fill()
+  expect pools_of(first) == [0]
+
+  _ = fleet.end(departing[1])
+  _ = fleet.end(if is_paused { first[0] } else { departing[2] })
+  expect pools_of(fleet.fill()) == [1, 1]
+}
+
 test "disbanding asks each worker once, and nobody starts afterward" {
-  var fleet = Fleet.new(3, [1])
+  var fleet = Fleet.of_equals(3, [1])
   _ = fleet.resize([3])
   first = fleet.fill()
   _ = fleet.resize([2])
@@ -74,7 +130,7 @@ type Few = Int where 0 <= it <= 6
 type Step = want(Few, Few, Few) | start_one | end_one(u8)
 
 test "the ledger agrees with a plain list of processes" (steps: List<Step>) {
-  var fleet = Fleet.new(5, [1, 0, 2]), alive = List<WorkerId>(), asked = List<WorkerId>()
+  var fleet = Fleet.of_equals(5, [1, 0, 2]), alive = List<WorkerId>(), asked = List<WorkerId>()
   for step in steps {
     match step {
       :want(a, b, c) => {

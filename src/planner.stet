@@ -87,6 +87,7 @@ pub fn decide(
   claim workers.slots == old workers.slots
   claim result.assessments.size == trackers.size and result.targets.size == trackers.size
   claim every i, pool in workers.pools { pool.target == result.targets[i] }
+  claim every i, was in old workers.pools { workers.pools[i].precedence == was.precedence }
   claim result.targets == shares.divide(result.assessments.map(each => each.bid), workers.slots)
   claim fleet.lists_those_who_left(result.surplus, old workers.pools, workers.pools)
 

@@ -33,7 +33,7 @@ fn World.new(slots: Slots, minimums: [Slots], maximum: Slots? = none) -> World {
   World {
     brokers: List.filled(minimums.size, Broker {}),
     trackers: trackers_for(Config { slots, queues }),
-    workers: Fleet.new(slots, minimums),
+    workers: Fleet.new(slots, minimums, queues.map(queue => queue.precedence())),
     now: Clock.monotonic(),
   }
 }

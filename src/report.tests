@@ -156,7 +156,7 @@ test "a need that doesn't follow from the work says why" {
 }
 
 test "the slots are counted by what their workers are doing" {
-  var workers = Fleet.new(4, [1])
+  var workers = Fleet.new(4, [1], [mail.precedence()])
   start = Clock.monotonic()
   _ = workers.retarget([4], [none])
   for delay in [0s, 1s, 1s, 1s] { _ = workers.admit(start + delay) }
@@ -174,7 +174,10 @@ type Few = Int where 1 <= it <= 6
 fn line_after(spells: [Spell], window: Few) -> Text {
   queue = Queue { ..mail, target_wait: 32s }
   var trackers = planner.trackers_for(Config { slots: 8, window, queues: [queue] })
-  var workers = Fleet.new(8, [1]), at = Clock.monotonic(), arrived = 0, last = ""
+  var workers = Fleet.new(8, [1], [queue.precedence()])
+  var at = Clock.monotonic()
+  var arrived = 0
+  var last = ""
   for spell in [Spell { per_second: 0 }] + spells {
     at += 1s * spell.seconds
     arrived += spell.per_second * spell.seconds

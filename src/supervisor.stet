@@ -23,7 +23,11 @@ pub fn run(settings: Config, lock: net.ConnId) {
   var supervisor = Supervisor {
     settings,
     trackers: planner.trackers_for(settings),
-    workers: Fleet.new(settings.slots, settings.queues.map(each => each.minimum)),
+    workers: Fleet.new(
+      settings.slots,
+      settings.queues.map(each => each.minimum),
+      settings.queues.map(each => each.precedence()),
+    ),
     running: Processes.new(settings.queues, settings.poll_interval, lock),
   }
 
@@ -37,13 +41,15 @@ pub fn run(settings: Config, lock: net.ConnId) {
   tasks.uncanceled(forever, () => supervisor.drain())
 }
 
-// Until the scaler stops, the minimums that the ledger keeps to are the config's.
-spec fn Supervisor.has_minimums(self) -> Bool {
-  every i, each in @settings.queues { @workers.pools[i].minimum == each.minimum }
+// Until the scaler stops, the minimums and precedences that the ledger keeps to are the config's.
+spec fn Supervisor.follows_config(self) -> Bool {
+  every i, each in @settings.queues {
+    @workers.pools[i].minimum == each.minimum and each.has_precedence(@workers.pools[i].precedence)
+  }
 }
 
 fn Supervisor.scale(edit self, next_poll: concurrent fn() -> tasks.Next<Poll>) {
-  proved require @has_minimums()
+  proved require @follows_config()
 
   @running.start_admitted(edit @workers)
   loop {
@@ -60,8 +66,8 @@ fn Supervisor.scale(edit self, next_poll: concurrent fn() -> tasks.Next<Poll>) {
 }
 
 fn Supervisor.decide(edit self, poll: Poll) {
-  proved require @has_minimums()
-  claim @has_minimums()
+  proved require @follows_config()
+  claim @follows_config()
 
   // The workers that the ledger marks as departing are the ones that are dismissed.
   claim after planner.decide returned plan { Processes.dismiss(ids: plan.surplus) called }

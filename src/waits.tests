@@ -99,7 +99,11 @@ fn Run.of(lanes: [Lane]) -> Run {
   Run {
     lanes,
     trackers: planner.trackers_for(Config { slots, poll_interval: tick * poll, window, queues }),
-    workers: Fleet.new(slots, queues.map(queue => queue.minimum)),
+    workers: Fleet.new(
+      slots,
+      queues.map(queue => queue.minimum),
+      queues.map(queue => queue.precedence()),
+    ),
     start: Clock.monotonic(),
   }
 }
