@@ -568,3 +568,29 @@ test "whatever becomes of their workers, crashing queues take no slot that anoth
     expect most_processes_at_once(scaler) <= slots
   })
 }
+
+test "a queue that's short is told how many slots all the higher priorities have" {
+  with_machine(() => {
+    Exec.register("work-c", Script { steps: [:sleep(24h)] })
+    for name in ["a", "b", "c"] { set_counters(name, waiting: 500, running: 8) }
+    scaler = start_scaler(12, [
+      queue("a", `,"priority":-1,"weight":2`),
+      queue("b"),
+      queue("c", `,"priority":1,"min":1,"max":3`),
+    ])
+
+    wait(6s)
+    expect logged(
+      scaler,
+      "a: 1 -> 1 workers | priority -1 | weight 2 | needs 51 | SHORT by 50: all 12 slots are assigned, 11 to higher priorities |",
+    ) == 1
+    expect logged(
+      scaler,
+      "b: 1 -> 8 workers | needs 51 | SHORT by 43: all 12 slots are assigned, 3 to higher priorities |",
+    ) == 1
+    expect logged(
+      scaler,
+      "c: 1 -> 3 workers | priority 1 | needs 102 | SHORT by 99: at its maximum |",
+    ) == 1
+  })
+}

@@ -5,7 +5,7 @@ import ./crashes { Crashes }
 import ./fleet { Fleet, Pool, WorkerId }
 import ./meter { Count, Counters, Meter, Rates, Reading, Trust }
 import ./needs { Need, RecentNeeds }
-import ./shares { Bid, Slots }
+import ./shares { Bid, Priority, Slots }
 import ./sizing { Sizing, Timing }
 
 // What a reading calls for.
@@ -34,6 +34,16 @@ pub data Plan {
   targets: List<Slots>,
   seated: List<Size>,  // how much of each target has a slot before any departing worker ends
   surplus: List<WorkerId>,
+}
+
+// The sum of the targets of the queues whose priority is higher than this.
+pub fn Plan.assigned_above(self, priority: Priority) -> Int {
+  var total = 0
+  for i, each in @assessments {
+    if each.bid.precedence.priority > priority { total += @targets[i] }
+  }
+
+  total
 }
 
 // What's remembered of one queue from poll to poll.

@@ -16,6 +16,7 @@ pub fn decision(
   target: Slots,
   seated: Size,
   slots: Slots,
+  assigned_above: Int,  // the slots that went to higher priorities
 ) -> Text {
   var parts: List<Text> = ["{queue.name}: {assessment.bid.current} -> {target} workers"]
   if queue.priority != 0 { parts.push("priority {queue.priority}") }
@@ -25,7 +26,10 @@ pub fn decision(
   if assessment.demand is some(demand) {
     need = demand.sizing.need
     parts.push("needs {need}")
-    if need > target { parts.push(shortfall(queue, need, target, slots)) }
+    if need > target {
+      parts.push(shortfall(queue, need, target, slots, assigned_above))
+    }
+
     if min(need, target) > seated {
       parts.push("SHORT by {min(need, target) - seated}: waiting for departing workers' slots")
     }
@@ -53,9 +57,11 @@ table doubt(trust: Trust) -> Str? {
   :settling    => "the counters reset recently"
 }
 
-fn shortfall(queue: Queue, need: Int, target: Slots, slots: Slots) -> Text {
+fn shortfall(queue: Queue, need: Int, target: Slots, slots: Slots, assigned_above: Int) -> Text {
   if queue.maximum == target { return "SHORT by {need - target}: at its maximum" }
-  "SHORT by {need - target}: all {slots} slots are assigned"
+
+  line = "SHORT by {need - target}: all {slots} slots are assigned"
+  if assigned_above > 0 { "{line}, {assigned_above} to higher priorities" } else { line }
 }
 
 fn arithmetic(demand: Demand) -> List<Text> {

@@ -22,6 +22,7 @@ fn line(
   overdue: Int = 0,
   ration: Int? = none,
   queue: Queue = mail,
+  assigned_above: Int = 0,
 ) -> Text {
   counters = Counters { waiting, running: 0, arrived: 0, completed: 0 }
   steps = sizing.size(counters, deadlines, rates, queue.timing(5s), [1h, 1h, 4s])
@@ -36,7 +37,7 @@ fn line(
     bid: Bid { minimum: 1, current: 3, wanted: target, is_held: trust is not :trusted, ration },
   }
 
-  decision(queue, assessment, target, seated: target, slots: 8)
+  decision(queue, assessment, target, seated: target, slots: 8, assigned_above: assigned_above)
 }
 
 test "a decision shows every step of its arithmetic" {
@@ -115,6 +116,13 @@ test "a shortfall is given with its cause" {
   expect line(400, 7).contains("| needs 9 | SHORT by 2: at its maximum |")
 }
 
+test "the slots that went to higher priorities are only given if the queue is short of slots" {
+  expect line(400, 5, assigned_above: 3)
+    .contains("| SHORT by 4: all 8 slots are assigned, 3 to higher priorities |")
+  expect line(400, 7, assigned_above: 1) == line(400, 7)
+  expect line(1, 1, assigned_above: 7) == line(1, 1)
+}
+
 test "overdue tasks are counted" {
   expect line(400, 7, deadlines: [Deadline { waiting: 150, time_left: -3s }], overdue: 150)
     .contains(
@@ -183,7 +191,14 @@ fn line_after(spells: [Spell], window: Few) -> Text {
     arrived += spell.per_second * spell.seconds
     counters = Counters { waiting: 0, running: 0, arrived, completed: 0 }
     plan = planner.decide(edit trackers, edit workers, [Reading { counters, at }], at)
-    last = decision(queue, plan.assessments[0], plan.targets[0], plan.seated[0], slots: 8)
+    last = decision(
+      queue,
+      plan.assessments[0],
+      plan.targets[0],
+      plan.seated[0],
+      slots: 8,
+      assigned_above: 0,
+    )
   }
 
   last
@@ -261,7 +276,7 @@ fn Inputs.line(self) -> Text {
     bid: Bid { minimum: 0, current: 0, wanted: @target },
   }
 
-  decision(queue, assessment, @target, seated: @target, slots: 300)
+  decision(queue, assessment, @target, seated: @target, slots: 300, assigned_above: 0)
 }
 
 // What the oldest `workers` can do in `time`, if any that the pool lacks are started now.

@@ -78,7 +78,14 @@ fn Supervisor.decide(edit self, poll: Poll) {
   plan = planner.decide(edit @trackers, edit @workers, poll, Clock.monotonic())
   for i, each in @settings.queues {
     log(
-      report.decision(each, plan.assessments[i], plan.targets[i], plan.seated[i], @settings.slots)
+      report.decision(
+        each,
+        plan.assessments[i],
+        plan.targets[i],
+        plan.seated[i],
+        @settings.slots,
+        plan.assigned_above(each.priority),
+      )
     )
   }
 

@@ -221,7 +221,14 @@ fn Lane.read(edit self, turn: Turn) -> Counters? {
 fn Lane.follow(edit self, plan: Plan, position: Size) {
   assessment = plan.assessments[position]
   target = plan.targets[position]
-  line = report.decision(@queue, assessment, target, plan.seated[position], @setup.slots)
+  line = report.decision(
+    @queue,
+    assessment,
+    target,
+    plan.seated[position],
+    @setup.slots,
+    plan.assigned_above(@queue.priority),
+  )
   if line.contains("SHORT") { @short_at.push(@now) }
   @sizes.push(target)
   @log.push(line)
