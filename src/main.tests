@@ -437,6 +437,7 @@ data Life { serial: Text, started: Moment, is_asked: Bool = false, ended: Moment
 // What the log says of one queue so far.
 data History {
   minimum: Int,
+  priority: Int,
   time_to_establish: Duration,
   lives: List<Life> = [],
   has_failed: Bool = false,         // since the last poll
@@ -492,6 +493,26 @@ fn expect_no_slot_to_be_wasted(queues: [History], slots: Int) {
   }
 }
 
+fn expect_nobody_to_be_passed_over(queues: [History]) {
+  if queues.any(each => each.decision.contains("won't shrink")) { return }
+
+  for given in queues.filter(each => each.target() > max(each.minimum, 1)) {
+    for short in queues.filter(each => each.need() > each.target()) {
+      expect short.target() > 0
+      expect short.priority <= given.priority or short.ration is not none
+    }
+  }
+}
+
+fn expect_higher_priorities_to_add_up(queues: [History]) {
+  for short in queues.filter(each => each.decision.contains(" slots are assigned")) {
+    above = queues.filter(each => each.priority > short.priority).sum(each => each.target())
+    expect short.decision.contains(
+      if above == 0 { "assigned |" } else { "assigned, {above} to higher priorities |" }
+    )
+  }
+}
+
 type Seconds = Int where 0 <= it <= 20
 type Few = Int where 0 <= it <= 2
 type Build = healthy | unrunnable | crashes(Seconds) | quits(Seconds)
@@ -508,7 +529,13 @@ fn Build.script(self) -> Script {
 }
 
 // Each stage lasts for four polls.
-data Rival { minimum: Few, warm_up: Few, stages: [(Build, Load); 4] }
+data Rival {
+  minimum: Few,
+  warm_up: Few,
+  priority: Few,
+  extra_weight: Few,
+  stages: [(Build, Load); 4],
+}
 
 const rival_names = ["a", "b", "c"]
 
@@ -520,7 +547,9 @@ fn play_rivals(rivals: [Rival], slots: Int) -> HostProcess {
 
   // The half second keeps a worker from being established just as it ends, or just at a poll.
   scaler = start_scaler(slots, List.filled_by(rivals.size, i => {
-    queue(rival_names[i], ",\"min\":{rivals[i].minimum},\"warm_up_seconds\":{rivals[i].warm_up}.5")
+    Rival { minimum, warm_up, priority, extra_weight, .. } = rivals[i]
+    precedence = ",\"priority\":{priority},\"weight\":{1 + extra_weight}"
+    queue(rival_names[i], ",\"min\":{minimum},\"warm_up_seconds\":{warm_up}.5{precedence}")
   }))
 
   wait(1s)
@@ -541,7 +570,7 @@ fn play_rivals(rivals: [Rival], slots: Int) -> HostProcess {
   scaler
 }
 
-test "whatever becomes of their workers, crashing queues take no slot that another needs" (
+test "whatever becomes of their workers, no queue takes a slot from one with a better right" (
   rivals: [Rival; 3],
 ) {
   with_machine(() => {
@@ -549,13 +578,18 @@ test "whatever becomes of their workers, crashing queues take no slot that anoth
     scaler = play_rivals(rivals, slots)
     var queues = rivals.map(rival => History {
       minimum: rival.minimum,
+      priority: rival.priority,
       time_to_establish: 1s * rival.warm_up + 500ms + 2 * 5s,
     })
 
     for line in whole_log(scaler) {
       [stamp, subject, kind, ..] = line.words().list() else continue
       at = time.parse(stamp) else panic("no time in {line}")
-      if subject == "slots:" { expect_no_slot_to_be_wasted(queues, slots) }
+      if subject == "slots:" {
+        expect_no_slot_to_be_wasted(queues, slots)
+        expect_nobody_to_be_passed_over(queues)
+        expect_higher_priorities_to_add_up(queues)
+      }
 
       edit history = queues[rival_names.find(subject.trim_suffix(":")) else continue]
       if line.contains(" workers | ") { history.read_decision(at, line) }

@@ -5,7 +5,7 @@ import ./fleet { Fleet, WorkerId }
 import ./meter { Counters, Reading }
 import ./planner { Plan, Tracker }
 import ./report
-import ./shares { Slots }
+import ./shares { Priority, Slots, Weight }
 
 const tick = 100ms
 
@@ -14,6 +14,8 @@ data Setup {
   slots: Slots = 40,
   minimum: Slots = 0,
   maximum: Slots? = none,
+  priority: Priority = 0,
+  weight: Weight = 1,
   poll: Int = 10,
   window: Int = 4,
   target_wait: Int = 300,
@@ -81,6 +83,8 @@ fn Lane.new(name: Str, setup: Setup) -> Lane {
     worker: ["work"],
     minimum: setup.minimum,
     maximum: setup.maximum,
+    priority: setup.priority,
+    weight: setup.weight,
     target_wait: tick * setup.target_wait,
     warm_up: tick * setup.warm_up,
   }
@@ -809,10 +813,14 @@ test "a queue whose tasks can't be timed isn't left with one worker" {
   expect run.video().counters.waiting <= 400
 }
 
+type Level = Int where -1 <= it <= 1
+
 // One of several queues that share the slots.
 data Rival {
   minimum: Minimum,
   maximum: Several?,  // above its minimum
+  priority: Level,
+  weight: Few,
   target_wait: Many,
   warm_up: WarmUp,
   task_time: Several,
@@ -823,11 +831,13 @@ data Rival {
 fn run_rivals(rivals: [Rival], extra_slots: Int, poll: Int, window: Int) -> List<Lane> {
   slots = rivals.sum(rival => rival.minimum) + extra_slots
   var run = Run.of(List.filled_by(rivals.size, i => {
-    Rival { minimum, maximum, target_wait, warm_up, task_time, .. } = rivals[i]
+    Rival { minimum, maximum, priority, weight, target_wait, warm_up, task_time, .. } = rivals[i]
     Lane.new("q{i}", Setup {
       slots,
       minimum,
       maximum: maximum.map(extra => minimum + extra),
+      priority,
+      weight,
       poll,
       window,
       target_wait,
@@ -846,7 +856,7 @@ test "given room, queues are scaled as each would be alone, and are on time" (
   rivals: [Rival; 3],
 ) {
   for i, lane in run_rivals(rivals, 100_000, poll, window) {
-    alone = run_rivals([rivals[i]], 100_000, poll, window)[0]
+    alone = run_rivals([Rival { ..rivals[i], priority: 0, weight: 1 }], 100_000, poll, window)[0]
     expect lane.sizes.first_items(alone.sizes.size) == alone.sizes
     expect lane.unexplained == 0
     expect rivals[i].maximum is not none or lane.most_late <= lane.setup.leeway()
@@ -860,6 +870,29 @@ test "when queues compete, a task is only late if its own queue's decisions gave
   rivals: [Rival; 3],
 ) {
   for lane in run_rivals(rivals, extra_slots, poll, window) { expect lane.unexplained == 0 }
+}
+
+// Half-second tasks on 12 slots. A batch of 900 has filled them when 16 logins a second begin.
+fn run_logins(priority: Priority) -> List<Lane> {
+  setup = Setup { slots: 12, poll: 5, window: 12, warm_up: 0, task_time: 5 }
+  var run = Run.of([
+    Lane.new("bulk", setup),
+    Lane.new("login", Setup { ..setup, target_wait: 20, priority }),
+  ])
+
+  run.take_turns([Turn { tasks: 900 }, Turn {}])
+  for _ in 0..9 { run.take_turns([Turn {}, Turn {}]) }
+  for _ in 0..80 { run.take_turns([Turn {}, Turn { tasks: 8 }]) }
+  run.poll_until_all_are_taken()
+  run.lanes
+}
+
+test "a priority keeps logins on time beside a large batch, which never loses its last worker" {
+  expect run_logins(priority: 0)[1].longest_wait > 100
+
+  lanes = run_logins(priority: 1)
+  expect lanes[1].longest_wait <= lanes[1].setup.allowed_wait()
+  expect lanes[0].sizes[9] == 12 and lanes[0].sizes.min() == 1
 }
 
 test "a queue that's given a slot waits for its departing worker, and is short until then" {
