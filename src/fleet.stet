@@ -99,11 +99,14 @@ pub fn Fleet.admit(edit self, now: MonotonicTime) -> WorkerId? {
     every pool in @pools { pool.is_paused or pool.active.size >= pool.minimum }
   }
 
-  // Nor does it get one ahead of a pool with a better right, that could start one within its
-  // ration.
+  // Nor does anyone get one ahead of a pool that has a better right, and could start one.
   claim if result is some(id) and @pools[id.pool].active.size > @pools[id.pool].minimum {
     every i, was in old @pools {
-      was.is_paused or was.lacks() == 0 or starts_first(old @pools, id.pool, i)
+      was.is_paused
+        or was.active.size == was.target
+        or (was.lacks() == 0
+          and (old @pools).sum(each => each.processes() + each.lacks()) >= @slots)
+        or starts_first(old @pools, id.pool, i)
     }
   }
 
@@ -165,7 +168,20 @@ fn Fleet.next_to_grow(self) -> Size? {
     pool => max(pool.active.size, pool.rationed_target()) + pool.departing.size
   ) >= @slots
 
-  // Slots may come free one at a time, so each goes to the pool that has the best right to it.
+  @first_in_line(are_slots_scarce)
+}
+
+// Slots may come free one at a time, so each goes to the pool that has the best right to it.
+fn Fleet.first_in_line(self, are_slots_scarce: Bool) -> Size? {
+  claim match result {
+    none => every pool in @pools { not pool.may_grow(are_slots_scarce) }
+    some(first) => first < @pools.size
+      and @pools[first].may_grow(are_slots_scarce)
+      and every i, pool in @pools {
+        if pool.may_grow(are_slots_scarce) { starts_first(@pools, first, i) }
+      }
+  }
+
   var best: Size? = none
   for at, pool in @pools {
     if not pool.may_grow(are_slots_scarce) { continue }
