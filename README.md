@@ -32,6 +32,8 @@ Ctrl-C when you've seen enough:
 | `name` | | Its name in the log |
 | `probe`, `worker` | | A program and its arguments, run without a shell in the scaler's working folder |
 | `min`, `max` | 0, none | The bounds of its pool |
+| `priority` | 0 | A whole number from -100 to 100. Higher goes first when the slots run out |
+| `weight` | 1 | A whole number from 1 to 100: its share of the slots among queues of its priority |
 | `target_wait_seconds` | | The time within which each task should be taken |
 | `warm_up_seconds` | 0 | How long a new worker takes to begin work |
 | `kill_after_seconds` | none | How long a worker may take to leave, once asked, before it's killed |
@@ -130,11 +132,54 @@ are past their target, the line says `64 overdue`, and the pool gives up workers
 It also needs at least one more each time that its workers have all warmed up, as in `but 6 left tasks
 overdue, so it needs one more`, unless no task is running or was completed within the window.
 
-Slots go first to every minimum, then evenly to the queues that need more, and then to spare workers
-that were needed within the window. What's left goes to crashing queues, as below. A pool can lose
-workers to a queue with a better right to them. That queue gets each slot once its departing worker has
-ended, and until then its line says `SHORT by 2: waiting for departing workers' slots`. If a line has two
-`SHORT`s, they add up.
+A queue that takes slots from another gets each once its departing worker has ended, and until then its
+line says `SHORT by 2: waiting for departing workers' slots`. If a line has two `SHORT`s, they add up.
+
+A priority or a weight that isn't the default follows the pool's size, even if the reading is missing.
+A queue that's short because every slot is assigned is told the sum of all higher priorities' targets,
+unless that's 0.
+
+    bulk: 11 -> 1 workers | priority -1 | weight 2 | needs 40
+      | SHORT by 39: all 12 slots are assigned, 11 to higher priorities
+
+## When the slots run out
+**Use a priority** when one queue's tasks should be on time whatever that costs another, as with logins
+beside an unhurried batch. The higher priority gets all that it needs, and can leave the lower with just
+its minimum, or one worker, for as long as it's swamped. Give it a `max` if that's too much.
+
+**Use a weight** when the queues should all keep moving, but some faster than others. Two swamped queues
+with no minimums and weights of 3 and 1 share 8 slots as 6 and 2. A weight only counts among equal
+priorities, and only for the workers above a minimum.
+
+Neither setting changes a queue's need, or gives it more than it asks for or its `max`. So unlike a large
+`min` or a small `max`, they waste no slots at quiet times.
+
+At each poll, the slots go out in these rounds:
+1. Every minimum.
+2. A *first worker* for each queue that needs one and whose minimum is 0.
+3. The other needed workers.
+4. Spare workers, which were needed within the window. So a high priority's spare comes after a low
+   priority's need.
+5. What crashing queues want beyond their ration, as below, whatever their priority.
+
+In each of rounds 2 to 5, the next slot goes to the highest priority that still wants one. Among equals
+it goes to the queue whose workers above its minimum, divided by its weight, are fewest. A first worker
+counts among those, and a tie goes to the queue that's listed first.
+
+A pool gives up workers to a better right at once, even if its tasks are overdue, and they finish their
+tasks. Each slot that they free goes to a pool that's below its target and may start a worker: first one
+that's below its minimum, then one with no starting or working worker, and then the rest. Within those
+last two groups, priority, weight and listing decide as above.
+
+These are the limits:
+- If round 2 runs out of slots, the remaining queues get none, for as long as the others stay busy. With
+  more busy queues than slots, only a minimum guarantees a queue a worker.
+- No priority cuts a task short, so an urgent queue still waits for another's running tasks, and then for
+  its own warm-up. One with no workers may wait twice, since it has only one until a task has been timed.
+  A `min` of 1 saves it the first wait.
+- A pool that's held by a missing reading or a reset keeps its target, however low its priority. And no
+  pool shrinks for a held queue's sake, however high that one's priority: the others give up only what
+  they'd lose if it were idle. So while any pool is held, a high priority or a first worker may go short.
 
 ## Workers that crash
 A queue whose new workers keep crashing leaves its share of the slots to queues that can use it.
@@ -146,7 +191,8 @@ A queue whose new workers keep crashing leaves its share of the slots to queues 
   zero and the queue is no longer crashing.
 - A crashing queue competes as usual for its *ration*: its established workers and one more, or its
   minimum if that's greater. Any others that it wants come last of all, after every other queue's needed
-  and spare workers, even if its tasks are overdue. Crashing queues share those last slots evenly.
+  and spare workers, even if its tasks are overdue. Crashing queues share those last slots by priority
+  and weight.
 - So it still gets the slots that no other queue wants, and its workers are still replaced at the next
   poll. A pool that's held by a missing reading or a reset keeps its target, crashing or not.
 
@@ -155,8 +201,9 @@ Each of its decisions says so, even if its reading is missing. Its need and its 
     pdf: 4 -> 1 workers | its new workers keep crashing | needs 9 | SHORT by 8: all 8 slots are assigned
 
 The limit of this rule is that workers that crash once they're established, or exit with 0, keep their
-queue's share. And a queue stays crashing until a new worker is established, even if it's idle, or its
-workers have been mended but leave by themselves before then.
+queue's share. And failed starts aren't forgotten with time. Three polls with one count, however far
+apart, and a queue stays crashing until a new worker is established, even if it's idle, or its workers
+have been mended but leave by themselves before then.
 
 ## Stopping
 At SIGTERM, SIGHUP or Ctrl-C, the scaler asks every worker to leave, waits for them, and exits with 0.
@@ -171,7 +218,9 @@ These are about the scaler's ledger of workers, and the decisions that it makes.
 - No pool's target is above its queue's `max`, nor below its `min` until the scaler stops. Starting
   and working processes keep within the target, though departing ones may add to it.
 - A slot is always free for each worker that a minimum lacks. No extra worker is admitted ahead of
-  one, unless that pool is waiting for the next poll after a worker ended unasked.
+  one, unless that pool is waiting for the next poll after a worker ended unasked. Among the pools
+  that may start an extra worker, each slot goes to one that has none, and then by the config's priority,
+  weight and listing.
 - The workers that are passed on to be asked to leave, at a poll or when the scaler stops, are all
   those that it has just marked as departing, and no others. At a poll, they're their pool's newest.
   Asking sends no signal but SIGTERM, to the worker alone, and starts no time limit but its queue's
@@ -186,6 +235,9 @@ These are about the scaler's ledger of workers, and the decisions that it makes.
 - No slot is left unassigned while a queue asks for more. When every reading is trusted, the slots are
   divided in the order given above. No queue asks for a new worker beyond its need or its minimum, or
   counts a spare one as needed.
+- When every reading is trusted, no queue is given more than both its minimum and one worker while
+  another that needs one, and may have one, gets none. Nor is it while a higher priority that isn't
+  crashing lacks a worker that it needs and its `max` allows.
 - Given each queue's count of polls with a failed start, it has a ration just when that's three or more,
   and the ration is as above. When every reading is trusted, it's given nothing beyond that while a queue
   that isn't crashing lacks a slot that it asks for. A worker is only started beyond the last poll's
@@ -220,8 +272,9 @@ These are about the scaler's ledger of workers, and the decisions that it makes.
   tests run the pools against simulated queues.
 - Telling which starts failed, counting those polls, and clearing the count. src/main.tests checks
   generated runs against a model that reads the log, and test/crashes.sh uses real processes.
-- The log's wording, and its shortfalls. src/report.tests reads generated decisions back, and redoes
-  their sums.
+- The log's wording, its shortfalls, and its sum for higher priorities. src/report.tests and
+  src/main.tests read generated decisions back, and redo their sums.
+- That a priority or a weight changes no pool's size while there's room for all.
 - That real processes follow the ledger, and get to finish their tasks. Also the probes, the lock,
   the limit on open files, and that the signals and the log's lines are sent. src/main.tests uses fakes
   and injected faults, and test/ uses real processes.
