@@ -36,8 +36,8 @@ None.
 - Slots go to minimums, first workers, other needed workers, spare ones, and then what crashing queues
   want beyond their ration. After the minimums, each round goes by priority, then by the fewest workers
   above the minimum for the weight, and then by listing.
-- A crashing queue gets a first worker as any other does. One that needs none gets none, and any worker
-  that it keeps is spare.
+- A crashing queue has the same right to a first worker as any other. A queue that needs no worker has
+  no such right, so even its last one is spare.
 - A slot that a departing worker frees goes to a pool below its minimum, then to one with no starting or
   working worker, and then to the rest, whether the worker is needed or spare. The last two groups each
   go by priority, weight and listing.

@@ -144,7 +144,7 @@ unless that's 0.
 
 ## When the slots run out
 **Use a priority** when one queue's tasks should be on time whatever that costs another, as with logins
-beside an unhurried batch. The higher priority gets all that it needs, and can leave the lower with just
+beside an unhurried batch. The higher priority's need is met first, so it can leave the lower with just
 its minimum, or one worker, for as long as it's swamped. Give it a `max` if that's too much.
 
 **Use a weight** when the queues should all keep moving, but some faster than others. Two swamped queues
@@ -201,9 +201,9 @@ Each of its decisions says so, even if its reading is missing. Its need and its 
     pdf: 4 -> 1 workers | its new workers keep crashing | needs 9 | SHORT by 8: all 8 slots are assigned
 
 The limit of this rule is that workers that crash once they're established, or exit with 0, keep their
-queue's share. And failed starts aren't forgotten with time. Three polls with one count, however far
-apart, and a queue stays crashing until a new worker is established, even if it's idle, or its workers
-have been mended but leave by themselves before then.
+queue's share. And failed starts aren't forgotten with time, so the three polls may be any distance apart.
+A queue stays crashing until a new worker is established, even if it's idle, or its workers have been
+mended but leave by themselves before then.
 
 ## Stopping
 At SIGTERM, SIGHUP or Ctrl-C, the scaler asks every worker to leave, waits for them, and exits with 0.
