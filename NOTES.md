@@ -1,7 +1,11 @@
 # Notes
 
 ## Open questions
-None.
+1. Should a worker be replaced for its age when no slot is free? The new one has to start first, and
+   rule 1 leaves it no room, so for now the old one stays until there is. A scaler whose slots are always
+   full replaces nobody. Asking the old one to leave first would cost its pool a worker for a warm-up.
+2. May a replacement take a pool past its `max`? For now it may, by one process, as departing workers
+   already do. Otherwise a pool whose `min` is its `max` could never replace a worker.
 
 ## Rules that must always hold
 1. Starting, working and departing workers together never exceed the slot limit.
@@ -21,6 +25,8 @@ None.
     higher priority that isn't crashing lacks a worker that it needs and its maximum allows.
 11. When every reading is trusted, no queue is given more than both its minimum and one worker while
     another that needs one, and may have one, gets none.
+12. No worker is asked to leave for its age before it has reached `max_age_seconds`.
+13. A worker that's replaced gets to finish its current task, within any `kill_after_seconds`.
 
 ## Other rules
 - A pool is held at a queue's first reading, at a missing one and the next, and from a reset until a
@@ -61,8 +67,22 @@ None.
 - If the warm-up is as long as the target wait, or longer, the wait is counted from the warm-up's end.
   A task is then overdue only after both.
 - A worker is taken to be busy with one task at a time, and a queue to have no workers but the scaler's.
-- The newest workers are asked to leave first. One that has been asked is never taken back. It keeps its
-  slot for as long as it takes to leave, unless its queue sets a limit.
+- The newest workers are asked to leave first, after any that's being replaced when the target falls. One
+  that has been asked is never taken back. It keeps its slot for as long as it takes to leave, unless its
+  queue sets a limit.
+- A worker that has reached its queue's `max_age_seconds` at a poll is replaced, one at a time in each pool
+  and oldest first. It's asked to leave once its successor is established, or its pool's target falls.
+- A successor isn't part of its pool's target, and its pool's need is worked out without it. It starts in
+  a slot that no pool awaits within its ration, so it goes ahead of a crashing queue's last slots. Among
+  successors, a slot goes by priority, weight and listing.
+- If a poll finds too few free slots for the workers that pools lack within their rations, it calls off a
+  replacement for each missing slot, newest successor first. The old worker stays, and is due again at the
+  next poll. The successor counts as any other worker, so the pool's newest leaves if it's one too many.
+- Replacements carry on while a pool is held or crashing, or has overdue tasks.
+- A pool's next replacement doesn't wait for the last one's old worker to end. Nor does it wait for a
+  successor to be established, if that one's old worker ended by itself.
+- A replacement hasn't begun until its successor has started. If the target falls before that, only the
+  newest workers leave. After that the old one leaves, even if the pool is below its new target.
 - A worker that ends unasked, or can't be started, is replaced at the next poll, whatever its exit
   code. Its pool starts no other until then.
 - A worker lives, and keeps its slot, until all the processes that it started have ended too. Probes
