@@ -31,6 +31,7 @@ pub data Queue {
   target_wait: Period,
   warm_up: Delay = 0s,
   kill_after: Period? = none,  // how long a worker may take to leave
+  max_age: Period? = none,     // how long a worker may live before it's due to be replaced
 } where minimum <= (maximum else minimum), "min is above max"
 
 pub Queue is Json {
@@ -39,6 +40,7 @@ pub Queue is Json {
   target_wait as "target_wait_seconds"
   warm_up as "warm_up_seconds"
   kill_after as "kill_after_seconds"
+  max_age as "max_age_seconds"
 }
 
 pub fn Queue.timing(self, poll_interval: Period) -> Timing {

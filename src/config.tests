@@ -54,3 +54,15 @@ test "any other priority or weight is refused by name" {
   value = each(too_low, "101", "1.5", `"1"`, "null", "true", "99999999999999999999")
   expect complaint([queue("a", ",\"{setting}\":{value}")]).contains(setting)
 }
+
+test "a queue may have a maximum age, which takes the same values as its time to leave" {
+  value = each("0.25", "1", "1000000000", "null")
+  parsed = parse([queue("a", ",\"max_age_seconds\":{value},\"kill_after_seconds\":{value}")])
+  expect parsed.queues[0].max_age == parsed.queues[0].kill_after
+  expect parse([queue("a")]).queues[0].max_age is none
+}
+
+test "any other maximum age is refused by name" {
+  value = each("0", "-1", "1000000001", "1e300", `"1"`, "true", "[]")
+  expect complaint([queue("a", ",\"max_age_seconds\":{value}")]).contains("max_age_seconds")
+}

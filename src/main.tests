@@ -91,6 +91,10 @@ test "a bad config starts nothing" {
       stderr: "scaler: \"config.json\":1: weight must be 1 to 100\n",
     }
 
+    write_config(4, [queue("a", `,"max_age_seconds":0`)])
+    refusal = run_command("config.json")
+    expect refusal.exit_code == 2 and refusal.stderr.contains("max_age_seconds")
+
     write_config(1, [queue("a", `,"min":1`), queue("c")])
     expect run_command("config.json") == CommandResult {
       exit_code: 2,
