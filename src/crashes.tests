@@ -6,7 +6,7 @@ type Watch { crashes: Crashes, workers: Fleet, now: MonotonicTime }
 
 fn Watch.new(minimum: u8 = 0) -> Watch {
   var workers = Fleet.new(300, [minimum], [Precedence {}])
-  _ = workers.retarget([300], [none])
+  _ = workers.retarget([300], [none], [:stays])
   timing = Timing { target_wait: 30s, warm_up: 2s, poll_interval: 5s }
   Watch { crashes: Crashes.new(timing), workers, now: Clock.monotonic() }
 }
@@ -15,14 +15,14 @@ fn Watch.start(edit self) -> WorkerId { @workers.admit(@now) else panic("there's
 fn Watch.end(edit self, id: WorkerId, exit: Exit) { _ = @workers.release(id, exit, @now) }
 
 fn Watch.dismiss_all(edit self) {
-  for target in [0, 300] { _ = @workers.retarget([target], [none]) }
+  for target in [0, 300] { _ = @workers.retarget([target], [none], [:stays]) }
 }
 
 // Returns the queue's ration.
 fn Watch.poll(edit self, after: Duration = 5s) -> Count? {
   @now += after
   @crashes.observe(@workers.pools[0], @now)
-  _ = @workers.retarget([300], [none])
+  _ = @workers.retarget([300], [none], [:stays])
   @crashes.ration(@workers.pools[0], @now)
 }
 
@@ -91,6 +91,6 @@ test "old workers don't stop a queue from crashing, but add to its ration unless
   _ = watch.start()
   expect watch.poll() == with_old
 
-  _ = watch.workers.retarget([minimum], [none])
+  _ = watch.workers.retarget([minimum], [none], [:stays])
   expect watch.poll(after: 1s) == once_cut_back
 }

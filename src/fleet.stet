@@ -15,6 +15,12 @@ pub fn Ended.last_alive(self) -> MonotonicTime {
   if @exit is :never_started { @started } else { @at }
 }
 
+// What a poll decides about the age of a pool's oldest worker.
+pub type Verdict =
+  | stays   // any successor counts as an ordinary worker from now on
+  | due     // a successor may start, or carry on if it has
+  | leaves  // its successor takes its place
+
 // One queue's workers.
 pub data Pool {
   minimum: Slots,
@@ -22,6 +28,8 @@ pub data Pool {
   target: Slots,
   ration: Int? = none,  // if its new workers keep crashing, any beyond this many come last of all
   active: List<Worker> = [],  // those that are starting or working, oldest first
+  is_due: Bool = false,  // the oldest of those is due to be replaced
+  successor: Worker? = none,  // started to replace it, and not counted toward the target until then
   departing: List<Worker> = [],
   ended: List<Ended> = [],  // since the targets were last set
   // A worker ended unasked. None starts until the next targets are set, so that a broken program
@@ -29,10 +37,23 @@ pub data Pool {
   is_paused: Bool = false,
 }
 
-pub fn Pool.processes(self) -> Int { @active.size + @departing.size }
+pub fn Pool.processes(self) -> Int { @active.size + @outside_target() }
+
+fn Pool.outside_target(self) -> Int {
+  @departing.size + if @successor is none { 0 } else { 1 }
+}
+
+// All the starting and working workers, with any successor, oldest first.
+pub fn Pool.lineup(self) -> List<Worker> {
+  successor = @successor else return @active
+  at = @active.size - @active.count(worker => worker.serial > successor.serial)
+  @active[..at] + [successor] + @active[at..]
+}
+
+pub fn Pool.awaits_successor(self) -> Bool { @is_due and @successor is none and not @is_paused }
 
 // A pool that's below its minimum has the missing workers' slots kept for it.
-fn Pool.reserved(self) -> Int { max(@active.size, @minimum) + @departing.size }
+fn Pool.reserved(self) -> Int { max(@active.size, @minimum) + @outside_target() }
 
 spec fn Pool.is_beyond_ration(self) -> Bool { @active.size > (@ration else @active.size) }
 
@@ -62,13 +83,16 @@ pub type Fleet { pub readonly slots: Slots, pub readonly pools: List<Pool>, laun
     pool.minimum <= pool.target and pool.active.size <= pool.target
   }
   claim every pool in @pools { pool.minimum <= (pool.ration else pool.minimum) }
+  claim every pool in @pools {
+    if pool.is_due { pool.active.size > 0 } else { pool.successor is none }
+  }
 
 // Starting, working and departing workers together never exceed the limit, and they always leave
 // room for every worker that's missing from a minimum.
 pub proof fn never_overfull(fleet: Fleet) {
-  claim fleet.pools.sum(pool => pool.active.size + pool.departing.size) <= fleet.slots
+  claim fleet.pools.sum(pool => pool.lineup().size + pool.departing.size) <= fleet.slots
   claim fleet.pools.sum(pool => max(pool.minimum - pool.active.size, 0))
-    <= fleet.slots - fleet.pools.sum(pool => pool.active.size + pool.departing.size)
+    <= fleet.slots - fleet.pools.sum(pool => pool.lineup().size + pool.departing.size)
 }
 
 pub fn Fleet.new(slots: Slots, minimums: [Slots], precedences: [Precedence]) -> Fleet {
@@ -95,12 +119,14 @@ pub fn Fleet.admit(edit self, now: MonotonicTime) -> WorkerId? {
   }
 
   // Nobody gets an extra worker while a pool that could start one is below its minimum.
-  claim if result is some(id) and @pools[id.pool].active.size > @pools[id.pool].minimum {
+  claim if result is some(id) and @pools[id.pool].lineup().size > @pools[id.pool].minimum {
     every pool in @pools { pool.is_paused or pool.active.size >= pool.minimum }
   }
 
-  // Nor does anyone get one ahead of a pool that has a better right, and could start one.
-  claim if result is some(id) and @pools[id.pool].active.size > @pools[id.pool].minimum {
+  // Nor does any pool grow ahead of one that has a better right, and could start a worker.
+  claim if result is some(id)
+      and @pools[id.pool].active.size
+        > max((old @pools)[id.pool].active.size, @pools[id.pool].minimum) {
     every i, was in old @pools {
       was.is_paused
         or was.active.size == was.target
@@ -110,9 +136,17 @@ pub fn Fleet.admit(edit self, now: MonotonicTime) -> WorkerId? {
     }
   }
 
-  // A start beyond a ration leaves a free slot for each worker that any pool lacks within its own.
-  claim if result is some(id) and @pools[id.pool].is_beyond_ration() {
+  // A successor, or a start beyond a ration, leaves a free slot for each worker that any pool lacks
+  // within its own.
+  claim if result is some(id)
+      and (@pools[id.pool].is_beyond_ration()
+        or @pools[id.pool].successor != (old @pools)[id.pool].successor) {
     @pools.sum(pool => pool.processes() + pool.lacks()) <= @slots
+  }
+
+  // Given such a slot, no worker that's due is left without a successor.
+  claim if result is none and @pools.any(pool => pool.awaits_successor()) {
+    @pools.sum(pool => pool.processes() + pool.lacks()) >= @slots
   }
 
   // A pool only stays below its target if it's paused, or has its minimum and there's no room, or
@@ -122,18 +156,29 @@ pub fn Fleet.admit(edit self, now: MonotonicTime) -> WorkerId? {
       pool.is_paused
         or pool.active.size == pool.target
         or (pool.active.size >= pool.minimum
-          and @pools.sum(each => max(each.active.size, each.minimum) + each.departing.size)
+          and @pools.sum(each => max(each.active.size, each.minimum) + each.outside_target())
             == @slots)
         or (pool.active.size >= (pool.ration else pool.target)
           and @pools.sum(each => each.processes() + each.lacks()) >= @slots)
     }
   }
 
-  at = try @next_to_grow()
-  id = WorkerId { pool: at, serial: @launches + 1 }
-  @launches = id.serial
-  @pools[at].active.push(Worker { serial: id.serial, started: now })
-  id
+  // A successor comes after the workers that pools lack, but before any that's beyond a ration.
+  growing = @next_to_grow()
+  is_rationed = growing is some(first) and @pools[first].may_grow(are_slots_scarce: true)
+  replacing = if is_rationed { none } else { @next_to_replace() }
+
+  at = try (replacing else growing)
+  worker = Worker { serial: @launches + 1, started: now }
+  @launches = worker.serial
+  if replacing is none { @pools[at].active.push(worker) } else { @pools[at].successor = worker }
+  WorkerId { pool: at, serial: worker.serial }
+}
+
+// The serial of the worker that this one is to replace, if it's a successor.
+pub fn Fleet.predecessor_of(self, id: WorkerId) -> Int? {
+  pool = @pools[id.pool]
+  if pool.successor?.serial == id.serial { pool.active[0].serial } else { none }
 }
 
 // A pool with no starting or working worker goes first. Otherwise it goes by precedence, and then
@@ -163,28 +208,33 @@ fn Fleet.next_to_grow(self) -> Size? {
   if @pools.find_where(pool => pool.is_below(pool.minimum)) is some(at) { return at }
   if @pools.sum(pool => pool.reserved()) >= @slots { return none }
 
-  // Departing workers may leave too few slots for every target.
-  are_slots_scarce = @pools.sum(
-    pool => max(pool.active.size, pool.rationed_target()) + pool.departing.size
-  ) >= @slots
+  are_slots_scarce = @are_slots_scarce()
+  @first_in_line(pool => pool.may_grow(are_slots_scarce))
+}
 
-  @first_in_line(are_slots_scarce)
+fn Fleet.next_to_replace(self) -> Size? {
+  if @are_slots_scarce() { none } else { @first_in_line(pool => pool.awaits_successor()) }
+}
+
+// Whether no slot would be left if every pool had its target, up to any ration. Departing workers
+// and successors may even leave too few for that.
+fn Fleet.are_slots_scarce(self) -> Bool {
+  @pools.sum(pool => max(pool.active.size, pool.rationed_target()) + pool.outside_target())
+    >= @slots
 }
 
 // Slots may come free one at a time, so each goes to the pool that has the best right to it.
-fn Fleet.first_in_line(self, are_slots_scarce: Bool) -> Size? {
+fn Fleet.first_in_line(self, wants_slot: fn(Pool) -> Bool) -> Size? {
   claim match result {
-    none => every pool in @pools { not pool.may_grow(are_slots_scarce) }
-    some(first) => first < @pools.size
-      and @pools[first].may_grow(are_slots_scarce)
-      and every i, pool in @pools {
-        if pool.may_grow(are_slots_scarce) { starts_first(@pools, first, i) }
-      }
+    none => every pool in @pools { not wants_slot(pool) }
+    some(first) => first < @pools.size and wants_slot(@pools[first]) and every i, pool in @pools {
+      if wants_slot(pool) { starts_first(@pools, first, i) }
+    }
   }
 
   var best: Size? = none
   for at, pool in @pools {
-    if not pool.may_grow(are_slots_scarce) { continue }
+    if not wants_slot(pool) { continue }
     if best is some(rival) and not pool.rank().is_ahead_of(@pools[rival].rank()) { continue }
 
     best = at
@@ -193,69 +243,87 @@ fn Fleet.first_in_line(self, are_slots_scarce: Bool) -> Size? {
   best
 }
 
-// Sets each pool's size, and returns the surplus workers, which the caller has to ask to leave.
-// They keep their slots until they're released.
-pub fn Fleet.retarget(edit self, targets: [Slots], rations: [Int?]) -> List<WorkerId> {
-  proved require rations.size == @pools.size
+// Sets each pool's size, and returns the surplus and replaced workers, which the caller has to ask
+// to leave. They keep their slots until they're released.
+pub fn Fleet.retarget(
+  edit self,
+  targets: [Slots],
+  rations: [Int?],
+  verdicts: [Verdict],
+) -> List<WorkerId> {
+  proved require rations.size == @pools.size and verdicts.size == @pools.size
   proved require targets.size == @pools.size and targets.sum() <= @slots
   proved require every i, pool in @pools { pool.minimum <= targets[i] }
   proved require every i, pool in @pools { pool.minimum <= (rations[i] else pool.minimum) }
+  proved require every i, pool in @pools { pool.can_follow(verdicts[i], targets[i]) }
   claim @slots == old @slots and @pools.size == old @pools.size
-  claim every i, was in old @pools { is_resized(was, targets[i], @pools[i]) }
+  claim every i, was in old @pools { is_resized(was, targets[i], verdicts[i], @pools[i]) }
   claim every i, pool in @pools { pool.ration == rations[i] }
   claim lists_those_who_left(result, old @pools, @pools)
-  claim every id in result {
-    id.pool < targets.size and targets[id.pool] < (old @pools)[id.pool].active.size
-  }
 
-  var surplus = List<WorkerId>()
-  for i, pool in @pools {
-    for worker in pool.surplus(targets[i]) {
-      surplus.push(WorkerId { pool: i, serial: worker.serial })
-    }
-  }
-
-  prove every i, pool in @pools {
-    every at in targets[i]..pool.active.size {
-      surplus.has(WorkerId { pool: i, serial: pool.active[at].serial })
-    }
-  }
-
-  prove every id in surplus {
-    id.pool < @pools.size and any at in targets[id.pool]..@pools[id.pool].active.size {
-      @pools[id.pool].active[at].serial == id.serial
-    }
-  }
-
-  @pools = List.filled_by(@pools.size, i => @pools[i].resized(targets[i], rations[i]))
-  surplus
+  pools = List.filled_by(@pools.size, i => @pools[i].resized(targets[i], rations[i], verdicts[i]))
+  leaving = newly_departing(@pools, pools)
+  @pools = pools
+  leaving
 }
 
-// The newest workers go first, since they may not have warmed up yet.
-fn Pool.surplus(self, target: Slots) -> [Worker] { @active[min(target, @active.size)..] }
+pub spec fn Pool.can_follow(self, verdict: Verdict, target: Int) -> Bool {
+  match verdict {
+    :stays => true
+    :due => @active.size > 0 and target > 0
+    :leaves => @successor is not none
+  }
+}
 
-fn Pool.resized(self, target: Slots, ration: Int?) -> Pool {
-  claim is_resized(self, target, result) and result.ration == ration
+// After any that's replaced, the newest workers go first, since they may not have warmed up yet.
+fn Pool.resized(self, target: Slots, ration: Int?, verdict: Verdict) -> Pool {
+  proved require @can_follow(verdict, target)
+  claim is_resized(self, target, verdict, result) and result.ration == ration
 
+  is_due = verdict is :due
+  workers = if is_due { @active } else { @lineup() }
+  first = if verdict is :leaves { 1 } else { 0 }
+  end = min(first + target, workers.size)
   Pool {
     minimum: @minimum,
     precedence: @precedence,
     target,
     ration,
-    active: @active.first_items(target),
-    departing: @departing + @surplus(target),
+    active: workers[first..end],
+    is_due,
+    successor: if is_due { @successor } else { none },
+    departing: @departing + workers[..first] + workers[end..],
   }
 }
 
-pub spec fn is_resized(was: Pool, target: Int, now: Pool) -> Bool {
+pub spec fn is_resized(was: Pool, target: Int, verdict: Verdict, now: Pool) -> Bool {
+  workers = if verdict is :due { was.active } else { was.lineup() }
+  replaced = if verdict is :leaves { min(workers.size, 1) } else { 0 }
+  others = workers[replaced..]
   now.target == target
     and now.minimum == was.minimum
     and now.precedence == was.precedence
     and not now.is_paused
     and now.ended.size == 0
-    and now.active.size == min(was.active.size, target)
-    and now.active == was.active[..now.active.size]
-    and now.departing == was.departing + was.active[now.active.size..]
+    and now.is_due == (verdict is :due)
+    and now.successor == (if verdict is :due { was.successor } else { none })
+    and now.active.size == min(others.size, target)
+    and now.active == others[..now.active.size]
+    and now.departing == was.departing + workers[..replaced] + others[now.active.size..]
+}
+
+fn newly_departing(was: [Pool], now: [Pool]) -> List<WorkerId> {
+  require was.size == now.size
+  claim lists_those_who_left(result, was, now)
+
+  var ids = List<WorkerId>()
+  for i, pool in now {
+    for at in was[i].departing.size..pool.departing.size {
+      ids.push(WorkerId { pool: i, serial: pool.departing[at].serial })
+    }
+  }
+
+  ids
 }
 
 // Whether `ids` has each worker that became departing, and no other. One that was left out would
@@ -278,21 +346,21 @@ pub spec fn lists_those_who_left(ids: [WorkerId], was: [Pool], now: [Pool]) -> B
 pub fn Fleet.disband(edit self) -> List<WorkerId> {
   claim @slots == old @slots and @pools.size == old @pools.size
   claim every i, was in old @pools {
-    @pools[i].target == 0 and @pools[i].departing == was.departing + was.active
+    @pools[i].target == 0 and @pools[i].departing == was.departing + was.lineup()
   }
 
   claim lists_those_who_left(result, old @pools, @pools)
 
   var everyone = List<WorkerId>()
   for i, pool in @pools {
-    for worker in pool.active { everyone.push(WorkerId { pool: i, serial: worker.serial }) }
+    for worker in pool.lineup() { everyone.push(WorkerId { pool: i, serial: worker.serial }) }
   }
 
   @pools = @pools.map(pool => Pool {
     minimum: 0,
     precedence: pool.precedence,
     target: 0,
-    departing: pool.departing + pool.active,
+    departing: pool.departing + pool.lineup(),
   })
 
   everyone
@@ -311,6 +379,13 @@ pub fn Fleet.release(edit self, id: WorkerId, exit: Exit, ended_at: MonotonicTim
     worker = pool.departing.remove(at)
     pool.ended.push(Ended { started: worker.started, at: ended_at, ending: :asked, exit })
     return :asked
+  }
+
+  // A replacement is over when either worker ends, and the other then carries on as usual.
+  if pool.successor?.serial == id.serial or pool.active.first()?.serial == id.serial {
+    pool.active = pool.lineup()
+    pool.successor = none
+    pool.is_due = false
   }
 
   at = pool.active.find_where(worker => worker.serial == id.serial)

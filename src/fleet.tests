@@ -12,7 +12,11 @@ fn Fleet.fill(edit self) -> List<WorkerId> {
 }
 
 fn Fleet.resize(edit self, targets: [Slots]) -> List<WorkerId> {
-  @retarget(targets, List<Int?>.filled(targets.size, none))
+  @judge(targets, targets.map(_ => Verdict.stays))
+}
+
+fn Fleet.judge(edit self, targets: [Slots], verdicts: [Verdict]) -> List<WorkerId> {
+  @retarget(targets, List<Int?>.filled(targets.size, none), verdicts)
 }
 
 fn Fleet.end(edit self, id: WorkerId) -> Ending { @release(id, :clean, Clock.monotonic()) }
@@ -52,7 +56,7 @@ test "a pool starts workers beyond its ration only in slots that no other is wai
   var fleet = Fleet.of_equals(6, [0, 0, 0])
   _ = fleet.resize([0, 0, 2])
   departing = fleet.fill()
-  _ = fleet.retarget([3, 3, 0], [1, none, none])
+  _ = fleet.retarget([3, 3, 0], [1, none, none], [:stays, :stays, :stays])
   started = fleet.fill()
   expect pools_of(started) == [0, 1, 1, 1]
 
@@ -106,7 +110,11 @@ test "no priority gets a freed slot while its pool is paused, or for a start bey
   _ = fleet.resize([0, 0, 4])
   departing = fleet.fill()
   is_paused = each(true, false)
-  _ = fleet.retarget([2, 2, 0], [if is_paused { none } else { 1 }, none, none])
+  _ = fleet.retarget(
+    [2, 2, 0],
+    [if is_paused { none } else { 1 }, none, none],
+    [:stays, :stays, :stays],
+  )
   _ = fleet.end(departing[0])
   first = fleet.fill()
   expect pools_of(first) == [0]
@@ -124,6 +132,82 @@ test "disbanding asks each worker once, and nobody starts afterward" {
   expect fleet.disband() == first[..2]
   for id in first { expect fleet.end(id) == :asked }
   expect fleet.fill().is_empty()
+}
+
+fn serials(ids: [WorkerId]) -> List<Int> { ids.map(id => id.serial) }
+fn Fleet.active_serials(self) -> List<Int> { @pools[0].active.map(worker => worker.serial) }
+fn Fleet.end_serial(edit self, serial: Int) -> Ending { @end(WorkerId { pool: 0, serial }) }
+
+// One pool has workers 1 and 2, and worker 3 has started to replace the first.
+fn Fleet.replacing() -> Fleet {
+  var fleet = Fleet.of_equals(9, [0])
+  _ = fleet.resize([2])
+  _ = fleet.fill()
+  expect fleet.judge([2], [:due]).is_empty()
+  expect fleet.fill().map(id => fleet.predecessor_of(id)) == [some(1)]
+  fleet
+}
+
+test "a successor takes the oldest worker's place, ahead of any that started after it" {
+  var fleet = Fleet.replacing()
+  _ = fleet.judge([3], [:due])
+  expect fleet.fill().map(id => fleet.predecessor_of(id)) == [none]
+  expect serials(fleet.judge([3], [:leaves])) == [1]
+  expect fleet.active_serials() == [2, 3, 4] and fleet.fill().is_empty()
+}
+
+test "when a pool shrinks, the worker that's replaced leaves first, and then the newest" {
+  var fleet = Fleet.replacing()
+  (target, leaving) = each((1, "[1, 3]"), (0, "[1, 2, 3]"))
+  expect "{serials(fleet.judge([target], [:leaves]))}" == leaving
+}
+
+test "if either worker ends, the other carries on, and nobody starts until the next decision" {
+  var fleet = Fleet.replacing()
+  (ends, left) = each((1, "[2, 3]"), (3, "[1, 2]"))
+  expect fleet.end_serial(ends) == :unasked
+  expect "{fleet.active_serials()}" == left and fleet.fill().is_empty()
+  expect fleet.pools[0].processes() == 2
+}
+
+test "a replacement carries on if another worker ends" {
+  var fleet = Fleet.replacing()
+  _ = fleet.end_serial(2)
+  _ = fleet.judge([2], [:due])
+  expect serials(fleet.fill()) == [4]
+  expect serials(fleet.judge([2], [:leaves])) == [1]
+}
+
+test "if the old worker stays, its successor leaves, unless the pool has grown" {
+  var fleet = Fleet.replacing()
+  (target, leaving) = each((2, "[3]"), (3, "[]"))
+  expect "{serials(fleet.resize([target]))}" == leaving and fleet.fill().is_empty()
+}
+
+test "disbanding asks a successor too" {
+  var fleet = Fleet.replacing()
+  expect serials(fleet.disband()) == [1, 2, 3]
+}
+
+test "a successor only gets a slot that no pool awaits, even one that's paused" {
+  var fleet = Fleet.of_equals(3, [1, 0])
+  _ = fleet.fill()
+  _ = fleet.judge([1, 2], [:due, :stays])
+  others = fleet.fill()
+  expect pools_of(others) == [1, 1]
+
+  _ = fleet.end(others[0])
+  expect fleet.fill().is_empty()
+
+  _ = fleet.judge([1, 1], [:due, :stays])
+  expect pools_of(fleet.fill()) == [0]
+}
+
+test "successors go by priority, and ahead of workers that are beyond a ration" {
+  var fleet = Fleet.new(4, [1, 1, 0], [0, 1, 9].map(priority => Precedence { priority }))
+  _ = fleet.fill()
+  _ = fleet.retarget([1, 1, 2], [none, none, 1], [:due, :due, :stays])
+  expect pools_of(fleet.fill()) == [2, 1]
 }
 
 type Few = Int where 0 <= it <= 6

@@ -2,7 +2,7 @@
 import ./backlog { Backlog, Deadline }
 import ./config { Config, Queue }
 import ./crashes { Crashes }
-import ./fleet { Fleet, Pool, WorkerId }
+import ./fleet { Fleet, Pool, Verdict, WorkerId }
 import ./meter { Count, Counters, Meter, Rates, Reading, Trust }
 import ./needs { Need, RecentNeeds }
 import ./shares { Bid, Priority, Slots }
@@ -224,7 +224,11 @@ pub fn decide(
   }
 
   targets = shares.divide(assessments.map(each => each.bid), workers.slots)
-  surplus = workers.retarget(targets, assessments.map(each => each.bid.ration))
+  surplus = workers.retarget(
+    targets,
+    assessments.map(each => each.bid.ration),
+    targets.map(_ => Verdict.stays),
+  )
   Plan { assessments, targets, seated: workers.sizes_when_filled(now), surplus }
 }
 

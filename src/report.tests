@@ -166,10 +166,10 @@ test "a need that doesn't follow from the work says why" {
 test "the slots are counted by what their workers are doing" {
   var workers = Fleet.new(4, [1], [mail.precedence()])
   start = Clock.monotonic()
-  _ = workers.retarget([4], [none])
+  _ = workers.retarget([4], [none], [:stays])
   for delay in [0s, 1s, 1s, 1s] { _ = workers.admit(start + delay) }
-  _ = workers.retarget([3], [none])
-  _ = workers.retarget([4], [none])
+  _ = workers.retarget([3], [none], [:stays])
+  _ = workers.retarget([4], [none], [:stays])
   expect slot_use(workers, [mail], start + 10s)
     == "slots: 2 starting + 1 working + 1 departing = 4 of 4 | 1 yet to start"
 }
