@@ -19,7 +19,7 @@ pub fn Crashes.new(timing: Timing) -> Crashes {
 
 // Takes in what has become of the pool's workers since the last poll.
 pub fn Crashes.observe(edit self, pool: Pool, now: MonotonicTime) {
-  if pool.active.any(worker => @is_newly_established(worker.started, now))
+  if pool.lineup().any(worker => @is_newly_established(worker.started, now))
       or pool.departing.any(worker => @is_newly_established(worker.started, now))
       or pool.ended.any(each => @is_newly_established(each.started, each.last_alive())) {
     @failed_polls = 0
@@ -37,7 +37,7 @@ pub fn Crashes.ration(self, pool: Pool, now: MonotonicTime) -> Count? {
   max(established + 1, pool.minimum)
 }
 
-fn Crashes.is_established(self, started: MonotonicTime, at: MonotonicTime) -> Bool {
+pub fn Crashes.is_established(self, started: MonotonicTime, at: MonotonicTime) -> Bool {
   at - started >= @time_to_establish
 }
 

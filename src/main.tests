@@ -734,3 +734,150 @@ test "a higher priority's spare workers make way for a lower one's need" {
   expect contend(8, [Contender { ..login, idle: (15, 99) }, bulk], [14, 25], window: 50)
     == [[7, 1], [0, 8]]
 }
+
+// What the log says that the queue's workers did, each with the seconds since its first line.
+// "30s 2 for 1" means that worker 2 started, to replace worker 1.
+fn story(scaler: HostProcess, name: Str = "a") -> Text {
+  var events = List<Text>(), first: Moment? = none
+  for line in scaler.stdout().lines() {
+    words = line.words().list()
+    at = time.parse(words[0]) else panic("no time in {line}")
+    if first is none { first = at }
+    [_, subject, "worker", serial, verb, ..] = words else continue
+    if subject != "{name}:" or verb == "left:" { continue }
+
+    replaced = line.cut_text(", to replace worker ").1
+    event = if replaced is some(other) { "for {other}" } else { "{verb.trim_suffix(",")}" }
+    events.push("{(at - (first else at) + 500ms).seconds()}s {serial} {event}")
+  }
+
+  events.join(", ")
+}
+
+// A worker that starts at a poll is found to be established 15s later, and due 30s later. Neither
+// happens just at a poll, where the time that the fakes take would decide it.
+const aging = `,"min":1,"max_age_seconds":28,"warm_up_seconds":2`
+
+test "an old worker is asked to leave once its successor is established, busy or idle" {
+  with_machine(() => {
+    set_counters("a", waiting: 0, running: each(0, 1))
+    scaler = start_scaler(10, [queue("a", aging)])
+    wait(31s)
+    expect scaler.stdout().ends_with("slots: 1 starting + 1 working + 0 departing = 2 of 10\n")
+    wait(50s)
+    expect story(scaler) == "0s 1 started, 30s 2 for 1, 45s 1 asked, 60s 3 for 2, 75s 2 asked"
+    expect logged(scaler, "a: 1 -> 1 workers") == 17
+  })
+}
+
+test "each queue has its own maximum age, or none" {
+  with_machine(() => {
+    Exec.register("work-c", Script { steps: [:sleep(24h)] })
+    for name in ["a", "b", "c"] { set_counters(name, waiting: 0) }
+    scaler = start_scaler(10, [
+      queue("a", aging),
+      queue("b", `,"min":1`),
+      queue("c", `,"min":1,"max_age_seconds":61`),
+    ])
+    wait(66s)
+    expect story(scaler, "a") == "0s 1 started, 30s 4 for 1, 45s 1 asked, 60s 5 for 4"
+    expect story(scaler, "b") == "0s 2 started"
+    expect story(scaler, "c") == "0s 3 started, 65s 6 for 3"
+  })
+}
+
+test "a pool replaces one worker at a time, oldest first, with a poll between them" {
+  with_machine(() => {
+    set_counters("a", waiting: 0)
+    scaler = start_scaler(10, [queue("a", aging.replace(`"min":1`, `"min":3`))])
+    wait(86s)
+    expect story(scaler)
+      == "0s 1 started, 0s 2 started, 0s 3 started, "
+        + "30s 4 for 1, 45s 1 asked, 50s 5 for 2, 65s 2 asked, 70s 6 for 3, 85s 3 asked"
+  })
+}
+
+test "a worker that's replaced finishes its task, within any limit from when it's asked" {
+  (limit, lasts, ending) = each(
+    ("", 60s, "exit code 0"),
+    (`,"kill_after_seconds":16`, 60s, "exit code 0"),
+    (`,"kill_after_seconds":3`, 48s, "killed for taking too long"),
+  )
+
+  with_machine(() => {
+    Exec.register("work-a", busy_for_a_minute)
+    scaler = start_scaler(10, [queue("a", aging + limit)])
+    wait(lasts - 1s)
+    expect logged(scaler, "a: worker 1 asked") == 1 and logged(scaler, " left: ") == 0
+    wait(2s)
+    expect logged(scaler, "a: worker 1 left: {ending}") == 1
+  })
+}
+
+test "the old worker stays while its successors fail, and those count as failed starts" {
+  with_machine(() => {
+    scaler = start_scaler(10, [queue("a", aging)])
+    wait(1s)
+    Exec.register("work-a", Script { code: 1, steps: [:sleep(1s)] })
+    wait(41s)
+    expect logged(scaler, "keep crashing") == 0
+
+    Exec.register("work-a", Script { steps: [:sleep(24h)] })
+    wait(20s)
+    expect story(scaler)
+      == "0s 1 started, 30s 2 for 1, 31s 2 ended, 35s 3 for 1, 36s 3 ended, "
+        + "40s 4 for 1, 41s 4 ended, 45s 5 for 1, 60s 1 asked"
+    expect logged(scaler, "keep crashing") == 3
+  })
+}
+
+test "a successor that can't be started is tried once for each poll" {
+  with_machine(() => {
+    scaler = start_scaler(10, [queue("a", aging)])
+    wait(1s)
+    Exec.register("work-a", Script { runnable: false })
+    wait(45s)
+    expect story(scaler) == "0s 1 started, 30s 2 ended, 35s 3 ended, 40s 4 ended, 45s 5 ended"
+    expect logged(scaler, "keep crashing") == 1
+  })
+}
+
+test "if the old worker ends by itself, its successor just takes its place" {
+  with_machine(() => {
+    Exec.register_once("work-a", Script { code: each(0, 1), steps: [:sleep(32s)] })
+    scaler = start_scaler(10, [queue("a", aging)])
+    wait(76s)
+    expect story(scaler) == "0s 1 started, 30s 2 for 1, 32s 1 ended, 60s 3 for 2, 75s 2 asked"
+  })
+}
+
+test "if the target falls during a replacement, the old worker leaves at once, and then the newest" {
+  with_machine(() => {
+    set_counters("a", waiting: 100, running: 1)
+    scaler = start_scaler(10, [queue("a", aging + `,"max":2`)], `,"window_polls":1`)
+    wait(31s)
+    set_counters("a", waiting: 0)
+    wait(10s)
+    expect story(scaler)
+      == "0s 1 started, 5s 2 started, 30s 3 for 1, 35s 1 asked, 35s 3 asked, 40s 4 for 2"
+  })
+}
+
+test "a pool that's held, or at its maximum, still replaces its workers" {
+  with_machine(() => {
+    scaler = start_scaler(2, [queue("a", aging + `,"max":1`)])
+    wait(46s)
+    expect logged(scaler, "a: 1 -> 1 workers | won't shrink: the reading is missing") == 10
+    expect story(scaler) == "0s 1 started, 30s 2 for 1, 45s 1 asked"
+  })
+}
+
+test "stopping during a replacement asks both workers to leave" {
+  with_machine(() => {
+    scaler = start_scaler(2, [queue("a", aging)])
+    wait(31s)
+    scaler.signal(:term)
+    expect scaler.wait_for_exit(1s) == 0
+    expect story(scaler) == "0s 1 started, 30s 2 for 1, 31s 1 asked, 31s 2 asked"
+  })
+}

@@ -2,11 +2,12 @@
 import ./backlog { Backlog, Deadline }
 import ./config { Config, Queue }
 import ./crashes { Crashes }
-import ./fleet { Fleet, Pool, Verdict, WorkerId }
+import ./fleet { Fleet, Pool, WorkerId }
 import ./meter { Count, Counters, Meter, Rates, Reading, Trust }
 import ./needs { Need, RecentNeeds }
 import ./shares { Bid, Priority, Slots }
 import ./sizing { Sizing, Timing }
+import ./turnover
 
 // What a reading calls for.
 pub data Demand { counters: Counters, overdue: Count, rates: Rates, sizing: Sizing }
@@ -32,8 +33,8 @@ spec fn Assessment.bids_honestly(self) -> Bool {
 pub data Plan {
   assessments: List<Assessment>,
   targets: List<Slots>,
-  seated: List<Size>,  // how much of each target has a slot before any departing worker ends
-  surplus: List<WorkerId>,
+  seated: List<Size>,       // how much of each target has a slot before any departing worker ends
+  surplus: List<WorkerId>,  // with any that have been replaced
 }
 
 // The sum of the targets of the queues whose priority is higher than this.
@@ -224,11 +225,17 @@ pub fn decide(
   }
 
   targets = shares.divide(assessments.map(each => each.bid), workers.slots)
-  surplus = workers.retarget(
-    targets,
-    assessments.map(each => each.bid.ration),
-    targets.map(_ => Verdict.stays),
-  )
+  verdicts = List.filled_by(trackers.size, i => {
+    turnover.verdict(
+      workers.pools[i],
+      targets[i],
+      trackers[i].queue.max_age,
+      trackers[i].crashes,
+      now,
+    )
+  })
+
+  surplus = workers.retarget(targets, assessments.map(each => each.bid.ration), verdicts)
   Plan { assessments, targets, seated: workers.sizes_when_filled(now), surplus }
 }
 
@@ -273,7 +280,7 @@ fn Tracker.assess(
     @backlog.observe(latest.counters.waiting, @meter.new_arrivals(latest.counters), latest.at)
   }
 
-  starting = pool.active.count(worker => now - worker.started < @timing.warm_up)
+  starting = pool.lineup().count(worker => now - worker.started < @timing.warm_up)
   trust = @meter.observe(reading, pool.processes(), starting)
   demand = reading.map(latest => @demand(latest, pool, now))
   need = demand?.sizing.need else 0

@@ -75,7 +75,10 @@ fn Processes.start(edit self, edit workers: Fleet, id: WorkerId) {
 
   started = exec.start(command(queue.worker), options)
   match started {
-    :started(child) => log("{@name(id)} started, pid {Exec.pid(child)}")
+    :started(child) => {
+      purpose = workers.predecessor_of(id).map(serial => ", to replace worker {serial}") else ""
+      log("{@name(id)} started, pid {Exec.pid(child)}{purpose}")
+    }
     :not_runnable => return @release(edit workers, exited_now(id, :not_runnable))
     :failed(reason) => return @release(edit workers, exited_now(id, :failed(reason)))
   }

@@ -140,8 +140,9 @@ fn per_second(rate: F64) -> Text { "{rate.to_fixed(3).without_trailing_zeros()}/
 pub fn slot_use(workers: Fleet, queues: [Queue], now: MonotonicTime) -> Text {
   var starting = 0, working = 0, departing = 0, unstarted = 0
   for i, pool in workers.pools {
-    warm = pool.active.count(worker => now - worker.started >= queues[i].warm_up)
-    starting += pool.active.size - warm
+    lineup = pool.lineup()
+    warm = lineup.count(worker => now - worker.started >= queues[i].warm_up)
+    starting += lineup.size - warm
     working += warm
     departing += pool.departing.size
     unstarted += pool.target - pool.active.size
