@@ -204,6 +204,19 @@ pub fn Fleet.sizes_when_filled(self, now: MonotonicTime) -> List<Size> {
   filled.pools.map(pool => pool.active.size)
 }
 
+// How many of the workers that these targets call for, within any rations, would find no free slot.
+pub fn Fleet.slots_missing(self, targets: [Slots], rations: [Int?]) -> Int {
+  require targets.size == @pools.size and rations.size == @pools.size
+
+  var wanted = 0
+  for i, pool in @pools {
+    wanted += max(pool.active.size, min(targets[i], rations[i] else targets[i]))
+      + pool.outside_target()
+  }
+
+  max(wanted - @slots, 0)
+}
+
 fn Fleet.next_to_grow(self) -> Size? {
   if @pools.find_where(pool => pool.is_below(pool.minimum)) is some(at) { return at }
   if @pools.sum(pool => pool.reserved()) >= @slots { return none }

@@ -881,3 +881,71 @@ test "stopping during a replacement asks both workers to leave" {
     expect story(scaler) == "0s 1 started, 30s 2 for 1, 31s 1 asked, 31s 2 asked"
   })
 }
+
+test "with no free slot, an old worker stays until there is one" {
+  with_machine(() => {
+    set_counters("b", waiting: 100, running: 1)
+    scaler = start_scaler(3, [queue("a", aging + `,"priority":1`), queue("b")], `,"window_polls":1`)
+    wait(61s)
+    expect story(scaler) == "0s 1 started" and processes_of(scaler, "b") == 2
+
+    set_counters("b", waiting: 0)
+    wait(20s)
+    expect story(scaler) == "0s 1 started, 65s 4 for 1, 80s 1 asked"
+  })
+}
+
+test "a replacement is called off when another queue needs its slot, and the old worker stays" {
+  with_machine(() => {
+    if each(true, false) { set_counters("a", waiting: 0) }
+    set_counters("b", waiting: 0)
+    scaler = start_scaler(2, [queue("a", aging + `,"priority":1`), queue("b")], `,"window_polls":1`)
+    wait(31s)
+    set_counters("b", waiting: 1)
+    wait(20s)
+    expect story(scaler, "a") == "0s 1 started, 30s 2 for 1, 35s 2 asked"
+    expect story(scaler, "b") == "35s 3 started"
+
+    set_counters("b", waiting: 0)
+    wait(20s)
+    expect story(scaler, "a").ends_with("35s 2 asked, 55s 4 for 1, 70s 1 asked")
+  })
+}
+
+test "only as many replacements are called off as there are slots missing, newest first" {
+  with_machine(() => {
+    Exec.register("work-c", Script { steps: [:sleep(24h)] })
+    set_counters("c", waiting: 0)
+    queues = [queue("a", aging.replace("28", "33")), queue("b", aging), queue("c")]
+    scaler = start_scaler(4, queues)
+    wait(36s)
+    set_counters("c", waiting: 1)
+    wait(10s)
+    expect story(scaler, "a") == "0s 1 started, 35s 4 for 1, 40s 4 asked, 45s 6 for 1"
+    expect story(scaler, "b") == "0s 2 started, 30s 3 for 2, 45s 2 asked"
+    expect story(scaler, "c") == "40s 5 started"
+  })
+}
+
+test "a pool that needs its own successor's slot keeps both workers" {
+  with_machine(() => {
+    set_counters("a", waiting: 0)
+    scaler = start_scaler(2, [queue("a", aging)])
+    wait(31s)
+    set_counters("a", waiting: 100, running: 1)
+    wait(1m)
+    expect story(scaler) == "0s 1 started, 30s 2 for 1" and logged(scaler, "a: 1 -> 2 workers") == 1
+  })
+}
+
+test "a crashing queue's last slots don't hold up a replacement" {
+  with_machine(() => {
+    // They last past a poll, or no task would be timed and the queue would need only one.
+    Exec.register("work-b", Script { code: 1, steps: [:sleep(7s)] })
+    set_counters("b", waiting: 100, running: 1)
+    scaler = start_scaler(4, [queue("a", aging), queue("b")])
+    wait(46s)
+    expect logged(scaler, "b: 3 -> 3 workers | its new workers keep crashing") == 6
+    expect story(scaler) == "0s 1 started, 30s 11 for 1, 45s 1 asked"
+  })
+}

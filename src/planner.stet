@@ -225,7 +225,8 @@ pub fn decide(
   }
 
   targets = shares.divide(assessments.map(each => each.bid), workers.slots)
-  verdicts = List.filled_by(trackers.size, i => {
+  rations = assessments.map(each => each.bid.ration)
+  var verdicts = List.filled_by(trackers.size, i => {
     turnover.verdict(
       workers.pools[i],
       targets[i],
@@ -235,7 +236,8 @@ pub fn decide(
     )
   })
 
-  surplus = workers.retarget(targets, assessments.map(each => each.bid.ration), verdicts)
+  turnover.make_way(edit verdicts, workers.pools, workers.slots_missing(targets, rations))
+  surplus = workers.retarget(targets, rations, verdicts)
   Plan { assessments, targets, seated: workers.sizes_when_filled(now), surplus }
 }
 

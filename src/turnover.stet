@@ -22,3 +22,30 @@ pub fn verdict(
 
   if target > 0 { :due } else { :stays }
 }
+
+// A successor only borrows its slot, so one replacement is called off for each slot that the pools'
+// targets are missing. The newest successors go first, since they have the least warm-up to lose.
+pub fn make_way(edit verdicts: List<Verdict>, pools: [Pool], slots_missing: Int) {
+  require verdicts.size == pools.size
+
+  for _ in 0..slots_missing {
+    at = newest_under_way(verdicts, pools) else return
+    verdicts[at] = :stays
+  }
+}
+
+fn newest_under_way(verdicts: [Verdict], pools: [Pool]) -> Size? {
+  require verdicts.size == pools.size
+
+  var newest: Size? = none, greatest_serial = 0
+  for at, pool in pools {
+    if verdicts[at] is :due and pool.successor is some(successor) {
+      if newest is none or successor.serial > greatest_serial {
+        newest = at
+        greatest_serial = successor.serial
+      }
+    }
+  }
+
+  newest
+}
