@@ -838,7 +838,7 @@ test "a successor that can't be started is tried once for each poll" {
     Exec.register("work-a", Script { runnable: false })
     wait(45s)
     expect story(scaler) == "0s 1 started, 30s 2 ended, 35s 3 ended, 40s 4 ended, 45s 5 ended"
-    expect logged(scaler, "keep crashing") == 1
+    expect logged(scaler, "keep crashing") == 1 and logged(scaler, "waiting for a slot") == 0
   })
 }
 
@@ -888,10 +888,14 @@ test "with no free slot, an old worker stays until there is one" {
     scaler = start_scaler(3, [queue("a", aging + `,"priority":1`), queue("b")], `,"window_polls":1`)
     wait(61s)
     expect story(scaler) == "0s 1 started" and processes_of(scaler, "b") == 2
+    expect logged(scaler, " = 3 of 3 | 1 replacement waiting for a slot\n") == 7
 
     set_counters("b", waiting: 0)
     wait(20s)
     expect story(scaler) == "0s 1 started, 65s 4 for 1, 80s 1 asked"
+
+    // At the eighth, the other queue's workers were departing.
+    expect logged(scaler, "waiting for a slot") == 8
   })
 }
 

@@ -152,6 +152,11 @@ pub fn slot_use(workers: Fleet, queues: [Queue], now: MonotonicTime) -> Text {
   var line = "slots: {starting} starting + {working} working + {departing} departing"
   line += " = {in_use} of {workers.slots}"
   if unstarted > 0 { line += " | {unstarted} yet to start" }
+  waiting = workers.pools.count(pool => pool.awaits_successor())
+  if waiting > 0 {
+    line += " | {waiting.with_noun("replacement", "replacements")} waiting for a slot"
+  }
+
   line
 }
 
