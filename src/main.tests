@@ -543,18 +543,34 @@ data Rival {
 
 const rival_names = ["a", "b", "c"]
 
-fn play_rivals(rivals: [Rival], slots: Int) -> HostProcess {
+fn Rival.history(self) -> History {
+  History {
+    minimum: @minimum,
+    priority: @priority,
+    time_to_establish: 1s * @warm_up + 500ms + 2 * 5s,
+  }
+}
+
+// `settings` is added to each queue's config, and `more` to the scaler's.
+fn play_rivals(rivals: [Rival], slots: Int, settings: Str = "", more: Str = "") -> HostProcess {
   for name in rival_names {
     Exec.register("work-{name}", Build.healthy.script())
     set_counters(name, waiting: 500, running: 8)
   }
 
   // The half second keeps a worker from being established just as it ends, or just at a poll.
-  scaler = start_scaler(slots, List.filled_by(rivals.size, i => {
-    Rival { minimum, warm_up, priority, extra_weight, .. } = rivals[i]
-    precedence = ",\"priority\":{priority},\"weight\":{1 + extra_weight}"
-    queue(rival_names[i], ",\"min\":{minimum},\"warm_up_seconds\":{warm_up}.5{precedence}")
-  }))
+  scaler = start_scaler(
+    slots,
+    List.filled_by(rivals.size, i => {
+      Rival { minimum, warm_up, priority, extra_weight, .. } = rivals[i]
+      precedence = ",\"priority\":{priority},\"weight\":{1 + extra_weight}"
+      queue(
+        rival_names[i],
+        ",\"min\":{minimum},\"warm_up_seconds\":{warm_up}.5{precedence}{settings}",
+      )
+    }),
+    more,
+  )
 
   wait(1s)
   for stage in 0..4 {
@@ -580,11 +596,7 @@ test "whatever becomes of their workers, no queue takes a slot from one with a b
   with_machine(() => {
     slots = 7
     scaler = play_rivals(rivals, slots)
-    var queues = rivals.map(rival => History {
-      minimum: rival.minimum,
-      priority: rival.priority,
-      time_to_establish: 1s * rival.warm_up + 500ms + 2 * 5s,
-    })
+    var queues = rivals.map(rival => rival.history())
 
     for line in whole_log(scaler) {
       [stamp, subject, kind, ..] = line.words().list() else continue
@@ -951,5 +963,126 @@ test "a crashing queue's last slots don't hold up a replacement" {
     wait(46s)
     expect logged(scaler, "b: 3 -> 3 workers | its new workers keep crashing") == 6
     expect story(scaler) == "0s 1 started, 30s 11 for 1, 45s 1 asked"
+  })
+}
+
+// A plain model of one queue's replacements, which follows the log. Workers go by their serials.
+data Relay {
+  history: History,
+  due: Text? = none,  // the worker that was due at the last poll
+  successor: Text? = none,
+  to_ask: List<Text> = [],  // those that the last poll has yet to ask to leave
+  is_paused: Bool = false,
+}
+
+// Oldest first.
+fn Relay.staying(self) -> List<Life> {
+  @history.lives.filter(
+    life => life.ended is none and not life.is_asked and not @to_ask.has(life.serial)
+  )
+}
+
+fn Relay.counted(self) -> List<Life> { @staying().filter(life => @successor != life.serial) }
+
+// Its processes, and those that it lacks within any ration.
+fn Relay.slots_wanted(self) -> Int {
+  target = @history.target()
+  lacks = max(min(target, @history.ration else target) - @counted().size, 0)
+  @history.lives.count(life => life.ended is none) + lacks
+}
+
+fn Relay.end_replacement(edit self) {
+  @due = none
+  @successor = none
+}
+
+fn Relay.read_decision(edit self, at: Moment, decision: Str, max_age: Duration) {
+  @history.read_decision(at, decision)
+  @is_paused = false
+  target = @history.target()
+  oldest = @staying().first_where(life => at - life.started >= max_age)
+  @due = if target > 0 { oldest?.serial } else { none }
+
+  successor = @staying().first_where(life => @successor == life.serial) else return
+  if at - successor.started >= @history.time_to_establish or target < number_after(": ", decision) {
+    @to_ask.push(oldest?.serial else panic("nobody is old enough to have a successor"))
+    @end_replacement()
+  }
+}
+
+fn Relay.read_event(edit self, at: Moment, serial: Str, event: Str) {
+  if event.cut_text(", to replace worker ").1 is some(replaced) {
+    expect @due == replaced and @successor is none and not @is_paused
+    @successor = serial
+  }
+
+  if event == "asked to leave" {
+    expect @to_ask.first() == serial
+    _ = @to_ask.remove(0)
+  }
+
+  if event.starts_with("ended") {
+    @is_paused = true
+    if @due == serial or @successor == serial { @end_replacement() }
+  }
+
+  @history.read_event(at, serial, event)
+}
+
+// Once every queue has its target, successors make way, and then each pool's newest leave.
+fn finish_poll(edit queues: List<Relay>, slots: Int) {
+  missing = max(queues.sum(each => each.slots_wanted()) - slots, 0)
+  successors = queues.filter_map(each => each.successor?.to_int()).sorted()
+  for edit each in queues {
+    if each.successor?.to_int() is some(serial) and successors.last_items(missing).has(serial) {
+      each.end_replacement()
+    }
+
+    for i, life in each.counted() {
+      if i >= each.history.target() { each.to_ask.push(life.serial) }
+    }
+  }
+}
+
+fn expect_nobody_to_be_forgotten(queues: [Relay], slots: Int, line: Str) {
+  expect queues.all(each => each.to_ask.is_empty())
+
+  waiting =
+    queues.count(each => each.due is not none and each.successor is none and not each.is_paused)
+  expect line.contains(" replacement") == (waiting > 0)
+  if waiting > 0 {
+    expect line.contains("| {waiting} replacement")
+      and queues.sum(each => each.slots_wanted()) >= slots
+  }
+}
+
+test "whatever the load, the slots and their fates, workers are replaced as the model says" (
+  rivals: [Rival; 3],
+  age: Seconds,
+  extra_slots: [Few; 2],
+  extra_polls: Few,
+) {
+  with_machine(() => {
+    // Each pool may have three workers, so there may be too few slots, just enough or some to
+    // spare.
+    slots = 7 + extra_slots.sum()
+    settings = ",\"max\":3,\"max_age_seconds\":{age}.5"
+    scaler = play_rivals(rivals, slots, settings, ",\"window_polls\":{1 + extra_polls}")
+    var queues = rivals.map(rival => Relay { history: rival.history() })
+    for line in whole_log(scaler) {
+      [stamp, subject, ..] = line.words().list() else continue
+      at = time.parse(stamp) else panic("no time in {line}")
+      if subject == "slots:" { expect_nobody_to_be_forgotten(queues, slots, line) }
+
+      i = rival_names.find(subject.trim_suffix(":")) else continue
+      if line.contains(" workers | ") {
+        queues[i].read_decision(at, line, 1s * age + 500ms)
+        if i == queues.size - 1 { finish_poll(edit queues, slots) }
+      } else if line.cut_text(": worker ").1?.cut(' ') is some((serial, some(event))) {
+        queues[i].read_event(at, serial, event)
+      }
+    }
+
+    expect most_processes_at_once(scaler) <= slots
   })
 }
