@@ -966,6 +966,21 @@ test "a crashing queue's last slots don't hold up a replacement" {
   })
 }
 
+test "whatever fails during a replacement, the limit holds and the old worker is replaced" {
+  with_machine(() => {
+    set_counters("a", waiting: 0)
+    scaler = start_scaler(2, [queue("a", aging + `,"kill_after_seconds":10`)])
+    wait(29s)
+    simulate(except: [:crash, :power_loss], () => wait(20s))
+    wait(40s)
+    expect most_processes_at_once(scaler) == 2
+    expect whole_log(scaler).any(line => line.contains(" a: worker 1 left: "))
+
+    scaler.signal(:term)
+    expect scaler.wait_for_exit(11s) == 0
+  })
+}
+
 // A plain model of one queue's replacements, which follows the log. Workers go by their serials.
 data Relay {
   history: History,
