@@ -74,7 +74,7 @@
   and oldest first. It's asked to leave once its successor is established, or its pool's target falls.
 - A successor isn't part of its pool's target, and its pool's need is worked out without it. It starts in
   a slot that no pool awaits within its ration, so it goes ahead of a crashing queue's last slots. Among
-  successors, a slot goes by priority, weight and listing.
+  successors, a slot goes to the highest priority, and then to the pool with the oldest worker.
 - If a poll finds too few free slots for the workers that pools lack within their rations, it calls off a
   replacement for each missing slot, newest successor first. The old worker stays, and is due again at the
   next poll. The successor counts as any other worker, so the pool's newest leaves if it's one too many.

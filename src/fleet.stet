@@ -221,12 +221,18 @@ fn Fleet.next_to_grow(self) -> Size? {
   if @pools.find_where(pool => pool.is_below(pool.minimum)) is some(at) { return at }
   if @pools.sum(pool => pool.reserved()) >= @slots { return none }
 
-  are_slots_scarce = @are_slots_scarce()
-  @first_in_line(pool => pool.may_grow(are_slots_scarce))
+  @first_in_line(@are_slots_scarce())
 }
 
+// Among equal priorities the oldest worker goes first, or pools that are always due could keep
+// another waiting for good.
 fn Fleet.next_to_replace(self) -> Size? {
-  if @are_slots_scarce() { none } else { @first_in_line(pool => pool.awaits_successor()) }
+  if @are_slots_scarce() { return none }
+
+  List
+    .filled_by(@pools.size, at => at)
+    .filter(at => @pools[at].awaits_successor())
+    .min_by(at => (-@pools[at].precedence.priority, @pools[at].active[0].serial))
 }
 
 // Whether no slot would be left if every pool had its target, up to any ration. Departing workers
@@ -237,17 +243,19 @@ fn Fleet.are_slots_scarce(self) -> Bool {
 }
 
 // Slots may come free one at a time, so each goes to the pool that has the best right to it.
-fn Fleet.first_in_line(self, wants_slot: fn(Pool) -> Bool) -> Size? {
+fn Fleet.first_in_line(self, are_slots_scarce: Bool) -> Size? {
   claim match result {
-    none => every pool in @pools { not wants_slot(pool) }
-    some(first) => first < @pools.size and wants_slot(@pools[first]) and every i, pool in @pools {
-      if wants_slot(pool) { starts_first(@pools, first, i) }
-    }
+    none => every pool in @pools { not pool.may_grow(are_slots_scarce) }
+    some(first) => first < @pools.size
+      and @pools[first].may_grow(are_slots_scarce)
+      and every i, pool in @pools {
+        if pool.may_grow(are_slots_scarce) { starts_first(@pools, first, i) }
+      }
   }
 
   var best: Size? = none
   for at, pool in @pools {
-    if not wants_slot(pool) { continue }
+    if not pool.may_grow(are_slots_scarce) { continue }
     if best is some(rival) and not pool.rank().is_ahead_of(@pools[rival].rank()) { continue }
 
     best = at

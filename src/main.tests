@@ -943,6 +943,28 @@ test "only as many replacements are called off as there are slots missing, newes
   })
 }
 
+test "pools that are always due take turns with the one free slot, oldest worker first" {
+  with_machine(() => {
+    Exec.register("work-c", Script { steps: [:sleep(24h)] })
+    set_counters("c", waiting: 0)
+    scaler = start_scaler(4, ["a", "b", "c"].map(name => queue(name, aging.replace("28", "3"))))
+    wait(66s)
+    expect story(scaler, "a") == "0s 1 started, 5s 4 for 1, 20s 1 asked, 50s 7 for 4, 65s 4 asked"
+    expect story(scaler, "b") == "0s 2 started, 20s 5 for 2, 35s 2 asked, 65s 8 for 5"
+    expect story(scaler, "c") == "0s 3 started, 35s 6 for 3, 50s 3 asked"
+  })
+}
+
+test "a pool whose successors keep crashing doesn't keep the one free slot from another" {
+  with_machine(() => {
+    scaler = start_scaler(3, [queue("a", aging + `,"priority":1`), queue("b", aging)])
+    wait(1s)
+    Exec.register("work-a", Script { code: 1, steps: [:sleep(1s)] })
+    wait(45s)
+    expect story(scaler, "b") == "0s 2 started, 31s 4 for 2, 45s 2 asked"
+  })
+}
+
 test "a pool that needs its own successor's slot keeps both workers" {
   with_machine(() => {
     set_counters("a", waiting: 0)
