@@ -45,6 +45,15 @@ fn Pool.outside_target(self) -> Int {
 
 // All the starting and working workers, with any successor, oldest first.
 pub fn Pool.lineup(self) -> List<Worker> {
+  claim match @successor {
+    none => result == @active
+    some(successor) => result.size == @active.size + 1
+      and result.has(successor)
+      and (every worker in @active { result.has(worker) })
+      and (every worker in result { worker == successor or @active.has(worker) })
+      and if @active.size > 0 and @active[0].serial < successor.serial { result[0] == @active[0] }
+  }
+
   successor = @successor else return @active
   at = @active.size - @active.count(worker => worker.serial > successor.serial)
   @active[..at] + [successor] + @active[at..]
@@ -86,6 +95,15 @@ pub type Fleet { pub readonly slots: Slots, pub readonly pools: List<Pool>, laun
   claim every pool in @pools {
     if pool.is_due { pool.active.size > 0 } else { pool.successor is none }
   }
+  // A successor is newer than the worker that it replaces.
+  claim every pool in @pools {
+    every worker in pool.active { worker.serial <= @launches }
+  }
+  claim every pool in @pools {
+    if pool.successor is some(successor) {
+      pool.active.size > 0 and pool.active[0].serial < successor.serial <= @launches
+    }
+  }
 
 // Starting, working and departing workers together never exceed the limit, and they always leave
 // room for every worker that's missing from a minimum.
@@ -108,9 +126,17 @@ pub fn Fleet.new(slots: Slots, minimums: [Slots], precedences: [Precedence]) -> 
   Fleet { slots, pools }
 }
 
+pub spec fn Fleet.has_settings_of(self, other: Fleet) -> Bool {
+  @slots == other.slots and @pools.size == other.pools.size and every i, pool in other.pools {
+    @pools[i].minimum == pool.minimum
+      and @pools[i].precedence == pool.precedence
+      and @pools[i].target == pool.target
+  }
+}
+
 // Gives a slot to one new worker, which the caller has to start. Returns none if no pool may grow.
 pub fn Fleet.admit(edit self, now: MonotonicTime) -> WorkerId? {
-  claim @slots == old @slots and @pools.size == old @pools.size
+  claim @has_settings_of(old self)
   claim match result {
     none => @pools == old @pools
     some(id) => id.pool < @pools.size and every i, was in old @pools {
@@ -118,8 +144,11 @@ pub fn Fleet.admit(edit self, now: MonotonicTime) -> WorkerId? {
     }
   }
 
-  // Nobody gets an extra worker while a pool that could start one is below its minimum.
-  claim if result is some(id) and @pools[id.pool].lineup().size > @pools[id.pool].minimum {
+  // Nobody gets an extra worker or a successor while a pool that could start one is below its
+  // minimum.
+  claim if result is some(id)
+      and (@pools[id.pool].active.size > @pools[id.pool].minimum
+        or @pools[id.pool].successor != (old @pools)[id.pool].successor) {
     every pool in @pools { pool.is_paused or pool.active.size >= pool.minimum }
   }
 
@@ -144,7 +173,12 @@ pub fn Fleet.admit(edit self, now: MonotonicTime) -> WorkerId? {
     @pools.sum(pool => pool.processes() + pool.lacks()) <= @slots
   }
 
-  // Given such a slot, no worker that's due is left without a successor.
+  // A successor only starts for a worker that's due, and for one at a time.
+  claim every i, was in old @pools {
+    @pools[i].successor == was.successor or was.awaits_successor()
+  }
+
+  // No worker that's due is left without one if a slot is to spare.
   claim if result is none and @pools.any(pool => pool.awaits_successor()) {
     @pools.sum(pool => pool.processes() + pool.lacks()) >= @slots
   }
@@ -390,7 +424,7 @@ pub fn Fleet.disband(edit self) -> List<WorkerId> {
 // Frees the slot of a worker whose process has ended, or never started.
 pub fn Fleet.release(edit self, id: WorkerId, exit: Exit, ended_at: MonotonicTime) -> Ending {
   require id.pool < @pools.size
-  claim @slots == old @slots and @pools.size == old @pools.size
+  claim @has_settings_of(old self)
   claim every i, was in old @pools {
     @pools[i].processes() == was.processes() - if i == id.pool { 1 } else { 0 }
   }

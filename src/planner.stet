@@ -136,17 +136,47 @@ pub fn decide(
     }
   }
 
-  // From a missing reading or a reset until it has settled, the pool keeps its target and every one
-  // of its workers.
+  // From a missing reading or a reset until it has settled, the pool keeps its target and its size.
+  // Unless a replacement is under way, it keeps every one of its workers.
   claim every i, was in old workers.pools {
     if not meter.carries_on((old trackers)[i].meter.baseline, readings[i])
         or (old trackers)[i].meter.spans_to_settle > 0
         or meter.is_in_doubt(trackers[i].meter.polls, trackers[i].meter.window) {
       result.assessments[i].bid.is_held
         and workers.pools[i].target >= was.target
-        and workers.pools[i].active == was.active
-        and every id in result.surplus { id.pool != i }
+        and workers.pools[i].active.size >= was.active.size
+        and if was.successor is none {
+          workers.pools[i].active == was.active and every id in result.surplus { id.pool != i }
+        }
     }
+  }
+
+  // Until its oldest worker has reached the maximum age, a pool only loses its newest workers
+  // beyond its target, and can't start a successor.
+  claim every i, was in old workers.pools {
+    if not trackers[i].finds_too_old(was, now) {
+      fleet.is_resized(was, result.targets[i], :stays, workers.pools[i])
+    }
+  }
+
+  // From then on that worker is due, unless its pool is to be empty or its replacement is called
+  // off. It leaves just when its successor is established, or the target falls.
+  claim every i, was in old workers.pools {
+    if trackers[i].finds_too_old(was, now) {
+      if trackers[i].hands_over(was, result.targets[i], now) {
+        fleet.is_resized(was, result.targets[i], :leaves, workers.pools[i])
+          and workers.pools[i].departing[was.departing.size] == was.active[0]
+      } else {
+        fleet.is_resized(was, result.targets[i], :due, workers.pools[i])
+          or (fleet.is_resized(was, result.targets[i], :stays, workers.pools[i])
+            and (result.targets[i] == 0 or was.successor is not none))
+      }
+    }
+  }
+
+  // No replacement leaves a pool with fewer workers than it had, or than its target if that's less.
+  claim every i, was in old workers.pools {
+    workers.pools[i].active.size >= min(was.active.size, result.targets[i])
   }
 
   // Nor does it then give up a worker that it needed within the window, unless every slot is
@@ -348,6 +378,16 @@ spec fn Tracker.gives_ration(self, ration: Int?, pool: Pool, now: MonotonicTime)
   long_enough = @timing.warm_up + @timing.poll_interval * 2
   established = pool.active.count(worker => now - worker.started >= long_enough)
   @crashes.failed_polls >= 3 and most == max(pool.minimum, established + 1)
+}
+
+spec fn Tracker.finds_too_old(self, pool: Pool, now: MonotonicTime) -> Bool {
+  pool.active.size > 0 and @queue.max_age is some(limit) and now - pool.active[0].started >= limit
+}
+
+spec fn Tracker.hands_over(self, pool: Pool, target: Int, now: MonotonicTime) -> Bool {
+  pool.successor is some(successor)
+    and (target < pool.target
+      or now - successor.started >= @timing.warm_up + @timing.poll_interval * 2)
 }
 
 // Whether tasks are overdue, though the pool has warmed up, is at work, and has no worker to spare.

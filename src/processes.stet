@@ -40,6 +40,8 @@ pub fn command(words: CommandLine) -> Command { exec.any_program(words[0], words
 
 // Starts every worker that the fleet has room for.
 pub fn Processes.start_admitted(edit self, edit workers: Fleet) {
+  claim workers.has_settings_of(old workers)
+
   // No worker is started without a slot.
   claim before Processes.start(_, _, id) { last Fleet.admit returned admitted and admitted == id }
 
@@ -118,6 +120,8 @@ pub fn Processes.is_empty(self) -> Bool { @running.is_empty() and @unreaped.is_e
 
 // Frees the slots of the workers that have been found to have ended.
 pub fn Processes.reap(edit self, edit workers: Fleet) {
+  claim workers.has_settings_of(old workers)
+
   @note_exits()
   for exited in replace(edit @unreaped, []) { @release(edit workers, exited) }
 }

@@ -27,6 +27,14 @@ pub fn verdict(
 // targets are missing. The newest successors go first, since they have the least warm-up to lose.
 pub fn make_way(edit verdicts: List<Verdict>, pools: [Pool], slots_missing: Int) {
   require verdicts.size == pools.size
+  claim verdicts.size == pools.size
+  claim every i, was in old verdicts {
+    verdicts[i] == was
+      or (slots_missing > 0
+        and was is :due
+        and pools[i].successor is not none
+        and verdicts[i] is :stays)
+  }
 
   for _ in 0..slots_missing {
     at = newest_under_way(verdicts, pools) else return
