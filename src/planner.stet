@@ -151,6 +151,33 @@ pub fn decide(
     }
   }
 
+  // Nor does it then give up a worker that it needed within the window, unless every slot is
+  // assigned.
+  claim every i, each in result.assessments {
+    trackers[i].recent_needs.all == (old trackers)[i].recent_needs.all + [each.need()]
+      and trackers[i].recent_needs.are_within(each.peak)
+      and (result.targets[i] >= min(each.peak, each.bid.current)
+        or result.targets.sum() == workers.slots)
+  }
+
+  // A pool with overdue tasks asks for every worker that it has, so it never loses one to a free
+  // slot.
+  claim every i, each in result.assessments {
+    if each.demand is some(demand) and demand.overdue > 0 {
+      each.bid.wanted >= each.bid.current
+        and (result.targets[i] >= each.bid.current or result.targets.sum() == workers.slots)
+    }
+  }
+
+  // Whatever the task time seems to be, tasks aren't left overdue while their pool could grow.
+  claim every i, was in old workers.pools {
+    if is_failing(was, result.assessments[i].demand, trackers[i].timing, now) {
+      result.targets[i] > was.active.size
+        or not trackers[i].queue.allows(result.targets[i] + 1)
+        or result.targets.sum() == workers.slots
+    }
+  }
+
   // Until its oldest worker has reached the maximum age, a pool only loses its newest workers
   // beyond its target, and can't start a successor.
   claim every i, was in old workers.pools {
@@ -177,33 +204,6 @@ pub fn decide(
   // No replacement leaves a pool with fewer workers than it had, or than its target if that's less.
   claim every i, was in old workers.pools {
     workers.pools[i].active.size >= min(was.active.size, result.targets[i])
-  }
-
-  // Nor does it then give up a worker that it needed within the window, unless every slot is
-  // assigned.
-  claim every i, each in result.assessments {
-    trackers[i].recent_needs.all == (old trackers)[i].recent_needs.all + [each.need()]
-      and trackers[i].recent_needs.are_within(each.peak)
-      and (result.targets[i] >= min(each.peak, each.bid.current)
-        or result.targets.sum() == workers.slots)
-  }
-
-  // A pool with overdue tasks asks for every worker that it has, so it never loses one to a free
-  // slot.
-  claim every i, each in result.assessments {
-    if each.demand is some(demand) and demand.overdue > 0 {
-      each.bid.wanted >= each.bid.current
-        and (result.targets[i] >= each.bid.current or result.targets.sum() == workers.slots)
-    }
-  }
-
-  // Whatever the task time seems to be, tasks aren't left overdue while their pool could grow.
-  claim every i, was in old workers.pools {
-    if is_failing(was, result.assessments[i].demand, trackers[i].timing, now) {
-      result.targets[i] > was.active.size
-        or not trackers[i].queue.allows(result.targets[i] + 1)
-        or result.targets.sum() == workers.slots
-    }
   }
 
   // A crashing queue is given nothing beyond its minimum, or its established workers and one more,
