@@ -78,6 +78,7 @@
 - If a poll finds too few free slots for the workers that pools lack within their rations, it calls off a
   replacement for each missing slot, newest successor first. The old worker stays, and is due again at the
   next poll. The successor counts as any other worker, so the pool's newest leaves if it's one too many.
+- A crashing queue whose last slot has gone to a successor is said to be waiting for departing workers.
 - Replacements carry on while a pool is held or crashing, or has overdue tasks.
 - A pool's next replacement doesn't wait for the last one's old worker to end. Nor does it wait for a
   successor to be established, if that one's old worker ended by itself.

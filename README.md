@@ -37,6 +37,7 @@ Ctrl-C when you've seen enough:
 | `target_wait_seconds` | | The time within which each task should be taken |
 | `warm_up_seconds` | 0 | How long a new worker takes to begin work |
 | `kill_after_seconds` | none | How long a worker may take to leave, once asked, before it's killed |
+| `max_age_seconds` | none | How long a worker may live before it's due to be replaced. Like the last, it's above 0 and at most 1000000000 |
 
 Each worker takes three of the files that the scaler may open. If the hard limit (`ulimit -Hn`) is too
 low for the slots and the probes, the scaler uses fewer slots, and logs that as it starts. If the minimums
@@ -51,8 +52,8 @@ The first two are the tasks that are queued and in workers' hands now. The other
 and have reset if either goes down. If you can, add `"epoch"`, a string that changes at each reset,
 such as the broker's start time. It shows a reset that the totals have already outgrown. Leave tasks
 that no worker may take yet out of `waiting`, or they'll be overdue and draw workers. Count tasks that
-failed as `completed`, or the others will seem slow. A queue whose probe stays broken keeps its workers
-for good, even idle ones that leave another queue with none.
+failed as `completed`, or the others will seem slow. A queue whose probe stays broken keeps its pool's
+size for good, even if its workers are idle and leave another queue with none.
 
 **A worker** takes tasks until it gets SIGTERM, and then finishes its current one and exits. A wrapper
 script should end with `exec`, or everything that it started gets the SIGTERM too.
@@ -205,6 +206,43 @@ queue's share. And failed starts aren't forgotten with time, so the three polls 
 A queue stays crashing until a new worker is established, even if it's idle, or its workers have been
 mended but leave by themselves before then.
 
+## Replacing old workers
+If a queue's workers leak memory, give it a `max_age_seconds`. A worker's age counts from its start. From
+the first poll at which it has reached that age, it's *due* to be replaced, whether it's busy or idle.
+- The new worker, its *successor*, starts first. The old one is asked to leave at the first poll at which
+  the new one is established. It leaves as any other does, and `kill_after_seconds` applies.
+- A pool replaces one worker at a time, oldest first. Its next replacement can begin at the following poll.
+- If the new worker ends before it's established, the old one stays, and is due again at the next poll.
+  Failed starts count as above.
+- If the old worker ends by itself meanwhile, the new one just takes its place.
+- If the pool's target falls meanwhile, the old worker is asked to leave at once, and then the newest,
+  until the pool is down to its target.
+
+The new worker's line says what it's for.
+
+    mail: worker 7 started, pid 4242, to replace worker 2
+
+A successor doesn't count toward its pool's target, so it can take a pool one past its `max`. A pool that's
+held by a missing reading or a reset still replaces its workers, since that doesn't shrink it.
+
+**A successor needs a free slot** that no pool is waiting for. It only goes ahead of what crashing queues
+want beyond their ration. Among successors, a slot goes to the highest priority, and then to the pool with
+the oldest worker. Until there is one, the old worker stays, and the log says so.
+
+    slots: 0 starting + 8 working + 0 departing = 8 of 8 | 1 replacement waiting for a slot
+
+If a poll then finds too few free slots for the pools' targets, leaving out what's beyond a ration, it calls
+off a replacement for each slot that's missing, newest successor first. The old worker stays, and is due
+again at the next poll. Its pool's newest worker leaves, unless the pool itself needs one more.
+
+So the age is no hard limit:
+- While the slots are all in use, nobody is replaced. If the minimums add up to the slots, that's for good,
+  so leave at least one over.
+- Each replacement takes a warm-up and about four polls. If a pool's workers started together, the last
+  waits for all the others.
+- The next replacement doesn't wait for the last old worker to end. Workers that never leave once they're
+  asked will fill the free slots one by one, unless their queue has a `kill_after_seconds`.
+
 ## Stopping
 At SIGTERM, SIGHUP or Ctrl-C, the scaler asks every worker to leave, waits for them, and exits with 0.
 If it's killed, as by a second Ctrl-C, the workers and all that they started get SIGTERM. Until they
@@ -216,19 +254,26 @@ These are about the scaler's ledger of workers, and the decisions that it makes.
 - Starting, working and departing workers together never exceed the slots, and each was given a slot
   before it was started.
 - No pool's target is above its queue's `max`, nor below its `min` until the scaler stops. Starting
-  and working processes keep within the target, though departing ones may add to it.
-- A slot is always free for each worker that a minimum lacks. No extra worker is admitted ahead of
-  one, unless that pool is waiting for the next poll after a worker ended unasked. Among the pools
-  that may start an extra worker, each slot goes to one that has none, and then by the config's priority,
+  and working processes keep within the target, though one successor and departing ones may add to it.
+- A slot is always free for each worker that a minimum lacks. No extra worker or successor is admitted
+  ahead of one, unless that pool is waiting for the next poll after a worker ended unasked. Among the pools
+  that may grow by an extra worker, each slot goes to one that has none, and then by the config's priority,
   weight and listing.
 - The workers that are passed on to be asked to leave, at a poll or when the scaler stops, are all
-  those that it has just marked as departing, and no others. At a poll, they're their pool's newest.
-  Asking sends no signal but SIGTERM, to the worker alone, and starts no time limit but its queue's
-  `kill_after_seconds`.
+  those that it has just marked as departing, and no others. At a poll, they're their pool's newest,
+  or the one that it's replacing. Asking sends no signal but SIGTERM, to the worker alone, and starts no
+  time limit but its queue's `kill_after_seconds`.
+- No worker is picked to leave for its age, or given a successor, until a poll finds that it has reached
+  `max_age_seconds`. A pool's oldest worker is then picked for its age just when it has a successor and
+  that's established or the target falls. No poll leaves a pool with fewer workers than both its target
+  and the number that it had, not counting a successor.
+- A pool has one successor at most. It's only started if that leaves a free slot for each worker that any
+  pool lacks of its target, up to any ration. Given such a slot, a pool whose worker is due gets one, unless
+  it's waiting for the next poll.
 - A pool is held at a missing reading and the next, and from a reset until `window_polls` have been
-  measured after it. Its target doesn't fall then, and none of its workers is picked to leave. No other
-  pool loses a slot that it would have kept, whatever that queue really wanted. At any other poll but
-  the first, a reading that's later than the one before is trusted.
+  measured after it. Its target and its size don't fall then, and none of its workers is picked to leave
+  unless a replacement is under way. No other pool's target loses a slot that it would have kept, whatever that
+  queue really wanted. At any other poll but the first, a reading that's later than the one before is trusted.
 - Unless every slot is assigned, a pool doesn't shrink below the need at any poll, held or not, until
   a window of trusted polls has followed that one.
 - No rate is measured across a gap or a reset, and the task time stays as it was at that poll.
@@ -272,6 +317,9 @@ These are about the scaler's ledger of workers, and the decisions that it makes.
   tests run the pools against simulated queues.
 - Telling which starts failed, counting those polls, and clearing the count. src/main.tests checks
   generated runs against a model that reads the log, and test/crashes.sh uses real processes.
+- Which replacements are called off and when, which pool's successor gets a slot, what follows when
+  either worker ends meanwhile, and that a pool's workers are kept in order of age. src/main.tests has
+  examples and checks generated runs against a model, and test/ages.sh uses real processes.
 - The log's wording, its shortfalls, and its sum for higher priorities. src/report.tests and
   src/main.tests read generated decisions back, and redo their sums.
 - That a priority or a weight changes no pool's size while there's room for all.
