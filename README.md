@@ -263,13 +263,13 @@ These are about the scaler's ledger of workers, and the decisions that it makes.
   those that it has just marked as departing, and no others. At a poll, they're their pool's newest,
   or the one that it's replacing. Asking sends no signal but SIGTERM, to the worker alone, and starts no
   time limit but its queue's `kill_after_seconds`.
-- No worker is picked to leave for its age, or given a successor, until a poll finds that it has reached
+- No poll picks a worker to leave for its age, or marks it as due, before it has reached
   `max_age_seconds`. A pool's oldest worker is then picked for its age just when it has a successor and
   that's established or the target falls. No poll leaves a pool with fewer workers than both its target
   and the number that it had, not counting a successor.
-- A pool has one successor at most. It's only started if that leaves a free slot for each worker that any
-  pool lacks of its target, up to any ration. Given such a slot, a pool whose worker is due gets one, unless
-  it's waiting for the next poll.
+- A pool has one successor at most. It's only started for a worker that's marked as due, and only if that
+  leaves a free slot for each worker that any pool lacks of its target, up to any ration. Given such a slot,
+  it is started, unless its pool is waiting for the next poll.
 - A pool is held at a missing reading and the next, and from a reset until `window_polls` have been
   measured after it. Its target and its size don't fall then, and none of its workers is picked to leave
   unless a replacement is under way. No other pool's target loses a slot that it would have kept, whatever that
