@@ -250,64 +250,87 @@ have gone they hold the lock (scaler.lock in the working folder, by default), an
 for it. A bad config exits with 2.
 
 ## What's proved
-These are about the scaler's ledger of workers, and the decisions that it makes.
+These rules are about the scaler's decisions and its ledger of workers. A pool's *target* is the number of
+slots that it's given, though it may have to wait for departing workers to free them. The rules take as
+given the probes' readings, each worker's start time, the task time, the forecast and each task's time left.
+
+**Slots**
 - Starting, working and departing workers together never exceed the slots, and each was given a slot
   before it was started.
 - No pool's target is above its queue's `max`, nor below its `min` until the scaler stops. Starting
   and working processes keep within the target, though one successor and departing ones may add to it.
-- A slot is always free for each worker that a minimum lacks. No extra worker or successor is admitted
-  ahead of one, unless that pool is waiting for the next poll after a worker ended unasked. Among the pools
-  that may grow by an extra worker, each slot goes to one that has none, and then by the config's priority,
-  weight and listing.
-- The workers that are passed on to be asked to leave, at a poll or when the scaler stops, are all
-  those that it has just marked as departing, and no others. At a poll, they're their pool's newest,
-  or the one that it's replacing. Asking sends no signal but SIGTERM, to the worker alone, and starts no
-  time limit but its queue's `kill_after_seconds`.
-- No poll picks a worker to leave for its age, or marks it as due, before it has reached
-  `max_age_seconds`. A pool's oldest worker is then picked for its age just when it has a successor and
-  that's established or the target falls. No poll leaves a pool with fewer workers than both its target
-  and the number that it had, not counting a successor.
-- A pool has one successor at most. It's only started for a worker that's marked as due, and only if that
-  leaves a free slot for each worker that any pool lacks of its target, up to any ration. Given such a slot,
-  it is started, unless its pool is waiting for the next poll.
+- A slot is always free for each worker that a minimum lacks. No extra worker or successor goes ahead of
+  that worker, unless its pool is waiting for the next poll after a worker ended unasked.
+- Among the pools that may start an extra worker, a free slot goes first to one that has no workers, and
+  then by priority, weight and listing.
+- No slot is left unassigned while a queue asks for more. A queue's target is only below its need if it's
+  at its `max`, or every slot is assigned.
+- No queue asks for a new worker beyond its need or its minimum, or counts a spare one as needed.
+- A queue has a ration, of the size given above, just when its count of polls with a failed start is three
+  or more. A worker only starts beyond a ration if that leaves a free slot for each worker that any pool
+  lacks of its target, up to its own ration.
+
+**When no pool is held**
+- The slots are divided in the rounds given above.
+- While a queue that needs a worker, and may have one, gets none, no other is given more than its minimum
+  or one worker, whichever is greater.
+- The same limit applies to every lower priority while a queue that isn't crashing lacks a worker that it
+  needs and its `max` allows.
+- A crashing queue is given nothing beyond its ration while one that isn't crashing lacks a slot that it
+  asks for.
+
+**Missing readings and resets**
 - A pool is held at a missing reading and the next, and from a reset until `window_polls` have been
-  measured after it. Its target and its size don't fall then, and none of its workers is picked to leave
-  unless a replacement is under way. No other pool's target loses a slot that it would have kept, whatever that
-  queue really wanted. At any other poll but the first, a reading that's later than the one before is trusted.
-- Unless every slot is assigned, a pool doesn't shrink below the need at any poll, held or not, until
-  a window of trusted polls has followed that one.
+  measured after it. A reset only counts if it shows: a total goes down, or the `epoch` changes. Any other
+  reading but the first is trusted, if it's later than the one before.
+- A held pool's target and size don't fall. None of its workers is picked to leave, unless a replacement
+  is under way.
+- No other pool's target loses a slot that it would have kept, whatever the held queue really wanted.
 - No rate is measured across a gap or a reset, and the task time stays as it was at that poll.
-- No slot is left unassigned while a queue asks for more. When every reading is trusted, the slots are
-  divided in the order given above. No queue asks for a new worker beyond its need or its minimum, or
-  counts a spare one as needed.
-- When every reading is trusted, no queue is given more than both its minimum and one worker while
-  another that needs one, and may have one, gets none. Nor is it while a higher priority that isn't
-  crashing lacks a worker that it needs and its `max` allows.
-- Given each queue's count of polls with a failed start, it has a ration just when that's three or more,
-  and the ration is as above. When every reading is trusted, it's given nothing beyond that while a queue
-  that isn't crashing lacks a slot that it asks for. A worker is only started beyond the last poll's
-  ration if that leaves a free slot for each that any pool lacks of its target, up to its own ration.
-- Given the task time, the forecast and the deadlines, each step of a decision's arithmetic follows
-  from that queue's reading, settings and workers: the tasks, the work, and what each worker can do in
-  time after its warm-up. The need is the smallest pool that covers that work, or the present pool if
-  that's behind and is larger, with one more if it has left tasks overdue. It's no more than one worker
-  for each task, and always enough for the whole queue and what's due. A waiting task always needs one.
-- A queue only gets less than its need if it's at its `max`, or every slot is assigned.
-- Given the task time, and the time left for the tasks that each earlier poll showed, the need is
-  enough to clear those in that time, or is a worker for each. With less than a warm-up and a poll
-  left, it may be enough for that longer time instead, and is then no less than the present pool.
+
+**Leaving and replacing**
+- The workers that a poll picks to leave are their pool's newest, or the one that it's replacing. At a poll
+  or when the scaler stops, all those that were picked are passed on to be asked, and no others.
+- Asking sends no signal but SIGTERM, to the worker alone, and starts no time limit but its queue's
+  `kill_after_seconds`.
+- No poll picks a worker to leave for its age, or marks it as due, before it has reached `max_age_seconds`.
+  From then on, a pool's oldest worker is picked for its age just when it has a successor, and either the
+  successor is established or the target falls.
+- A pool has one successor at most, and only for a worker that's marked as due. The successor gets a slot
+  only if that leaves one for each worker that any pool lacks of its target, up to any ration. If there's
+  such a slot, the ledger doesn't leave it unused, unless the pool is waiting for the next poll.
+- No poll takes a pool below its target, or takes a worker from one that's already below it without
+  putting a successor in its place. The workers that are left may all still be warming up.
+
+A replacement can be called off, and the rule for that isn't proved. So it's only tested that old workers
+do get replaced.
+
+**How many workers a queue needs**
+- Each step of a decision's arithmetic follows from that queue's reading, settings and workers: the tasks,
+  the work, and what each worker can do in time after its warm-up.
+- The need is the smallest pool that covers that work, and no more than one worker for each task. A pool
+  that's behind needs at least the workers that it has, and one more if it has left tasks overdue, within
+  that same limit. A waiting task always needs a worker.
+- The need is enough for the whole queue and what's due, and for each earlier poll's tasks in the time
+  that they have left, or else it's a worker for each task. If less than a warm-up and a poll is left, it
+  may only be enough for that longer time, and is then no less than the present pool.
+- Unless every slot is assigned, a pool doesn't shrink below any poll's need until a window of trusted polls
+  has followed that poll.
 - A pool that's found to have overdue tasks asks for all its workers, and shrinks only if every slot
   is assigned. If they've warmed up, aren't all idle, and are fewer than the overdue and running tasks,
   it grows whatever the task time, unless it's at its `max` or every slot is assigned.
 - Given how long each task was timed at, their average is never above the longest, however many there
   are. The task time never falls at a poll that finds nothing completed.
 
+"Enough" assumes that a shrinking pool keeps its oldest workers. If its target falls during a replacement,
+it loses the oldest instead. The rest may still be warming up, and tasks can then be late with no `SHORT`.
+
 ## What's only tested
 - That tasks really are taken in time, or else their queue's line says `SHORT` while they wait.
   src/waits.tests follows every task of one queue or three, through generated traffic with gaps, five
-  kinds of reset and arrivals between polls. Its probes take no time, and it lets each backlog be timed
-  afresh. Tasks of mixed lengths are allowed the slowest one's time. That's no promise: with long polls
-  and warm-ups, a rare mix is later.
+  kinds of reset and arrivals between polls. Its probes take no time, its queues have no
+  `max_age_seconds`, and it lets each backlog be timed afresh. Tasks of mixed lengths are allowed the
+  slowest one's time. That's no promise: with long polls and warm-ups, a rare mix is later.
 - Working out each task's time left, and which are overdue.
 - Timing each task, and so that steady tasks never seem more than two polls slower than they are. For
   tasks of a fiftieth to a fifth of a poll, a steady pool is within a tenth after a window of backlog.
@@ -318,8 +341,9 @@ These are about the scaler's ledger of workers, and the decisions that it makes.
 - Telling which starts failed, counting those polls, and clearing the count. src/main.tests checks
   generated runs against a model that reads the log, and test/crashes.sh uses real processes.
 - Which replacements are called off and when, which pool's successor gets a slot, what follows when
-  either worker ends meanwhile, and that a pool's workers are kept in order of age. src/main.tests has
-  examples and checks generated runs against a model, and test/ages.sh uses real processes.
+  either worker ends meanwhile, and that the ledger has each worker's true start time and keeps a pool in
+  order of age. src/main.tests has examples and checks generated runs against a model, and test/ages.sh
+  uses real processes.
 - The log's wording, its shortfalls, and its sum for higher priorities. src/report.tests and
   src/main.tests read generated decisions back, and redo their sums.
 - That a priority or a weight changes no pool's size while there's room for all.
