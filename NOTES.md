@@ -1,12 +1,5 @@
 # Notes
 
-## Open questions
-1. Should a worker be replaced for its age when no slot is free? The new one has to start first, and
-   rule 1 leaves it no room, so for now the old one stays until there is. A scaler whose slots are always
-   full replaces nobody. Asking the old one to leave first would cost its pool a worker for a warm-up.
-2. May a replacement take a pool past its `max`? For now it may, by one process, as departing workers
-   already do. Otherwise a pool whose `min` is its `max` could never replace a worker.
-
 ## Rules that must always hold
 1. Starting, working and departing workers together never exceed the slot limit.
 2. Every queue gets its minimum before any gets extra, and no pool's target is above its maximum.
@@ -72,6 +65,8 @@
   queue sets a limit.
 - A worker that has reached its queue's `max_age_seconds` at a poll is replaced, one at a time in each pool
   and oldest first. It's asked to leave once its successor is established, or its pool's target falls.
+- With no free slot, an old worker stays until there is one. It's never asked to leave first to make room.
+- A replacement may take a pool one process past its `max`.
 - A successor isn't part of its pool's target, and its pool's need is worked out without it. It starts in
   a slot that no pool awaits within its ration, so it goes ahead of a crashing queue's last slots. Among
   successors, a slot goes to the highest priority, and then to the pool with the oldest worker.
