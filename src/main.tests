@@ -863,15 +863,29 @@ test "if the old worker ends by itself, its successor just takes its place" {
   })
 }
 
-test "if the target falls during a replacement, the old worker leaves at once, and then the newest" {
+test "if the target falls during a replacement, the newest other worker leaves, and it carries on" {
+  (lasts, rest) = each((24h, "45s 1 asked"), (7s, "37s 3 ended, 40s 4 for 1, 55s 1 asked"))
   with_machine(() => {
     set_counters("a", waiting: 100, running: 1)
     scaler = start_scaler(10, [queue("a", aging + `,"max":2`)], `,"window_polls":1`)
+    wait(29s)
+    Exec.register_once("work-a", Script { code: 1, steps: [:sleep(lasts)] })
+    wait(2s)
+    set_counters("a", waiting: 0)
+    wait(25s)
+    expect story(scaler) == "0s 1 started, 5s 2 started, 30s 3 for 1, 35s 2 asked, {rest}"
+  })
+}
+
+test "if the target falls to 0 during a replacement, both workers leave at once" {
+  with_machine(() => {
+    set_counters("a", waiting: 0, running: 1)
+    settings = aging.replace(`"min":1`, `"min":0`)
+    scaler = start_scaler(10, [queue("a", settings)], `,"window_polls":1`)
     wait(31s)
     set_counters("a", waiting: 0)
-    wait(10s)
-    expect story(scaler)
-      == "0s 1 started, 5s 2 started, 30s 3 for 1, 35s 1 asked, 35s 3 asked, 40s 4 for 2"
+    wait(25s)
+    expect story(scaler) == "0s 1 started, 30s 2 for 1, 35s 1 asked, 35s 2 asked"
   })
 }
 
