@@ -206,6 +206,14 @@ pub fn decide(
     workers.pools[i].active.size >= min(was.active.size, result.targets[i])
   }
 
+  // Whatever its target does, a pool that's to have any workers keeps its oldest until another that
+  // can take its place is established.
+  claim every i, was in old workers.pools {
+    if was.active.size > 0 and result.targets[i] > 0 {
+      workers.pools[i].active[0] == was.active[0] or trackers[i].has_established_successor(was, now)
+    }
+  }
+
   // A crashing queue is given nothing beyond its minimum, or its established workers and one more,
   // while one that isn't crashing lacks a slot that it asks for.
   claim every i, was in old workers.pools {
@@ -382,6 +390,11 @@ spec fn Tracker.gives_ration(self, ration: Int?, pool: Pool, now: MonotonicTime)
 
 spec fn Tracker.finds_too_old(self, pool: Pool, now: MonotonicTime) -> Bool {
   pool.active.size > 0 and @queue.max_age is some(limit) and now - pool.active[0].started >= limit
+}
+
+spec fn Tracker.has_established_successor(self, pool: Pool, now: MonotonicTime) -> Bool {
+  pool.successor is some(successor)
+    and now - successor.started >= @timing.warm_up + @timing.poll_interval * 2
 }
 
 spec fn Tracker.hands_over(self, pool: Pool, target: Int, now: MonotonicTime) -> Bool {

@@ -20,6 +20,7 @@ data Setup {
   window: Int = 4,
   target_wait: Int = 300,
   warm_up: Int = 10,
+  max_age: Int? = none,
   task_time: Int = 10,
   extra_times: List<Int> = [0],  // each task in turn takes this much longer
   fetched: Int = 1,              // how many tasks the probe counts as running for each busy worker
@@ -87,6 +88,7 @@ fn Lane.new(name: Str, setup: Setup) -> Lane {
     weight: setup.weight,
     target_wait: tick * setup.target_wait,
     warm_up: tick * setup.warm_up,
+    max_age: setup.max_age.map(age => tick * age),
   }
 
   Lane { setup, queue }
@@ -148,7 +150,10 @@ fn Run.check_shortfalls(self, plan: Plan) {
   expect @lanes.sum(lane => lane.processes.size) <= @workers.slots
   slots_line = @slot_use()
   for i, lane in @lanes {
-    has = lane.processes.count(process => not process.is_leaving)
+    has = lane.processes.count(process => {
+      not process.is_leaving and @workers.predecessor_of(process.id) is none
+    })
+
     need = plan.assessments[i].demand?.sizing.need else 0
     expect shortfall(lane.log[lane.log.size - 1]) == max(need - has, 0)
     if has < plan.targets[i] {
@@ -247,9 +252,17 @@ fn Lane.follow(edit self, plan: Plan, position: Size) {
     }
   }
 
+  were_working = @working()
   for edit process in @processes {
     if plan.surplus.has(process.id) { process.is_leaving = true }
   }
+
+  // No decision swaps a worker that has warmed up for one that hasn't.
+  expect @working() >= min(were_working, target)
+}
+
+fn Lane.working(self) -> Int {
+  @processes.count(each => not each.is_leaving and (each.is_busy or each.free_at <= @now))
 }
 
 // Every decision in every test has to pass this. No count can tell lost arrivals from old tasks, so
@@ -519,6 +532,44 @@ test "given room, every task is taken in time, whatever the traffic" (
     Run.new(Setup { slots: 100_000, minimum, poll, window, target_wait, warm_up, task_time })
   run.play_all(day)
   expect run.video().most_late <= run.video().setup.leeway()
+}
+
+test "given room, every task is taken in time, however often its workers are replaced" (
+  minimum: Minimum,
+  poll: Few,
+  window: Few,
+  time_to_spare: Several,
+  warm_up: Many,
+  max_age: Many,
+  task_time: Few,
+  day: [Spell; 5],
+) {
+  target_wait = warm_up + time_to_spare
+  var run = Run.new(Setup {
+    slots: 100_000,
+    minimum,
+    poll,
+    window,
+    target_wait,
+    warm_up,
+    max_age,
+    task_time,
+  })
+
+  run.play_all(day)
+  expect run.video().most_late <= run.video().setup.leeway()
+}
+
+test "tasks are on time though the target falls while the only working worker is being replaced" {
+  setup = Setup { slots: 200, minimum: 1, poll: 2, window: 12, warm_up: 200, task_time: 2 }
+  var run = Run.new(Setup { ..setup, target_wait: 220, max_age: 300 })
+  for (at, tasks) in [(211, 15), (261, 100), (271, 2)] {
+    while run.video().now < at { run.poll() }
+    run.video().add(tasks)
+  }
+
+  run.poll_until_all_are_taken()
+  expect run.video().longest_wait <= run.video().setup.longest_allowed()
 }
 
 test "tasks of mixed lengths are on time, and seem no slower, as if all were like the slowest" (
