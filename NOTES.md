@@ -20,6 +20,8 @@
     another that needs one, and may have one, gets none.
 12. No worker is asked to leave for its age before it has reached `max_age_seconds`.
 13. A worker that's replaced gets to finish its current task, within any `kill_after_seconds`.
+14. While a pool's target is above 0, it never loses an old worker for its age before the successor is
+    established.
 
 ## Other rules
 - A pool is held at a queue's first reading, at a missing one and the next, and from a reset until a
@@ -60,11 +62,11 @@
 - If the warm-up is as long as the target wait, or longer, the wait is counted from the warm-up's end.
   A task is then overdue only after both.
 - A worker is taken to be busy with one task at a time, and a queue to have no workers but the scaler's.
-- The newest workers are asked to leave first, after any that's being replaced when the target falls. One
-  that has been asked is never taken back. It keeps its slot for as long as it takes to leave, unless its
-  queue sets a limit.
+- The newest workers are asked to leave first, after any whose successor is established. One that has
+  been asked is never taken back. It keeps its slot for as long as it takes to leave, unless its queue
+  sets a limit.
 - A worker that has reached its queue's `max_age_seconds` at a poll is replaced, one at a time in each pool
-  and oldest first. It's asked to leave once its successor is established, or its pool's target falls.
+  and oldest first. It's asked to leave once its successor is established, or its pool's target is 0.
 - With no free slot, an old worker stays until there is one. It's never asked to leave first to make room.
 - A replacement may take a pool one process past its `max`.
 - A successor isn't part of its pool's target, and its pool's need is worked out without it. It starts in
@@ -77,8 +79,6 @@
 - Replacements carry on while a pool is held or crashing, or has overdue tasks.
 - A pool's next replacement doesn't wait for the last one's old worker to end. Nor does it wait for a
   successor to be established, if that one's old worker ended by itself.
-- A replacement hasn't begun until its successor has started. If the target falls before that, only the
-  newest workers leave. After that the old one leaves, even if the pool is below its new target.
 - A worker that ends unasked, or can't be started, is replaced at the next poll, whatever its exit
   code. Its pool starts no other until then.
 - A worker lives, and keeps its slot, until all the processes that it started have ended too. Probes

@@ -215,8 +215,8 @@ the first poll at which it has reached that age, it's *due* to be replaced, whet
 - If the new worker ends before it's established, the old one stays, and is due again at the next poll.
   Failed starts count as above.
 - If the old worker ends by itself meanwhile, the new one just takes its place.
-- If the pool's target falls meanwhile, the old worker is asked to leave at once, and then the newest,
-  until the pool is down to its target.
+- If the pool's target falls meanwhile, the newest of its other workers leave, and the replacement carries
+  on. At a target of 0, everyone leaves.
 
 The new worker's line says what it's for.
 
@@ -295,12 +295,13 @@ given the probes' readings, each worker's start time, the task time, the forecas
   `kill_after_seconds`.
 - No poll picks a worker to leave for its age, or marks it as due, before it has reached `max_age_seconds`.
   From then on, a pool's oldest worker is picked for its age just when it has a successor, and either the
-  successor is established or the target falls.
+  successor is established or the target is 0.
+- While a pool's target is above 0, no poll takes its oldest worker unless a successor is established.
 - A pool has one successor at most, and only for a worker that's marked as due. The successor gets a slot
   only if that leaves one for each worker that any pool lacks of its target, up to any ration. If there's
   such a slot, the ledger doesn't leave it unused, unless the pool is waiting for the next poll.
 - No poll takes a pool below its target, or takes a worker from one that's already below it without
-  putting a successor in its place. The workers that are left may all still be warming up.
+  putting a successor in its place.
 
 A replacement can be called off, and the rule for that isn't proved. So it's only tested that old workers
 do get replaced.
@@ -322,14 +323,14 @@ do get replaced.
 - Given how long each task was timed at, their average is never above the longest, however many there
   are. The task time never falls at a poll that finds nothing completed.
 
-"Enough" assumes that a shrinking pool keeps its oldest workers. If its target falls during a replacement,
-it loses the oldest instead. The rest may still be warming up, and tasks can then be late with no `SHORT`.
+"Enough" assumes that a shrinking pool keeps its oldest workers, or established ones in their place. That
+no decision swaps a worker that has warmed up for one that hasn't is only tested.
 
 ## What's only tested
 - That tasks really are taken in time, or else their queue's line says `SHORT` while they wait.
   src/waits.tests follows every task of one queue or three, through generated traffic with gaps, five
-  kinds of reset and arrivals between polls. Its probes take no time, its queues have no
-  `max_age_seconds`, and it lets each backlog be timed afresh. Tasks of mixed lengths are allowed the
+  kinds of reset and arrivals between polls. Its probes take no time, it only replaces old workers in a
+  lone queue with room, and it lets each backlog be timed afresh. Tasks of mixed lengths are allowed the
   slowest one's time. That's no promise: with long polls and warm-ups, a rare mix is later.
 - Working out each task's time left, and which are overdue.
 - Timing each task, and so that steady tasks never seem more than two polls slower than they are. For

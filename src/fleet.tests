@@ -162,6 +162,12 @@ test "when a pool shrinks, the worker that's replaced leaves first, and then the
   expect "{serials(fleet.judge([target], [:leaves]))}" == leaving
 }
 
+test "when a pool shrinks before its successor is ready, the newest of its other workers leaves" {
+  var fleet = Fleet.replacing()
+  expect serials(fleet.judge([1], [:due])) == [2]
+  expect serials(fleet.judge([1], [:leaves])) == [1] and fleet.active_serials() == [3]
+}
+
 test "if either worker ends, the other carries on, and nobody starts until the next decision" {
   var fleet = Fleet.replacing()
   (ends, left) = each((1, "[2, 3]"), (3, "[1, 2]"))

@@ -1055,7 +1055,7 @@ fn Relay.read_decision(edit self, at: Moment, decision: Str, max_age: Duration) 
   @due = if target > 0 { oldest?.serial } else { none }
 
   successor = @staying().first_where(life => @successor == life.serial) else return
-  if at - successor.started >= @history.time_to_establish or target < number_after(": ", decision) {
+  if at - successor.started >= @history.time_to_establish or target == 0 {
     @to_ask.push(oldest?.serial else panic("nobody is old enough to have a successor"))
     @end_replacement()
   }

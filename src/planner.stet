@@ -187,10 +187,11 @@ pub fn decide(
   }
 
   // From then on that worker is due, unless its pool is to be empty or its replacement is called
-  // off. It leaves just when its successor is established, or the target falls.
+  // off. It leaves just when its successor is established, or the target is 0.
   claim every i, was in old workers.pools {
     if trackers[i].finds_too_old(was, now) {
-      if trackers[i].hands_over(was, result.targets[i], now) {
+      if trackers[i].has_established_successor(was, now)
+          or (result.targets[i] == 0 and was.successor is not none) {
         fleet.is_resized(was, result.targets[i], :leaves, workers.pools[i])
           and workers.pools[i].departing[was.departing.size] == was.active[0]
       } else {
@@ -395,12 +396,6 @@ spec fn Tracker.finds_too_old(self, pool: Pool, now: MonotonicTime) -> Bool {
 spec fn Tracker.has_established_successor(self, pool: Pool, now: MonotonicTime) -> Bool {
   pool.successor is some(successor)
     and now - successor.started >= @timing.warm_up + @timing.poll_interval * 2
-}
-
-spec fn Tracker.hands_over(self, pool: Pool, target: Int, now: MonotonicTime) -> Bool {
-  pool.successor is some(successor)
-    and (target < pool.target
-      or now - successor.started >= @timing.warm_up + @timing.poll_interval * 2)
 }
 
 // Whether tasks are overdue, though the pool has warmed up, is at work, and has no worker to spare.

@@ -15,8 +15,9 @@ pub fn verdict(
   oldest = pool.active.first() else return :stays
   if now - oldest.started < limit { return :stays }
 
+  // A pool that's to be empty has no warm-up to wait for.
   if pool.successor is some(successor)
-      and (target < pool.target or crashes.is_established(successor.started, now)) {
+      and (target == 0 or crashes.is_established(successor.started, now)) {
     return :leaves
   }
 

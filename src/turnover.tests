@@ -31,11 +31,11 @@ test "a worker is due from the moment that it reaches the maximum age" {
   expect verdict_on(none, none, 2) == :stays
 }
 
-test "it leaves from the moment that its successor is established, or the target falls" {
-  target = each(2, 3)
+test "it leaves from the moment that its successor is established, or the target is 0" {
+  target = each(1, 2, 3)
   expect verdict_on(2m, 12s - 1us, target) == :due
   expect verdict_on(2m, 12s, target) == :leaves
-  expect verdict_on(2m, 0s, each(0, 1)) == :leaves
+  expect verdict_on(2m, 0s, 0) == :leaves
 }
 
 test "a target that falls before there's a successor doesn't single out the oldest worker" {

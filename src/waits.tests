@@ -128,8 +128,13 @@ fn Run.take_turns(edit self, turns: [Turn]) {
     readings.push(@lanes[i].read(turn).map(counters => Reading { counters, at }))
   }
 
+  were_working = @working()
   plan = planner.decide(edit @trackers, edit @workers, readings, @time())
   for i, edit lane in @lanes { lane.follow(plan, i) }
+
+  // No decision swaps a worker that has warmed up for one that hasn't.
+  for i, working in @working() { expect working >= min(were_working[i], plan.targets[i]) }
+
   for ticks in 0..@video().setup.poll {
     now = @time()
     while @workers.admit(now) is some(id) { @lanes[id.pool].start(id) }
@@ -141,6 +146,17 @@ fn Run.take_turns(edit self, turns: [Turn]) {
   }
 }
 
+fn Run.counts_toward_target(self, process: Process) -> Bool {
+  not process.is_leaving and @workers.predecessor_of(process.id) is none
+}
+
+// How many of each target's workers have warmed up.
+fn Run.working(self) -> List<Int> {
+  @lanes.map(lane => lane.processes.count(process => {
+    @counts_toward_target(process) and (process.is_busy or process.free_at <= lane.now)
+  }))
+}
+
 fn Run.slot_use(self) -> Text {
   report.slot_use(@workers, @lanes.map(lane => lane.queue), @time())
 }
@@ -150,10 +166,7 @@ fn Run.check_shortfalls(self, plan: Plan) {
   expect @lanes.sum(lane => lane.processes.size) <= @workers.slots
   slots_line = @slot_use()
   for i, lane in @lanes {
-    has = lane.processes.count(process => {
-      not process.is_leaving and @workers.predecessor_of(process.id) is none
-    })
-
+    has = lane.processes.count(process => @counts_toward_target(process))
     need = plan.assessments[i].demand?.sizing.need else 0
     expect shortfall(lane.log[lane.log.size - 1]) == max(need - has, 0)
     if has < plan.targets[i] {
@@ -252,17 +265,9 @@ fn Lane.follow(edit self, plan: Plan, position: Size) {
     }
   }
 
-  were_working = @working()
   for edit process in @processes {
     if plan.surplus.has(process.id) { process.is_leaving = true }
   }
-
-  // No decision swaps a worker that has warmed up for one that hasn't.
-  expect @working() >= min(were_working, target)
-}
-
-fn Lane.working(self) -> Int {
-  @processes.count(each => not each.is_leaving and (each.is_busy or each.free_at <= @now))
 }
 
 // Every decision in every test has to pass this. No count can tell lost arrivals from old tasks, so
