@@ -826,6 +826,31 @@ test "a worker that's replaced finishes its task, within any limit from when it'
   })
 }
 
+test "no successor starts, or is said to wait for a slot, until the last old worker has ended" {
+  (limit, next) = each(("", "82s 3 for 2"), (`,"kill_after_seconds":22`, "67s 3 for 2"))
+  with_machine(() => {
+    Exec.register_once("work-a", Script { steps: [:sleep(82s)], ignores_signals: true })
+    scaler = start_scaler(each(2, 10), [queue("a", aging + limit)])
+    wait(83s)
+    expect story(scaler).starts_with("0s 1 started, 30s 2 for 1, 45s 1 asked, {next}")
+    expect logged(scaler, "waiting for a slot") == 0
+  })
+}
+
+test "workers that are slow to leave for their age don't keep another queue from a slot" {
+  with_machine(() => {
+    Exec.register("work-a", Script { steps: [:sleep(10m)], ignores_signals: true })
+    set_counters("a", waiting: 100, running: 1)
+    set_counters("b", waiting: 0)
+    scaler = start_scaler(6, [queue("a", aging + `,"max":1`), queue("b", `,"priority":100`)])
+    wait(201s)
+    set_counters("b", waiting: 1)
+    wait(5s)
+    expect story(scaler, "a") == "0s 1 started, 30s 2 for 1, 45s 1 asked"
+    expect story(scaler, "b") == "205s 3 started"
+  })
+}
+
 test "the old worker stays while its successors fail, and those count as failed starts" {
   with_machine(() => {
     scaler = start_scaler(10, [queue("a", aging)])
