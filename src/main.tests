@@ -1162,3 +1162,24 @@ test "whatever the load, the slots and their fates, workers are replaced as the 
     expect most_processes_at_once(scaler) <= slots
   })
 }
+
+// Its target never changes and there's room, so no worker leaves but for its age.
+test "however long its workers take to leave, replacing them gives a pool one extra process at most" (
+  rivals: [Rival; 3],
+  age: Seconds,
+) {
+  with_machine(() => {
+    fixed = rivals.map(rival => Rival { ..rival, minimum: 2 })
+    scaler = play_rivals(fixed, slots: 100, settings: ",\"max\":2,\"max_age_seconds\":{age}.5")
+    for name in rival_names {
+      var alive = Set<Text>()
+      for line in whole_log(scaler) {
+        [_, subject, "worker", serial, event, ..] = line.words().list() else continue
+        if subject != "{name}:" { continue }
+        if event == "started," { alive.add(serial) }
+        if event is "left:" | "ended" { alive.swap_remove(serial) }
+        expect alive.size <= 3
+      }
+    }
+  })
+}
