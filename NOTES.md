@@ -22,6 +22,8 @@
 13. A worker that's replaced gets to finish its current task, within any `kill_after_seconds`.
 14. While a pool's target is above 0, it never loses an old worker for its age before the successor is
     established.
+15. Replacing workers never gives a pool more than one extra process at a time, leaving aside successors
+    that were called off.
 
 ## Other rules
 - A pool is held at a queue's first reading, at a missing one and the next, and from a reset until a
@@ -77,8 +79,9 @@
   next poll. The successor counts as any other worker, so the pool's newest leaves if it's one too many.
 - A crashing queue whose last slot has gone to a successor is said to be waiting for departing workers.
 - Replacements carry on while a pool is held or crashing, or has overdue tasks.
-- A pool's next replacement doesn't wait for the last one's old worker to end. Nor does it wait for a
-  successor to be established, if that one's old worker ended by itself.
+- A pool's next successor can start as soon as the worker that it last replaced has ended, even between
+  polls. An old worker that left with its successor, at a target of 0, counts as replaced. No other
+  departing worker is waited for, and nor is a successor whose old worker ended by itself.
 - A worker that ends unasked, or can't be started, is replaced at the next poll, whatever its exit
   code. Its pool starts no other until then.
 - A worker lives, and keeps its slot, until all the processes that it started have ended too. Probes

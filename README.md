@@ -211,7 +211,8 @@ If a queue's workers leak memory, give it a `max_age_seconds`. A worker's age co
 the first poll at which it has reached that age, it's *due* to be replaced, whether it's busy or idle.
 - The new worker, its *successor*, starts first. The old one is asked to leave at the first poll at which
   the new one is established. It leaves as any other does, and `kill_after_seconds` applies.
-- A pool replaces one worker at a time, oldest first. Its next replacement can begin at the following poll.
+- A pool replaces one worker at a time, oldest first. Its next successor starts no sooner than the following
+  poll, and not until the worker that it last replaced has ended. Until then it isn't said to wait for a slot.
 - If the new worker ends before it's established, the old one stays, and is due again at the next poll.
   Failed starts count as above.
 - If the old worker ends by itself meanwhile, the new one just takes its place.
@@ -238,10 +239,9 @@ again at the next poll. Its pool's newest worker leaves, unless the pool itself 
 So the age is no hard limit:
 - While the slots are all in use, nobody is replaced. If the minimums add up to the slots, that's for good,
   so leave at least one over.
-- Each replacement takes a warm-up and about four polls. If a pool's workers started together, the last
-  waits for all the others.
-- The next replacement doesn't wait for the last old worker to end. Workers that never leave once they're
-  asked will fill the free slots one by one, unless their queue has a `kill_after_seconds`.
+- Each replacement takes a warm-up, about four polls, and the rest of the old worker's task. If a pool's
+  workers started together, the last waits for all the others.
+- An old worker that never leaves stops its pool's replacements, unless there's a `kill_after_seconds`.
 
 ## Stopping
 At SIGTERM, SIGHUP or Ctrl-C, the scaler asks every worker to leave, waits for them, and exits with 0.
@@ -297,9 +297,11 @@ given the probes' readings, each worker's start time, the task time, the forecas
   From then on, a pool's oldest worker is picked for its age just when it has a successor, and either the
   successor is established or the target is 0.
 - While a pool's target is above 0, no poll takes its oldest worker unless a successor is established.
-- A pool has one successor at most, and only for a worker that's marked as due. The successor gets a slot
-  only if that leaves one for each worker that any pool lacks of its target, up to any ration. If there's
-  such a slot, the ledger doesn't leave it unused, unless the pool is waiting for the next poll.
+- A pool has one successor at most, and only for a worker that's marked as due. It starts none while the
+  worker that it last replaced is departing.
+- A successor gets a slot only if that leaves one for each worker that any pool lacks of its target, up to
+  any ration. If there's such a slot, the ledger doesn't leave it unused, unless the pool is waiting for
+  the next poll or for that departing worker.
 - No poll takes a pool below its target, or takes a worker from one that's already below it without
   putting a successor in its place.
 

@@ -31,7 +31,8 @@ pub data Pool {
   is_due: Bool = false,  // the oldest of those is due to be replaced
   successor: Worker? = none,  // started to replace it, and not counted toward the target until then
   departing: List<Worker> = [],
-  ended: List<Ended> = [],  // since the targets were last set
+  last_replaced: Int? = none,  // the serial of the last worker to leave for a successor
+  ended: List<Ended> = [],     // since the targets were last set
   // A worker ended unasked. None starts until the next targets are set, so that a broken program
   // isn't run in a tight loop.
   is_paused: Bool = false,
@@ -59,7 +60,13 @@ pub fn Pool.lineup(self) -> List<Worker> {
   @active[..at] + [successor] + @active[at..]
 }
 
-pub fn Pool.awaits_successor(self) -> Bool { @is_due and @successor is none and not @is_paused }
+// Each replacement waits for the last one's old worker to end, or they could fill every slot.
+pub fn Pool.awaits_successor(self) -> Bool {
+  @is_due
+    and @successor is none
+    and not @is_paused
+    and @departing.all(worker => @last_replaced != worker.serial)
+}
 
 // A pool that's below its minimum has the missing workers' slots kept for it.
 fn Pool.reserved(self) -> Int { max(@active.size, @minimum) + @outside_target() }
@@ -131,6 +138,7 @@ pub spec fn Fleet.has_settings_of(self, other: Fleet) -> Bool {
     @pools[i].minimum == pool.minimum
       and @pools[i].precedence == pool.precedence
       and @pools[i].target == pool.target
+      and @pools[i].last_replaced == pool.last_replaced
   }
 }
 
@@ -176,6 +184,13 @@ pub fn Fleet.admit(edit self, now: MonotonicTime) -> WorkerId? {
   // A successor only starts for a worker that's due, and for one at a time.
   claim every i, was in old @pools {
     @pools[i].successor == was.successor or was.awaits_successor()
+  }
+
+  // Nor does it start until the worker that its pool last replaced has ended.
+  claim every i, was in old @pools {
+    if @pools[i].successor != was.successor {
+      every worker in was.departing { was.last_replaced != worker.serial }
+    }
   }
 
   // No worker that's due is left without one if a slot is to spare.
@@ -348,6 +363,7 @@ fn Pool.resized(self, target: Slots, ration: Int?, verdict: Verdict) -> Pool {
     is_due,
     successor: if is_due { @successor } else { none },
     departing: @departing + workers[..first] + workers[end..],
+    last_replaced: if verdict is :leaves { workers[0].serial } else { @last_replaced },
   }
 }
 
@@ -365,6 +381,7 @@ pub spec fn is_resized(was: Pool, target: Int, verdict: Verdict, now: Pool) -> B
     and now.active.size == min(others.size, target)
     and now.active == others[..now.active.size]
     and now.departing == was.departing + workers[..replaced] + others[now.active.size..]
+    and now.last_replaced == (if replaced > 0 { workers[0].serial } else { was.last_replaced })
 }
 
 fn newly_departing(was: [Pool], now: [Pool]) -> List<WorkerId> {

@@ -190,6 +190,19 @@ test "if the old worker stays, its successor leaves, unless the pool has grown" 
   expect "{serials(fleet.resize([target]))}" == leaving and fleet.fill().is_empty()
 }
 
+test "the next successor waits for the worker that was replaced, and for no other that's departing" {
+  var fleet = Fleet.replacing()
+  target = each(0, 1)
+  _ = fleet.judge([target], [:leaves])
+  _ = fleet.resize([1])
+  _ = fleet.fill()
+  _ = fleet.judge([1], [:due])
+  expect fleet.fill().is_empty()
+
+  _ = fleet.end_serial(1)
+  expect fleet.fill().size == 1 and fleet.pools[0].successor is not none
+}
+
 test "disbanding asks a successor too" {
   var fleet = Fleet.replacing()
   expect serials(fleet.disband()) == [1, 2, 3]

@@ -1047,6 +1047,7 @@ data Relay {
   history: History,
   due: Text? = none,  // the worker that was due at the last poll
   successor: Text? = none,
+  replaced: Text? = none,   // the last one that was, until it has ended
   to_ask: List<Text> = [],  // those that the last poll has yet to ask to leave
   is_paused: Bool = false,
 }
@@ -1067,6 +1068,10 @@ fn Relay.slots_wanted(self) -> Int {
   @history.lives.count(life => life.ended is none) + lacks
 }
 
+fn Relay.needs_only_a_slot(self) -> Bool {
+  @due is not none and @successor is none and @replaced is none and not @is_paused
+}
+
 fn Relay.end_replacement(edit self) {
   @due = none
   @successor = none
@@ -1082,13 +1087,14 @@ fn Relay.read_decision(edit self, at: Moment, decision: Str, max_age: Duration) 
   successor = @staying().first_where(life => @successor == life.serial) else return
   if at - successor.started >= @history.time_to_establish or target == 0 {
     @to_ask.push(oldest?.serial else panic("nobody is old enough to have a successor"))
+    @replaced = oldest?.serial
     @end_replacement()
   }
 }
 
 fn Relay.read_event(edit self, at: Moment, serial: Str, event: Str) {
   if event.cut_text(", to replace worker ").1 is some(replaced) {
-    expect @due == replaced and @successor is none and not @is_paused
+    expect @due == replaced and @needs_only_a_slot()
     @successor = serial
   }
 
@@ -1097,6 +1103,7 @@ fn Relay.read_event(edit self, at: Moment, serial: Str, event: Str) {
     _ = @to_ask.remove(0)
   }
 
+  if event.starts_with("left") and @replaced == serial { @replaced = none }
   if event.starts_with("ended") {
     @is_paused = true
     if @due == serial or @successor == serial { @end_replacement() }
@@ -1123,8 +1130,7 @@ fn finish_poll(edit queues: List<Relay>, slots: Int) {
 fn expect_nobody_to_be_forgotten(queues: [Relay], slots: Int, line: Str) {
   expect queues.all(each => each.to_ask.is_empty())
 
-  waiting =
-    queues.count(each => each.due is not none and each.successor is none and not each.is_paused)
+  waiting = queues.count(each => each.needs_only_a_slot())
   expect line.contains(" replacement") == (waiting > 0)
   if waiting > 0 {
     expect line.contains("| {waiting} replacement")
