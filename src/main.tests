@@ -173,6 +173,55 @@ test "a slot passes to another queue only when its departing worker has ended" {
   })
 }
 
+// Four workers have long tasks, and the newest `busy` of them never finish theirs.
+fn start_long_tasks(slots: Int, busy: Int, window: Int) -> HostProcess {
+  for _ in busy..4 {
+    Exec.register_once("work-a", Script { steps: [:sleep(24h)] })
+  }
+
+  Exec.register("work-a", Script { steps: [:sleep(24h)], ignores_signals: true })
+  set_counters("a", waiting: 0, running: 4)
+  set_counters("b", waiting: 0)
+  queues = [queue("a"), queue("b", `,"priority":100`)]
+  scaler = start_scaler(slots, queues, ",\"window_polls\":{window}")
+  wait(41s)
+  expect processes_of(scaler, "a") == 4
+  scaler
+}
+
+test "idle workers aren't kept from another queue for the tasks that departing ones are running" {
+  with_machine(() => {
+    scaler = start_long_tasks(slots: 4, busy: 2, window: 4)
+    set_counters("a", waiting: 0, running: 2)
+    wait(25s)
+    expect story(scaler).ends_with("60s 3 asked, 60s 4 asked")
+
+    set_counters("b", waiting: 10)
+    wait(5s)
+    expect story(scaler, "b") == "70s 5 started"
+    expect logged(scaler, "a: 2 -> 2 workers | needs 0 | needed 2 within the window |") == 1
+    expect logged(
+      scaler,
+      "0 waiting + 2 running - 2 with departing workers + 0 due in 30s = 0 tasks",
+    ) == 2
+  })
+}
+
+test "each departing worker is taken to have one running task, but only if none is waiting" {
+  (waiting, running, left) = each((0, 3, 2), (0, 1, 0), (0, 0, 0), (1, 2, 3))
+  with_machine(() => {
+    scaler = start_long_tasks(slots: 10, busy: 1, window: 2)
+    set_counters("a", waiting: 0, running: 3)
+    wait(10s)
+    expect story(scaler).ends_with("50s 4 asked")
+
+    set_counters("a", waiting: waiting, running: running)
+    wait(1m)
+    expect processes_of(scaler, "a") == left + 1
+    expect (logged(scaler, "with departing workers") > 0) == (waiting == 0 and running > 0)
+  })
+}
+
 table Breakage | probe: Script {
   exits        | Script { code: 1, steps: [:stdout(`{"waiting":0,"running":0,"arrived":1000,"completed":0}`)] }
   hangs        | Script { steps: [:sleep(24h)], ignores_signals: true }
