@@ -129,6 +129,15 @@ pub fn decide(
     is_demand_of(result.assessments[i].demand, readings[i], was, trackers[i].timing, now)
   }
 
+  // With nothing waiting, no worker is needed but for a task that's due, or one that's running and
+  // that no departing worker could have.
+  claim every i, was in old workers.pools {
+    if result.assessments[i].demand is some(demand) and demand.counters.waiting == 0 {
+      demand.sizing.need
+        <= demand.sizing.expected + max(demand.counters.running - was.departing.size, 0)
+    }
+  }
+
   // A queue only gets less than it needs if it's at its maximum, or every slot is assigned.
   claim every i, each in result.assessments {
     if each.demand is some(demand) and result.targets[i] < demand.sizing.need {
