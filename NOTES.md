@@ -1,5 +1,10 @@
 # Notes
 
+## Open questions
+1. Should a spare worker leave early for a queue that's waiting for a departing worker's slot? For now it
+   doesn't, since the targets leave departing workers out and so seem to fit. An urgent queue can then wait
+   for up to a window beside idle workers.
+
 ## Rules that must always hold
 1. Starting, working and departing workers together never exceed the slot limit.
 2. Every queue gets its minimum before any gets extra, and no pool's target is above its maximum.
@@ -63,6 +68,7 @@
 - Until one of its tasks has been timed or is overdue, a queue with work needs one worker.
 - If the warm-up is as long as the target wait, or longer, the wait is counted from the warm-up's end.
   A task is then overdue only after both.
+- A worker that's departing because it was replaced is taken to hold a running task, like any other.
 - A worker is taken to be busy with one task at a time, and a queue to have no workers but the scaler's.
 - The newest workers are asked to leave first, after any whose successor is established. One that has
   been asked is never taken back. It keeps its slot for as long as it takes to leave, unless its queue

@@ -107,6 +107,15 @@ The limit of that rule is that it discounts exactly one poll. A real rush isn't 
 second poll, though the tasks that it has brought count at once. And two batches within a window, or
 one that's added across two polls, are forecast as if they would go on.
 
+**Departing workers' tasks** don't count toward a pool's need at a poll that finds nothing waiting. Each
+departing worker is taken to hold one of the running tasks, as far as those go. Workers that this leaves
+spare are kept for the window, like any spare. While tasks are waiting, every running task counts.
+
+The limit of that rule is that a departing worker may really be idle. If such a one is slow to end, a busy
+worker can seem spare and be asked to leave. It still finishes its task. And spare workers only make way
+early if the targets call for every slot, so a queue that's waiting for a departing worker's slot may wait
+out their window.
+
 ## The log
 Decisions go to standard output, and what workers print goes to standard error. Each poll gives a
 timestamped line for each queue, which is broken up here, and one for the slots.
@@ -119,6 +128,9 @@ timestamped line for each queue, which is broken up here, and one for the slots.
 The 500ms is the task time. A new worker only counts for the 20s that's left after its warm-up. `in` and
 `out` are the measured rates. If the forecast differs from `in`, it follows them, and gives the tasks
 that are due, as in `in 25/s, out 3.75/s | forecast 5/s | 118 waiting + 2 running + 150 due in 30s`.
+
+Tasks that are left to departing workers are taken off, as in `0 waiting + 3 running - 2 with departing
+workers + 0 due in 30s = 1 task`.
 
 That sum is for the whole queue and what's due to arrive. If tasks that have already waited call for as
 many workers or more, the line has their sum instead, with the time that they have left.
@@ -314,7 +326,9 @@ do get replaced.
 - The need is the smallest pool that covers that work, and no more than one worker for each task. A pool
   that's behind needs at least the workers that it has, and one more if it has left tasks overdue, within
   that same limit. A waiting task always needs a worker.
-- The need is enough for the whole queue and what's due, and for each earlier poll's tasks in the time
+- With nothing waiting, one running task is left out for each departing worker, as far as those go, and the
+  need is at most the other running tasks and those that are due. With tasks waiting, none is left out.
+- The need is enough for the rest of the queue and what's due, and for each earlier poll's tasks in the time
   that they have left, or else it's a worker for each task. If less than a warm-up and a poll is left, it
   may only be enough for that longer time, and is then no less than the present pool.
 - Unless every slot is assigned, a pool doesn't shrink below any poll's need until a window of trusted polls

@@ -195,15 +195,14 @@ test "idle workers aren't kept from another queue for the tasks that departing o
     set_counters("a", waiting: 0, running: 2)
     wait(25s)
     expect story(scaler).ends_with("60s 3 asked, 60s 4 asked")
+    sum = "0 waiting + 2 running - 2 with departing workers + 0 due in 30s = 0 tasks"
+    expect logged(scaler, "| needs 0 | needed 2 within the window | in 0/s, out 0/s | {sum}\n") == 1
 
+    wait(15s)
     set_counters("b", waiting: 10)
     wait(5s)
-    expect story(scaler, "b") == "70s 5 started"
-    expect logged(scaler, "a: 2 -> 2 workers | needs 0 | needed 2 within the window |") == 1
-    expect logged(
-      scaler,
-      "0 waiting + 2 running - 2 with departing workers + 0 due in 30s = 0 tasks",
-    ) == 2
+    expect story(scaler, "a").ends_with("60s 4 asked, 80s 1 asked, 80s 2 asked")
+    expect story(scaler, "b") == "85s 5 started"
   })
 }
 

@@ -10,7 +10,13 @@ import ./sizing { Sizing, Timing }
 import ./turnover
 
 // What a reading calls for.
-pub data Demand { counters: Counters, overdue: Count, rates: Rates, sizing: Sizing }
+pub data Demand {
+  counters: Counters,
+  with_departing: Count = 0,  // running tasks that the sizing leaves to departing workers
+  overdue: Count,
+  rates: Rates,
+  sizing: Sizing,
+}
 
 // What's known of one queue after a poll, and what it asks for.
 pub data Assessment {
@@ -368,11 +374,16 @@ fn Tracker.demand(self, reading: Reading, pool: Pool, now: MonotonicTime) -> Dem
   overdue = if counters.waiting > 0 { @backlog.overdue(reading.at) } else { 0 }
   rates = @meter.rates()
   ages = pool.active.map(worker => now - worker.started)
+
+  // A departing worker may really be idle, so no waiting task is staked on its having one.
+  with_departing = if counters.waiting > 0 { 0 } else { min(pool.departing.size, counters.running) }
+  remaining = Counters { ..counters, running: counters.running - with_departing }
   Demand {
     counters,
+    with_departing,
     overdue,
     rates,
-    sizing: sizing.size(counters, deadlines, rates, @timing, ages),
+    sizing: sizing.size(remaining, deadlines, rates, @timing, ages),
   }
 }
 
@@ -385,10 +396,18 @@ spec fn is_demand_of(
 ) -> Bool {
   latest = reading else return demand is none
   ages = pool.active.map(worker => now - worker.started)
+  Counters { waiting, running, .. } = latest.counters
+  remaining = Counters {
+    ..latest.counters,
+    running: if waiting == 0 { max(running - pool.departing.size, 0) } else { running },
+  }
+
   demand is some(found)
     and found.counters == latest.counters
-    and sizing.adds_up(found.sizing, latest.counters, found.rates, timing, ages)
-    and sizing.covers_the_queue(found.sizing.need, latest.counters, found.rates, timing, ages)
+    and found.with_departing == running - remaining.running
+    and (waiting > 0 or found.sizing.deadline is none)
+    and sizing.adds_up(found.sizing, remaining, found.rates, timing, ages)
+    and sizing.covers_the_queue(found.sizing.need, remaining, found.rates, timing, ages)
 }
 
 spec fn Tracker.gives_ration(self, ration: Int?, pool: Pool, now: MonotonicTime) -> Bool {

@@ -65,7 +65,7 @@ fn shortfall(queue: Queue, need: Int, target: Slots, slots: Slots, assigned_abov
 }
 
 fn arithmetic(demand: Demand) -> List<Text> {
-  Demand { counters, rates, sizing: steps, .. } = demand
+  Demand { counters, with_departing, rates, sizing: steps, .. } = demand
   arrivals = per_second(rates.arrivals)
   forecast = per_second(rates.forecast)
   noun = if steps.tasks == 1 { "task" } else { "tasks" }
@@ -75,9 +75,9 @@ fn arithmetic(demand: Demand) -> List<Text> {
     parts.push(time_left(deadline, counters.waiting, steps.horizon))
     parts.push("{deadline.waiting} waiting + {counters.running} running = {steps.tasks} {noun}")
   } else {
-    parts.push(
-      "{counters.waiting} waiting + {counters.running} running + {steps.expected} due in {steps.horizon} = {steps.tasks} {noun}"
-    )
+    var sum = "{counters.waiting} waiting + {counters.running} running"
+    if with_departing > 0 { sum += " - {with_departing} with departing workers" }
+    parts.push("{sum} + {steps.expected} due in {steps.horizon} = {steps.tasks} {noun}")
   }
 
   if steps.tasks == 0 { return parts }

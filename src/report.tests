@@ -229,7 +229,8 @@ test "tasks are due as if no poll's rate were above the second highest, and the 
 // What one decision is made from. The times are in tenths of a second, except for the task time.
 data Inputs {
   waiting: u8,
-  running: Handful,
+  running: Handful,  // by the workers that stay
+  departing: Handful,
   forecast: Handful,  // per second
   task_micros: TaskMicros,
   target_wait: Period,
@@ -253,6 +254,10 @@ fn Inputs.oldest(self) -> Deadline? {
   Deadline { waiting: Int(tasks).clamp(1, @waiting), time_left: tenth * Int(left) }
 }
 
+fn Inputs.with_departing(self) -> Int {
+  if @waiting == 0 { @departing } else { 0 }
+}
+
 fn Inputs.oldest_first(self) -> List<Duration> { @ages.sorted().reversed().map(age => tenth * age) }
 
 fn Inputs.line(self) -> Text {
@@ -271,7 +276,13 @@ fn Inputs.line(self) -> Text {
   steps = sizing.size(counters, deadlines, rates, queue.timing(tenth * @poll), @oldest_first())
   assessment = Assessment {
     trust: :trusted,
-    demand: Demand { counters, overdue: 0, rates, sizing: steps },
+    demand: Demand {
+      counters: Counters { ..counters, running: @running + @with_departing() },
+      with_departing: @with_departing(),
+      overdue: 0,
+      rates,
+      sizing: steps,
+    },
     peak: @target,
     bid: Bid { minimum: 0, current: 0, wanted: @target },
   }
@@ -307,24 +318,31 @@ fn part(line: Str, sign: Str) -> List<Text> {
 
 // Checks the sum of the tasks, and returns it with the time that the line gives them.
 fn read_tasks(line: Str, inputs: Inputs) -> (Int, Duration) {
-  sum = part(line, " waiting + ")
+  var sum = part(line, " waiting + ")
   waiting = number(sum[0])
   tasks = number(sum[sum.size - 2])
-  expect number(sum[3]) == inputs.running
+  var running = number(sum[3])
+  if inputs.with_departing() > 0 {
+    expect sum[5..10].join(" ") == "- {inputs.departing} with departing workers"
+    running -= number(sum[6])
+    sum.remove_range(5, 10)
+  }
+
+  expect running == inputs.running
 
   left = part(line, " left for ")
   if left.is_empty() {
     wait = inputs.target_wait
       + if inputs.warm_up >= inputs.target_wait { inputs.warm_up } else { 0 }
     expect waiting == inputs.waiting and duration(sum[9]) == tenth * wait
-    expect tasks == waiting + number(sum[3]) + number(sum[6])
+    expect tasks == waiting + running + number(sum[6])
     return (tasks, tenth * wait)
   }
 
   oldest = inputs.oldest() else panic("there's no deadline to show")
   expect duration(left[0]) == max(oldest.time_left, 0s) and number(left[7]) == inputs.waiting
   expect number(left[5]) == oldest.waiting and waiting == oldest.waiting
-  expect tasks == waiting + number(sum[3])
+  expect tasks == waiting + running
   (tasks, duration(left.get(12) else left[0]))
 }
 
