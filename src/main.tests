@@ -250,6 +250,42 @@ test "a broken probe shrinks nothing, and the other queues carry on" {
   })
 }
 
+fn show_progress(waiting: Int, running: Int, completed: Int) {
+  arrived = waiting + running + completed
+  set_probe_output("a", json.encode(Counters { waiting, running, arrived, completed }))
+}
+
+// What the log gives in each "50 x 500ms = 25s of work".
+fn task_times(scaler: HostProcess) -> List<Duration> {
+  scaler.stdout().split_text(" | ").filter(part => part.ends_with(" of work")).map(part => {
+    word = part.words().get(2) else panic("no task time in {part}")
+    amount = word.trim_suffix("s").trim_suffix("m").to_float() else panic("not a time: {word}")
+    1us * (amount * if word.ends_with("ms") { 1e3 } else { 1e6 }).round().to_int_clamped(low: 0)
+  })
+}
+
+test "a pause in the scaler isn't counted as task time" {
+  with_machine(() => {
+    show_progress(0, 0, 0)
+    scaler = start_scaler(10, [queue("a", `,"min":1`)], `,"poll_seconds":0.5`)
+    wait(250ms)
+    for (running, completed) in [(1, 0), (0, 1), (1, 1)] {
+      show_progress(0, running, completed)
+      wait(500ms)
+    }
+
+    scaler.signal(:stop)
+    show_progress(0, 0, 2)
+    wait(30s)
+    scaler.signal(:cont)
+    wait(2s)
+    show_progress(50, 0, 2)
+    wait(500ms)
+    expect logged(scaler, "| 50 waiting + ") == 1 and starts("work-a") == 1
+    expect task_times(scaler).last() == 500ms
+  })
+}
+
 test "counters that keep resetting shrink nothing" {
   with_machine(() => {
     set_counters("a", waiting: 100, running: 1)
