@@ -286,6 +286,47 @@ test "a pause in the scaler isn't counted as task time" {
   })
 }
 
+type Tenths = Int where 1 <= it <= 40
+type Millis = Int where 0 <= it <= 9
+
+// It begins some whole polls after the last one ended, and a little more, so it may be mid-probe.
+data Pause { polls_after: Few, and_millis: Millis, lasts: Tenths }
+
+// One worker takes a task, rests, and takes the next, whatever the scaler is doing.
+data Treadmill { task_time: Duration, rest: Duration, time: Duration = 0s }
+
+fn Treadmill.run(edit self, tenths: Int) {
+  for _ in 0..tenths {
+    @time += 100ms
+    completed = @time / (@rest + @task_time)
+    is_busy = @time - (@rest + @task_time) * completed >= @rest
+    show_progress(0, if is_busy { 1 } else { 0 }, completed)
+    wait(100ms)
+  }
+}
+
+test "wherever the scaler is paused, steady tasks never seem more than two polls slower" (
+  task_time: Tenths,
+  rest: Tenths,
+  pauses: [Pause; 4],
+) {
+  with_machine(() => {
+    var queue_a = Treadmill { task_time: 100ms * task_time, rest: 100ms * rest }
+    show_progress(0, 0, 0)
+    scaler = start_scaler(1, [queue("a", `,"min":1`)], `,"poll_seconds":0.5`)
+    for pause in pauses {
+      queue_a.run(5 * pause.polls_after)
+      wait(1ms * pause.and_millis)
+      scaler.signal(:stop)
+      queue_a.run(pause.lasts)
+      scaler.signal(:cont)
+    }
+
+    queue_a.run(20)
+    for time in task_times(scaler) { expect time <= queue_a.task_time + 2 * 500ms }
+  })
+}
+
 test "counters that keep resetting shrink nothing" {
   with_machine(() => {
     set_counters("a", waiting: 100, running: 1)

@@ -146,6 +146,14 @@ fn Run.take_turns(edit self, turns: [Turn]) {
   }
 }
 
+// The workers carry on, but nothing is polled or started.
+fn Run.pause(edit self, ticks: Int) {
+  for _ in 0..ticks {
+    now = @time()
+    for edit lane in @lanes { lane.work(edit @workers, now) }
+  }
+}
+
 fn Run.counts_toward_target(self, process: Process) -> Bool {
   not process.is_leaving and @workers.predecessor_of(process.id) is none
 }
@@ -731,6 +739,24 @@ test "steady tasks never seem more than two polls slower than they are, whatever
 ) {
   var run = Run.new(Setup { slots: 1000, minimum, poll, window, target_wait, warm_up, task_time })
   run.play_all(day)
+  expect run.video().longest_task_time() <= run.video().setup.longest_task_time()
+}
+
+test "steady tasks never seem more than two polls slower, though the scaler pauses as pools grow" (
+  poll: Few,
+  window: Few,
+  target_wait: Many,
+  warm_up: WarmUp,
+  task_time: Several,
+  day: [(Traffic, Many); 5],
+) {
+  var run = Run.new(Setup { slots: 1000, poll, window, target_wait, warm_up, task_time })
+  for (traffic, pause) in day {
+    run.play(traffic)
+    run.pause(pause)
+  }
+
+  run.poll_until_all_are_taken()
   expect run.video().longest_task_time() <= run.video().setup.longest_task_time()
 }
 
