@@ -16,7 +16,8 @@
 6. Every decision is logged with its arithmetic, the time left that it used, any shortfall and any
    overdue tasks.
 7. While tasks are overdue, their pool gives up workers only to a queue with a better right to them.
-8. Growing a pool never makes steady tasks seem more than two polls slower than they are.
+8. Steady tasks never seem more than two polls slower than they are, even if their pool grows or the scaler
+   pauses.
 9. When every reading is trusted, a crashing queue is given nothing beyond its minimum, or its established
    workers and one more, while a queue that isn't crashing lacks a slot that it asks for.
 10. When every reading is trusted, no queue is given more than both its minimum and one worker while a
@@ -62,6 +63,7 @@
   being timed it leaves out quieter polls, and the poll in which the workers began once there's another.
 - A task that's running all through missing readings is timed through them. One whose start was missed,
   before the first reading, in a gap or at a reset, can raise the task time but not lower it.
+- Missed polls only affect the timing of tasks. They hold no pool, and rates are measured across them.
 - A task that stops running without being completed is left out of the task time, if its worker is then
   idle or gone. Otherwise its time is added to the next task's.
 - A forecast that's the same as `in` to three decimal places isn't shown.

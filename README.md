@@ -85,7 +85,11 @@ A pool shrinks once fewer workers would have been on time for a whole window.
 **The task time** is the average of recent tasks, each timed from its start to its end. One that's
 still running counts once it has taken longer than that, so tasks that slow down or hang raise it.
 When tasks all take the same time, it's never more than two polls above that, however fast the pool
-grows, and before the first task finishes.
+grows, before the first task finishes, and even if the scaler is paused.
+- Tasks are timed across missed polls as across missing readings: those that began or ended meanwhile
+  aren't timed. That applies if a poll comes over half an interval late, or a reading takes a tenth longer
+  than a probe may. So if the machine can never run all the probes within `poll_seconds`, raise it. Shorter
+  delays can add about half a poll to the bound, but only along with a reading that takes over half a poll.
 - For tasks that take about a poll or less, even part of a poll is a large error. A steady pool times a
   backlog of them closely, and workers that join it then don't make them seem slower. But no poll shows
   when a backlog's first workers began, or when its last ran out of tasks. Those polls can make tasks
@@ -349,7 +353,8 @@ no decision swaps a worker that has warmed up for one that hasn't is only tested
   lone queue with room, and it lets each backlog be timed afresh. Tasks of mixed lengths are allowed the
   slowest one's time. That's no promise: with long polls and warm-ups, a rare mix is later.
 - Working out each task's time left, and which are overdue.
-- Timing each task, and so that steady tasks never seem more than two polls slower than they are. For
+- Timing each task, and so that steady tasks never seem more than two polls slower than they are, even
+  if the scaler is paused. For
   tasks of a fiftieth to a fifth of a poll, a steady pool is within a tenth after a window of backlog.
   A growing one is within a quarter of their real time, or of the estimate that it began with.
 - The rates and the forecast. Also that a batch takes about the workers that it needs, that spare ones

@@ -17,7 +17,11 @@ fn Counters.are_zeros(self) -> Bool {
   @waiting == 0 and @running == 0 and @arrived == 0 and @completed == 0
 }
 
-pub data Reading { counters: Counters, at: MonotonicTime }
+pub data Reading {
+  counters: Counters,
+  at: MonotonicTime,      // when its probe was started
+  is_late: Bool = false,  // the counters may be from any time after that
+}
 
 // A reading is only trusted if it carries on from the one before. After a reset it's `settling` for
 // a whole window, since small counters could reset again and outgrow their old values unseen.
@@ -47,6 +51,7 @@ type Fetched = Int where it >= 1
 // Only a measured span moves the windows on, so an outage never looks like a quiet spell.
 pub type Meter {
   pub readonly window: Window,
+  poll_interval: Duration,
   pub readonly polls: ProofOnly<List<Reading?>> = proof_only([]),  // all that it has observed
   pub readonly baseline: Reading? = none,
   pub readonly last_seen: Counters? = none,  // unlike the baseline, this outlasts a gap
@@ -70,7 +75,9 @@ pub type Meter {
     if shows_reset(@polls, at) { polls_since + polls_to_go >= 1 + @window }
   }
 
-pub fn Meter.new(window: Window) -> Meter { Meter { window, stopwatch: Stopwatch.new(window) } }
+pub fn Meter.new(window: Window, poll_interval: Duration) -> Meter {
+  Meter { window, poll_interval, stopwatch: Stopwatch.new(window) }
+}
 
 // Takes in the result of one poll. `workers` is how many processes the queue has, of which
 // `starting` are within their warm-up.
@@ -125,19 +132,25 @@ pub fn Meter.observe(edit self, reading: Reading?, workers: Count, starting: Cou
   if is_back { @before_reset = none }
 
   @baseline = latest
-  if previous is none or elapsed <= 0s {
-    @stopwatch.skip(max(elapsed, 0s), completed, busy)
-    return :no_baseline
+  has_baseline = previous is not none and elapsed > 0s
+  has_span = has_baseline and not is_back
+  arrived = latest.counters.arrived - seen.arrived
+  if has_span {
+    push_recent(edit @spans, Span { elapsed, arrived, completed }, @window)
   }
 
-  if is_back {
-    @stopwatch.skip(elapsed, completed, busy)
+  // A task can seem longer by the whole time between two polls, and by a probe's. So a poll counts
+  // as missed, as when the scaler is paused, well before two intervals have passed.
+  missed_a_poll = elapsed > @poll_interval * 3 / 2 or (previous?.is_late else false)
+  if latest.is_late {
+    @stopwatch.skip_past(max(elapsed, 0s), completed, busy)
+  } else if missed_a_poll or not has_span {
+    @stopwatch.skip(max(elapsed, 0s), completed, busy)
   } else {
-    arrived = latest.counters.arrived - seen.arrived
-    push_recent(edit @spans, Span { elapsed, arrived, completed }, @window)
     @stopwatch.measure(elapsed, completed, busy, was_backed_up: latest.counters.waiting > arrived)
   }
 
+  if not has_baseline { return :no_baseline }
   if @spans_to_settle == 0 { return :trusted }
 
   @spans_to_settle -= 1

@@ -14,7 +14,7 @@ fn Meter.read(
 
 // Two workers are busy, and each takes half a second for a task.
 fn steady() -> Meter {
-  var meter = Meter.new(3)
+  var meter = Meter.new(3, 10s)
   expect meter.read(2, 1000, 900) == :no_baseline
   expect meter.read(2, 1050, 940) == :trusted
   meter
@@ -27,7 +27,7 @@ test "rates come from the counters' growth, and idle workers don't make tasks lo
 }
 
 test "tasks that were fetched ahead don't make tasks look slow either" {
-  var meter = Meter.new(3)
+  var meter = Meter.new(3, 10s)
   _ = meter.read(500, 0, 0)
   _ = meter.read(500, 0, 80)
   expect meter.rates().task_time == 1s
@@ -46,7 +46,7 @@ test "rates are averaged over the window, and the task time outlasts an idle spe
 }
 
 fn forecast_for_each_poll(arrivals: [Count], window: Window) -> F64 {
-  var meter = Meter.new(window)
+  var meter = Meter.new(window, 10s)
   for polls in 0..=arrivals.size { _ = meter.read(0, arrivals[..polls].sum(), 0) }
   meter.rates().forecast * 10.0
 }
@@ -61,7 +61,7 @@ test "the busiest poll counts at the rate of the next busiest" {
 }
 
 test "a task that outlasts the window is timed in full" {
-  var meter = Meter.new(3)
+  var meter = Meter.new(3, 10s)
   for _ in 0..30 { _ = meter.read(1, 5, 0) }
   expect meter.rates().task_time == 290s
 
@@ -70,7 +70,7 @@ test "a task that outlasts the window is timed in full" {
 }
 
 test "long tasks that finish at nearly the same time don't look quick" {
-  var meter = Meter.new(1)
+  var meter = Meter.new(1, 10s)
   for _ in 0..30 { _ = meter.read(8, 100, 0) }
   _ = meter.read(8, 100, 1)
   _ = meter.read(8, 100, 8)
@@ -84,7 +84,7 @@ test "long tasks that finish at nearly the same time don't look quick" {
 }
 
 test "tasks that ran between polls don't make a backlog look light" {
-  var meter = Meter.new(12)
+  var meter = Meter.new(12, 10s)
   for i in 0..=12 { _ = meter.read(0, i * 50, i * 50) }
   _ = meter.read(8, 1000, 610, waiting: 382)
   _ = meter.read(8, 1000, 690, waiting: 302)
@@ -96,6 +96,38 @@ test "nothing is measured across a missing reading, which may hide a reset" {
   expect meter.observe(none, 8) == :missing
   expect meter.read(2, 1051, 941) == :no_baseline
   expect meter.rates() == steady_rates
+}
+
+test "tasks are timed across missed polls as across missing readings, and the rates go on" {
+  var paused = steady(), blind = steady()
+  counters = Counters { waiting: 0, running: 2, arrived: 1150, completed: each(940, 941, 1020) }
+  reading = Reading { counters, at: (paused.last_seen_at else panic("it has readings")) + 20s }
+  expect paused.observe(reading, 8) == :trusted and paused.rates().arrivals == 5.0
+  _ = blind.observe(none, 8)
+  _ = blind.observe(reading, 8)
+  expect paused.stopwatch == blind.stopwatch
+}
+
+test "a reading that a pause held up times no task, but those in hand are timed through it" {
+  (completed, task_time) = each((0, 60s), (1, 15s))
+  var meter = Meter.new(3, 10s)
+  start = Clock.monotonic()
+  for running in [0, 1, 1] { _ = meter.read(running, 2, 0) }
+
+  counters = Counters { waiting: 0, running: 1, arrived: 2, completed }
+  _ = meter.observe(Reading { counters, at: start + 40s, is_late: true }, 8)
+  _ = meter.observe(Reading { counters, at: start + 70s }, 8)
+  _ = meter.read(0, 2, completed + 1)
+  expect meter.rates().task_time == task_time
+}
+
+test "a poll that's up to half an interval late still times tasks" {
+  (elapsed, task_time) = each((15s, 625ms), (15s + 1us, 500ms))
+  var meter = steady()
+  counters = Counters { waiting: 0, running: 2, arrived: 1100, completed: 980 }
+  at = (meter.last_seen_at else panic("it has readings")) + elapsed
+  _ = meter.observe(Reading { counters, at }, 8)
+  expect (meter.rates().task_time - task_time).abs() < 5ms
 }
 
 test "either counter going down is a reset, and so is a new epoch" {
@@ -142,7 +174,7 @@ test "arrivals are counted across a gap, but not across a reset" {
 }
 
 test "any counters give finite rates" (readings: List<(Count, Count, Count)>) {
-  var meter = Meter.new(3)
+  var meter = Meter.new(3, 10s)
   for (running, arrived, completed) in readings {
     _ = meter.read(running, arrived, completed)
     rates = meter.rates()

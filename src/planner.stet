@@ -84,7 +84,7 @@ pub fn trackers_for(settings: Config) -> List<Tracker> {
     Tracker {
       queue,
       timing,
-      meter: Meter.new(window),
+      meter: Meter.new(window, settings.poll_interval),
       backlog: Backlog.new(timing.allowed_wait()),
       recent_needs: RecentNeeds.new(window),
       crashes: Crashes.new(timing),

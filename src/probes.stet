@@ -18,7 +18,7 @@ pub type Poll = List<Reading?>
 pub fn poll_regularly(settings: Config, deliver: fn(take Poll) -> Bool) {
   loop {
     at = Clock.monotonic()
-    poll = tasks.map(settings.queues, queue => read(queue, at, time_limit: settings.poll_interval))
+    poll = tasks.map(settings.queues, queue => read(queue, time_limit: settings.poll_interval))
     if tasks.is_canceled() or not deliver(poll) { return }
 
     time_left = at + settings.poll_interval - Clock.monotonic()
@@ -26,13 +26,16 @@ pub fn poll_regularly(settings: Config, deliver: fn(take Poll) -> Bool) {
   }
 }
 
-fn read(queue: Queue, at: MonotonicTime, time_limit: Duration) -> Reading? {
+fn read(queue: Queue, time_limit: Duration) -> Reading? {
+  at = Clock.monotonic()
   counters = run_probe(queue, time_limit) catch e {
     if not tasks.is_canceled() { log("{queue.name}: the probe failed: {e}") }
     return none
   }
 
-  Reading { counters, at }
+  // Only a pause keeps a probe much beyond its time limit, and it may have run before or after
+  // that.
+  Reading { counters, at, is_late: Clock.monotonic() - at > time_limit + time_limit / 10 }
 }
 
 fn run_probe(queue: Queue, time_limit: Duration) -> Counters {

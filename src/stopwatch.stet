@@ -80,6 +80,12 @@ pub fn Stopwatch.skip(edit self, elapsed: Elapsed, completed: Count, busy: Count
   }
 }
 
+// The same, up to a reading whose own time is unknown. Tasks that it's the first to show are left
+// for the next `skip`.
+pub fn Stopwatch.skip_past(edit self, elapsed: Elapsed, completed: Count, busy: Count) {
+  _ = @carry_on(elapsed, completed, busy)
+}
+
 // After a reset, there's no telling which tasks have finished.
 pub fn Stopwatch.lose_track(edit self) { @in_hand.clear() }
 
