@@ -4,6 +4,8 @@
 1. Should a spare worker leave early for a queue that's waiting for a departing worker's slot? For now it
    doesn't, since the targets leave departing workers out and so seem to fit. An urgent queue can then wait
    for up to a window beside idle workers.
+2. Should a reading count if a helper prints other text to the probe's standard output before it's killed?
+   For now it doesn't, since that can't be told from a probe that prints something wrong.
 
 ## Rules that must always hold
 1. Starting, working and departing workers together never exceed the slot limit.
@@ -107,6 +109,7 @@
   that leaves a slot for every worker with a better right. One that's already started isn't asked to
   leave for that.
 - Decisions wait for the slowest probe, which is killed after one poll interval, or 1 MiB of output.
+  They wait for its helpers too, which get no SIGTERM before they're killed.
 - Every probe and worker program has to exist when the scaler starts. The config is read only then.
 - The scaler pauses while its log isn't being read, even if it's asked to stop. If the reader closes it,
   the scaler stops as at SIGTERM, but exits with 141.

@@ -55,6 +55,11 @@ that no worker may take yet out of `waiting`, or they'll be overdue and draw wor
 failed as `completed`, or the others will seem slow. A queue whose probe stays broken keeps its pool's
 size for good, even if its workers are idle and leave another queue with none.
 
+A probe may leave *helpers* running, and its output may pass through one, such as `tee`. Once it has exited
+they get half a poll, but no more than a second and no more than is left of the poll, and are then killed.
+Every decision waits for that. What they print to the probe's standard output by then counts as the probe's,
+so send anything but the counters elsewhere.
+
 **A worker** takes tasks until it gets SIGTERM, and then finishes its current one and exits. A wrapper
 script should end with `exec`, or everything that it started gets the SIGTERM too.
 
