@@ -54,6 +54,20 @@ test "the minimums start at once, and leave when the scaler is stopped" {
   })
 }
 
+test "whenever a stop comes among the starts, none is logged as a failure, and all are asked to leave" {
+  with_machine(() => {
+    scaler = start_scaler(300, [queue("a", `,"min":300`)])
+    wait(200ms + 500us * each(0..10))
+    scaler.signal(each(:term, :int, :hup))
+    expect scaler.wait_for_exit(5s) == 0
+    expect logged(scaler, "unasked") == 0 and logged(scaler, "couldn't") == 0
+
+    started = starts("work-a")
+    expect 0 < started < 300 and logged(scaler, " started, ") == started
+    expect logged(scaler, "asked to leave") == started and logged(scaler, " left: ") == started
+  })
+}
+
 test "a worker gets to finish its task" {
   with_machine(() => {
     Exec.register("work-a", busy_for_a_minute)
