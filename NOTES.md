@@ -111,6 +111,7 @@
 - Decisions wait for the slowest probe, which is killed after one poll interval, or 1 MiB of output.
   They wait for its helpers too, which get no SIGTERM before they're killed.
 - Every probe and worker program has to exist when the scaler starts. The config is read only then.
+- A start that's under way when the scaler is stopped is finished, and that worker is then asked to leave.
 - The scaler pauses while its log isn't being read, even if it's asked to stop. If the reader closes it,
   the scaler stops as at SIGTERM, but exits with 141.
 - A line that can't be logged, as on a full disk, goes to standard error, and the scaler carries on.

@@ -75,7 +75,8 @@ fn Processes.start(edit self, edit workers: Fleet, id: WorkerId) {
     extra_fds: [@lock],
   }
 
-  started = exec.start(command(queue.worker), options)
+  // A start that was canceled would kill a worker that may already have a task.
+  started = tasks.uncanceled(forever, () => exec.start(command(queue.worker), options))
   match started {
     :started(child) => {
       purpose = workers.predecessor_of(id).map(serial => ", to replace worker {serial}") else ""
