@@ -6,6 +6,9 @@
    for up to a window beside idle workers.
 2. Should a reading count if a helper prints other text to the probe's standard output before it's killed?
    For now it doesn't, since that can't be told from a probe that prints something wrong.
+3. Does rule 8 have to hold for slow probes too? A reading that takes over half a poll, along with a pause of
+   under half a poll, can make a task seem about two and a half polls slower. For now that's allowed, since
+   ruling it out would time no task at a poll that's only slightly late.
 
 ## Rules that must always hold
 1. Starting, working and departing workers together never exceed the slot limit.

@@ -93,8 +93,9 @@ When tasks all take the same time, it's never more than two polls above that, ho
 grows, before the first task finishes, and even if the scaler is paused.
 - Tasks are timed across missed polls as across missing readings: those that began or ended meanwhile
   aren't timed. That applies if a poll comes over half an interval late, or a reading takes a tenth longer
-  than a probe may. So if the machine can never run all the probes within `poll_seconds`, raise it. Shorter
-  delays can add about half a poll to the bound, but only along with a reading that takes over half a poll.
+  than a probe may. So if the machine can't run all the probes within `poll_seconds`, raise it.
+- A poll that's less late than that still times tasks. Along with a reading that takes over half a poll, it
+  can make one seem up to about two and a half polls slower.
 - For tasks that take about a poll or less, even part of a poll is a large error. A steady pool times a
   backlog of them closely, and workers that join it then don't make them seem slower. But no poll shows
   when a backlog's first workers began, or when its last ran out of tasks. Those polls can make tasks
@@ -138,11 +139,9 @@ The 500ms is the task time. A new worker only counts for the 20s that's left aft
 `out` are the measured rates. If the forecast differs from `in`, it follows them, and gives the tasks
 that are due, as in `in 25/s, out 3.75/s | forecast 5/s | 118 waiting + 2 running + 150 due in 30s`.
 
-Tasks that are left to departing workers are taken off, as in `0 waiting + 3 running - 2 with departing
-workers + 0 due in 30s = 1 task`.
-
-That sum is for the whole queue and what's due to arrive. If tasks that have already waited call for as
-many workers or more, the line has their sum instead, with the time that they have left.
+That sum is for the whole queue and what's due to arrive, less any tasks that are left to departing workers,
+as in `0 waiting + 3 running - 2 with departing workers + 0 due in 30s = 1 task`. If tasks that have already
+waited call for as many workers or more, the line has their sum instead, with the time that they have left.
 
     video: 6 -> 7 workers | needs 7 | in 0/s, out 6/s | 12s left for the oldest 70 of 90
       | 70 waiting + 6 running = 76 tasks | 76 x 1s = 76s of work
@@ -358,10 +357,10 @@ no decision swaps a worker that has warmed up for one that hasn't is only tested
   lone queue with room, and it lets each backlog be timed afresh. Tasks of mixed lengths are allowed the
   slowest one's time. That's no promise: with long polls and warm-ups, a rare mix is later.
 - Working out each task's time left, and which are overdue.
-- Timing each task, and so that steady tasks never seem more than two polls slower than they are, even
-  if the scaler is paused. For
-  tasks of a fiftieth to a fifth of a poll, a steady pool is within a tenth after a window of backlog.
-  A growing one is within a quarter of their real time, or of the estimate that it began with.
+- Timing each task, and so that steady tasks never seem more than two polls slower than they are, even if
+  the scaler is paused. Those tests' probes are quick. For tasks of a fiftieth to a fifth of a poll, a
+  steady pool is within a tenth after a window of backlog. A growing one is within a quarter of their real
+  time, or of the estimate that it began with.
 - The rates and the forecast. Also that a batch takes about the workers that it needs, that spare ones
   do leave after the window, and that a gap or a reset doesn't shrink a pool after it has settled. The
   tests run the pools against simulated queues.
@@ -371,6 +370,8 @@ no decision swaps a worker that has warmed up for one that hasn't is only tested
   either worker ends meanwhile, and that the ledger has each worker's true start time and keeps a pool in
   order of age. src/main.tests has examples and checks generated runs against a model, and test/ages.sh
   uses real processes.
+- That replacements give a pool one extra process at most. src/main.tests counts a fixed pool's processes.
+- Which probes give a reading, and that their helpers are ended. test/probes.sh uses real ones.
 - The log's wording, its shortfalls, and its sum for higher priorities. src/report.tests and
   src/main.tests read generated decisions back, and redo their sums.
 - That a priority or a weight changes no pool's size while there's room for all.
