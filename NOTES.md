@@ -9,6 +9,8 @@
 3. Does rule 8 have to hold for slow probes too? A reading that takes over half a poll, along with a pause of
    under half a poll, can make a task seem about two and a half polls slower. For now that's allowed, since
    ruling it out would time no task at a poll that's only slightly late.
+4. Should pools be sized with a margin for error in the task time? They aren't, so rule 5 is rarely missed by
+   a little, as README.md says under the target wait. A margin would enlarge every busy pool.
 
 ## Rules that must always hold
 1. Starting, working and departing workers together never exceed the slot limit.

@@ -79,6 +79,9 @@ take two polls and one task's time. A probe only gives counts, so there are limi
 - Tasks can't be timed if no poll sees them running, or no two readings in a row arrive. And one task
   that hangs barely moves the average of many. Such a pool grows only once tasks are overdue, and then
   by one worker at a time. One that misses every other reading also never shrinks.
+- A task time that's too short can, rarely, leave tasks a little later than that, with no `SHORT`. It's been
+  seen with a warm-up of some 40 polls that took nearly the whole target wait, and when a successor joined in
+  as tasks were being timed afresh.
 - Only time that's seen as `running` counts. If workers spend much of their time between tasks, their
   pool is too small until tasks are overdue, and it then swings.
 - Every decision waits for the slowest probe of any queue, which may take a whole poll. That can rarely
@@ -353,8 +356,8 @@ no decision swaps a worker that has warmed up for one that hasn't is only tested
 ## What's only tested
 - That tasks really are taken in time, or else their queue's line says `SHORT` while they wait.
   src/waits.tests follows every task of one queue or three, through generated traffic with gaps, five
-  kinds of reset and arrivals between polls. Its probes take no time, it only replaces old workers in a
-  lone queue with room, and it lets each backlog be timed afresh. Tasks of mixed lengths are allowed the
+  kinds of reset and arrivals between polls. Its probes take no time, it only has examples of waits with a
+  `max_age_seconds`, and it lets each backlog be timed afresh. Tasks of mixed lengths are allowed the
   slowest one's time. That's no promise: with long polls and warm-ups, a rare mix is later.
 - Working out each task's time left, and which are overdue.
 - Timing each task, and so that steady tasks never seem more than two polls slower than they are, even if
