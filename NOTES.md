@@ -1,17 +1,5 @@
 # Notes
 
-## Open questions
-1. Should a spare worker leave early for a queue that's waiting for a departing worker's slot? For now it
-   doesn't, since the targets leave departing workers out and so seem to fit. An urgent queue can then wait
-   for up to a window beside idle workers.
-2. Should a reading count if a helper prints other text to the probe's standard output before it's killed?
-   For now it doesn't, since that can't be told from a probe that prints something wrong.
-3. Does rule 8 have to hold for slow probes too? A reading that takes over half a poll, along with a pause of
-   under half a poll, can make a task seem about two and a half polls slower. For now that's allowed, since
-   ruling it out would time no task at a poll that's only slightly late.
-4. Should pools be sized with a margin for error in the task time? They aren't, so rule 5 is rarely missed by
-   a little, as README.md says under the target wait. A margin would enlarge every busy pool.
-
 ## Rules that must always hold
 1. Starting, working and departing workers together never exceed the slot limit.
 2. Every queue gets its minimum before any gets extra, and no pool's target is above its maximum.
@@ -19,12 +7,12 @@
    pool, nor another's.
 4. Every surplus worker is asked to leave, and gets to finish its current task.
 5. A queue gets the workers to take each task within its target wait, unless the slots or its own
-   maximum run out, and then the log says so.
+   maximum run out, and then the log says so. Its limits are in README.md, under "The target wait".
 6. Every decision is logged with its arithmetic, the time left that it used, any shortfall and any
    overdue tasks.
 7. While tasks are overdue, their pool gives up workers only to a queue with a better right to them.
 8. Steady tasks never seem more than two polls slower than they are, even if their pool grows or the scaler
-   pauses.
+   pauses. Its limit, for slow probes, is in README.md, under "The estimates".
 9. When every reading is trusted, a crashing queue is given nothing beyond its minimum, or its established
    workers and one more, while a queue that isn't crashing lacks a slot that it asks for.
 10. When every reading is trusted, no queue is given more than both its minimum and one worker while a
