@@ -1,46 +1,16 @@
 // These tests run the real main with fake programs and simulated time. The scripts in test/ use
 // real processes.
 import exec { Script }
-import json
 import time
 import server/scenarios { CommandResult, HostProcess, run_command, start_command, wait, write_file }
-import ./meter { Counters }
+import ./scenes/machine {
+  aging, break_probe, busy_for_a_minute, queue, runs_until_asked, runs_until_killed, set_counters,
+  start_scaler, starts, with_machine, write_config,
+}
 
 with scenarios
 
-// The queue's programs are count-NAME and work-NAME.
-fn queue(name: Str, more: Str = "") -> Text {
-  `{"name":"?","probe":["count-?"],"worker":["work-?"],"target_wait_seconds":30`.replace("?", name)
-    + more
-    + "}"
-}
-
-fn write_config(slots: Int, queues: [Text], more: Str = "") {
-  write_file("config.json", "\{\"slots\":{slots}{more},\"queues\":[{queues.join(",")}]}")
-}
-
-fn with_machine(scene: fn()) {
-  scenarios.run(main, autostart: false, () => {
-    Exec.only_scripts = true
-    for name in ["a", "b"] {
-      Exec.register("work-{name}", Script { steps: [:sleep(24h)] })
-      Exec.register("count-{name}", Script { code: 1 })
-    }
-
-    scene()
-  })
-}
-
-fn start_scaler(slots: Int, queues: [Text], more: Str = "") -> HostProcess {
-  write_config(slots, queues, more)
-  start_command("config.json")
-}
-
-fn starts(program: Str) -> Int { Exec.calls.count(call => call[0] == program) }
 fn logged(scaler: HostProcess, text: Str) -> Int { scaler.stdout().count(text) }
-
-// This worker's task takes a minute from its start, whatever it's asked.
-const busy_for_a_minute = Script { steps: [:sleep(1m)], ignores_signals: true }
 
 test "the minimums start at once, and leave when the scaler is stopped" {
   with_machine(() => {
@@ -119,15 +89,6 @@ test "a bad config starts nothing" {
   })
 }
 
-fn set_probe_output(name: Str, output: Str) {
-  Exec.register("count-{name}", Script { steps: [:stdout(output)] })
-}
-
-// Nothing ever finishes, so with a task running, the backlog soon calls for every slot.
-fn set_counters(name: Str, waiting: Int, running: Int = 0, arrived: Int = 1000) {
-  set_probe_output(name, json.encode(Counters { waiting, running, arrived, completed: 0 }))
-}
-
 test "a pool grows with its backlog, logs its shortfall, and shrinks once it's idle" {
   with_machine(() => {
     set_counters("a", waiting: 100, running: 1)
@@ -189,11 +150,9 @@ test "a slot passes to another queue only when its departing worker has ended" {
 
 // Four workers have long tasks, and the newest `busy` of them never finish theirs.
 fn start_long_tasks(slots: Int, busy: Int, window: Int) -> HostProcess {
-  for _ in busy..4 {
-    Exec.register_once("work-a", Script { steps: [:sleep(24h)] })
-  }
+  for _ in busy..4 { Exec.register_once("work-a", runs_until_asked) }
 
-  Exec.register("work-a", Script { steps: [:sleep(24h)], ignores_signals: true })
+  Exec.register("work-a", runs_until_killed)
   set_counters("a", waiting: 0, running: 4)
   set_counters("b", waiting: 0)
   queues = [queue("a"), queue("b", `,"priority":100`)]
@@ -237,7 +196,7 @@ test "each departing worker is taken to have one running task, but only if none 
 
 table Breakage | probe: Script {
   exits        | Script { code: 1, steps: [:stdout(`{"waiting":0,"running":0,"arrived":1000,"completed":0}`)] }
-  hangs        | Script { steps: [:sleep(24h)], ignores_signals: true }
+  hangs        | runs_until_killed
   silent       | Script {}
   garbled      | Script { steps: [:stdout("0 0 0 0")] }
   partial      | Script { steps: [:stdout(`{"running":0,"arrived":1000,"completed":0}`)] }
@@ -264,11 +223,6 @@ test "a broken probe shrinks nothing, and the other queues carry on" {
   })
 }
 
-fn show_progress(waiting: Int, running: Int, completed: Int) {
-  arrived = waiting + running + completed
-  set_probe_output("a", json.encode(Counters { waiting, running, arrived, completed }))
-}
-
 // What the log gives in each "50 x 500ms = 25s of work".
 fn task_times(scaler: HostProcess) -> List<Duration> {
   scaler.stdout().split_text(" | ").filter(part => part.ends_with(" of work")).map(part => {
@@ -280,20 +234,20 @@ fn task_times(scaler: HostProcess) -> List<Duration> {
 
 test "a pause in the scaler isn't counted as task time" {
   with_machine(() => {
-    show_progress(0, 0, 0)
+    set_counters("a", waiting: 0, arrived: 0)
     scaler = start_scaler(10, [queue("a", `,"min":1`)], `,"poll_seconds":0.5`)
     wait(250ms)
     for (running, completed) in [(1, 0), (0, 1), (1, 1)] {
-      show_progress(0, running, completed)
+      set_counters("a", waiting: 0, running, arrived: running + completed, completed)
       wait(500ms)
     }
 
     scaler.signal(:stop)
-    show_progress(0, 0, 2)
+    set_counters("a", waiting: 0, arrived: 2, completed: 2)
     wait(30s)
     scaler.signal(:cont)
     wait(2s)
-    show_progress(50, 0, 2)
+    set_counters("a", waiting: 50, arrived: 52, completed: 2)
     wait(500ms)
     expect logged(scaler, "| 50 waiting + ") == 1 and starts("work-a") == 1
     expect task_times(scaler).last() == 500ms
@@ -314,7 +268,8 @@ fn Treadmill.run(edit self, tenths: Int) {
     @time += 100ms
     completed = @time / (@rest + @task_time)
     is_busy = @time - (@rest + @task_time) * completed >= @rest
-    show_progress(0, if is_busy { 1 } else { 0 }, completed)
+    running = if is_busy { 1 } else { 0 }
+    set_counters("a", waiting: 0, running, arrived: running + completed, completed)
     wait(100ms)
   }
 }
@@ -326,7 +281,7 @@ test "wherever the scaler is paused, steady tasks never seem more than two polls
 ) {
   with_machine(() => {
     var queue_a = Treadmill { task_time: 100ms * task_time, rest: 100ms * rest }
-    show_progress(0, 0, 0)
+    set_counters("a", waiting: 0, arrived: 0)
     scaler = start_scaler(1, [queue("a", `,"min":1`)], `,"poll_seconds":0.5`)
     for pause in pauses {
       queue_a.run(5 * pause.polls_after)
@@ -535,17 +490,16 @@ test "a queue whose new workers keep crashing leaves its slots to one that can u
   Deploy { a_settings, b_settings, lives, code, spared, mended_at, missing_from } = case.deploy
   with_machine(() => {
     for name in ["a", "b"] { set_counters(name, waiting: 500, running: 8) }
-    healthy = Script { steps: [:sleep(24h)] }
     Exec.register("work-a", Script { code, steps: [:sleep(47s)] })
-    for _ in 0..spared { Exec.register_once("work-a", healthy) }
+    for _ in 0..spared { Exec.register_once("work-a", runs_until_asked) }
     scaler = start_scaler(8, [queue("a", a_settings), queue("b", b_settings)])
     for poll in 1..=case.last.0 {
       if poll == 10 {
         Exec.register("work-a", Script { code, steps: [:sleep(lives)] })
       }
 
-      if mended_at == poll { Exec.register("work-a", healthy) }
-      if missing_from == poll { Exec.register("count-a", Script { code: 1 }) }
+      if mended_at == poll { Exec.register("work-a", runs_until_asked) }
+      if missing_from == poll { break_probe("a") }
 
       wait(if poll == 1 { 1s } else { 5s })
       for (at, workers) in [case.first, case.last] {
@@ -558,7 +512,7 @@ test "a queue whose new workers keep crashing leaves its slots to one that can u
 test "while departing workers fill some slots, a crashing queue leaves the rest to others" {
   with_machine(() => {
     Exec.register("work-a", Script { code: 1, steps: [:sleep(22s)] })
-    Exec.register("work-c", Script { steps: [:sleep(24h)], ignores_signals: true })
+    Exec.register("work-c", runs_until_killed)
     for name in ["a", "c"] { set_counters(name, waiting: 500, running: 8) }
     set_counters("b", waiting: 0)
     scaler = start_scaler(8, [queue("a"), queue("b", `,"max":3`), queue("c", `,"max":4`)])
@@ -719,7 +673,7 @@ fn play_rivals(rivals: [Rival], slots: Int, settings: Str = "", more: Str = "") 
       match load {
         :swamped => set_counters(name, waiting: 500, running: 8)
         :idle => set_counters(name, waiting: 0)
-        :unreadable => Exec.register("count-{name}", Script { code: 1 })
+        :unreadable => break_probe(name)
       }
     }
 
@@ -760,7 +714,7 @@ test "whatever becomes of their workers, no queue takes a slot from one with a b
 
 test "a queue that's short is told how many slots all the higher priorities have" {
   with_machine(() => {
-    Exec.register("work-c", Script { steps: [:sleep(24h)] })
+    Exec.register("work-c", runs_until_asked)
     for name in ["a", "b", "c"] { set_counters(name, waiting: 500, running: 8) }
     scaler = start_scaler(12, [
       queue("a", `,"priority":-1,"weight":2`),
@@ -796,7 +750,7 @@ data Contender {
 fn Contender.prepare_for(self, poll: Int) {
   is_idle = @idle.0 <= poll <= @idle.1
   set_counters(@name, waiting: if is_idle { 0 } else { 500 }, running: if is_idle { 0 } else { 8 })
-  if @missing.0 <= poll <= @missing.1 { Exec.register("count-{@name}", Script { code: 1 }) }
+  if @missing.0 <= poll <= @missing.1 { break_probe(@name) }
 
   lives = if @breaks_at is some(at) { max(5s * (at - poll) - 1s, 0s) } else { 24h }
   Exec.register("work-{@name}", Script { code: 1, steps: [:sleep(lives)] })
@@ -905,14 +859,10 @@ fn story(scaler: HostProcess, name: Str = "a") -> Text {
   events.join(", ")
 }
 
-// A worker that starts at a poll is found to be established 15s later, and due 30s later. Neither
-// happens just at a poll, where the time that the fakes take would decide it.
-const aging = `,"min":1,"max_age_seconds":28,"warm_up_seconds":2`
-
 test "an old worker is asked to leave once its successor is established, busy or idle" {
   with_machine(() => {
     set_counters("a", waiting: 0, running: each(0, 1))
-    scaler = start_scaler(10, [queue("a", aging)])
+    scaler = start_scaler(10, [queue("a", aging())])
     wait(31s)
     expect scaler.stdout().ends_with("slots: 1 starting + 1 working + 0 departing = 2 of 10\n")
     wait(50s)
@@ -923,10 +873,10 @@ test "an old worker is asked to leave once its successor is established, busy or
 
 test "each queue has its own maximum age, or none" {
   with_machine(() => {
-    Exec.register("work-c", Script { steps: [:sleep(24h)] })
+    Exec.register("work-c", runs_until_asked)
     for name in ["a", "b", "c"] { set_counters(name, waiting: 0) }
     scaler = start_scaler(10, [
-      queue("a", aging),
+      queue("a", aging()),
       queue("b", `,"min":1`),
       queue("c", `,"min":1,"max_age_seconds":61`),
     ])
@@ -940,7 +890,7 @@ test "each queue has its own maximum age, or none" {
 test "a pool replaces one worker at a time, oldest first, with a poll between them" {
   with_machine(() => {
     set_counters("a", waiting: 0)
-    scaler = start_scaler(10, [queue("a", aging.replace(`"min":1`, `"min":3`))])
+    scaler = start_scaler(10, [queue("a", aging(minimum: 3))])
     wait(86s)
     expect story(scaler)
       == "0s 1 started, 0s 2 started, 0s 3 started, "
@@ -957,7 +907,7 @@ test "a worker that's replaced finishes its task, within any limit from when it'
 
   with_machine(() => {
     Exec.register("work-a", busy_for_a_minute)
-    scaler = start_scaler(10, [queue("a", aging + limit)])
+    scaler = start_scaler(10, [queue("a", aging() + limit)])
     wait(lasts - 1s)
     expect logged(scaler, "a: worker 1 asked") == 1 and logged(scaler, " left: ") == 0
     wait(2s)
@@ -969,7 +919,7 @@ test "no successor starts, or is said to wait for a slot, until the last old wor
   (limit, next) = each(("", "82s 3 for 2"), (`,"kill_after_seconds":22`, "67s 3 for 2"))
   with_machine(() => {
     Exec.register_once("work-a", Script { steps: [:sleep(82s)], ignores_signals: true })
-    scaler = start_scaler(each(2, 10), [queue("a", aging + limit)])
+    scaler = start_scaler(each(2, 10), [queue("a", aging() + limit)])
     wait(83s)
     expect story(scaler).starts_with("0s 1 started, 30s 2 for 1, 45s 1 asked, {next}")
     expect logged(scaler, "waiting for a slot") == 0
@@ -981,7 +931,7 @@ test "workers that are slow to leave for their age don't keep another queue from
     Exec.register("work-a", Script { steps: [:sleep(10m)], ignores_signals: true })
     set_counters("a", waiting: 100, running: 1)
     set_counters("b", waiting: 0)
-    scaler = start_scaler(6, [queue("a", aging + `,"max":1`), queue("b", `,"priority":100`)])
+    scaler = start_scaler(6, [queue("a", aging() + `,"max":1`), queue("b", `,"priority":100`)])
     wait(201s)
     set_counters("b", waiting: 1)
     wait(5s)
@@ -992,13 +942,13 @@ test "workers that are slow to leave for their age don't keep another queue from
 
 test "the old worker stays while its successors fail, and those count as failed starts" {
   with_machine(() => {
-    scaler = start_scaler(10, [queue("a", aging)])
+    scaler = start_scaler(10, [queue("a", aging())])
     wait(1s)
     Exec.register("work-a", Script { code: 1, steps: [:sleep(1s)] })
     wait(41s)
     expect logged(scaler, "keep crashing") == 0
 
-    Exec.register("work-a", Script { steps: [:sleep(24h)] })
+    Exec.register("work-a", runs_until_asked)
     wait(20s)
     expect story(scaler)
       == "0s 1 started, 30s 2 for 1, 31s 2 ended, 35s 3 for 1, 36s 3 ended, "
@@ -1009,7 +959,7 @@ test "the old worker stays while its successors fail, and those count as failed 
 
 test "a successor that can't be started is tried once for each poll" {
   with_machine(() => {
-    scaler = start_scaler(10, [queue("a", aging)])
+    scaler = start_scaler(10, [queue("a", aging())])
     wait(1s)
     Exec.register("work-a", Script { runnable: false })
     wait(45s)
@@ -1021,7 +971,7 @@ test "a successor that can't be started is tried once for each poll" {
 test "if the old worker ends by itself, its successor just takes its place" {
   with_machine(() => {
     Exec.register_once("work-a", Script { code: each(0, 1), steps: [:sleep(32s)] })
-    scaler = start_scaler(10, [queue("a", aging)])
+    scaler = start_scaler(10, [queue("a", aging())])
     wait(76s)
     expect story(scaler) == "0s 1 started, 30s 2 for 1, 32s 1 ended, 60s 3 for 2, 75s 2 asked"
   })
@@ -1031,7 +981,7 @@ test "if the target falls during a replacement, the newest other worker leaves, 
   (lasts, rest) = each((24h, "45s 1 asked"), (7s, "37s 3 ended, 40s 4 for 1, 55s 1 asked"))
   with_machine(() => {
     set_counters("a", waiting: 100, running: 1)
-    scaler = start_scaler(10, [queue("a", aging + `,"max":2`)], `,"window_polls":1`)
+    scaler = start_scaler(10, [queue("a", aging() + `,"max":2`)], `,"window_polls":1`)
     wait(29s)
     Exec.register_once("work-a", Script { code: 1, steps: [:sleep(lasts)] })
     wait(2s)
@@ -1044,8 +994,7 @@ test "if the target falls during a replacement, the newest other worker leaves, 
 test "if the target falls to 0 during a replacement, both workers leave at once" {
   with_machine(() => {
     set_counters("a", waiting: 0, running: 1)
-    settings = aging.replace(`"min":1`, `"min":0`)
-    scaler = start_scaler(10, [queue("a", settings)], `,"window_polls":1`)
+    scaler = start_scaler(10, [queue("a", aging(minimum: 0))], `,"window_polls":1`)
     wait(31s)
     set_counters("a", waiting: 0)
     wait(25s)
@@ -1055,7 +1004,7 @@ test "if the target falls to 0 during a replacement, both workers leave at once"
 
 test "a pool that's held, or at its maximum, still replaces its workers" {
   with_machine(() => {
-    scaler = start_scaler(2, [queue("a", aging + `,"max":1`)])
+    scaler = start_scaler(2, [queue("a", aging() + `,"max":1`)])
     wait(46s)
     expect logged(scaler, "a: 1 -> 1 workers | won't shrink: the reading is missing") == 10
     expect story(scaler) == "0s 1 started, 30s 2 for 1, 45s 1 asked"
@@ -1064,7 +1013,7 @@ test "a pool that's held, or at its maximum, still replaces its workers" {
 
 test "stopping during a replacement asks both workers to leave" {
   with_machine(() => {
-    scaler = start_scaler(2, [queue("a", aging)])
+    scaler = start_scaler(2, [queue("a", aging())])
     wait(31s)
     scaler.signal(:term)
     expect scaler.wait_for_exit(1s) == 0
@@ -1075,7 +1024,8 @@ test "stopping during a replacement asks both workers to leave" {
 test "with no free slot, an old worker stays until there is one" {
   with_machine(() => {
     set_counters("b", waiting: 100, running: 1)
-    scaler = start_scaler(3, [queue("a", aging + `,"priority":1`), queue("b")], `,"window_polls":1`)
+    scaler =
+      start_scaler(3, [queue("a", aging() + `,"priority":1`), queue("b")], `,"window_polls":1`)
     wait(61s)
     expect story(scaler) == "0s 1 started" and processes_of(scaler, "b") == 2
     expect logged(scaler, " = 3 of 3 | 1 replacement waiting for a slot\n") == 7
@@ -1093,7 +1043,8 @@ test "a replacement is called off when another queue needs its slot, and the old
   with_machine(() => {
     if each(true, false) { set_counters("a", waiting: 0) }
     set_counters("b", waiting: 0)
-    scaler = start_scaler(2, [queue("a", aging + `,"priority":1`), queue("b")], `,"window_polls":1`)
+    scaler =
+      start_scaler(2, [queue("a", aging() + `,"priority":1`), queue("b")], `,"window_polls":1`)
     wait(31s)
     set_counters("b", waiting: 1)
     wait(20s)
@@ -1108,9 +1059,9 @@ test "a replacement is called off when another queue needs its slot, and the old
 
 test "only as many replacements are called off as there are slots missing, newest first" {
   with_machine(() => {
-    Exec.register("work-c", Script { steps: [:sleep(24h)] })
+    Exec.register("work-c", runs_until_asked)
     set_counters("c", waiting: 0)
-    queues = [queue("a", aging.replace("28", "33")), queue("b", aging), queue("c")]
+    queues = [queue("a", aging(max_age: 33)), queue("b", aging()), queue("c")]
     scaler = start_scaler(4, queues)
     wait(36s)
     set_counters("c", waiting: 1)
@@ -1123,9 +1074,9 @@ test "only as many replacements are called off as there are slots missing, newes
 
 test "pools that are always due take turns with the one free slot, oldest worker first" {
   with_machine(() => {
-    Exec.register("work-c", Script { steps: [:sleep(24h)] })
+    Exec.register("work-c", runs_until_asked)
     set_counters("c", waiting: 0)
-    scaler = start_scaler(4, ["a", "b", "c"].map(name => queue(name, aging.replace("28", "3"))))
+    scaler = start_scaler(4, ["a", "b", "c"].map(name => queue(name, aging(max_age: 3))))
     wait(66s)
     expect story(scaler, "a") == "0s 1 started, 5s 4 for 1, 20s 1 asked, 50s 7 for 4, 65s 4 asked"
     expect story(scaler, "b") == "0s 2 started, 20s 5 for 2, 35s 2 asked, 65s 8 for 5"
@@ -1135,7 +1086,7 @@ test "pools that are always due take turns with the one free slot, oldest worker
 
 test "a pool whose successors keep crashing doesn't keep the one free slot from another" {
   with_machine(() => {
-    scaler = start_scaler(3, [queue("a", aging + `,"priority":1`), queue("b", aging)])
+    scaler = start_scaler(3, [queue("a", aging() + `,"priority":1`), queue("b", aging())])
     wait(1s)
     Exec.register("work-a", Script { code: 1, steps: [:sleep(1s)] })
     wait(45s)
@@ -1146,7 +1097,7 @@ test "a pool whose successors keep crashing doesn't keep the one free slot from 
 test "a pool that needs its own successor's slot keeps both workers" {
   with_machine(() => {
     set_counters("a", waiting: 0)
-    scaler = start_scaler(2, [queue("a", aging)])
+    scaler = start_scaler(2, [queue("a", aging())])
     wait(31s)
     set_counters("a", waiting: 100, running: 1)
     wait(1m)
@@ -1159,7 +1110,7 @@ test "a crashing queue's last slots don't hold up a replacement" {
     // They last past a poll, or no task would be timed and the queue would need only one.
     Exec.register("work-b", Script { code: 1, steps: [:sleep(7s)] })
     set_counters("b", waiting: 100, running: 1)
-    scaler = start_scaler(4, [queue("a", aging), queue("b")])
+    scaler = start_scaler(4, [queue("a", aging()), queue("b")])
     wait(46s)
     expect logged(scaler, "b: 3 -> 3 workers | its new workers keep crashing") == 6
     expect story(scaler) == "0s 1 started, 30s 11 for 1, 45s 1 asked"
@@ -1169,7 +1120,7 @@ test "a crashing queue's last slots don't hold up a replacement" {
 test "whatever fails during a replacement, the limit holds and the old worker is replaced" {
   with_machine(() => {
     set_counters("a", waiting: 0)
-    scaler = start_scaler(2, [queue("a", aging + `,"kill_after_seconds":10`)])
+    scaler = start_scaler(2, [queue("a", aging() + `,"kill_after_seconds":10`)])
     wait(29s)
     simulate(except: [:crash, :power_loss], () => wait(20s))
     wait(40s)
