@@ -1,16 +1,17 @@
 // These tests run the real main with fake programs and simulated time. The scripts in test/ use
 // real processes.
 import exec { Script }
-import time
 import server/scenarios { CommandResult, HostProcess, run_command, start_command, wait, write_file }
+import ./scenes/log {
+  Entry, Event, logged, most_processes_at_once, number_after, printed_log, process_counts,
+  processes_of, story, task_times, whole_log,
+}
 import ./scenes/machine {
   aging, break_probe, busy_for_a_minute, queue, runs_until_asked, runs_until_killed, set_counters,
   start_scaler, starts, with_machine, write_config,
 }
 
 with scenarios
-
-fn logged(scaler: HostProcess, text: Str) -> Int { scaler.stdout().count(text) }
 
 test "the minimums start at once, and leave when the scaler is stopped" {
   with_machine(() => {
@@ -223,15 +224,6 @@ test "a broken probe shrinks nothing, and the other queues carry on" {
   })
 }
 
-// What the log gives in each "50 x 500ms = 25s of work".
-fn task_times(scaler: HostProcess) -> List<Duration> {
-  scaler.stdout().split_text(" | ").filter(part => part.ends_with(" of work")).map(part => {
-    word = part.words().get(2) else panic("no task time in {part}")
-    amount = word.trim_suffix("s").trim_suffix("m").to_float() else panic("not a time: {word}")
-    1us * (amount * if word.ends_with("ms") { 1e3 } else { 1e6 }).round().to_int_clamped(low: 0)
-  })
-}
-
 test "a pause in the scaler isn't counted as task time" {
   with_machine(() => {
     set_counters("a", waiting: 0, arrived: 0)
@@ -377,33 +369,6 @@ test "a pool whose program can't be started tries once for each poll, and isn't 
   })
 }
 
-// The log's lines in order. If an injected fault keeps one out, it's only lost if another keeps it
-// from standard error too.
-fn whole_log(scaler: HostProcess) -> List<Text> {
-  ended = Stdout.write_unbuffered.calls.filter(call => call.result is not none)
-  lines = ended.map(call => "{call.args.data.utf8_lossy().trim_end()}")
-  printed = scaler.stdout() + scaler.stderr()
-  expect lines.count(line => not printed.contains(line))
-    <= Stderr.write.calls.count(call => call.result is :failed(_))
-  lines
-}
-
-// Replays the log's starts and ends. Each count of the slots has to be of just those processes.
-fn most_processes_at_once(scaler: HostProcess) -> Int {
-  var alive = Set<Text>(), most = 0
-  for line in whole_log(scaler) {
-    words = line.words().list()
-    if words.get(1) == "slots:" { expect line.contains(" = {alive.size} of ") }
-
-    [_, _, "worker", serial, event, ..] = words else continue
-    if event == "started," { alive.add(serial) }
-    if event is "left:" | "ended" { alive.swap_remove(serial) }
-    most = max(most, alive.size)
-  }
-
-  most
-}
-
 type Fate = works | crashes | cannot_start
 
 test "however workers fare, the slots' line counts the processes that exist" (fates: [Fate; 4]) {
@@ -443,22 +408,14 @@ test "whatever fails while slots change hands, the limit holds and the scaler re
     Exec.register("work-a", busy_for_a_minute)
     wait(30s)
     expect most_processes_at_once(scaler) == 3
-    slot_lines =
-      scaler.stdout().lines().filter(line => line.contains(" slots: ")).map(line => "{line}")
-    expect slot_lines[slot_lines.size - 1].ends_with(
+    slot_counts = printed_log(scaler).filter(entry => entry.subject is :slots)
+    expect slot_counts[slot_counts.size - 1].line.ends_with(
       "slots: 0 starting + 3 working + 0 departing = 3 of 3"
     )
 
     scaler.signal(:term)
     expect scaler.wait_for_exit(11s) == 0
   })
-}
-
-// Those that have started and not ended, even if they're departing.
-fn processes_of(scaler: HostProcess, name: Str) -> Int {
-  lines = scaler.stdout().lines().filter(line => line.contains(" {name}: worker "))
-  lines.count(line => line.contains(" started, "))
-    - lines.count(line => line.contains(": exit code ") or line.contains(": killed "))
 }
 
 // Two swamped queues share 8 slots. At the tenth poll a's workers begin to end, and so does each
@@ -529,7 +486,7 @@ test "while departing workers fill some slots, a crashing queue leaves the rest 
 }
 
 // What the log says of one worker.
-data Life { serial: Text, started: Moment, is_asked: Bool = false, ended: Moment? = none }
+data Life { serial: Int, started: Moment, is_asked: Bool = false, ended: Moment? = none }
 
 // What the log says of one queue so far.
 data History {
@@ -546,21 +503,17 @@ data History {
 fn History.target(self) -> Int { number_after(" -> ", @decision) }
 fn History.need(self) -> Int { number_after(" | needs ", @decision) }
 
-fn number_after(mark: Str, line: Str) -> Int {
-  line.cut_text(mark).1?.cut(' ').0.to_int() else panic("no number after {mark} in {line}")
-}
-
-fn History.read_event(edit self, at: Moment, serial: Str, event: Str) {
-  if event.starts_with("started") { @lives.push(Life { serial, started: at }) }
+fn History.read_event(edit self, at: Moment, serial: Int, event: Event) {
+  if event is :started(_) { @lives.push(Life { serial, started: at }) }
   edit life = @lives.first_where(each => each.serial == serial) else {
     @has_failed = true  // It couldn't be started.
     return
   }
 
-  if event == "asked to leave" { life.is_asked = true }
-  if event.starts_with("left") or event.starts_with("ended") { life.ended = at }
-  if event.starts_with("ended") and not event.ends_with("exit code 0") {
-    if at - life.started < @time_to_establish { @has_failed = true }
+  if event is :asked { life.is_asked = true }
+  if event is :left | :ended(_) { life.ended = at }
+  if event is :ended(is_clean) and not is_clean and at - life.started < @time_to_establish {
+    @has_failed = true
   }
 }
 
@@ -636,6 +589,10 @@ data Rival {
 
 const rival_names = ["a", "b", "c"]
 
+fn rival_at(name: Str) -> Int {
+  rival_names.find(name) else panic("no rival is called {name}")
+}
+
 fn Rival.history(self) -> History {
   History {
     minimum: @minimum,
@@ -690,21 +647,16 @@ test "whatever becomes of their workers, no queue takes a slot from one with a b
     slots = 7
     scaler = play_rivals(rivals, slots)
     var queues = rivals.map(rival => rival.history())
-
-    for line in whole_log(scaler) {
-      [stamp, subject, kind, ..] = line.words().list() else continue
-      at = time.parse(stamp) else panic("no time in {line}")
-      if subject == "slots:" {
-        expect_no_slot_to_be_wasted(queues, slots)
-        expect_nobody_to_be_passed_over(queues)
-        expect_higher_priorities_to_add_up(queues)
-      }
-
-      edit history = queues[rival_names.find(subject.trim_suffix(":")) else continue]
-      if line.contains(" workers | ") { history.read_decision(at, line) }
-      if kind == "worker"
-          and line.cut_text(": worker ").1?.cut(' ') is some((serial, some(event))) {
-        history.read_event(at, serial, event)
+    for entry in whole_log(scaler) {
+      match entry.subject {
+        :decision(name) => queues[rival_at(name)].read_decision(entry.at, entry.line)
+        :worker(name, serial, event) => queues[rival_at(name)].read_event(entry.at, serial, event)
+        :slots => {
+          expect_no_slot_to_be_wasted(queues, slots)
+          expect_nobody_to_be_passed_over(queues)
+          expect_higher_priorities_to_add_up(queues)
+        }
+        :other => {}
       }
     }
 
@@ -838,25 +790,6 @@ test "a higher priority whose new workers keep crashing leaves its slots to a lo
 test "a higher priority's spare workers make way for a lower one's need" {
   expect contend(8, [Contender { ..login, idle: (15, 99) }, bulk], [14, 25], window: 50)
     == [[7, 1], [0, 8]]
-}
-
-// What the log says that the queue's workers did, each with the seconds since its first line.
-// "30s 2 for 1" means that worker 2 started, to replace worker 1.
-fn story(scaler: HostProcess, name: Str = "a") -> Text {
-  var events = List<Text>(), first: Moment? = none
-  for line in scaler.stdout().lines() {
-    words = line.words().list()
-    at = time.parse(words[0]) else panic("no time in {line}")
-    if first is none { first = at }
-    [_, subject, "worker", serial, verb, ..] = words else continue
-    if subject != "{name}:" or verb == "left:" { continue }
-
-    replaced = line.cut_text(", to replace worker ").1
-    event = if replaced is some(other) { "for {other}" } else { "{verb.trim_suffix(",")}" }
-    events.push("{(at - (first else at) + 500ms).seconds()}s {serial} {event}")
-  }
-
-  events.join(", ")
 }
 
 test "an old worker is asked to leave once its successor is established, busy or idle" {
@@ -1125,7 +1058,7 @@ test "whatever fails during a replacement, the limit holds and the old worker is
     simulate(except: [:crash, :power_loss], () => wait(20s))
     wait(40s)
     expect most_processes_at_once(scaler) == 2
-    expect whole_log(scaler).any(line => line.contains(" a: worker 1 left: "))
+    expect whole_log(scaler).any(entry => entry.subject is :worker("a", 1, :left))
 
     scaler.signal(:term)
     expect scaler.wait_for_exit(11s) == 0
@@ -1135,10 +1068,10 @@ test "whatever fails during a replacement, the limit holds and the old worker is
 // A plain model of one queue's replacements, which follows the log. Workers go by their serials.
 data Relay {
   history: History,
-  due: Text? = none,  // the worker that was due at the last poll
-  successor: Text? = none,
-  replaced: Text? = none,   // the last one that was, until it has ended
-  to_ask: List<Text> = [],  // those that the last poll has yet to ask to leave
+  due: Int? = none,  // the worker that was due at the last poll
+  successor: Int? = none,
+  replaced: Int? = none,   // the last one that was, until it has ended
+  to_ask: List<Int> = [],  // those that the last poll has yet to ask to leave
   is_paused: Bool = false,
 }
 
@@ -1182,19 +1115,19 @@ fn Relay.read_decision(edit self, at: Moment, decision: Str, max_age: Duration) 
   }
 }
 
-fn Relay.read_event(edit self, at: Moment, serial: Str, event: Str) {
-  if event.cut_text(", to replace worker ").1 is some(replaced) {
+fn Relay.read_event(edit self, at: Moment, serial: Int, event: Event) {
+  if event is :started(some(replaced)) {
     expect @due == replaced and @needs_only_a_slot()
     @successor = serial
   }
 
-  if event == "asked to leave" {
+  if event is :asked {
     expect @to_ask.first() == serial
     _ = @to_ask.remove(0)
   }
 
-  if event.starts_with("left") and @replaced == serial { @replaced = none }
-  if event.starts_with("ended") {
+  if event is :left and @replaced == serial { @replaced = none }
+  if event is :ended(_) {
     @is_paused = true
     if @due == serial or @successor == serial { @end_replacement() }
   }
@@ -1205,9 +1138,9 @@ fn Relay.read_event(edit self, at: Moment, serial: Str, event: Str) {
 // Once every queue has its target, successors make way, and then each pool's newest leave.
 fn finish_poll(edit queues: List<Relay>, slots: Int) {
   missing = max(queues.sum(each => each.slots_wanted()) - slots, 0)
-  successors = queues.filter_map(each => each.successor?.to_int()).sorted()
+  successors = queues.filter_map(each => each.successor).sorted()
   for edit each in queues {
-    if each.successor?.to_int() is some(serial) and successors.last_items(missing).has(serial) {
+    if each.successor is some(serial) and successors.last_items(missing).has(serial) {
       each.end_replacement()
     }
 
@@ -1241,17 +1174,15 @@ test "whatever the load, the slots and their fates, workers are replaced as the 
     settings = ",\"max\":3,\"max_age_seconds\":{age}.5"
     scaler = play_rivals(rivals, slots, settings, ",\"window_polls\":{1 + extra_polls}")
     var queues = rivals.map(rival => Relay { history: rival.history() })
-    for line in whole_log(scaler) {
-      [stamp, subject, ..] = line.words().list() else continue
-      at = time.parse(stamp) else panic("no time in {line}")
-      if subject == "slots:" { expect_nobody_to_be_forgotten(queues, slots, line) }
-
-      i = rival_names.find(subject.trim_suffix(":")) else continue
-      if line.contains(" workers | ") {
-        queues[i].read_decision(at, line, 1s * age + 500ms)
-        if i == queues.size - 1 { finish_poll(edit queues, slots) }
-      } else if line.cut_text(": worker ").1?.cut(' ') is some((serial, some(event))) {
-        queues[i].read_event(at, serial, event)
+    for entry in whole_log(scaler) {
+      match entry.subject {
+        :decision(name) => {
+          queues[rival_at(name)].read_decision(entry.at, entry.line, 1s * age + 500ms)
+          if rival_names.last() == name { finish_poll(edit queues, slots) }
+        }
+        :worker(name, serial, event) => queues[rival_at(name)].read_event(entry.at, serial, event)
+        :slots => expect_nobody_to_be_forgotten(queues, slots, entry.line)
+        :other => {}
       }
     }
 
@@ -1267,15 +1198,9 @@ test "however long its workers take to leave, replacing them gives a pool one ex
   with_machine(() => {
     fixed = rivals.map(rival => Rival { ..rival, minimum: 2 })
     scaler = play_rivals(fixed, slots: 100, settings: ",\"max\":2,\"max_age_seconds\":{age}.5")
+    entries = whole_log(scaler)
     for name in rival_names {
-      var alive = Set<Text>()
-      for line in whole_log(scaler) {
-        [_, subject, "worker", serial, event, ..] = line.words().list() else continue
-        if subject != "{name}:" { continue }
-        if event == "started," { alive.add(serial) }
-        if event is "left:" | "ended" { alive.swap_remove(serial) }
-        expect alive.size <= 3
-      }
+      expect process_counts(entries, name).all(count => count <= 3)
     }
   })
 }
