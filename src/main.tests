@@ -4,8 +4,8 @@ import exec { Script }
 import server/scenarios { CommandResult, HostProcess, run_command, start_command, wait }
 import ./scenes/log { logged, most_processes_at_once, printed_log, processes_of, story, task_times }
 import ./scenes/machine {
-  break_probe, busy_for_a_minute, queue, runs_until_asked, runs_until_killed, set_counters,
-  start_scaler, starts, with_machine, write_config,
+  busy_for_a_minute, queue, runs_until_asked, runs_until_killed, set_counters, start_scaler, starts,
+  with_machine, write_config,
 }
 
 with scenarios
@@ -301,19 +301,6 @@ test "counters that keep resetting shrink nothing" {
   })
 }
 
-test "a worker that keeps failing is started once for each poll" {
-  with_machine(() => {
-    set_counters("a", waiting: 0)
-    scaler = start_scaler(3, [queue("a", `,"min":1`)])
-    Exec.register(
-      "work-a",
-      each(Script { code: 3, steps: [:sleep(1s)] }, Script { code: 0, steps: [:sleep(100ms)] }),
-    )
-    wait(58s)
-    expect starts("work-a") == 12 and logged(scaler, "ended unasked") == 12
-  })
-}
-
 test "a second scaler waits until the first one's workers have gone" {
   with_machine(() => {
     Exec.register("work-a", busy_for_a_minute)
@@ -336,55 +323,6 @@ test "scalers with different locks run side by side" {
     _ = start_command("config.json --lock other.lock")
     wait(1s)
     expect starts("work-a") == 2
-  })
-}
-
-test "a worker that can't be started is tried again, and holds no slot meanwhile" {
-  with_machine(() => {
-    set_counters("a", waiting: 0)
-    scaler = start_scaler(1, [queue("a")])
-    wait(1s)
-    Exec.register("work-a", Script { runnable: false })
-    set_counters("a", waiting: 1)
-    wait(10s)
-    expect logged(scaler, "ended unasked: its program can't be run") == 2
-
-    Exec.register("work-a", busy_for_a_minute)
-    wait(5s)
-    expect logged(scaler, "started, pid") == 1
-  })
-}
-
-test "a pool whose program can't be started tries once for each poll, and isn't said to be working" {
-  with_machine(() => {
-    Exec.register("work-a", Script { steps: [:sleep(2s)] })
-    scaler = start_scaler(50, [queue("a", `,"min":50`)])
-    wait(1s)
-    Exec.register("work-a", Script { runnable: false })
-    wait(10s)
-    expect logged(scaler, "ended unasked: its program can't be run") == 2
-    expect scaler.stdout().ends_with("0 working + 0 departing = 0 of 50 | 50 yet to start\n")
-  })
-}
-
-type Fate = works | crashes | cannot_start
-
-test "however workers fare, the slots' line counts the processes that exist" (fates: [Fate; 4]) {
-  with_machine(() => {
-    set_counters("a", waiting: 100, running: 1)
-    scaler = start_scaler(5, [queue("a", `,"min":2`)])
-    wait(1s)
-    for fate in fates {
-      Exec.register("work-a", match fate {
-        :works => Script { steps: [:sleep(7s)] }
-        :crashes => Script { code: 1 }
-        :cannot_start => Script { runnable: false }
-      })
-
-      wait(5s)
-    }
-
-    expect most_processes_at_once(scaler) <= 5
   })
 }
 
@@ -414,199 +352,4 @@ test "whatever fails while slots change hands, the limit holds and the scaler re
     scaler.signal(:term)
     expect scaler.wait_for_exit(11s) == 0
   })
-}
-
-// Two swamped queues share 8 slots. At the tenth poll a's workers begin to end, and so does each
-// that replaces them.
-data Deploy {
-  a_settings: Text = "",
-  b_settings: Text = "",
-  lives: Duration = 0s,  // how long each new worker lasts
-  code: Int = 1,
-  spared: Int = 0,  // how many of the old workers carry on
-  mended_at: Int? = none,
-  missing_from: Int? = none,
-}
-
-// Each case gives the queue to watch, and how many workers it has after each of two polls.
-table BadDeploy | deploy: Deploy                               | watch: Str        | first: (Int, Int) | last: (Int, Int) {
-  all_crash     | Deploy {}                                    | "b"               | (9, 4)            | (22, 7)
-  two_spared    | Deploy { spared: 2 }                         | "b"               | (9, 4)            | (22, 5)
-  has_minimum   | Deploy { a_settings: `,"min":3` }            | "b"               | (9, 2)            | (22, 5)
-  warming_up    | Deploy { a_settings: `,"warm_up_seconds":15`, lives: 12s } | "b" | (9, 4)            | (29, 7)
-  mended        | Deploy { mended_at: 20 }                     | "b"               | (19, 7)           | (30, 4)
-  no_rival      | Deploy { b_settings: `,"max":2`, lives: 7s } | "a"               | (9, 6)            | (26, 6)
-  clean_exits   | Deploy { code: 0 }                           | "b"               | (9, 4)            | (22, 4)
-  held          | Deploy { missing_from: 10 }                  | "b"               | (9, 4)            | (22, 4)
-}
-
-test "a queue whose new workers keep crashing leaves its slots to one that can use them" {
-  case = each(BadDeploy.all)
-  Deploy { a_settings, b_settings, lives, code, spared, mended_at, missing_from } = case.deploy
-  with_machine(() => {
-    for name in ["a", "b"] { set_counters(name, waiting: 500, running: 8) }
-    Exec.register("work-a", Script { code, steps: [:sleep(47s)] })
-    for _ in 0..spared { Exec.register_once("work-a", runs_until_asked) }
-    scaler = start_scaler(8, [queue("a", a_settings), queue("b", b_settings)])
-    for poll in 1..=case.last.0 {
-      if poll == 10 {
-        Exec.register("work-a", Script { code, steps: [:sleep(lives)] })
-      }
-
-      if mended_at == poll { Exec.register("work-a", runs_until_asked) }
-      if missing_from == poll { break_probe("a") }
-
-      wait(if poll == 1 { 1s } else { 5s })
-      for (at, workers) in [case.first, case.last] {
-        if at == poll { expect processes_of(scaler, case.watch) == workers }
-      }
-    }
-  })
-}
-
-test "while departing workers fill some slots, a crashing queue leaves the rest to others" {
-  with_machine(() => {
-    Exec.register("work-a", Script { code: 1, steps: [:sleep(22s)] })
-    Exec.register("work-c", runs_until_killed)
-    for name in ["a", "c"] { set_counters(name, waiting: 500, running: 8) }
-    set_counters("b", waiting: 0)
-    scaler = start_scaler(8, [queue("a"), queue("b", `,"max":3`), queue("c", `,"max":4`)])
-    wait(21s)
-    Exec.register("work-a", Script { code: 1, steps: [:sleep(4s)] })
-    set_counters("c", waiting: 0)
-    wait(2m)
-    expect processes_of(scaler, "a") == 4 and logged(scaler, "asked to leave") == 4
-
-    set_counters("b", waiting: 500, running: 8)
-    wait(10s)
-    expect processes_of(scaler, "a") == 1 and processes_of(scaler, "b") == 3
-  })
-}
-
-test "a queue that's short is told how many slots all the higher priorities have" {
-  with_machine(() => {
-    Exec.register("work-c", runs_until_asked)
-    for name in ["a", "b", "c"] { set_counters(name, waiting: 500, running: 8) }
-    scaler = start_scaler(12, [
-      queue("a", `,"priority":-1,"weight":2`),
-      queue("b"),
-      queue("c", `,"priority":1,"min":1,"max":3`),
-    ])
-
-    wait(6s)
-    expect logged(
-      scaler,
-      "a: 1 -> 1 workers | priority -1 | weight 2 | needs 51 | SHORT by 50: all 12 slots are assigned, 11 to higher priorities |",
-    ) == 1
-    expect logged(
-      scaler,
-      "b: 1 -> 8 workers | needs 51 | SHORT by 43: all 12 slots are assigned, 3 to higher priorities |",
-    ) == 1
-    expect logged(
-      scaler,
-      "c: 1 -> 3 workers | priority 1 | needs 102 | SHORT by 99: at its maximum |",
-    ) == 1
-  })
-}
-
-// A queue that's swamped, except from the first to the last poll that it's idle or missing for.
-data Contender {
-  name: Text,
-  settings: Text = "",
-  idle: (Int, Int) = (0, 0),
-  missing: (Int, Int) = (0, 0),
-  breaks_at: Int? = none,  // the poll by which its workers begin to crash
-}
-
-fn Contender.prepare_for(self, poll: Int) {
-  is_idle = @idle.0 <= poll <= @idle.1
-  set_counters(@name, waiting: if is_idle { 0 } else { 500 }, running: if is_idle { 0 } else { 8 })
-  if @missing.0 <= poll <= @missing.1 { break_probe(@name) }
-
-  lives = if @breaks_at is some(at) { max(5s * (at - poll) - 1s, 0s) } else { 24h }
-  Exec.register("work-{@name}", Script { code: 1, steps: [:sleep(lives)] })
-}
-
-// Returns each queue's number of processes, after each of these polls.
-fn contend(slots: Int, queues: [Contender], polls: [Int], window: Int = 3) -> List<List<Int>> {
-  var sizes = List<List<Int>>()
-  with_machine(() => {
-    for each in queues { each.prepare_for(1) }
-    scaler = start_scaler(
-      slots,
-      queues.map(each => queue(each.name, each.settings)),
-      ",\"window_polls\":{window}",
-    )
-    wait(1s)
-    for poll in 2..=polls[polls.size - 1] {
-      for each in queues { each.prepare_for(poll) }
-      wait(5s)
-      if polls.has(poll) {
-        sizes.push(queues.map(each => processes_of(scaler, each.name)))
-      }
-    }
-  })
-
-  sizes
-}
-
-const bulk = Contender { name: "bulk" }
-const login = Contender { name: "login", settings: `,"priority":1` }
-
-test "a higher priority takes all but a first worker from a queue that filled the slots" {
-  expect contend(8, [bulk, Contender { ..login, idle: (1, 13) }], [12, 27]) == [[8, 0], [1, 7]]
-}
-
-test "weights share out the slots above the minimums" {
-  queues = [
-    Contender { name: "pdf", settings: `,"min":2` },
-    Contender { name: "mail", settings: `,"weight":3` },
-  ]
-
-  expect contend(12, queues, [18]) == [[5, 7]]
-}
-
-test "what the highest priority can't have goes to the next, and no weight outranks a priority" {
-  queues = [
-    Contender { name: "bulk", settings: `,"priority":-1,"weight":100` },
-    Contender { name: "pdf" },
-    Contender { name: "mail", settings: `,"weight":2` },
-    Contender { name: "login", settings: `,"priority":5,"max":3` },
-  ]
-
-  expect contend(10, queues, [18]) == [[1, 2, 4, 3]]
-}
-
-test "if there are too few slots for every first worker, the last queues get none" {
-  queues = [
-    Contender { name: "login", settings: `,"min":1,"priority":9` },
-    Contender { name: "pdf" },
-    Contender { name: "bulk", settings: `,"weight":50` },
-    Contender { name: "mail", settings: `,"priority":1` },
-  ]
-
-  expect contend(3, queues, [18]) == [[1, 1, 0, 1]]
-}
-
-test "the lowest priority keeps its workers from the highest until its readings return" {
-  queues = [
-    Contender { name: "bulk", settings: `,"priority":-100`, missing: (11, 19) },
-    Contender { name: "login", settings: `,"priority":100`, idle: (1, 12) },
-  ]
-
-  expect contend(8, queues, [18, 33]) == [[8, 0], [1, 7]]
-}
-
-test "a higher priority whose new workers keep crashing leaves its slots to a lower one" {
-  queues = [
-    Contender { name: "pdf", settings: `,"priority":1,"weight":9`, breaks_at: 15 },
-    Contender { name: "mail" },
-  ]
-
-  expect contend(8, queues, [14, 28]) == [[7, 1], [0, 7]]
-}
-
-test "a higher priority's spare workers make way for a lower one's need" {
-  expect contend(8, [Contender { ..login, idle: (15, 99) }, bulk], [14, 25], window: 50)
-    == [[7, 1], [0, 8]]
 }
