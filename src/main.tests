@@ -85,6 +85,21 @@ test "a bad config starts nothing" {
   })
 }
 
+test "a config is refused with its mistake" {
+  run_as_written()  // The test above already damages configs.
+  (queues, mistake) = each<(List<Text>, Str)>(
+    ([queue("a", `,"min":2`), queue("b", `,"min":2`)], "minimums"),
+    ([queue("a").replace("work-a", "./no-such-worker")], "no-such-worker"),
+    ([queue("a", `,"warmup":3`)], "allowed"),
+  )
+
+  with_machine(() => {
+    write_config(3, queues)
+    refusal = run_command("config.json")
+    expect refusal.exit_code == 2 and refusal.stdout == "" and refusal.stderr.contains(mistake)
+  })
+}
+
 test "a second scaler waits until the first one's workers have gone" {
   with_machine(() => {
     Exec.register("work-a", busy_for_a_minute)

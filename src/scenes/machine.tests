@@ -59,8 +59,9 @@ pub fn set_counters(
   running: Int = 0,
   arrived: Int = 1000,
   completed: Int = 0,
+  epoch: Str = "",
 ) {
-  output = json.encode(Counters { waiting, running, arrived, completed })
+  output = json.encode(Counters { waiting, running, arrived, completed, epoch })
   Exec.register("count-{name}", Script { steps: [:stdout(output)] })
 }
 

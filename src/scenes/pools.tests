@@ -30,6 +30,19 @@ test "a pool grows with its backlog, logs its shortfall, and shrinks once it's i
   })
 }
 
+test "a spare worker is kept for a window, and then the newest leaves" {
+  with_machine(() => {
+    set_counters("a", waiting: 0, arrived: 0)
+    scaler = start_scaler(10, [queue("a", `,"min":1,"max":2`)], `,"window_polls":10`)
+    wait(11s)
+    set_counters("a", waiting: 500, running: 1, arrived: 501)
+    wait(20s)
+    set_counters("a", waiting: 0, arrived: 501, completed: 501)
+    wait(2m)
+    expect story(scaler) == "0s 1 started, 15s 2 started, 80s 2 asked"
+  })
+}
+
 test "a task that's overdue is logged, and keeps the pool until it's taken" {
   with_machine(() => {
     set_counters("a", waiting: 100, running: 1)

@@ -1,7 +1,7 @@
 // Readings go missing, counters reset, and the scaler is paused.
 import exec { Script }
 import server/scenarios { wait }
-import ./log { logged, task_times }
+import ./log { logged, story, task_times }
 import ./machine { queue, runs_until_killed, set_counters, start_scaler, starts, with_machine }
 
 with scenarios
@@ -47,6 +47,27 @@ test "counters that keep resetting shrink nothing" {
 
     expect logged(scaler, "won't shrink: the counters have reset") == 10
     expect starts("work-a") == 3 and logged(scaler, "asked to leave") == 0
+  })
+}
+
+test "an idle pool only shrinks once the last of its resets has settled, however they show" {
+  is_by_epoch = each(false, true)
+  with_machine(() => {
+    set_counters("a", waiting: 500, running: 2, arrived: 602, completed: 100)
+    scaler = start_scaler(10, [queue("a", `,"max":2`)], `,"window_polls":2`)
+    wait(26s)
+
+    // There's a reset at every third poll, from 30s to 90s.
+    for reset in 0..5 {
+      total = if is_by_epoch { 602 } else { 50 - reset }
+      epoch = if is_by_epoch { "{reset}" } else { "" }
+      set_counters("a", waiting: 0, arrived: total, completed: total, epoch: epoch)
+      wait(15s)
+    }
+
+    // The last has settled by 110s, and the workers are then spare for a window of trusted polls.
+    wait(1m)
+    expect story(scaler) == "0s 1 started, 5s 2 started, 115s 1 asked, 115s 2 asked"
   })
 }
 

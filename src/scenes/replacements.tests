@@ -188,6 +188,28 @@ test "with no free slot, an old worker stays until there is one" {
   })
 }
 
+test "if the minimums fill the slots, nobody is replaced" {
+  with_machine(() => {
+    set_counters("a", waiting: 0)
+    scaler = start_scaler(1, [queue("a", aging(max_age: 10))], `,"window_polls":2`)
+    wait(71s)
+    expect story(scaler) == "0s 1 started"
+  })
+}
+
+test "a successor that's far from warm gives its slot to another queue's first worker" {
+  with_machine(() => {
+    for name in ["a", "b"] { set_counters(name, waiting: 0) }
+    slow_to_warm = queue("a", `,"min":1,"max_age_seconds":17.5,"warm_up_seconds":225`)
+    scaler = start_scaler(2, [slow_to_warm, queue("b")], `,"window_polls":2`)
+    wait(46s)
+    set_counters("b", waiting: 1, arrived: 1001)
+    wait(50s)
+    expect story(scaler, "a") == "0s 1 started, 20s 2 for 1, 50s 2 asked"
+    expect story(scaler, "b") == "50s 3 started"
+  })
+}
+
 test "a replacement is called off when another queue needs its slot, and the old worker stays" {
   with_machine(() => {
     if each(true, false) { set_counters("a", waiting: 0) }
