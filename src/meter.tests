@@ -121,6 +121,18 @@ test "a reading that a pause held up times no task, but those in hand are timed 
   expect meter.rates().task_time == task_time
 }
 
+test "no task is timed from a reading that a pause held up, though the next comes on time" {
+  var meter = steady()
+  at = (meter.last_seen_at else panic("it has readings")) + 10s
+  counters = Counters { waiting: 0, running: 2, arrived: 1100, completed: 980 }
+  _ = meter.observe(Reading { counters, at, is_late: true }, 8)
+  _ = meter.read(2, 1150, 990)
+  expect meter.rates().task_time == steady_rates.task_time
+
+  _ = meter.read(2, 1200, 1000)
+  expect meter.rates().task_time > steady_rates.task_time
+}
+
 test "a poll that's up to half an interval late still times tasks" {
   (elapsed, task_time) = each((15s, 625ms), (15s + 1us, 500ms))
   var meter = steady()

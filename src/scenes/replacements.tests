@@ -1,7 +1,7 @@
 // Workers are replaced for their age. rivals.tests checks the same rules against a model.
 import exec { Script }
 import server/scenarios { wait }
-import ./log { logged, most_processes_at_once, processes_of, story, whole_log }
+import ./log { logged, most_processes_at_once, processes_of, story, task_times, whole_log }
 import ./machine {
   aging, busy_for_a_minute, queue, runs_until_asked, set_counters, start_scaler, with_machine,
 }
@@ -157,6 +157,24 @@ test "a pool that's held, or at its maximum, still replaces its workers" {
     wait(46s)
     expect logged(scaler, "a: 1 -> 1 workers | won't shrink: the reading is missing") == 10
     expect story(scaler) == "0s 1 started, 30s 2 for 1, 45s 1 asked"
+  })
+}
+
+test "a successor that's warming up isn't taken to share the tasks that were fetched ahead" {
+  with_machine(() => {
+    // The one worker has four tasks in hand, and finishes one each second.
+    set_counters("a", waiting: 0, running: 4, arrived: 4)
+    scaler =
+      start_scaler(2, [queue("a", `,"min":1,"max":1,"max_age_seconds":28,"warm_up_seconds":32`)])
+    wait(1s)
+    for poll in 1..=12 {
+      set_counters("a", waiting: 0, running: 4, arrived: 4 + 5 * poll, completed: 5 * poll)
+      wait(5s)
+    }
+
+    expect story(scaler) == "0s 1 started, 30s 2 for 1"
+    times = task_times(scaler)
+    expect times.size == 12 and times.all(time => (time - 1s).abs() < 10ms)
   })
 }
 
