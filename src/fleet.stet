@@ -78,10 +78,17 @@ spec fn Pool.lacks(self) -> Int { max(min(@target, @ration else @target) - @acti
 
 fn Pool.is_below(self, size: Int) -> Bool { not @is_paused and @active.size < size }
 
-fn Pool.rationed_target(self) -> Int { min(@target, @ration else @target) }
+fn within_ration(target: Slots, ration: Int?) -> Int { min(target, ration else target) }
+
+fn Pool.may_grow_within_ration(self) -> Bool { @is_below(within_ration(@target, @ration)) }
 
 fn Pool.may_grow(self, are_slots_scarce: Bool) -> Bool {
-  @is_below(if are_slots_scarce { @rationed_target() } else { @target })
+  if are_slots_scarce { @may_grow_within_ration() } else { @is_below(@target) }
+}
+
+// Its processes, and the workers that it would lack of this target, up to any ration.
+fn Pool.slots_wanted(self, target: Slots, ration: Int?) -> Int {
+  max(@active.size, within_ration(target, ration)) + @outside_target()
 }
 
 fn Pool.rank(self) -> Rank {
@@ -214,8 +221,8 @@ pub fn Fleet.admit(edit self, now: MonotonicTime) -> WorkerId? {
 
   // A successor comes after the workers that pools lack, but before any that's beyond a ration.
   growing = @next_to_grow()
-  is_rationed = growing is some(first) and @pools[first].may_grow(are_slots_scarce: true)
-  replacing = if is_rationed { none } else { @next_to_replace() }
+  is_within_ration = growing is some(first) and @pools[first].may_grow_within_ration()
+  replacing = if is_within_ration { none } else { @next_to_replace() }
 
   at = try (replacing else growing)
   worker = Worker { serial: @launches + 1, started: now }
@@ -258,11 +265,7 @@ pub fn Fleet.slots_missing(self, targets: [Slots], rations: [Int?]) -> Int {
   require targets.size == @pools.size and rations.size == @pools.size
 
   var wanted = 0
-  for i, pool in @pools {
-    wanted += max(pool.active.size, min(targets[i], rations[i] else targets[i]))
-      + pool.outside_target()
-  }
-
+  for i, pool in @pools { wanted += pool.slots_wanted(targets[i], rations[i]) }
   max(wanted - @slots, 0)
 }
 
@@ -287,8 +290,7 @@ fn Fleet.next_to_replace(self) -> Size? {
 // Whether no slot would be left if every pool had its target, up to any ration. Departing workers
 // and successors may even leave too few for that.
 fn Fleet.are_slots_scarce(self) -> Bool {
-  @pools.sum(pool => max(pool.active.size, pool.rationed_target()) + pool.outside_target())
-    >= @slots
+  @pools.sum(pool => pool.slots_wanted(pool.target, pool.ration)) >= @slots
 }
 
 // Slots may come free one at a time, so each goes to the pool that has the best right to it.
@@ -423,18 +425,15 @@ pub fn Fleet.disband(edit self) -> List<WorkerId> {
 
   claim lists_those_who_left(result, old @pools, @pools)
 
-  var everyone = List<WorkerId>()
-  for i, pool in @pools {
-    for worker in pool.lineup() { everyone.push(WorkerId { pool: i, serial: worker.serial }) }
-  }
-
-  @pools = @pools.map(pool => Pool {
+  pools = @pools.map(pool => Pool {
     minimum: 0,
     precedence: pool.precedence,
     target: 0,
     departing: pool.departing + pool.lineup(),
   })
 
+  everyone = newly_departing(@pools, pools)
+  @pools = pools
   everyone
 }
 
