@@ -1,6 +1,6 @@
 // Tells when one queue's new workers keep crashing, so that it doesn't sit on slots that it can't
 // use.
-import ./fleet { Ended, Pool }
+import ./fleet { FormerWorker, Pool }
 import ./meter { Count }
 import ./sizing { Timing }
 
@@ -45,8 +45,8 @@ fn Crashes.is_newly_established(self, started: MonotonicTime, at: MonotonicTime)
   @is_established(started, at) and not @is_established(started, @last_poll else started)
 }
 
-fn Crashes.is_failed_start(self, worker: Ended) -> Bool {
-  worker.ending is :unasked
-    and worker.exit is not :clean
+fn Crashes.is_failed_start(self, worker: FormerWorker) -> Bool {
+  worker.cause is :unasked
+    and worker.outcome is not :clean
     and not @is_established(worker.started, worker.last_alive())
 }

@@ -1,4 +1,4 @@
-import ./fleet { Exit, Fleet, WorkerId }
+import ./fleet { Fleet, Outcome, WorkerId }
 import ./shares { Precedence }
 
 // One pool, polled every five seconds. Its workers are established after twelve.
@@ -12,7 +12,7 @@ fn Watch.new(minimum: u8 = 0) -> Watch {
 }
 
 fn Watch.start(edit self) -> WorkerId { @workers.admit(@now) else panic("there's room") }
-fn Watch.end(edit self, id: WorkerId, exit: Exit) { _ = @workers.release(id, exit, @now) }
+fn Watch.end(edit self, id: WorkerId, outcome: Outcome) { _ = @workers.release(id, outcome, @now) }
 
 fn Watch.dismiss_all(edit self) {
   for target in [0, 300] { _ = @workers.retarget([target], [none], [:stays]) }
@@ -42,15 +42,15 @@ test "a queue is crashing from the third poll with a failure, however many or fa
   }
 }
 
-table Start     | exit: Exit     | lives: Duration | is_asked: Bool | count_after_two: Int {
-  crashes       | :crashed       | 12s - 1us       | false          | 3
-  cannot_start  | :never_started | 0s              | false          | 3
-  slow_to_fail  | :never_started | 1m              | false          | 3
-  quits         | :clean         | 1s              | false          | 2
-  is_dismissed  | :crashed       | 1s              | true           | 2
-  crashes_later | :crashed       | 12s             | false          | 0
-  quits_later   | :clean         | 12s             | false          | 0
-  leaves_later  | :clean         | 12s             | true           | 0
+table Start     | outcome: Outcome | lives: Duration | is_asked: Bool | count_after_two: Int {
+  crashes       | :crashed         | 12s - 1us       | false          | 3
+  cannot_start  | :never_started   | 0s              | false          | 3
+  slow_to_fail  | :never_started   | 1m              | false          | 3
+  quits         | :clean           | 1s              | false          | 2
+  is_dismissed  | :crashed         | 1s              | true           | 2
+  crashes_later | :crashed         | 12s             | false          | 0
+  quits_later   | :clean           | 12s             | false          | 0
+  leaves_later  | :clean           | 12s             | true           | 0
 }
 
 test "a start fails or is established by how it ends, even if no poll sees it" {
@@ -60,7 +60,7 @@ test "a start fails or is established by how it ends, even if no poll sees it" {
   id = watch.start()
   if start.is_asked { watch.dismiss_all() }
   watch.now += start.lives
-  watch.end(id, start.exit)
+  watch.end(id, start.outcome)
   _ = watch.poll(after: 1m)
   expect watch.crashes.failed_polls == start.count_after_two
 }

@@ -5,14 +5,22 @@ import ./shares { Precedence, Rank, Slots }
 pub data WorkerId { pool: Size, serial: Int }
 pub data Worker { serial: Int, started: MonotonicTime }
 
-pub type Ending = asked | unasked
-pub type Exit = clean | crashed | never_started  // Only exit code 0 is clean.
+// Why a worker ended.
+pub type Cause = asked | unasked
+
+// How its process did. Only exit code 0 is clean.
+pub type Outcome = clean | crashed | never_started
 
 // A worker whose slot has been freed.
-pub data Ended { started: MonotonicTime, at: MonotonicTime, ending: Ending, exit: Exit }
+pub data FormerWorker {
+  started: MonotonicTime,
+  ended: MonotonicTime,
+  cause: Cause,
+  outcome: Outcome,
+}
 
-pub fn Ended.last_alive(self) -> MonotonicTime {
-  if @exit is :never_started { @started } else { @at }
+pub fn FormerWorker.last_alive(self) -> MonotonicTime {
+  if @outcome is :never_started { @started } else { @ended }
 }
 
 // What a poll decides about the age of a pool's oldest worker.
@@ -31,8 +39,8 @@ pub data Pool {
   is_due: Bool = false,  // the oldest of those is due to be replaced
   successor: Worker? = none,  // started to replace it, and not counted toward the target until then
   departing: List<Worker> = [],
-  last_replaced: Int? = none,  // the serial of the last worker to leave for a successor
-  ended: List<Ended> = [],     // since the targets were last set
+  last_replaced: Int? = none,      // the serial of the last worker to leave for a successor
+  ended: List<FormerWorker> = [],  // since the targets were last set
   // A worker ended unasked. None starts until the next targets are set, so that a broken program
   // isn't run in a tight loop.
   is_paused: Bool = false,
@@ -140,7 +148,9 @@ pub fn Fleet.new(slots: Slots, minimums: [Slots], precedences: [Precedence]) -> 
   Fleet { slots, pools }
 }
 
-pub spec fn Fleet.has_settings_of(self, other: Fleet) -> Bool {
+// Whether it has the same settings, and the same targets and replaced workers, which only a poll
+// or a stop may change.
+pub spec fn Fleet.has_settings_and_decisions_of(self, other: Fleet) -> Bool {
   @slots == other.slots and @pools.size == other.pools.size and every i, pool in other.pools {
     @pools[i].minimum == pool.minimum
       and @pools[i].precedence == pool.precedence
@@ -151,7 +161,7 @@ pub spec fn Fleet.has_settings_of(self, other: Fleet) -> Bool {
 
 // Gives a slot to one new worker, which the caller has to start. Returns none if no pool may grow.
 pub fn Fleet.admit(edit self, now: MonotonicTime) -> WorkerId? {
-  claim @has_settings_of(old self)
+  claim @has_settings_and_decisions_of(old self)
   claim match result {
     none => @pools == old @pools
     some(id) => id.pool < @pools.size and every i, was in old @pools {
@@ -438,9 +448,9 @@ pub fn Fleet.disband(edit self) -> List<WorkerId> {
 }
 
 // Frees the slot of a worker whose process has ended, or never started.
-pub fn Fleet.release(edit self, id: WorkerId, exit: Exit, ended_at: MonotonicTime) -> Ending {
+pub fn Fleet.release(edit self, id: WorkerId, outcome: Outcome, ended: MonotonicTime) -> Cause {
   require id.pool < @pools.size
-  claim @has_settings_of(old self)
+  claim @has_settings_and_decisions_of(old self)
   claim every i, was in old @pools {
     @pools[i].processes() == was.processes() - if i == id.pool { 1 } else { 0 }
   }
@@ -448,7 +458,7 @@ pub fn Fleet.release(edit self, id: WorkerId, exit: Exit, ended_at: MonotonicTim
   edit pool = @pools[id.pool]
   if pool.departing.find_where(worker => worker.serial == id.serial) is some(at) {
     worker = pool.departing.remove(at)
-    pool.ended.push(Ended { started: worker.started, at: ended_at, ending: :asked, exit })
+    pool.ended.push(FormerWorker { started: worker.started, ended, cause: :asked, outcome })
     return :asked
   }
 
@@ -462,7 +472,7 @@ pub fn Fleet.release(edit self, id: WorkerId, exit: Exit, ended_at: MonotonicTim
   at = pool.active.find_where(worker => worker.serial == id.serial)
     else panic("a worker ends only once")
   worker = pool.active.remove(at)
-  pool.ended.push(Ended { started: worker.started, at: ended_at, ending: :unasked, exit })
+  pool.ended.push(FormerWorker { started: worker.started, ended, cause: :unasked, outcome })
   pool.is_paused = true
   :unasked
 }

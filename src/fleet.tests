@@ -19,7 +19,7 @@ fn Fleet.judge(edit self, targets: [Slots], verdicts: [Verdict]) -> List<WorkerI
   @retarget(targets, List<Int?>.filled(targets.size, none), verdicts)
 }
 
-fn Fleet.end(edit self, id: WorkerId) -> Ending { @release(id, :clean, Clock.monotonic()) }
+fn Fleet.end(edit self, id: WorkerId) -> Cause { @release(id, :clean, Clock.monotonic()) }
 
 fn pools_of(ids: [WorkerId]) -> List<Size> { ids.map(id => id.pool) }
 
@@ -136,7 +136,7 @@ test "disbanding asks each worker once, and nobody starts afterward" {
 
 fn serials(ids: [WorkerId]) -> List<Int> { ids.map(id => id.serial) }
 fn Fleet.active_serials(self) -> List<Int> { @pools[0].active.map(worker => worker.serial) }
-fn Fleet.end_serial(edit self, serial: Int) -> Ending { @end(WorkerId { pool: 0, serial }) }
+fn Fleet.end_serial(edit self, serial: Int) -> Cause { @end(WorkerId { pool: 0, serial }) }
 
 // One pool has workers 1 and 2, and worker 3 has started to replace the first.
 fn Fleet.replacing() -> Fleet {

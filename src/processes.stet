@@ -5,10 +5,11 @@ import exec
 import net
 import tasks
 import ./config { CommandLine, Queue }
-import ./fleet { Exit, Fleet, WorkerId }
+import ./fleet { Fleet, Outcome, WorkerId }
 import ./report { log }
 
-data Exited { id: WorkerId, status: exec.ExitStatus, at: MonotonicTime }
+// A process that has ended, but whose slot has yet to be freed.
+data Unreaped { id: WorkerId, status: exec.ExitStatus, at: MonotonicTime }
 
 pub type Processes {
   queues: List<Queue>,
@@ -16,7 +17,7 @@ pub type Processes {
   lock: net.ConnId,
   output: exec.Stdio,
   running: Children<WorkerId>,
-  unreaped: List<Exited> = [],
+  unreaped: List<Unreaped> = [],
 }
 
 pub fn Processes.new(queues: [Queue], poll_interval: Duration, lock: net.ConnId) -> Processes {
@@ -40,7 +41,7 @@ pub fn command(words: CommandLine) -> Command { exec.any_program(words[0], words
 
 // Starts every worker that the fleet has room for.
 pub fn Processes.start_admitted(edit self, edit workers: Fleet) {
-  claim workers.has_settings_of(old workers)
+  claim workers.has_settings_and_decisions_of(old workers)
 
   // No worker is started without a slot.
   claim before Processes.start(_, _, id) { last Fleet.admit returned admitted and admitted == id }
@@ -82,8 +83,8 @@ fn Processes.start(edit self, edit workers: Fleet, id: WorkerId) {
       purpose = workers.predecessor_of(id).map(serial => ", to replace worker {serial}") else ""
       log("{@name(id)} started, pid {Exec.pid(child)}{purpose}")
     }
-    :not_runnable => return @release(edit workers, exited_now(id, :not_runnable))
-    :failed(reason) => return @release(edit workers, exited_now(id, :failed(reason)))
+    :not_runnable => return @release(edit workers, ended_now(id, :not_runnable))
+    :failed(reason) => return @release(edit workers, ended_now(id, :failed(reason)))
   }
 
   // The kill is for `kill_after`.
@@ -121,26 +122,26 @@ pub fn Processes.is_empty(self) -> Bool { @running.is_empty() and @unreaped.is_e
 
 // Frees the slots of the workers that have been found to have ended.
 pub fn Processes.reap(edit self, edit workers: Fleet) {
-  claim workers.has_settings_of(old workers)
+  claim workers.has_settings_and_decisions_of(old workers)
 
   @note_exits()
-  for exited in replace(edit @unreaped, []) { @release(edit workers, exited) }
+  for process in replace(edit @unreaped, []) { @release(edit workers, process) }
 }
 
 fn Processes.note_exits(edit self) {
   while @running.next() is some(event) {
     :exited(id, result) = event else panic("workers have no pipes")
-    @unreaped.push(exited_now(id, result.status))
+    @unreaped.push(ended_now(id, result.status))
   }
 }
 
-fn exited_now(id: WorkerId, status: exec.ExitStatus) -> Exited {
-  Exited { id, status, at: Clock.monotonic() }
+fn ended_now(id: WorkerId, status: exec.ExitStatus) -> Unreaped {
+  Unreaped { id, status, at: Clock.monotonic() }
 }
 
-fn Processes.release(self, edit workers: Fleet, exited: Exited) {
-  Exited { id, status, at } = exited
-  match workers.release(id, exit_of(status), at) {
+fn Processes.release(self, edit workers: Fleet, process: Unreaped) {
+  Unreaped { id, status, at } = process
+  match workers.release(id, outcome_of(status), at) {
     :asked => log("{@name(id)} left: {describe(status)}")
     :unasked => log("{@name(id)} ended unasked: {describe(status)}")
   }
@@ -148,7 +149,7 @@ fn Processes.release(self, edit workers: Fleet, exited: Exited) {
 
 fn Processes.name(self, id: WorkerId) -> Text { "{@queues[id.pool].name}: worker {id.serial}" }
 
-table exit_of(status: exec.ExitStatus) -> Exit {
+table outcome_of(status: exec.ExitStatus) -> Outcome {
   :exited(0)                  => :clean
   :not_runnable or :failed(_) => :never_started
   else                        => :crashed
