@@ -1,6 +1,6 @@
 // Tells how long one queue's tasks have waited. A probe only gives counts, so this assumes that
 // tasks are taken oldest first.
-import ./meter { Count }
+import ./counts { Count }
 
 // A poll, and how many of the tasks that it showed are still waiting.
 data Cohort { shown: MonotonicTime, waiting: Count }

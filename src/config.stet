@@ -1,7 +1,7 @@
 // The operator's config file. Its rules are all tested as it's read.
 import json { Json }
 import time
-import ./meter { Window }
+import ./counts { Window }
 import ./shares { Precedence, Priority, Slots, Weight }
 import ./sizing { Timing }
 

@@ -1,7 +1,7 @@
 // Tells when one queue's new workers keep crashing, so that it doesn't sit on slots that it can't
 // use.
+import ./counts { Count }
 import ./fleet { FormerWorker, Pool }
-import ./meter { Count }
 import ./sizing { Timing }
 
 const failed_polls_when_crashing = 3

@@ -1,8 +1,7 @@
 // Estimates one queue's rates from readings of its counters.
 import json { Json }
+import ./counts { Count, Window }
 import ./stopwatch { Stopwatch }
-
-pub type Count = Int where it >= 0
 
 // What a queue's probe prints.
 pub data Counters is Json {
@@ -26,9 +25,6 @@ pub data Reading {
 // A reading is only trusted if it carries on from the one before. After a reset it's `settling` for
 // a whole window, since small counters could reset again and outgrow their old values unseen.
 pub type Trust = trusted | missing | reset | no_baseline | settling
-
-// A number of polls.
-pub type Window = Int where it >= 1
 
 pub data Rates {
   arrivals: F64,        // per second
@@ -136,7 +132,7 @@ pub fn Meter.observe(edit self, reading: Reading?, workers: Count, starting: Cou
   has_span = has_baseline and not is_back
   arrived = latest.counters.arrived - seen.arrived
   if has_span {
-    push_recent(edit @spans, Span { elapsed, arrived, completed }, @window)
+    counts.push_recent(edit @spans, Span { elapsed, arrived, completed }, @window)
   }
 
   // A task can seem longer by the whole time between two polls, and by a probe's. So a poll counts
@@ -216,12 +212,6 @@ pub fn Meter.new_arrivals(self, latest: Counters) -> Count {
   }
 
   if seen.are_zeros() { 0 } else { latest.arrived - seen.arrived }
-}
-
-// Adds an item, and forgets the oldest if there are then more than `window`.
-pub fn push_recent<T>(edit items: List<T>, take item: T, window: Window) {
-  items.push(item)
-  if items.size > window { _ = items.remove(0) }
 }
 
 pub fn Meter.rates(self) -> Rates {

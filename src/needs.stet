@@ -1,5 +1,5 @@
 // Remembers how many workers one queue has needed lately, so that its pool isn't shrunk at a lull.
-import ./meter { Count, Window }
+import ./counts { Count, Window }
 
 pub data Need { workers: Count, is_trusted: Bool }
 
@@ -23,7 +23,7 @@ pub fn RecentNeeds.add(edit self, need: Need) {
   claim @all == old @all + [need] and @window == old @window
 
   @all = proof_only(@all + [need])
-  if need.is_trusted { meter.push_recent(edit @greatest, 0, @window) }
+  if need.is_trusted { counts.push_recent(edit @greatest, 0, @window) }
   edit latest = @greatest[@greatest.size - 1]
   latest = max(latest, need.workers)
 }

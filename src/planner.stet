@@ -1,9 +1,10 @@
 // Turns one poll of every queue into the size of every pool.
 import ./backlog { Backlog, Deadline }
 import ./config { Config, Queue }
+import ./counts { Count }
 import ./crashes { Crashes }
 import ./fleet { Fleet, Pool, WorkerId }
-import ./meter { Count, Counters, Meter, Rates, Reading, Trust }
+import ./meter { Counters, Meter, Rates, Reading, Trust }
 import ./needs { Need, RecentNeeds }
 import ./shares { Bid, Priority, Slots }
 import ./sizing { Sizing, Timing }

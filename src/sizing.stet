@@ -1,6 +1,7 @@
 // Works out how many workers would take each of one queue's tasks within its target wait.
 import ./backlog { Deadline }
-import ./meter { Count, Counters, Rates }
+import ./counts { Count }
+import ./meter { Counters, Rates }
 
 pub data Timing { target_wait: Duration, warm_up: Duration, poll_interval: Duration }
   where 0s < target_wait <= forever and 0s <= warm_up <= forever and 0s < poll_interval <= forever

@@ -2,7 +2,7 @@
 // charged for another's time. A probe only gives counts, so this assumes that tasks finish in the
 // order that they began. If they don't, they swap some of their time, which leaves the average the
 // same.
-import ./meter { Count, Window }
+import ./counts { Count, Window }
 
 type Elapsed = Duration where it >= 0s
 
