@@ -1,6 +1,7 @@
 // Estimates one queue's rates from readings of its counters.
 import json { Json }
 import ./counts { Count, Window }
+import ./pauses
 import ./stopwatch { Stopwatch }
 
 // What a queue's probe prints.
@@ -18,8 +19,8 @@ fn Counters.are_zeros(self) -> Bool {
 
 pub data Reading {
   counters: Counters,
-  at: MonotonicTime,      // when its probe was started
-  is_late: Bool = false,  // the counters may be from any time after that
+  at: MonotonicTime,              // when its probe was started
+  is_time_unknown: Bool = false,  // the scaler was paused, so the probe may have run much later
 }
 
 // A reading is only trusted if it carries on from the one before. After a reset it's `settling` for
@@ -135,13 +136,12 @@ pub fn Meter.observe(edit self, reading: Reading?, workers: Count, starting: Cou
     counts.push_recent(edit @spans, Span { elapsed, arrived, completed }, @window)
   }
 
-  // A task can seem longer by the whole time between two polls, and by a probe's. So a poll counts
-  // as missed, as when the scaler is paused, well before two intervals have passed.
-  missed_a_poll = elapsed > @poll_interval * 3 / 2 or (previous?.is_late else false)
-  if latest.is_late {
-    @stopwatch.skip_past(max(elapsed, 0s), completed, busy)
-  } else if missed_a_poll or not has_span {
+  was_paused = pauses.missed_a_poll(elapsed, @poll_interval)
+    or (previous?.is_time_unknown else false)
+    or latest.is_time_unknown
+  if was_paused or not has_span {
     @stopwatch.skip(max(elapsed, 0s), completed, busy)
+    if not latest.is_time_unknown { @stopwatch.pick_up_new_tasks(busy) }
   } else {
     @stopwatch.measure(elapsed, completed, busy, was_backed_up: latest.counters.waiting > arrived)
   }

@@ -115,7 +115,7 @@ test "a reading that a pause held up times no task, but those in hand are timed 
   for running in [0, 1, 1] { _ = meter.read(running, 2, 0) }
 
   counters = Counters { waiting: 0, running: 1, arrived: 2, completed }
-  _ = meter.observe(Reading { counters, at: start + 40s, is_late: true }, 8)
+  _ = meter.observe(Reading { counters, at: start + 40s, is_time_unknown: true }, 8)
   _ = meter.observe(Reading { counters, at: start + 70s }, 8)
   _ = meter.read(0, 2, completed + 1)
   expect meter.rates().task_time == task_time
@@ -125,7 +125,7 @@ test "no task is timed from a reading that a pause held up, though the next come
   var meter = steady()
   at = (meter.last_seen_at else panic("it has readings")) + 10s
   counters = Counters { waiting: 0, running: 2, arrived: 1100, completed: 980 }
-  _ = meter.observe(Reading { counters, at, is_late: true }, 8)
+  _ = meter.observe(Reading { counters, at, is_time_unknown: true }, 8)
   _ = meter.read(2, 1150, 990)
   expect meter.rates().task_time == steady_rates.task_time
 

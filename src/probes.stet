@@ -4,6 +4,7 @@ import json
 import tasks
 import ./config { Config, Queue }
 import ./meter { Counters, Reading }
+import ./pauses
 import ./processes
 import ./report { log }
 
@@ -37,8 +38,11 @@ fn read(queue: Queue, time_limit: Duration) -> Reading? {
     return none
   }
 
-  // If a pause kept it well beyond its time limit, the probe may have run before or after that.
-  Reading { counters, at, is_late: Clock.monotonic() - at > time_limit + time_limit / 10 }
+  Reading {
+    counters,
+    at,
+    is_time_unknown: pauses.delayed_a_reading(Clock.monotonic() - at, time_limit),
+  }
 }
 
 fn run_probe(queue: Queue, time_limit: Duration) -> Counters {

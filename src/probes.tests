@@ -13,5 +13,5 @@ test "a reading that takes a tenth longer than a probe may is marked, and keeps 
   at = Clock.monotonic()
   _ = tasks.sleep(pause)
   Clock.monotonic.answer_next(at)
-  expect read(mail, time_limit: 5s) == Reading { counters, at, is_late: is_marked }
+  expect read(mail, time_limit: 5s) == Reading { counters, at, is_time_unknown: is_marked }
 }

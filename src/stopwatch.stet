@@ -74,16 +74,14 @@ pub fn Stopwatch.measure(
 // Takes in a time that had no polls. Tasks that began or ended in it can't be timed.
 pub fn Stopwatch.skip(edit self, elapsed: Elapsed, completed: Count, busy: Count) {
   _ = @carry_on(elapsed, completed, busy)
+}
+
+// Follows, from now on, those of the `busy` tasks that began in a time that was skipped.
+pub fn Stopwatch.pick_up_new_tasks(edit self, busy: Count) {
   begun = busy - @busy()
   if begun > 0 {
     @in_hand.push(Group { tasks: begun, time: 0s, missed_start: true })
   }
-}
-
-// The same, up to a reading whose own time is unknown. Tasks that it's the first to show are left
-// for the next `skip`.
-pub fn Stopwatch.skip_past(edit self, elapsed: Elapsed, completed: Count, busy: Count) {
-  _ = @carry_on(elapsed, completed, busy)
 }
 
 // After a reset, there's no telling which tasks have finished.

@@ -37,6 +37,7 @@ test "tasks that never finish don't make the others seem quicker or slower" {
 test "a task that's in hand all through a gap is still timed in full" {
   var watch = timed(busy: 1)
   watch.skip(4s, 0, 1)
+  watch.pick_up_new_tasks(1)
   expect watch.task_time == 3s
   expect watch.poll(1, 0) == 4s
 }
@@ -45,6 +46,7 @@ test "tasks whose start was missed don't seem quick" {
   var watch = timed(busy: 50)
   watch.lose_track()
   watch.skip(2s, 0, 50)
+  watch.pick_up_new_tasks(50)
   expect watch.poll(50, 50) == 3s
 }
 
