@@ -100,57 +100,95 @@ pub fn Meter.observe(edit self, reading: Reading?, workers: Count, starting: Cou
     identical(@spans, old @spans) and @stopwatch.has_same_timings(old @stopwatch)
   }
 
-  @polls = proof_only(@polls + [reading])
-  previous = @baseline.take()
-  latest = reading else return :missing
-  seen = replace(edit @last_seen, latest.counters) else latest.counters
-  elapsed = latest.at - (replace(edit @last_seen_at, latest.at) else latest.at)
-
-  // A reset reading isn't a baseline either, since it may be a probe's passing zeros.
-  if has_reset(seen, latest.counters) {
-    @spans_to_settle = @window
-    @before_reset = seen
-    @stopwatch.lose_track()
-    return :reset
+  trust = @trust_in(reading)
+  if reading is some(latest) {
+    if trust is :reset {
+      @before_reset = @last_seen
+      @stopwatch.lose_track()
+    } else {
+      busy = @count_busy(latest.counters.running, workers, starting)
+      @measure(latest, busy, has_baseline: trust is not :no_baseline)
+    }
   }
 
-  // A worker may have fetched several tasks ahead, but is only busy once. A starting one may be
-  // ready early, but only counts if the others couldn't have all the tasks.
-  running = latest.counters.running
+  // This comes last, since the steps above compare the reading with the one before.
+  @remember(reading, trust)
+  trust
+}
+
+fn Meter.trust_in(self, reading: Reading?) -> Trust {
+  latest = reading else return :missing
+  if @last_seen is some(seen) and has_reset(seen, latest.counters) { return :reset }
+
+  previous = @baseline else return :no_baseline
+  if latest.at <= previous.at { return :no_baseline }
+  if @spans_to_settle > 0 { :settling } else { :trusted }
+}
+
+// A worker may have fetched several tasks ahead, but is only busy once. A starting one may be ready
+// early, but only counts if the others couldn't have all the tasks.
+fn Meter.count_busy(edit self, running: Count, workers: Count, starting: Count) -> Count {
   if workers > 0 {
     @most_fetched = max(@most_fetched, running.ceil_div(workers))
   }
 
   ready = max(workers - starting, running.ceil_div(@most_fetched))
-  busy = min(min(running, workers), ready)
+  min(min(running, workers), ready)
+}
 
-  completed = latest.counters.completed - seen.completed
+// Adds the time since the last reading to the rates and the task time, as far as it can be relied
+// on. There has been no reset in that time.
+fn Meter.measure(edit self, latest: Reading, busy: Count, has_baseline: Bool) {
+  claim if not has_baseline {
+    identical(@spans, old @spans) and @stopwatch.has_same_timings(old @stopwatch)
+  }
+
+  span = @span_to(latest)
   is_back = @is_back(latest.counters)
   if is_back { @before_reset = none }
 
-  @baseline = latest
-  has_baseline = previous is not none and elapsed > 0s
-  has_span = has_baseline and not is_back
-  arrived = latest.counters.arrived - seen.arrived
-  if has_span {
-    counts.push_recent(edit @spans, Span { elapsed, arrived, completed }, @window)
-  }
+  gives_rates = has_baseline and not is_back
+  if gives_rates { counts.push_recent(edit @spans, span, @window) }
 
-  was_paused = pauses.missed_a_poll(elapsed, @poll_interval)
-    or (previous?.is_time_unknown else false)
-    or latest.is_time_unknown
-  if was_paused or not has_span {
-    @stopwatch.skip(max(elapsed, 0s), completed, busy)
-    if not latest.is_time_unknown { @stopwatch.pick_up_new_tasks(busy) }
+  if gives_rates and not @was_paused(span, latest) {
+    was_backed_up = latest.counters.waiting > span.arrived
+    @stopwatch.measure(span.elapsed, span.completed, busy, was_backed_up)
   } else {
-    @stopwatch.measure(elapsed, completed, busy, was_backed_up: latest.counters.waiting > arrived)
+    @stopwatch.skip(span.elapsed, span.completed, busy)
+    if not latest.is_time_unknown { @stopwatch.pick_up_new_tasks(busy) }
+  }
+}
+
+// From the last reading that arrived, even across a gap. The first reading's is empty.
+fn Meter.span_to(self, latest: Reading) -> Span {
+  seen = @last_seen else latest.counters
+  Span {
+    elapsed: max(latest.at - (@last_seen_at else latest.at), 0s),
+    arrived: latest.counters.arrived - seen.arrived,
+    completed: latest.counters.completed - seen.completed,
+  }
+}
+
+// Whether the scaler was paused between the baseline and `latest`, or while it took either.
+fn Meter.was_paused(self, span: Span, latest: Reading) -> Bool {
+  pauses.missed_a_poll(span.elapsed, @poll_interval)
+    or (@baseline?.is_time_unknown else false)
+    or latest.is_time_unknown
+}
+
+fn Meter.remember(edit self, reading: Reading?, trust: Trust) {
+  proved require trust == @trust_in(reading)
+
+  @polls = proof_only(@polls + [reading])
+  if reading is some(latest) {
+    @last_seen = latest.counters
+    @last_seen_at = latest.at
   }
 
-  if not has_baseline { return :no_baseline }
-  if @spans_to_settle == 0 { return :trusted }
-
-  @spans_to_settle -= 1
-  :settling
+  // A reset reading isn't a baseline, since it may be a probe's passing zeros.
+  @baseline = if trust is :reset { none } else { reading }
+  if trust is :reset { @spans_to_settle = @window }
+  if trust is :settling { @spans_to_settle -= 1 }
 }
 
 // Whether both readings arrived, in order, with no sign of a reset between them.
