@@ -91,7 +91,7 @@ fn arithmetic(demand: Demand) -> List<Text> {
   if steps.need < steps.workers_for_work { parts.push("but one worker for each task is enough") }
   if steps.need > max(steps.workers_for_work, 1) {
     parts.push(
-      if steps.need > steps.supply.size {
+      if steps.adds_one {
         "but {steps.supply.size} left tasks overdue, so it needs one more"
       } else {
         "but it's behind, so it still needs {steps.need}"

@@ -95,6 +95,19 @@ test "a pool that's behind shows the time in which it will catch up" {
     ]
 }
 
+test "a pool that has left tasks overdue is only said to need one more if there's a task for it" {
+  (waiting, ending) = each(
+    (2, "but it's behind, so it still needs 2"),
+    (3, "but it's behind, so it still needs 3"),
+    (4, "but 3 left tasks overdue, so it needs one more"),
+  )
+
+  rates = Rates { arrivals: 0.0, forecast: 0.0, completions: 1.0, task_time: 500ms }
+  deadlines = [Deadline { waiting, time_left: -1s }]
+  warm = Queue { ..mail, warm_up: 0s }
+  expect line(waiting, 4, rates: rates, deadlines: deadlines, queue: warm).ends_with(ending)
+}
+
 test "times are rounded to the millisecond, unless they're very short" {
   expect line(1, 1, rates: Rates {
     arrivals: 0.0,

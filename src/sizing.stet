@@ -92,9 +92,11 @@ fn to_meet(
   }
 
   // Overdue tasks show that the task time can't be right: a worker may have hung, or no poll could
-  // time a task. More workers won't help if all are idle, and any that are starting come first.
+  // time a task. More workers won't help if all are idle or there's no task for another, and any
+  // that are starting come first.
   adds_one = deadline.time_left < 0s
     and (counters.running > 0 or rates.completions > 0.0)
+    and tasks > ages.size
     and ages.all(age => age >= timing.warm_up)
   least = ages.size + if adds_one { 1 } else { 0 }
 
@@ -169,7 +171,9 @@ pub spec fn adds_up(
   follows_from_tasks(steps, rates.task_time, timing, ages) and match steps.deadline {
     some(deadline) => is_for_deadline(
       steps, deadline, counters.running, rates.task_time, timing, ages,
-    ) and steps.adds_one == has_missed(deadline, counters, rates, timing, ages)
+    )
+      and steps.adds_one
+        == (has_missed(deadline, counters, rates, timing, ages) and steps.tasks > ages.size)
     none => steps.horizon == whole_wait(timing)
       and not steps.adds_one
       and steps.expected == due(rates, timing)
