@@ -36,12 +36,12 @@ spec fn Assessment.bids_honestly(self) -> Bool {
   needed <= max(@need().workers, @bid.minimum) and @bid.wanted <= max(needed, @bid.current)
 }
 
-// Each list but `surplus` has an item for each queue.
+// Each list but `leaving` has an item for each queue.
 pub data Plan {
   assessments: List<Assessment>,
   targets: List<Slots>,
   seated: List<Size>,       // how much of each target has a slot before any departing worker ends
-  surplus: List<WorkerId>,  // with any that have been replaced
+  leaving: List<WorkerId>,  // the surplus workers, and any that have been replaced
 }
 
 // The sum of the targets of the queues whose priority is higher than this.
@@ -93,7 +93,7 @@ pub fn trackers_for(settings: Config) -> List<Tracker> {
   })
 }
 
-// Resizes the pools. The caller has to ask the plan's surplus workers to leave.
+// Resizes the pools. The caller has to ask the plan's `leaving` workers to leave.
 pub fn decide(
   edit trackers: List<Tracker>,
   edit workers: Fleet,
@@ -107,7 +107,7 @@ pub fn decide(
   claim every i, pool in workers.pools { pool.target == result.targets[i] }
   claim every i, was in old workers.pools { workers.pools[i].precedence == was.precedence }
   claim result.targets == shares.divide(result.assessments.map(each => each.bid), workers.slots)
-  claim fleet.lists_those_who_left(result.surplus, old workers.pools, workers.pools)
+  claim fleet.lists_those_who_left(result.leaving, old workers.pools, workers.pools)
 
   claim every i, was in old workers.pools {
     result.assessments[i].bid.current == was.target
@@ -162,13 +162,12 @@ pub fn decide(
         and workers.pools[i].target >= was.target
         and workers.pools[i].active.size >= was.active.size
         and if was.successor is none {
-          workers.pools[i].active == was.active and every id in result.surplus { id.pool != i }
+          workers.pools[i].active == was.active and every id in result.leaving { id.pool != i }
         }
     }
   }
 
-  // Nor does it then give up a worker that it needed within the window, unless every slot is
-  // assigned.
+  // No pool gives up a worker that it needed within the window, unless every slot is assigned.
   claim every i, each in result.assessments {
     trackers[i].recent_needs.all == (old trackers)[i].recent_needs.all + [each.need()]
       and trackers[i].recent_needs.are_within(each.peak)
@@ -187,7 +186,7 @@ pub fn decide(
 
   // Whatever the task time seems to be, tasks aren't left overdue while their pool could grow.
   claim every i, was in old workers.pools {
-    if is_failing(was, result.assessments[i].demand, trackers[i].timing, now) {
+    if is_outpaced(was, result.assessments[i].demand, trackers[i].timing, now) {
       result.targets[i] > was.active.size
         or not trackers[i].queue.allows(result.targets[i] + 1)
         or result.targets.sum() == workers.slots
@@ -292,8 +291,8 @@ pub fn decide(
   })
 
   turnover.make_way(edit verdicts, workers.pools, workers.slots_missing(targets, rations))
-  surplus = workers.retarget(targets, rations, verdicts)
-  Plan { assessments, targets, seated: workers.sizes_when_filled(now), surplus }
+  leaving = workers.retarget(targets, rations, verdicts)
+  Plan { assessments, targets, seated: workers.sizes_when_filled(now), leaving }
 }
 
 fn Tracker.assess(
@@ -313,7 +312,7 @@ fn Tracker.assess(
 
   claim @queue == old @queue and @timing == old @timing
   claim is_demand_of(result.demand, reading, pool, @timing, now)
-  claim if is_failing(pool, result.demand, @timing, now) {
+  claim if is_outpaced(pool, result.demand, @timing, now) {
     result.need().workers > pool.active.size
   }
 
@@ -366,7 +365,7 @@ fn Tracker.assess(
 
 fn Tracker.demand(self, reading: Reading, pool: Pool, now: MonotonicTime) -> Demand {
   claim is_demand_of(result, reading, pool, @timing, now)
-  claim if is_failing(pool, result, @timing, now) { result.sizing.need > pool.active.size }
+  claim if is_outpaced(pool, result, @timing, now) { result.sizing.need > pool.active.size }
 
   counters = reading.counters
 
@@ -428,7 +427,7 @@ spec fn Tracker.has_established_successor(self, pool: Pool, now: MonotonicTime) 
 }
 
 // Whether tasks are overdue, though the pool has warmed up, is at work, and has no worker to spare.
-spec fn is_failing(pool: Pool, demand: Demand?, timing: Timing, now: MonotonicTime) -> Bool {
+spec fn is_outpaced(pool: Pool, demand: Demand?, timing: Timing, now: MonotonicTime) -> Bool {
   demand is some(found)
     and found.overdue > 0
     and pool.active.all(worker => now - worker.started >= timing.warm_up)

@@ -50,7 +50,7 @@ fn World.poll(edit self) -> Plan {
   })
 
   plan = decide(edit @trackers, edit @workers, readings, now)
-  for id in plan.surplus { _ = @workers.release(id, :clean, now) }
+  for id in plan.leaving { _ = @workers.release(id, :clean, now) }
   while @workers.admit(now) is not none {}
   for _ in 0..5 { @tick() }
   plan

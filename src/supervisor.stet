@@ -70,9 +70,9 @@ fn Supervisor.decide(edit self, poll: Poll) {
   claim @follows_config()
 
   // The workers that the ledger marks as departing are the ones that are dismissed.
-  claim after planner.decide returned plan { Processes.dismiss(ids: plan.surplus) called }
+  claim after planner.decide returned plan { Processes.dismiss(ids: plan.leaving) called }
   claim before Processes.dismiss(_, ids) {
-    last planner.decide returned plan and plan.surplus == ids
+    last planner.decide returned plan and plan.leaving == ids
   }
 
   plan = planner.decide(edit @trackers, edit @workers, poll, Clock.monotonic())
@@ -89,7 +89,7 @@ fn Supervisor.decide(edit self, poll: Poll) {
     )
   }
 
-  @running.dismiss(plan.surplus)
+  @running.dismiss(plan.leaving)
 }
 
 fn Supervisor.drain(edit self) {

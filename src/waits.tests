@@ -274,7 +274,7 @@ fn Lane.follow(edit self, plan: Plan, position: Size) {
   }
 
   for edit process in @processes {
-    if plan.surplus.has(process.id) { process.is_leaving = true }
+    if plan.leaving.has(process.id) { process.is_leaving = true }
   }
 }
 
