@@ -1,4 +1,6 @@
 // Turns one poll of every queue into the size of every pool.
+part planner_rules
+
 import ./backlog { Backlog, Deadline }
 import ./config { Config, Queue }
 import ./counts { Count }
@@ -25,15 +27,6 @@ pub data Assessment {
   demand: Demand?,  // none if the reading is missing
   peak: Count,      // the greatest need in the window
   bid: Bid,
-}
-
-spec fn Assessment.need(self) -> Need {
-  Need { workers: @demand?.sizing.need else 0, is_trusted: not @bid.is_held }
-}
-
-spec fn Assessment.bids_honestly(self) -> Bool {
-  needed = @bid.wanted - @bid.spare
-  needed <= max(@need().workers, @bid.minimum) and @bid.wanted <= max(needed, @bid.current)
 }
 
 // Each list but `leaving` has an item for each queue.
@@ -93,7 +86,8 @@ pub fn trackers_for(settings: Config) -> List<Tracker> {
   })
 }
 
-// Resizes the pools. The caller has to ask the plan's `leaving` workers to leave.
+// Resizes the pools. The caller has to ask the plan's `leaving` workers to leave. The claims are
+// grouped as in README.md, and planner_rules.stet spells each one out.
 pub fn decide(
   edit trackers: List<Tracker>,
   edit workers: Fleet,
@@ -101,176 +95,67 @@ pub fn decide(
   now: MonotonicTime,
 ) -> Plan {
   require trackers.size == workers.pools.size and readings.size == trackers.size
+
+  // The plan, the ledger and the trackers
   claim trackers.size == old trackers.size and workers.pools.size == trackers.size
   claim workers.slots == old workers.slots
   claim result.assessments.size == trackers.size and result.targets.size == trackers.size
   claim every i, pool in workers.pools { pool.target == result.targets[i] }
   claim every i, was in old workers.pools { workers.pools[i].precedence == was.precedence }
+  claim every i, was in old workers.pools { result.assessments[i].bids_for(was, trackers[i].queue) }
+  claim every i, was in old trackers { trackers[i].has_observed(readings[i], was) }
+
+  // Slots
   claim result.targets == shares.divide(result.assessments.map(each => each.bid), workers.slots)
-  claim fleet.lists_those_who_left(result.leaving, old workers.pools, workers.pools)
-
-  claim every i, was in old workers.pools {
-    result.assessments[i].bid.current == was.target
-      and result.assessments[i].bid.minimum == was.minimum
-      and trackers[i].queue.has_precedence(result.assessments[i].bid.precedence)
-  }
-
-  // No queue gets a better right to a slot by calling a spare worker needed, or asks for a new one
-  // that it doesn't need.
   claim every each in result.assessments { each.bids_honestly() }
-
-  // No pool grows beyond its queue's maximum.
-  claim every i, was in old workers.pools {
-    trackers[i].queue == (old trackers)[i].queue
-      and if trackers[i].queue.allows(was.target) { trackers[i].queue.allows(result.targets[i]) }
-  }
-
-  claim every i, was in old trackers {
-    trackers[i].meter.polls == was.meter.polls + [readings[i]]
-      and trackers[i].meter.window == was.meter.window
-      and trackers[i].timing == was.timing
-  }
-
-  // Each need is worked out from its own queue's reading and pool.
-  claim every i, was in old workers.pools {
-    is_demand_of(result.assessments[i].demand, readings[i], was, trackers[i].timing, now)
-  }
-
-  // With nothing waiting, no worker is needed but for a task that's due, or one that's running and
-  // that no departing worker could have.
-  claim every i, was in old workers.pools {
-    if result.assessments[i].demand is some(demand) and demand.counters.waiting == 0 {
-      demand.sizing.need
-        <= demand.sizing.expected + max(demand.counters.running - was.departing.size, 0)
-    }
-  }
-
-  // A queue only gets less than it needs if it's at its maximum, or every slot is assigned.
-  claim every i, each in result.assessments {
-    if each.demand is some(demand) and result.targets[i] < demand.sizing.need {
-      not trackers[i].queue.allows(result.targets[i] + 1) or result.targets.sum() == workers.slots
-    }
-  }
-
-  // From a missing reading or a reset until it has settled, the pool keeps its target and its size.
-  // Unless a replacement is under way, it keeps every one of its workers.
-  claim every i, was in old workers.pools {
-    if not meter.carries_on((old trackers)[i].meter.baseline, readings[i])
-        or (old trackers)[i].meter.spans_to_settle > 0
-        or meter.is_in_doubt(trackers[i].meter.polls, trackers[i].meter.window) {
-      result.assessments[i].bid.is_held
-        and workers.pools[i].target >= was.target
-        and workers.pools[i].active.size >= was.active.size
-        and if was.successor is none {
-          workers.pools[i].active == was.active and every id in result.leaving { id.pool != i }
-        }
-    }
-  }
-
-  // No pool gives up a worker that it needed within the window, unless every slot is assigned.
-  claim every i, each in result.assessments {
-    trackers[i].recent_needs.all == (old trackers)[i].recent_needs.all + [each.need()]
-      and trackers[i].recent_needs.are_within(each.peak)
-      and (result.targets[i] >= min(each.peak, each.bid.current)
-        or result.targets.sum() == workers.slots)
-  }
-
-  // A pool with overdue tasks asks for every worker that it has, so it never loses one to a free
-  // slot.
-  claim every i, each in result.assessments {
-    if each.demand is some(demand) and demand.overdue > 0 {
-      each.bid.wanted >= each.bid.current
-        and (result.targets[i] >= each.bid.current or result.targets.sum() == workers.slots)
-    }
-  }
-
-  // Whatever the task time seems to be, tasks aren't left overdue while their pool could grow.
-  claim every i, was in old workers.pools {
-    if is_outpaced(was, result.assessments[i].demand, trackers[i].timing, now) {
-      result.targets[i] > was.active.size
-        or not trackers[i].queue.allows(result.targets[i] + 1)
-        or result.targets.sum() == workers.slots
-    }
-  }
-
-  // Until its oldest worker has reached the maximum age, a pool only loses its newest workers
-  // beyond its target, and can't start a successor.
-  claim every i, was in old workers.pools {
-    if not trackers[i].finds_too_old(was, now) {
-      fleet.is_resized(was, result.targets[i], :stays, workers.pools[i])
-    }
-  }
-
-  // From then on that worker is due, unless its pool is to be empty or its replacement is called
-  // off. It leaves just when its successor is established, or the target is 0.
-  claim every i, was in old workers.pools {
-    if trackers[i].finds_too_old(was, now) {
-      if trackers[i].has_established_successor(was, now)
-          or (result.targets[i] == 0 and was.successor is not none) {
-        fleet.is_resized(was, result.targets[i], :leaves, workers.pools[i])
-          and workers.pools[i].departing[was.departing.size] == was.active[0]
-      } else {
-        fleet.is_resized(was, result.targets[i], :due, workers.pools[i])
-          or (fleet.is_resized(was, result.targets[i], :stays, workers.pools[i])
-            and (result.targets[i] == 0 or was.successor is not none))
-      }
-    }
-  }
-
-  // No replacement leaves a pool with fewer workers than it had, or than its target if that's less.
-  claim every i, was in old workers.pools {
-    workers.pools[i].active.size >= min(was.active.size, result.targets[i])
-  }
-
-  // Whatever its target does, a pool that's to have any workers keeps its oldest until another that
-  // can take its place is established.
-  claim every i, was in old workers.pools {
-    if was.active.size > 0 and result.targets[i] > 0 {
-      workers.pools[i].active[0] == was.active[0] or trackers[i].has_established_successor(was, now)
-    }
-  }
-
-  // A crashing queue is given nothing beyond its minimum, or its established workers and one more,
-  // while one that isn't crashing lacks a slot that it asks for.
+  claim every i, was in old workers.pools { result.keeps_to_maximum(i, was, trackers[i].queue) }
+  claim every i, tracker in trackers { result.meets_need(i, tracker.queue, workers.slots) }
   claim every i, was in old workers.pools {
     trackers[i].gives_ration(result.assessments[i].bid.ration, was, now)
       and workers.pools[i].ration == result.assessments[i].bid.ration
   }
 
-  claim if result.assessments.all(each => not each.bid.is_held) {
-    every i, crashing in result.assessments {
-      every j, other in result.assessments {
-        if crashing.bid.ration is some(most) and result.targets[i] > most {
-          other.bid.ration is not none or result.targets[j] >= other.bid.wanted
-        }
-      }
+  // When no pool is held
+  claim if result.holds_no_pool() { result.puts_first_workers_first(trackers) }
+  claim if result.holds_no_pool() { result.puts_higher_priorities_first(trackers) }
+  claim if result.holds_no_pool() { result.puts_crashing_queues_last() }
+
+  // Missing readings and resets
+  claim every i, was in old workers.pools {
+    if trackers[i].has_cause_to_hold(readings[i], (old trackers)[i]) {
+      result.holds(i, was, workers.pools[i])
     }
   }
 
-  // Nobody is given more than both its minimum and one worker while a queue that needs one, and may
-  // have one, gets none.
-  claim if result.assessments.all(each => not each.bid.is_held) {
-    every i, given in result.assessments {
-      every j, other in result.assessments {
-        if result.targets[j] == 0 and other.need().workers > 0 and trackers[j].queue.allows(1) {
-          result.targets[i] <= max(given.bid.minimum, 1)
-        }
-      }
-    }
+  // Leaving and replacing
+  claim fleet.lists_those_who_left(result.leaving, old workers.pools, workers.pools)
+  claim every i, was in old workers.pools {
+    trackers[i].spares_the_young(was, workers.pools[i], now)
   }
 
-  // Nor while a higher priority that isn't crashing lacks a worker that it needs, and may have.
-  claim if result.assessments.all(each => not each.bid.is_held) {
-    every i, given in result.assessments {
-      every j, other in result.assessments {
-        if trackers[j].queue.priority > trackers[i].queue.priority
-            and other.bid.ration is none
-            and result.targets[j] < other.need().workers
-            and trackers[j].queue.allows(result.targets[j] + 1) {
-          result.targets[i] <= max(given.bid.minimum, 1)
-        }
-      }
-    }
+  claim every i, was in old workers.pools {
+    trackers[i].replaces_the_old(was, workers.pools[i], now)
+  }
+
+  claim every i, was in old workers.pools {
+    trackers[i].keeps_the_oldest(was, workers.pools[i], now)
+  }
+
+  claim every i, was in old workers.pools { shrinks_only_to_target(was, workers.pools[i]) }
+
+  // How many workers a queue needs
+  claim every i, was in old workers.pools {
+    is_demand_of(result.assessments[i].demand, readings[i], was, trackers[i].timing, now)
+  }
+
+  claim every i, was in old workers.pools { result.assessments[i].leaves_tasks_to_departing(was) }
+  claim every i, was in old trackers {
+    result.keeps_recent_needs(i, was, trackers[i], workers.slots)
+  }
+
+  claim every i in 0..trackers.size { result.keeps_workers_while_overdue(i, workers.slots) }
+  claim every i, was in old workers.pools {
+    result.grows_if_outpaced(i, was, trackers[i], workers.slots, now)
   }
 
   var assessments = List<Assessment>()
@@ -385,52 +270,4 @@ fn Tracker.demand(self, reading: Reading, pool: Pool, now: MonotonicTime) -> Dem
     rates,
     sizing: sizing.size(remaining, deadlines, rates, @timing, ages),
   }
-}
-
-spec fn is_demand_of(
-  demand: Demand?,
-  reading: Reading?,
-  pool: Pool,
-  timing: Timing,
-  now: MonotonicTime,
-) -> Bool {
-  latest = reading else return demand is none
-  ages = pool.active.map(worker => now - worker.started)
-  Counters { waiting, running, .. } = latest.counters
-  remaining = Counters {
-    ..latest.counters,
-    running: if waiting == 0 { max(running - pool.departing.size, 0) } else { running },
-  }
-
-  demand is some(found)
-    and found.counters == latest.counters
-    and found.with_departing == running - remaining.running
-    and (waiting > 0 or found.sizing.deadline is none)
-    and sizing.adds_up(found.sizing, remaining, found.rates, timing, ages)
-    and sizing.covers_the_queue(found.sizing.need, remaining, found.rates, timing, ages)
-}
-
-spec fn Tracker.gives_ration(self, ration: Int?, pool: Pool, now: MonotonicTime) -> Bool {
-  most = ration else return @crashes.failed_polls < 3
-  long_enough = @timing.warm_up + @timing.poll_interval * 2
-  established = pool.active.count(worker => now - worker.started >= long_enough)
-  @crashes.failed_polls >= 3 and most == max(pool.minimum, established + 1)
-}
-
-spec fn Tracker.finds_too_old(self, pool: Pool, now: MonotonicTime) -> Bool {
-  pool.active.size > 0 and @queue.max_age is some(limit) and now - pool.active[0].started >= limit
-}
-
-spec fn Tracker.has_established_successor(self, pool: Pool, now: MonotonicTime) -> Bool {
-  pool.successor is some(successor)
-    and now - successor.started >= @timing.warm_up + @timing.poll_interval * 2
-}
-
-// Whether tasks are overdue, though the pool has warmed up, is at work, and has no worker to spare.
-spec fn is_outpaced(pool: Pool, demand: Demand?, timing: Timing, now: MonotonicTime) -> Bool {
-  demand is some(found)
-    and found.overdue > 0
-    and pool.active.all(worker => now - worker.started >= timing.warm_up)
-    and (found.counters.running > 0 or found.rates.completions > 0.0)
-    and found.overdue + found.counters.running > pool.active.size
 }
