@@ -1,377 +1,9 @@
-// These tests follow every task of simulated queues, to see how long it really waits. Time is
-// counted in ticks of 100ms.
-import ./config { Config, Queue }
-import ./fleet { Fleet, WorkerId }
-import ./meter { Counters, Reading }
-import ./planner { Plan, Tracker }
-import ./report
-import ./shares { Priority, Slots, Weight }
-
-const tick = 100ms
-
-// The defaults are the demo's video queue, with more slots and a longer target wait.
-data Setup {
-  slots: Slots = 40,
-  minimum: Slots = 0,
-  maximum: Slots? = none,
-  priority: Priority = 0,
-  weight: Weight = 1,
-  poll: Int = 10,
-  window: Int = 4,
-  target_wait: Int = 300,
-  warm_up: Int = 10,
-  max_age: Int? = none,
-  task_time: Int = 10,
-  extra_times: List<Int> = [0],  // each task in turn takes this much longer
-  fetched: Int = 1,              // how many tasks the probe counts as running for each busy worker
-}
-
-data Process { id: WorkerId, free_at: Int, is_busy: Bool = false, is_leaving: Bool = false }
-
-// Whether the polls have had the chance to time a task of the present backlog.
-type TaskTiming = possible_at(Int) | done_at(Int)
-
-// What a reset does to the counters. The tasks themselves stay as they are.
-type Reset =
-  | zeroed
-  | recounted  // `arrived` starts again from the tasks that the queue has
-  | completed_only
-  | epoch_only
-  | passing_zeros(polls: Few)  // the probe prints nothing but zeros, and then carries on as before
-
-const zeros = Counters { waiting: 0, running: 0, arrived: 0, completed: 0 }
-
-// What happens to a queue from just before one poll until the next.
-data Turn {
-  reset: Reset? = none,
-  tasks: Int = 0,
-  is_missing: Bool = false,
-  later: List<Int> = [],  // the tasks that arrive at each tick after the poll
-}
-
-// One queue, its workers, and what has become of its tasks.
-type Lane {
-  setup: Setup,
-  queue: Queue,
-  now: Int = 0,
-  processes: List<Process> = [],
-  counters: Counters = zeros,
-  printed: Counters = zeros,  // the last reading
-  zeros_to_print: Int = 0,
-  // When a poll first showed each waiting task, oldest first. The newest may not be here yet.
-  shown: Deque<Int> = Deque(),
-  taken: Int = 0,
-  longest_wait: Int = 0,
-  most_late: Int = 0,        // how far any task went beyond its deadline
-  short_at: List<Int> = [],  // the polls at which the log gave a shortfall
-  unexplained: Int = 0,      // tasks that were late with no shortfall in the time that they had
-  timing: TaskTiming = :possible_at(0),
-  unmeasured: Int = 1,  // how many of the next readings have none before them to be compared with
-  uncounted: Int = 0,  // arrivals since the last reading
-  has_reset: Bool = false,  // since the last reading that wasn't all zeros
-  lost: Int = 0,  // arrivals that no poll could count, because of a reset
-  mistakable: Int = 0,  // how many of the oldest tasks may seem older because of those
-  sizes: List<Int> = [],  // the pool's target after each poll
-  most_at_once: Int = 0,  // processes, even if they're departing
-  task_times: List<Duration> = [],  // what was logged for each reading
-  log: List<Text> = [],
-}
-
-fn Lane.new(name: Str, setup: Setup) -> Lane {
-  queue = Queue {
-    name,
-    probe: ["count"],
-    worker: ["work"],
-    minimum: setup.minimum,
-    maximum: setup.maximum,
-    priority: setup.priority,
-    weight: setup.weight,
-    target_wait: tick * setup.target_wait,
-    warm_up: tick * setup.warm_up,
-    max_age: setup.max_age.map(age => tick * age),
-  }
-
-  Lane { setup, queue }
-}
-
-type Run { lanes: List<Lane>, trackers: List<Tracker>, workers: Fleet, start: MonotonicTime }
-
-fn Run.new(setup: Setup) -> Run { Run.of([Lane.new("video", setup)]) }
-
-// The first queue's setup gives the slots, the poll and the window.
-fn Run.of(lanes: [Lane]) -> Run {
-  Setup { slots, poll, window, .. } = lanes[0].setup
-  queues = lanes.map(lane => lane.queue)
-  Run {
-    lanes,
-    trackers: planner.trackers_for(Config { slots, poll_interval: tick * poll, window, queues }),
-    workers: Fleet.new(
-      slots,
-      queues.map(queue => queue.minimum),
-      queues.map(queue => queue.precedence()),
-    ),
-    start: Clock.monotonic(),
-  }
-}
-
-// Most tests have only this queue.
-fn Run.video(self) -> edit Lane { @lanes[0] }
-
-fn Run.time(self) -> MonotonicTime { @start + tick * @video().now }
-fn Run.poll(edit self, is_missing: Bool = false) { @take_turns([Turn { is_missing }]) }
-
-// Polls, and then lets the workers work until the next poll is due.
-fn Run.take_turns(edit self, turns: [Turn]) {
-  var readings = List<Reading?>()
-  for i, turn in turns {
-    at = @time()
-    readings.push(@lanes[i].read(turn).map(counters => Reading { counters, at }))
-  }
-
-  were_working = @working()
-  plan = planner.decide(edit @trackers, edit @workers, readings, @time())
-  for i, edit lane in @lanes { lane.follow(plan, i) }
-
-  // No decision swaps a worker that has warmed up for one that hasn't.
-  for i, working in @working() { expect working >= min(were_working[i], plan.targets[i]) }
-
-  for ticks in 0..@video().setup.poll {
-    now = @time()
-    while @workers.admit(now) is some(id) { @lanes[id.pool].start(id) }
-    if ticks == 0 { @check_shortfalls(plan) }
-    for i, edit lane in @lanes {
-      lane.add(turns[i].later.get(ticks) else 0)
-      lane.work(edit @workers, now)
-    }
-  }
-}
-
-// The workers carry on, but nothing is polled or started.
-fn Run.pause(edit self, ticks: Int) {
-  for _ in 0..ticks {
-    now = @time()
-    for edit lane in @lanes { lane.work(edit @workers, now) }
-  }
-}
-
-fn Run.counts_toward_target(self, process: Process) -> Bool {
-  not process.is_leaving and @workers.predecessor_of(process.id) is none
-}
-
-// How many of each target's workers have warmed up.
-fn Run.working(self) -> List<Int> {
-  @lanes.map(lane => lane.processes.count(process => {
-    @counts_toward_target(process) and (process.is_busy or process.free_at <= lane.now)
-  }))
-}
-
-fn Run.slot_use(self) -> Text {
-  report.slot_use(@workers, @lanes.map(lane => lane.queue), @time())
-}
-
-// Once all that can start have, a decision's shortfalls add up to the workers that its queue lacks.
-fn Run.check_shortfalls(self, plan: Plan) {
-  expect @lanes.sum(lane => lane.processes.size) <= @workers.slots
-  slots_line = @slot_use()
-  for i, lane in @lanes {
-    has = lane.processes.count(process => @counts_toward_target(process))
-    need = plan.assessments[i].demand?.sizing.need else 0
-    expect shortfall(lane.log[lane.log.size - 1]) == max(need - has, 0)
-    if has < plan.targets[i] {
-      expect slots_line.ends_with(" yet to start") and not slots_line.contains("+ 0 departing")
-    }
-  }
-}
-
-fn shortfall(line: Str) -> Int {
-  line.split_text(" | ")
-    .filter_map(part => part.strip_prefix("SHORT by ")?.cut(':').0.to_int())
-    .sum()
-}
-
-fn Run.poll_until_all_are_taken(edit self) {
-  while @lanes.any(lane => lane.counters.waiting > 0) { @take_turns(@lanes.map(_ => Turn {})) }
-}
-
-fn Lane.add(edit self, tasks: Int) {
-  @counters.waiting += tasks
-  @counters.arrived += tasks
-  @uncounted += tasks
-}
-
-fn Lane.reset_totals(edit self) {
-  @counters = Counters { ..@counters, arrived: 0, completed: 0 }
-  @unmeasured = 2
-  @has_reset = true
-}
-
-fn Lane.reset(edit self, reset: Reset) {
-  Counters { waiting, running, arrived, completed, .. } = copy @counters
-  totals = match reset {
-    :zeroed => (0, 0)
-    :recounted => (waiting + running, 0)
-    :completed_only => (arrived, 0)
-    :epoch_only => (arrived, completed)
-    :passing_zeros(polls) => {
-      // Zeros are an empty queue, and no reset, if no total falls or they outlast the settling.
-      if @printed.arrived > 0 { @zeros_to_print = min(polls, @setup.window + 2) }
-      return
-    }
-  }
-
-  @reset_totals()
-  @counters = Counters { waiting, running, arrived: totals.0, completed: totals.1, epoch: "{@now}" }
-}
-
-// Plays a turn as far as its poll, and returns what the probe prints.
-fn Lane.read(edit self, turn: Turn) -> Counters? {
-  if turn.reset is some(reset) { @reset(reset) }
-  @add(turn.tasks)
-  if turn.is_missing {
-    @unmeasured = max(@unmeasured, 1)
-    return none
-  }
-
-  if @zeros_to_print > 0 {
-    @zeros_to_print -= 1
-    if @timing is :possible_at(time) {  // No task can be timed until the readings return.
-      @timing = :possible_at(max(time, @now + @setup.slowest() + 2 * @setup.poll))
-    }
-
-    @unmeasured = max(@unmeasured, 1)
-    @printed = Counters { ..zeros, epoch: @printed.epoch }
-  } else {
-    @show()
-    @printed = Counters { ..@counters, running: @counters.running * @setup.fetched }
-  }
-
-  @printed
-}
-
-fn Lane.follow(edit self, plan: Plan, position: Size) {
-  assessment = plan.assessments[position]
-  target = plan.targets[position]
-  line = report.decision(
-    @queue,
-    assessment,
-    target,
-    plan.seated[position],
-    @setup.slots,
-    plan.assigned_above(@queue.priority),
-  )
-  if line.contains("SHORT") { @short_at.push(@now) }
-  @sizes.push(target)
-  @log.push(line)
-  if assessment.demand is some(demand) {
-    @task_times.push(demand.rates.task_time)
-    if demand.counters.waiting == @counters.waiting {
-      @expect_overdue_tasks_to_count(demand.overdue, line)
-    }
-
-    if demand.overdue > 0 {
-      expect target >= assessment.bid.current or plan.targets.sum() == @setup.slots
-    }
-  }
-
-  for edit process in @processes {
-    if plan.leaving.has(process.id) { process.is_leaving = true }
-  }
-}
-
-// Every decision in every test has to pass this. No count can tell lost arrivals from old tasks, so
-// each may add one to the overdue, until the tasks that were waiting after the reset have been
-// taken.
-fn Lane.expect_overdue_tasks_to_count(self, logged: Int, line: Str) {
-  overdue = @shown.count(since => @now - since > @setup.allowed_wait())
-  expect overdue <= logged <= max(overdue, min(overdue + @lost, @mistakable))
-  expect if logged == 0 {
-    not line.contains("overdue")
-  } else {
-    line.contains("| {logged} overdue |")
-  }
-}
-
-fn Lane.show(edit self) {
-  // If other queues have all the slots, no task can be timed until this one gets a worker.
-  awaits_a_slot = @timing is :possible_at(_) and @processes.all(process => process.is_leaving)
-  if @shown.is_empty() or awaits_a_slot {
-    @timing = :possible_at(@now + @setup.warm_up + @setup.slowest() + @setup.poll)
-  } else if @timing is :possible_at(time) and time <= @now and @unmeasured == 0 {
-    @timing = :done_at(@now)
-  }
-
-  while @shown.size < @counters.waiting { @shown.push_back(@now) }
-  if @has_reset and @uncounted > 0 {
-    @lost += @uncounted
-    @mistakable = @counters.waiting
-  }
-
-  if @counters != (Counters { ..zeros, epoch: @counters.epoch }) { @has_reset = false }
-  @uncounted = 0
-  @unmeasured = max(@unmeasured - 1, 0)
-}
-
-fn Lane.start(edit self, id: WorkerId) {
-  @processes.push(Process { id, free_at: @now + @setup.warm_up })
-}
-
-fn Lane.work(edit self, edit workers: Fleet, time: MonotonicTime) {
-  @most_at_once = max(@most_at_once, @processes.size)
-  for was in replace(edit @processes, []) {
-    var process = was
-    if process.is_busy and process.free_at <= @now {
-      process.is_busy = false
-      @counters.running -= 1
-      @counters.completed += 1
-    }
-
-    if process.is_leaving and not process.is_busy {
-      _ = workers.release(process.id, :clean, time)
-      continue
-    }
-
-    if process.free_at <= @now and @counters.waiting > 0 {
-      process = Process { ..process, is_busy: true, free_at: @now + @setup.time_of(@taken) }
-      @take_oldest()
-    }
-
-    @processes.push(process)
-  }
-
-  @now += 1
-}
-
-fn Lane.take_oldest(edit self) {
-  @counters.waiting -= 1
-  @counters.running += 1
-  @taken += 1
-  @mistakable = max(@mistakable - 1, 0)
-  if @mistakable == 0 { @lost = 0 }
-
-  since = @shown.pop_front() else return
-  @longest_wait = max(@longest_wait, @now - since)
-
-  // Workers can't be ordered until a task has been timed, and then they have to warm up.
-  timed = if @timing is :done_at(time) { time } else { @now }
-  deadline = max(since + @setup.allowed_wait(), timed + @setup.warm_up)
-  @most_late = max(@most_late, @now - deadline)
-
-  latest = deadline + @setup.leeway()
-  if @now > latest and not @short_at.any(at => since <= at <= latest) { @unexplained += 1 }
-}
-
-fn Setup.allowed_wait(self) -> Int {
-  if @warm_up >= @target_wait { @warm_up + @target_wait } else { @target_wait }
-}
-
-fn Setup.time_of(self, task: Int) -> Int { @task_time + @extra_times[task % @extra_times.size] }
-fn Setup.slowest(self) -> Int { @task_time + (@extra_times.max() else 0) }
-fn Setup.leeway(self) -> Int { 2 * @poll + @slowest() }
-fn Setup.longest_allowed(self) -> Int { @allowed_wait() + @leeway() }
-fn Setup.longest_task_time(self) -> Duration { tick * (@slowest() + 2 * @poll) }
-
-fn Lane.largest_pool(self) -> Int { @sizes.max() else 0 }
-fn Lane.longest_task_time(self) -> Duration { @task_times.max() else 0s }
+// How long tasks really wait, and what the log says of those that are late.
+import /src/meter { Counters }
+import /src/shares { Priority }
+import ./lanes { Lane, Setup, tick, zeros }
+import ./runs { Run }
+import ./spells { Extra, Few, Many, Minimum, Reset, Several, Spell, Traffic, Turn, WarmUp }
 
 test "a batch is taken within its target wait, without filling every slot" {
   var run = Run.new(Setup { window: each(4, 12) })
@@ -472,64 +104,6 @@ test "tasks are on time with most of the slots left free" {
   load = each(Load.all)
   video = run_batches(load.setup, load.batches, load.missing)
   expect video.longest_wait <= load.setup.longest_allowed() and video.most_at_once <= 16
-}
-
-type Few = Int where 1 <= it <= 10
-type Several = Int where 1 <= it <= 40
-type Many = Int where 1 <= it <= 200
-type WarmUp = Int where 0 <= it <= 30
-type Extra = Int where 0 <= it <= 40
-type Minimum = Int where 0 <= it <= 2
-
-// A batch is followed by some quiet polls, and a stream has tasks arrive before each of its polls.
-// A burst is a batch that comes between two polls, and a trickle brings a task every few ticks.
-type Traffic =
-  | batch(tasks: Many, polls: Several)
-  | stream(tasks: Few, polls: Several)
-  | gap(tasks: Few)
-  | burst(tasks: Many, ticks_after_a_poll: Few, polls: Several)
-  | trickle(ticks_apart: Few, polls: Several)
-
-fn Traffic.turns(self, poll: Int) -> List<Turn> {
-  match self {
-    :batch(tasks, polls) => [Turn { tasks }] + List.filled(polls - 1, Turn {})
-    :stream(tasks, polls) => List.filled(polls, Turn { tasks })
-    :gap(tasks) => [Turn { tasks, is_missing: true }]
-    :burst(tasks, ticks, polls) =>
-      [Turn { later: List.filled(ticks % poll, 0) + [tasks] }] + List.filled(polls - 1, Turn {})
-    :trickle(ticks_apart, polls) => List.filled_by(polls, number => Turn {
-      later: List.filled_by(poll, ticks => if (number * poll + ticks) % ticks_apart == 0 {
-        1
-      } else {
-        0
-      }),
-    })
-  }
-}
-
-fn Run.play(edit self, traffic: Traffic) {
-  for turn in traffic.turns(@video().setup.poll) { @take_turns([turn]) }
-}
-
-// Some traffic, which may follow a reset.
-data Spell { reset: Reset?, traffic: Traffic }
-
-fn Spell.turns(self, poll: Int) -> List<Turn> {
-  var turns = @traffic.turns(poll)
-  turns[0].reset = @reset
-  turns
-}
-
-fn Run.play_all(edit self, day: [Spell]) { @play_together([copy day]) }
-
-// Takes a day for each queue.
-fn Run.play_together(edit self, days: [List<Spell>]) {
-  turns = days.map(day => day.flat_map(spell => spell.turns(@video().setup.poll)))
-  for number in 0..(turns.map(each => each.size).max() else 0) {
-    @take_turns(turns.map(each => each.get(number) else Turn {}))
-  }
-
-  @poll_until_all_are_taken()
 }
 
 test "given room, every task is taken in time, whatever the traffic" (
