@@ -27,6 +27,9 @@ pub data Setup {
   fetched: Int = 1,              // how many tasks the probe counts as running for each busy worker
 }
 
+// Polls are as by default, and a task may wait for ten minutes.
+pub const patient = Setup { poll: 50, window: 12, target_wait: 6000 }
+
 pub data Process { id: WorkerId, free_at: Int, is_busy: Bool = false, is_leaving: Bool = false }
 
 // Whether the polls have had the chance to time a task of the present backlog.

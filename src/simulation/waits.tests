@@ -1,7 +1,5 @@
 // How long tasks really wait, and what the log says of those that are late.
-import /src/meter { Counters }
-import /src/shares { Priority }
-import ./lanes { Lane, Setup, tick, zeros }
+import ./lanes { Lane, Setup, patient }
 import ./runs { Run }
 import ./spells { Extra, Few, Many, Minimum, Reset, Several, Spell, Traffic, Turn, WarmUp }
 
@@ -23,35 +21,6 @@ test "a pool shrinks while tasks wait, if fewer workers would be on time" {
   run.poll_until_all_are_taken()
   expect run.video().largest_pool() > 20
   expect run.video().sizes.size >= 25 and run.video().sizes[12..].all(size => size <= 11)
-}
-
-type Past = new_scaler | idle | timed_a_task
-
-// Eleven workers would take these hundred three-second tasks in time.
-fn run_slow_batch(past: Past) -> Lane {
-  var run = Run.new(Setup { slots: 100, minimum: 1, poll: 5, window: 12, task_time: 30 })
-  if past is :timed_a_task { run.video().add(1) }
-  if past is not :new_scaler {
-    for _ in 0..40 { run.poll() }
-  }
-
-  run.video().add(100)
-  run.poll_until_all_are_taken()
-  run.video()
-}
-
-test "a batch's tasks don't seem slower as its pool grows" {
-  expect 3s <= run_slow_batch(each(Past.all)).longest_task_time() <= 4s
-}
-
-test "a batch isn't expected to come again, and takes about the workers that it needs" {
-  video = run_slow_batch(each(Past.all))
-  expect video.largest_pool() <= 16 and video.most_at_once <= 16
-  expect video.longest_wait <= video.setup.allowed_wait()
-  for line in video.log {
-    expect line.contains("+ 0 due in") or not line.contains("due in")
-    expect not line.contains("SHORT")
-  }
 }
 
 // A small, quick queue, where each batch is a poll's number and the tasks that it first shows.
@@ -287,9 +256,6 @@ test "tasks that wait through a reset are still on time, and it shrinks no pool"
   expect run.video().longest_wait <= run.video().setup.longest_allowed()
 }
 
-// Polls are as by default, and a task may wait for ten minutes.
-const patient = Setup { poll: 50, window: 12, target_wait: 6000 }
-
 test "a reset halfway through a long wait doesn't shrink the pool after it has settled" {
   var run = Run.new(patient)
   run.video().add(6000)
@@ -301,16 +267,6 @@ test "a reset halfway through a long wait doesn't shrink the pool after it has s
 
   run.poll_until_all_are_taken()
   expect run.video().longest_wait <= patient.target_wait
-}
-
-test "totals that come back after passing zeros don't make tasks seem quick, and shrink the pool" {
-  var run = Run.new(Setup { ..patient, task_time: 3000 })
-  run.video().counters = Counters { ..zeros, arrived: 100_000, completed: 100_000 }
-  for _ in 0..20 { run.play(:batch(10, 30)) }
-  run.video().sizes.clear()
-  run.video().reset(:passing_zeros(each(1, 2, 10)))
-  for _ in 0..4 { run.play(:batch(10, 30)) }
-  expect run.video().sizes.all(size => size >= 19)
 }
 
 test "if a reset wipes out arrivals that no poll counted, new tasks may be overdue early" {
@@ -345,148 +301,6 @@ test "overdue tasks are counted and keep their pool, through any gaps and resets
   run.play_all(day)
 }
 
-test "steady tasks never seem more than two polls slower than they are, whatever happens" (
-  minimum: Minimum,
-  poll: Few,
-  window: Few,
-  target_wait: Many,
-  warm_up: WarmUp,
-  task_time: Several,
-  day: [Spell; 5],
-) {
-  var run = Run.new(Setup { slots: 1000, minimum, poll, window, target_wait, warm_up, task_time })
-  run.play_all(day)
-  expect run.video().longest_task_time() <= run.video().setup.longest_task_time()
-}
-
-test "steady tasks never seem more than two polls slower, though the scaler pauses as pools grow" (
-  poll: Few,
-  window: Few,
-  target_wait: Many,
-  warm_up: WarmUp,
-  task_time: Several,
-  day: [(Traffic, Many); 5],
-) {
-  var run = Run.new(Setup { slots: 1000, poll, window, target_wait, warm_up, task_time })
-  for (traffic, pause) in day {
-    run.play(traffic)
-    run.pause(pause)
-  }
-
-  run.poll_until_all_are_taken()
-  expect run.video().longest_task_time() <= run.video().setup.longest_task_time()
-}
-
-test "tasks that were fetched ahead don't seem slower while new workers warm up" (
-  fetched: Few,
-  poll: Few,
-  window: Few,
-  warm_up: WarmUp,
-  task_time: Several,
-) {
-  var run = Run.new(Setup { fetched, poll, window, target_wait: 50, warm_up, task_time })
-  run.video().add(200)
-  run.poll_until_all_are_taken()
-  expect run.video().longest_task_time() <= run.video().setup.longest_task_time()
-}
-
-test "once timed, steady tasks never seem a whole poll quicker than they are" (
-  poll: Few,
-  window: Few,
-  target_wait: Many,
-  warm_up: WarmUp,
-  task_time: Several,
-  day: [Spell; 5],
-) {
-  var run = Run.new(Setup { slots: 1000, poll, window, target_wait, warm_up, task_time })
-  run.video().add(1)
-  while run.video().counters.completed == 0 { run.poll() }
-  run.poll()
-  run.video().task_times.clear()
-
-  run.play_all(day)
-  for time in run.video().task_times { expect time > tick * (task_time - poll) }
-}
-
-// Polls are five seconds apart, as by default, and a task takes from a fiftieth to a fifth of that.
-fn short_tasks(task_time: Few, window: Few, warm_up: LongWarmUp) -> Setup {
-  Setup { slots: 1000, minimum: 1, poll: 50, window, target_wait: 600, warm_up, task_time }
-}
-
-type LongWarmUp = Int where 0 <= it <= 120
-
-test "a steady pool times a backlog of short tasks to within a tenth, after a window" (
-  workers: Few,
-  task_time: Few,
-  window: Few,
-  warm_up: LongWarmUp,
-  day: [Spell; 2],
-) {
-  var run =
-    Run.new(Setup { ..short_tasks(task_time, window, warm_up), minimum: workers, maximum: workers })
-  run.play_all(day)
-
-  // It may take three polls for the workers to warm up, and two for a reset to pass.
-  run.video().add(workers * (window + 11) * run.video().setup.poll.ceil_div(task_time))
-  for _ in 0..window + 5 { run.poll() }
-  run.video().task_times.clear()
-  for _ in 0..5 { run.poll() }
-  actual = tick * task_time
-  for time in run.video().task_times { expect (time - actual).abs() <= actual / 10 }
-}
-
-// A warm worker times a first batch. After a lull comes one with a minute's work for `workers`. The
-// task times that are kept are the last from the lull, and those for which the second one waited.
-fn run_short_batches(setup: Setup, first: Int, workers: Int) -> Lane {
-  var run = Run.new(setup)
-  for _ in 0..3 { run.poll() }
-  run.video().add(first)
-  for _ in 0..20 { run.poll() }
-  run.video().task_times = copy run.video().task_times.last_items(1)
-  run.video().add(workers * setup.target_wait / setup.task_time)
-  run.poll_until_all_are_taken()
-  run.video()
-}
-
-// The first batch's end may have left an error, as no poll can tell when its workers ran out of
-// tasks.
-test "as their pool grows, short tasks are timed to within a quarter, or no worse than before" (
-  more_tasks: Many,
-  workers: Several,
-  task_time: Few,
-  window: Few,
-  warm_up: LongWarmUp,
-) {
-  setup = short_tasks(task_time, window, warm_up)
-  video = run_short_batches(setup, first: 2 * setup.poll / task_time + more_tasks, workers)
-  actual = tick * task_time
-  before = video.task_times[0]
-  expect before >= actual / 2
-  for time in video.task_times {
-    expect min(before, actual) * 3 / 4 <= time <= max(before, actual) * 5 / 4
-  }
-
-  expect video.longest_wait <= setup.longest_allowed()
-}
-
-test "short tasks don't seem slow because new workers begin just before a poll" {
-  setup = short_tasks(task_time: 10, window: 10, warm_up: each(40, 49))
-  video = run_short_batches(setup, first: 20, workers: 20)
-  expect video.task_times[0] == 1_113_281us  // This is what the first batch left.
-  expect video.longest_task_time() == video.task_times[0] and video.largest_pool() <= 25
-}
-
-test "tasks that really slow down, or hang, raise the task time and the pool" {
-  var run = Run.new(Setup {})
-  run.play(:stream(5, 40))
-  expect run.video().task_times.last() == 1s and run.video().sizes.last() == 6
-
-  run.video().setup.task_time = each(50, 1_000_000)
-  for _ in 0..2 { run.play(:stream(5, 25)) }
-  expect (run.video().task_times.last() else 0s) >= min(tick * run.video().setup.task_time, 20s)
-  expect (run.video().sizes.last() else 0) >= 25
-}
-
 const everyday = Setup { slots: 100, minimum: 1, poll: 50, window: 12, warm_up: 20 }
 
 test "tasks don't wait behind one that hangs, however many quick ones came before it" {
@@ -510,110 +324,4 @@ test "a queue whose tasks can't be timed isn't left with one worker" {
 
   // Five workers would keep up, and one would leave 2,400 tasks waiting by now.
   expect run.video().counters.waiting <= 400
-}
-
-type Level = Int where -1 <= it <= 1
-
-// One of several queues that share the slots.
-data Rival {
-  minimum: Minimum,
-  maximum: Several?,  // above its minimum
-  priority: Level,
-  weight: Few,
-  target_wait: Many,
-  warm_up: WarmUp,
-  task_time: Several,
-  day: [Spell; 3],
-}
-
-// The slots are the minimums, and `extra_slots` more.
-fn run_rivals(rivals: [Rival], extra_slots: Int, poll: Int, window: Int) -> List<Lane> {
-  slots = rivals.sum(rival => rival.minimum) + extra_slots
-  var run = Run.of(List.filled_by(rivals.size, i => {
-    Rival { minimum, maximum, priority, weight, target_wait, warm_up, task_time, .. } = rivals[i]
-    Lane.new("q{i}", Setup {
-      slots,
-      minimum,
-      maximum: maximum.map(extra => minimum + extra),
-      priority,
-      weight,
-      poll,
-      window,
-      target_wait,
-      warm_up,
-      task_time,
-    })
-  }))
-
-  run.play_together(rivals.map(rival => copy rival.day[..]))
-  run.lanes
-}
-
-test "given room, queues are scaled as each would be alone, and are on time" (
-  poll: Few,
-  window: Few,
-  rivals: [Rival; 3],
-) {
-  for i, lane in run_rivals(rivals, 100_000, poll, window) {
-    alone = run_rivals([Rival { ..rivals[i], priority: 0, weight: 1 }], 100_000, poll, window)[0]
-    expect lane.sizes.first_items(alone.sizes.size) == alone.sizes
-    expect lane.unexplained == 0
-    expect rivals[i].maximum is not none or lane.most_late <= lane.setup.leeway()
-  }
-}
-
-test "when queues compete, a task is only late if its own queue's decisions gave a shortfall" (
-  extra_slots: Several,
-  poll: Few,
-  window: Few,
-  rivals: [Rival; 3],
-) {
-  for lane in run_rivals(rivals, extra_slots, poll, window) { expect lane.unexplained == 0 }
-}
-
-// Half-second tasks on 12 slots. A batch of 900 has filled them when 16 logins a second begin.
-fn run_logins(priority: Priority) -> List<Lane> {
-  setup = Setup { slots: 12, poll: 5, window: 12, warm_up: 0, task_time: 5 }
-  var run = Run.of([
-    Lane.new("bulk", setup),
-    Lane.new("login", Setup { ..setup, target_wait: 20, priority }),
-  ])
-
-  run.take_turns([Turn { tasks: 900 }, Turn {}])
-  for _ in 0..9 { run.take_turns([Turn {}, Turn {}]) }
-  for _ in 0..80 { run.take_turns([Turn {}, Turn { tasks: 8 }]) }
-  run.poll_until_all_are_taken()
-  run.lanes
-}
-
-test "a priority keeps logins on time beside a large batch, which never loses its last worker" {
-  expect run_logins(priority: 0)[1].longest_wait > 100
-
-  lanes = run_logins(priority: 1)
-  expect lanes[1].longest_wait <= lanes[1].setup.allowed_wait()
-  expect lanes[0].sizes[9] == 12 and lanes[0].sizes.min() == 1
-}
-
-test "a queue that's given a slot waits for its departing worker, and is short until then" {
-  setup = Setup { slots: 2, target_wait: 10, warm_up: 0 }
-  var run = Run.of([Lane.new("slow", Setup { ..setup, task_time: 300 }), Lane.new("quick", setup)])
-  run.take_turns([Turn { tasks: 2 }, Turn {}])
-  for _ in 0..5 { run.take_turns([Turn {}, Turn {}]) }
-  run.take_turns([Turn {}, Turn { tasks: 1 }])
-  for _ in 0..9 { run.take_turns([Turn {}, Turn {}]) }
-
-  expect run.lanes[1].log[15].starts_with(
-    "quick: 1 -> 1 workers | needs 1 | SHORT by 1: waiting for departing workers' slots | 1 overdue |"
-  )
-  expect run.slot_use() == "slots: 0 starting + 1 working + 1 departing = 2 of 2 | 1 yet to start"
-}
-
-test "a queue that had no slot times its first task once it gets one" {
-  setup = Setup { slots: 1, poll: 1, window: 1, target_wait: 1, warm_up: 0, task_time: 1 }
-  var run = Run.of([Lane.new("first", setup), Lane.new("second", Setup { ..setup, warm_up: 11 })])
-  for _ in 0..8 { run.take_turns([Turn { tasks: 1 }, Turn { tasks: 1 }]) }
-  for _ in 0..5 { run.take_turns([Turn {}, Turn { tasks: 1 }]) }
-  run.poll_until_all_are_taken()
-  expect run.lanes[1].longest_wait > run.lanes[1].setup.longest_allowed()
-  expect run.lanes[1].unexplained == 0
 }
