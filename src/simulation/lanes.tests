@@ -137,6 +137,7 @@ pub fn Lane.read(edit self, turn: Turn) -> Counters? {
   @printed
 }
 
+// Carries out a decision, and checks what it makes of overdue tasks.
 pub fn Lane.follow(edit self, plan: Plan, position: Size) {
   assessment = plan.assessments[position]
   target = plan.targets[position]
@@ -157,14 +158,18 @@ pub fn Lane.follow(edit self, plan: Plan, position: Size) {
       @expect_overdue_tasks_to_count(demand.overdue, line)
     }
 
-    if demand.overdue > 0 {
-      expect target >= assessment.bid.current or plan.targets.sum() == @setup.slots
-    }
+    if demand.overdue > 0 { @expect_pool_to_be_kept(plan, position) }
   }
 
   for edit process in @processes {
     if plan.leaving.has(process.id) { process.is_leaving = true }
   }
+}
+
+// Only a queue with a better right may take its workers.
+fn Lane.expect_pool_to_be_kept(self, plan: Plan, position: Size) {
+  expect plan.targets[position] >= plan.assessments[position].bid.current
+    or plan.targets.sum() == @setup.slots
 }
 
 // Every decision in every test has to pass this. No count can tell lost arrivals from old tasks, so

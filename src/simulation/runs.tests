@@ -14,7 +14,7 @@ pub type Run {
   start: MonotonicTime,
 }
 
-pub fn Run.new(setup: Setup) -> Run { Run.of([Lane.new("video", setup)]) }
+pub fn Run.new(setup: Setup) -> Run { Run.of([Lane.new("only", setup)]) }
 
 // The first queue's setup gives the slots, the poll and the window.
 pub fn Run.of(lanes: [Lane]) -> Run {
@@ -32,13 +32,14 @@ pub fn Run.of(lanes: [Lane]) -> Run {
   }
 }
 
-// Most tests have only this queue.
-pub fn Run.video(self) -> edit Lane { @lanes[0] }
+// Most tests have no other.
+pub fn Run.first_lane(self) -> edit Lane { @lanes[0] }
 
-fn Run.time(self) -> MonotonicTime { @start + tick * @video().now }
+fn Run.time(self) -> MonotonicTime { @start + tick * @first_lane().now }
 pub fn Run.poll(edit self, is_missing: Bool = false) { @take_turns([Turn { is_missing }]) }
 
-// Polls, and then lets the workers work until the next poll is due.
+// Polls, and then lets the workers work until the next poll is due. Every test's decisions are
+// checked on the way, by the `expect_` methods that this and `Lane.follow` call.
 pub fn Run.take_turns(edit self, turns: [Turn]) {
   var readings = List<Reading?>()
   for i, turn in turns {
@@ -49,14 +50,12 @@ pub fn Run.take_turns(edit self, turns: [Turn]) {
   were_working = @working()
   plan = planner.decide(edit @trackers, edit @workers, readings, @time())
   for i, edit lane in @lanes { lane.follow(plan, i) }
+  @expect_warm_workers_to_be_kept(were_working, plan)
 
-  // No decision swaps a worker that has warmed up for one that hasn't.
-  for i, working in @working() { expect working >= min(were_working[i], plan.targets[i]) }
-
-  for ticks in 0..@video().setup.poll {
+  for ticks in 0..@first_lane().setup.poll {
     now = @time()
     while @workers.admit(now) is some(id) { @lanes[id.pool].start(id) }
-    if ticks == 0 { @check_shortfalls(plan) }
+    if ticks == 0 { @expect_shortfalls_to_add_up(plan) }
     for i, edit lane in @lanes {
       lane.add(turns[i].later.get(ticks) else 0)
       lane.work(edit @workers, now)
@@ -83,12 +82,17 @@ fn Run.working(self) -> List<Int> {
   }))
 }
 
+// No decision swaps a worker that has warmed up for one that hasn't.
+fn Run.expect_warm_workers_to_be_kept(self, were_working: [Int], plan: Plan) {
+  for i, working in @working() { expect working >= min(were_working[i], plan.targets[i]) }
+}
+
 pub fn Run.slot_use(self) -> Text {
   report.slot_use(@workers, @lanes.map(lane => lane.queue), @time())
 }
 
 // Once all that can start have, a decision's shortfalls add up to the workers that its queue lacks.
-fn Run.check_shortfalls(self, plan: Plan) {
+fn Run.expect_shortfalls_to_add_up(self, plan: Plan) {
   expect @lanes.sum(lane => lane.processes.size) <= @workers.slots
   slots_line = @slot_use()
   for i, lane in @lanes {
@@ -112,14 +116,14 @@ pub fn Run.poll_until_all_are_taken(edit self) {
 }
 
 pub fn Run.play(edit self, traffic: Traffic) {
-  for turn in traffic.turns(@video().setup.poll) { @take_turns([turn]) }
+  for turn in traffic.turns(@first_lane().setup.poll) { @take_turns([turn]) }
 }
 
 pub fn Run.play_all(edit self, day: [Spell]) { @play_together([copy day]) }
 
 // Takes a day for each queue.
 pub fn Run.play_together(edit self, days: [List<Spell>]) {
-  turns = days.map(day => day.flat_map(spell => spell.turns(@video().setup.poll)))
+  turns = days.map(day => day.flat_map(spell => spell.turns(@first_lane().setup.poll)))
   for number in 0..(turns.map(each => each.size).max() else 0) {
     @take_turns(turns.map(each => each.get(number) else Turn {}))
   }

@@ -6,21 +6,21 @@ import ./spells { Extra, Few, Many, Minimum, Reset, Several, Spell, Traffic, Tur
 test "a batch is taken within its target wait, without filling every slot" {
   var run = Run.new(Setup { window: each(4, 12) })
   for _ in 0..each(0, 1, 20) { run.poll() }
-  run.video().add(300)
+  run.first_lane().add(300)
   run.poll_until_all_are_taken()
-  expect run.video().longest_wait <= run.video().setup.longest_allowed()
-  expect run.video().largest_pool() <= 16 and run.video().most_at_once <= 16
+  expect run.first_lane().longest_wait <= run.first_lane().setup.longest_allowed()
+  expect run.first_lane().largest_pool() <= 16 and run.first_lane().most_at_once <= 16
 }
 
 test "a pool shrinks while tasks wait, if fewer workers would be on time" {
   // The first task is a slow one, so too many workers are started.
   var run = Run.new(Setup { task_time: 20 })
-  run.video().add(300)
-  while run.video().counters.running == 0 { run.poll() }
-  run.video().setup.task_time = 10
+  run.first_lane().add(300)
+  while run.first_lane().counters.running == 0 { run.poll() }
+  run.first_lane().setup.task_time = 10
   run.poll_until_all_are_taken()
-  expect run.video().largest_pool() > 20
-  expect run.video().sizes.size >= 25 and run.video().sizes[12..].all(size => size <= 11)
+  expect run.first_lane().largest_pool() > 20
+  expect run.first_lane().sizes.size >= 25 and run.first_lane().sizes[12..].all(size => size <= 11)
 }
 
 // A small, quick queue, where each batch is a poll's number and the tasks that it first shows.
@@ -39,22 +39,22 @@ fn run_batches(setup: Setup, batches: [(Int, Int)], missing: Int?) -> Lane {
   var run = Run.new(setup)
   for number in 1..=60 {
     for (at, tasks) in batches {
-      if at == number { run.video().add(tasks) }
+      if at == number { run.first_lane().add(tasks) }
     }
 
     run.poll(is_missing: missing == number)
   }
 
-  expect run.video().counters.waiting == 0
-  run.video()
+  expect run.first_lane().counters.waiting == 0
+  run.first_lane()
 }
 
 test "tasks are on time unless the slots or the maximum run out, and then the log says so" {
   case = each(Case.all)
-  video = run_batches(case.setup, case.batches, case.missing)
-  expect (video.longest_wait <= case.setup.longest_allowed()) == case.has_room
-  expect case.has_room or not video.short_at.is_empty()
-  expect video.unexplained == 0
+  lane = run_batches(case.setup, case.batches, case.missing)
+  expect (lane.longest_wait <= case.setup.longest_allowed()) == case.has_room
+  expect case.has_room or not lane.short_at.is_empty()
+  expect lane.unexplained == 0
 }
 
 // About seven workers would do for each of these.
@@ -71,8 +71,8 @@ const roomy = Setup { poll: 2, target_wait: 40, warm_up: 0, task_time: 6 }
 
 test "tasks are on time with most of the slots left free" {
   load = each(Load.all)
-  video = run_batches(load.setup, load.batches, load.missing)
-  expect video.longest_wait <= load.setup.longest_allowed() and video.most_at_once <= 16
+  lane = run_batches(load.setup, load.batches, load.missing)
+  expect lane.longest_wait <= load.setup.longest_allowed() and lane.most_at_once <= 16
 }
 
 test "given room, every task is taken in time, whatever the traffic" (
@@ -87,9 +87,10 @@ test "given room, every task is taken in time, whatever the traffic" (
   var run =
     Run.new(Setup { slots: 100_000, minimum, poll, window, target_wait, warm_up, task_time })
   run.play_all(day)
-  expect run.video().most_late <= run.video().setup.leeway()
+  expect run.first_lane().most_late <= run.first_lane().setup.leeway()
 }
 
+// `Run.expect_warm_workers_to_be_kept` checks this at each decision.
 test "however often its workers are replaced, no decision leaves a pool short of warm ones" (
   minimum: Minimum,
   poll: Few,
@@ -156,19 +157,19 @@ test "a task time that's too short can leave tasks a little late, with no shortf
 
   var run = Run.new(Setup { ..setup, slots: 1000 })
   run.play_all(List.filled_by(5, i => Spell { reset: resets[i], traffic: traffic[i] }))
-  expect run.video().most_late == setup.leeway() + ticks_too_late
+  expect run.first_lane().most_late == setup.leeway() + ticks_too_late
 }
 
 test "tasks are on time though the target falls while the only working worker is being replaced" {
   setup = Setup { slots: 200, minimum: 1, poll: 2, window: 12, warm_up: 200, task_time: 2 }
   var run = Run.new(Setup { ..setup, target_wait: 220, max_age: 300 })
   for (at, tasks) in [(211, 15), (261, 100), (271, 2)] {
-    while run.video().now < at { run.poll() }
-    run.video().add(tasks)
+    while run.first_lane().now < at { run.poll() }
+    run.first_lane().add(tasks)
   }
 
   run.poll_until_all_are_taken()
-  expect run.video().longest_wait <= run.video().setup.longest_allowed()
+  expect run.first_lane().longest_wait <= run.first_lane().setup.longest_allowed()
 }
 
 test "tasks of mixed lengths are on time, and seem no slower, as if all were like the slowest" (
@@ -184,8 +185,8 @@ test "tasks of mixed lengths are on time, and seem no slower, as if all were lik
   steady = Setup { slots: 100_000, minimum, poll, window, target_wait, warm_up, task_time }
   var run = Run.new(Setup { ..steady, extra_times: copy extra[..] })
   run.play_all(day)
-  expect run.video().most_late <= run.video().setup.leeway()
-  expect run.video().longest_task_time() <= run.video().setup.longest_task_time()
+  expect run.first_lane().most_late <= run.first_lane().setup.leeway()
+  expect run.first_lane().longest_task_time() <= run.first_lane().setup.longest_task_time()
 }
 
 // These days were generated, and each makes its tasks look quicker than they are.
@@ -220,13 +221,14 @@ test "tasks are on time though they outlast the window, or ran unseen between po
   var run = Run.new(setup)
   for traffic in day { run.play(traffic) }
   run.poll_until_all_are_taken()
-  expect run.video().most_late <= setup.leeway()
+  expect run.first_lane().most_late <= setup.leeway()
 }
 
 test "short tasks are on time though their first worker began just after a poll" {
   var run = Run.new(Setup { poll: 14, target_wait: 97, warm_up: 98, task_time: 1 })
   run.play(:burst(169, 3, 38))
-  expect run.video().counters.waiting == 0 and run.video().most_late <= run.video().setup.leeway()
+  expect run.first_lane().counters.waiting == 0
+    and run.first_lane().most_late <= run.first_lane().setup.leeway()
 }
 
 test "a task is only late if the log gave a shortfall while it waited, and before it was late" (
@@ -241,53 +243,55 @@ test "a task is only late if the log gave a shortfall while it waited, and befor
 ) {
   var run = Run.new(Setup { slots, maximum, poll, window, target_wait, warm_up, task_time })
   run.play_all(day)
-  expect run.video().unexplained == 0
+  expect run.first_lane().unexplained == 0
 }
 
 test "tasks that wait through a reset are still on time, and it shrinks no pool" {
   var run = Run.new(Setup {})
-  run.video().add(300)
+  run.first_lane().add(300)
   for _ in 0..each(5, 15, 25) { run.poll() }
-  run.video().reset_totals()
-  for _ in 0..run.video().setup.window + 2 { run.poll() }
-  expect run.video().sizes.last_items(run.video().setup.window + 3).is_sorted()
+  run.first_lane().reset_totals()
+  for _ in 0..run.first_lane().setup.window + 2 { run.poll() }
+  expect run.first_lane().sizes.last_items(run.first_lane().setup.window + 3).is_sorted()
 
   run.poll_until_all_are_taken()
-  expect run.video().longest_wait <= run.video().setup.longest_allowed()
+  expect run.first_lane().longest_wait <= run.first_lane().setup.longest_allowed()
 }
 
 test "a reset halfway through a long wait doesn't shrink the pool after it has settled" {
   var run = Run.new(patient)
-  run.video().add(6000)
+  run.first_lane().add(6000)
   for _ in 0..60 { run.poll() }
   reset = each(Reset.recounted, :completed_only, :epoch_only, :passing_zeros(1), :passing_zeros(3))
   run.take_turns([Turn { reset }])
   for _ in 0..40 { run.poll() }
-  expect run.video().sizes[59..].all(size => size == 10)
+  expect run.first_lane().sizes[59..].all(size => size == 10)
 
   run.poll_until_all_are_taken()
-  expect run.video().longest_wait <= patient.target_wait
+  expect run.first_lane().longest_wait <= patient.target_wait
 }
 
 test "if a reset wipes out arrivals that no poll counted, new tasks may be overdue early" {
   // Twenty tasks are taken between two readings, and twenty arrive, so it seems that none moved.
   var run = Run.new(Setup { maximum: 1, poll: 100, target_wait: 250, warm_up: 0 })
-  run.video().add(40)
+  run.first_lane().add(40)
   run.poll()
-  run.video().add(20)
+  run.first_lane().add(20)
   run.poll(is_missing: true)
-  run.video().reset(:zeroed)
+  run.first_lane().reset(:zeroed)
   run.poll()
-  expect run.video().shown.count(since => since == 0) == 10
+  expect run.first_lane().shown.count(since => since == 0) == 10
   run.poll()
-  expect run.video().log[3].contains("| 30 overdue |")
+  expect run.first_lane().log[3].contains("| 30 overdue |")
 
   // Tasks that come after those are counted exactly again.
-  run.video().add(40)
+  run.first_lane().add(40)
   for _ in 0..4 { run.poll() }
-  expect run.video().mistakable == 0 and run.video().log[7].contains("| 30 overdue |")
+  expect run.first_lane().mistakable == 0 and run.first_lane().log[7].contains("| 30 overdue |")
 }
 
+// `Lane.expect_overdue_tasks_to_count` and `Lane.expect_pool_to_be_kept` check this at each
+// decision.
 test "overdue tasks are counted and keep their pool, through any gaps and resets" (
   slots: Several,
   poll: Few,
@@ -305,13 +309,13 @@ const everyday = Setup { slots: 100, minimum: 1, poll: 50, window: 12, warm_up: 
 
 test "tasks don't wait behind one that hangs, however many quick ones came before it" {
   var run = Run.new(everyday)
-  run.video().add(6000)
+  run.first_lane().add(6000)
   for _ in 0..60 { run.poll() }
-  run.video().setup.task_time = 36_000
+  run.first_lane().setup.task_time = 36_000
   run.play(:batch(1, 1))
-  run.video().setup.task_time = 10
+  run.first_lane().setup.task_time = 10
   run.play(:batch(2, 10))
-  expect run.video().counters.waiting == 0
+  expect run.first_lane().counters.waiting == 0
 }
 
 test "a queue whose tasks can't be timed isn't left with one worker" {
@@ -323,5 +327,5 @@ test "a queue whose tasks can't be timed isn't left with one worker" {
   }
 
   // Five workers would keep up, and one would leave 2,400 tasks waiting by now.
-  expect run.video().counters.waiting <= 400
+  expect run.first_lane().counters.waiting <= 400
 }
