@@ -23,26 +23,38 @@ test "a pool shrinks while tasks wait, if fewer workers would be on time" {
   expect run.first_lane().sizes.size >= 25 and run.first_lane().sizes[12..].all(size => size <= 11)
 }
 
-// A small, quick queue, where each batch is a poll's number and the tasks that it first shows.
-table Case    | setup: Setup                              | batches: List<(Int, Int)> | missing: Int? | has_room: Bool {
-  cold        | quick                                     | [(1, 80)]                 | none          | true
-  warming_up  | Setup { ..quick, warm_up: 4, minimum: 1 } | [(5, 80)]                 | none          | true
-  two_batches | quick                                     | [(1, 70), (9, 40)]        | none          | true
-  gap         | quick                                     | [(1, 80)]                 | 12            | true
-  low_maximum | Setup { ..quick, maximum: 4 }             | [(1, 80)]                 | none          | false
-  few_slots   | Setup { ..quick, slots: 4 }               | [(1, 80)]                 | none          | false
-}
-
 const quick = Setup { slots: 18, poll: 2, window: 2, target_wait: 30, warm_up: 0, task_time: 4 }
 
-fn run_batches(setup: Setup, batches: [(Int, Int)], missing: Int?) -> Lane {
-  var run = Run.new(setup)
+// About seven of its forty slots would do for each load that it gets.
+const roomy = Setup { poll: 2, target_wait: 40, warm_up: 0, task_time: 6 }
+
+type Room = too_little | enough | plenty
+
+// Each batch is a poll's number and the tasks that it first shows. One poll's reading may be
+// missing.
+table Load    | room: Room  | setup: Setup                              | batches: List<(Int, Int)>           | missing: Int? {
+  low_maximum | :too_little | Setup { ..quick, maximum: 4 }             | [(1, 80)]                           | none
+  few_slots   | :too_little | Setup { ..quick, slots: 4 }               | [(1, 80)]                           | none
+  cold        | :enough     | quick                                     | [(1, 80)]                           | none
+  warming_up  | :enough     | Setup { ..quick, warm_up: 4, minimum: 1 } | [(5, 80)]                           | none
+  two_batches | :enough     | quick                                     | [(1, 70), (9, 40)]                  | none
+  gap         | :enough     | quick                                     | [(1, 80)]                           | 12
+  first_poll  | :plenty     | roomy                                     | [(1, 42)]                           | none
+  second_poll | :plenty     | roomy                                     | [(2, 42)]                           | none
+  timed       | :plenty     | Setup { ..roomy, warm_up: 4, minimum: 1 } | [(1, 1), (9, 40)]                   | none
+  early_gap   | :plenty     | roomy                                     | [(1, 42)]                           | 9
+  two_small   | :plenty     | roomy                                     | [(3, 24), (9, 24)]                  | none
+  stream      | :plenty     | roomy                                     | List.filled_by(18, i => (i + 1, 2)) | none
+}
+
+fn Load.play(self) -> Lane {
+  var run = Run.new(@setup)
   for number in 1..=60 {
-    for (at, tasks) in batches {
+    for (at, tasks) in @batches {
       if at == number { run.first_lane().add(tasks) }
     }
 
-    run.poll(is_missing: missing == number)
+    run.poll(is_missing: @missing == number)
   }
 
   expect run.first_lane().counters.waiting == 0
@@ -50,28 +62,17 @@ fn run_batches(setup: Setup, batches: [(Int, Int)], missing: Int?) -> Lane {
 }
 
 test "tasks are on time unless the slots or the maximum run out, and then the log says so" {
-  case = each(Case.all)
-  lane = run_batches(case.setup, case.batches, case.missing)
-  expect (lane.longest_wait <= case.setup.longest_allowed()) == case.has_room
-  expect case.has_room or not lane.short_at.is_empty()
+  load = each(Load.all)
+  has_room = load.room is not :too_little
+  lane = load.play()
+  expect (lane.longest_wait <= load.setup.longest_allowed()) == has_room
+  expect has_room or not lane.short_at.is_empty()
   expect lane.unexplained == 0
 }
 
-// About seven workers would do for each of these.
-table Load    | setup: Setup                              | batches: List<(Int, Int)>           | missing: Int? {
-  first_poll  | roomy                                     | [(1, 42)]                           | none
-  second_poll | roomy                                     | [(2, 42)]                           | none
-  timed       | Setup { ..roomy, warm_up: 4, minimum: 1 } | [(1, 1), (9, 40)]                   | none
-  gap         | roomy                                     | [(1, 42)]                           | 9
-  two_batches | roomy                                     | [(3, 24), (9, 24)]                  | none
-  stream      | roomy                                     | List.filled_by(18, i => (i + 1, 2)) | none
-}
-
-const roomy = Setup { poll: 2, target_wait: 40, warm_up: 0, task_time: 6 }
-
 test "tasks are on time with most of the slots left free" {
-  load = each(Load.all)
-  lane = run_batches(load.setup, load.batches, load.missing)
+  load = each(Load.all.filter(one => one.room is :plenty))
+  lane = load.play()
   expect lane.longest_wait <= load.setup.longest_allowed() and lane.most_at_once <= 16
 }
 
