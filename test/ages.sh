@@ -1,17 +1,7 @@
 #!/bin/sh
 # With real processes, an old worker is asked to leave only once its successor has warmed up, and
 # then finishes its task. It stays while its successors crash. Then fifty pools share ten free slots.
-set -e
-
-wait_for() {
-  for _ in $(seq 300); do
-    if "$@"; then return; fi
-    sleep 0.1
-  done
-  echo "still not true: $*"
-  tail -n 100 log
-  exit 1
-}
+. "$(dirname "$0")"/helpers.sh
 
 echo '{"waiting": 0, "running": 0, "arrived": 0, "completed": 0}' > counters
 
@@ -36,13 +26,9 @@ cat > config.json <<'END'
    "min": 1, "max": 1, "warm_up_seconds": 1, "max_age_seconds": 3}]}
 END
 
-: > log
-"$PROGRAM" config.json > log &
-scaler=$!
-trap 'kill $scaler 2> /dev/null || true' EXIT
+start_scaler
 wait_for grep -q 'mail: worker 1 left: exit code 0' log
-kill -TERM $scaler
-wait $scaler
+stop_scaler
 test "$(cat events)" = \
   'a-starts a-warm b-starts c-starts d-starts d-warm a-asked a-finishes d-asked d-finishes '
 grep -q ' mail: worker 4 started, pid [0-9]*, to replace worker 1$' log
@@ -52,10 +38,7 @@ queues=$(seq -s , -f '{"name": "q%g", "probe": ["cat", "counters"], "worker": ["
 echo "{\"slots\": 60, \"poll_seconds\": 0.2, \"queues\": [$queues]}" > config.json
 has_replaced_all() { test "$(grep ' left: ' log | cut -d ' ' -f 2 | sort -u | wc -l)" = 50; }
 
-: > log
-"$PROGRAM" config.json > log &
-scaler=$!
+start_scaler
 wait_for has_replaced_all
-kill -TERM $scaler
-wait $scaler
-test "$(awk '/ started, / { if (++n > most) most = n } / left: / { n-- } END { print most }' log)" = 60
+stop_scaler
+test "$(most_workers_at_once)" = 60

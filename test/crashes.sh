@@ -1,17 +1,7 @@
 #!/bin/sh
 # With real processes, a queue whose workers fail or are killed as they start gives up its share of
 # the slots, and has it back once they're mended. One whose workers exit with 0 keeps it.
-set -e
-
-wait_for() {
-  for _ in $(seq 300); do
-    if "$@"; then return; fi
-    sleep 0.1
-  done
-  echo "still not true: $*"
-  cat log
-  exit 1
-}
+. "$(dirname "$0")"/helpers.sh
 
 echo '{"waiting": 500, "running": 8, "arrived": 508, "completed": 0}' > counters
 
@@ -26,15 +16,11 @@ cat > config.json <<'END'
   {"name": "mail", "probe": ["cat", "counters"], "worker": ["sleep", "120"], "target_wait_seconds": 1}]}
 END
 
-last_says() { grep " $1: [0-9]* -> " log | tail -n 1 | grep -q "$2"; }
 break_with() { echo "$1" > next; mv next broken; }
 is_shared_evenly() { last_says pdf '4 -> 4 workers | needs' && last_says mail '4 -> 4 workers'; }
 has_quit_often() { test "$(grep -c 'ended unasked: exit code 0' log)" -ge 40; }
 
-: > log
-"$PROGRAM" config.json > log &
-scaler=$!
-trap 'kill $scaler 2> /dev/null || true' EXIT
+start_scaler
 wait_for is_shared_evenly
 
 break_with 'exit 0'
@@ -49,5 +35,4 @@ for ending in 'exit 1' 'kill -KILL $$'; do
   wait_for is_shared_evenly
 done
 
-kill -TERM $scaler
-wait $scaler
+stop_scaler

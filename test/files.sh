@@ -1,17 +1,7 @@
 #!/bin/sh
 # However few files the scaler may open, its probes still run when its pools are at their largest,
 # and so the pools shrink again.
-set -e
-
-wait_for() {
-  for _ in $(seq 300); do
-    if "$@"; then return; fi
-    sleep 0.1
-  done
-  echo "still not true: $*"
-  tail log
-  exit 1
-}
+. "$(dirname "$0")"/helpers.sh
 
 # show WAITING RUNNING
 show() {
@@ -21,7 +11,6 @@ show() {
 
 is_full() { test "$(grep -c 'slots: .* = \([0-9]*\) of \1$' log)" -ge 2; }
 is_empty() { grep slots: log | tail -n 1 | grep -q ' = 0 of '; }
-trap 'kill $scaler 2> /dev/null || true' EXIT
 
 # check OPEN_FILES SLOTS QUEUES
 check() {
@@ -29,14 +18,11 @@ check() {
     "target_wait_seconds": 1}' "$3")
   echo "{\"slots\": $2, \"poll_seconds\": 1, \"window_polls\": 1, \"queues\": [$queues]}" > config.json
   show 100000 1
-  : > log
-  (ulimit -n "$1" && exec "$PROGRAM" config.json > log) &
-  scaler=$!
+  start_scaler "ulimit -n $1"
   wait_for is_full
   show 0 0
   wait_for is_empty
-  kill -TERM $scaler
-  wait $scaler
+  stop_scaler
   if grep 'too many files' log; then exit 1; fi
 }
 

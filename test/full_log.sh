@@ -1,15 +1,6 @@
 #!/bin/sh
 # While its log has no room, the scaler keeps its workers, and it logs again once there is some.
-set -e
-
-wait_for() {
-  for _ in $(seq 300); do
-    if "$@"; then return; fi
-    sleep 0.1
-  done
-  echo "still not true: $*"
-  exit 1
-}
+. "$(dirname "$0")"/helpers.sh
 
 cat > config.json <<'END'
 {"slots": 1, "poll_seconds": 0.1, "queues": [{"name": "a", "probe": ["sh", "-c", "echo >> polls"],
@@ -20,9 +11,7 @@ has_polled() { test "$(wc -l < polls)" -ge "$1"; }
 
 # A limit on the size of files stands in for a full disk. Six polls fill these 1,024 bytes.
 : > polls
-(trap '' XFSZ && ulimit -f 2 && exec "$PROGRAM" config.json >> log 2> errors) &
-scaler=$!
-trap 'kill $scaler 2> /dev/null || true' EXIT
+start_scaler "trap '' XFSZ && ulimit -f 2" 2> errors
 wait_for has_polled 15
 
 : > log

@@ -1,17 +1,7 @@
 #!/bin/sh
 # With real processes, a low priority that has filled the slots gives up all but one. As its workers
 # finish their tasks, their slots go to a pool that has none, and then by priority and weight.
-set -e
-
-wait_for() {
-  for _ in $(seq 300); do
-    if "$@"; then return; fi
-    sleep 0.1
-  done
-  echo "still not true: $*"
-  cat log
-  exit 1
-}
+. "$(dirname "$0")"/helpers.sh
 
 echo '{"waiting": 500, "running": 8, "arrived": 508, "completed": 0}' > swamped
 echo '{"waiting": 0, "running": 0, "arrived": 508, "completed": 0}' > others
@@ -35,13 +25,10 @@ cat > config.json <<'END'
    "priority": -2}]}
 END
 
-last_says() { grep " $1: [0-9]* -> " log | tail -n 1 | grep -q "$2"; }
 have_started() { test "$(grep -c ' started, ' log)" = "$1"; }
 
-: > log
-"$PROGRAM" config.json > log &
-scaler=$!
-trap ': > over; kill $scaler 2> /dev/null || true' EXIT
+start_scaler
+trap ': > over; clean_up' EXIT
 wait_for have_started 10
 wait_for last_says bulk '7 -> 7 workers'
 
@@ -58,8 +45,7 @@ for started in $(seq 11 16); do
 done
 
 : > over
-kill -TERM $scaler
-wait $scaler
+stop_scaler
 order=$(grep ' started, ' log | tail -n 6 | cut -d ' ' -f 2 | tr -d '\n')
 test "$order" = backup:login:login:pdf:mail:mail:
 test "$(grep -c 'bulk: worker .* left: exit code 0' log)" = 7

@@ -1,7 +1,7 @@
 #!/bin/sh
 # A real probe gives a reading just if it prints its counters and exits with 0, whatever helpers it
 # leaves and however late in the poll. None of them outlives the poll.
-set -e
+. "$(dirname "$0")"/helpers.sh
 
 # probe HELPER DELAY ENDING. It only runs once, and all that it starts share a lock.
 cat > probe <<'END'
@@ -41,17 +41,9 @@ queues=$(for name in $names; do
 done)
 echo "{\"slots\": 100, \"poll_seconds\": 5, \"queues\": [${queues%,}]}" > config.json
 
-: > log
-"$PROGRAM" config.json > log &
-scaler=$!
-trap 'kill $scaler 2> /dev/null || true' EXIT
-for _ in $(seq 300); do
-  if grep -q ' slots: ' log; then break; fi
-  sleep 0.1
-done
-
+start_scaler
+wait_for grep -q ' slots: ' log
 flock -n helpers.lock true
-kill -TERM $scaler
-wait $scaler
+stop_scaler
 echo "$names" | grep good | sort > expected
 grep ': worker [0-9]* started' log | cut -d ' ' -f 2 | tr -d : | sort | diff expected -

@@ -1,15 +1,6 @@
 #!/bin/sh
 # However the scaler ends, a real worker finishes its task, and keeps its slot until then.
-set -e
-
-wait_for() {
-  for _ in $(seq 300); do
-    if "$@"; then return; fi
-    sleep 0.1
-  done
-  echo "still not true: $*"
-  exit 1
-}
+. "$(dirname "$0")"/helpers.sh
 
 # Its last task lasts until the file `finish` appears, or for 30 seconds.
 cat > worker <<'END'
@@ -29,32 +20,30 @@ cat > config.json <<'END'
 END
 
 recorded() { test "$(echo $(cat record))" = "$1"; }
-trap 'touch finish; kill $first $second 2> /dev/null || true' EXIT
+trap 'touch finish; clean_up' EXIT
 
 : > record
-"$PROGRAM" config.json > first.log 2> first.err &
-first=$!
+start_scaler 2> errors
 wait_for recorded "start"
-grep -q "a worker's own output" first.err
-if grep "own output" first.log; then exit 1; fi
+grep -q "a worker's own output" errors
+if grep "own output" log; then exit 1; fi
 
 # The worker of a killed scaler is asked to leave, and the next scaler waits for it.
-kill -KILL $first
+kill -KILL $scaler
 wait_for recorded "start asked"
-"$PROGRAM" config.json > second.log 2> second.err &
-second=$!
-wait_for grep -qs 'waiting for another scaler' second.log
+start_scaler 2> errors
+wait_for grep -q 'waiting for another scaler' log
 sleep 1
 recorded "start asked"
 touch finish
 wait_for recorded "start asked end start"
 
 rm finish
-kill -TERM $second
+kill -TERM $scaler
 wait_for recorded "start asked end start asked"
-kill -0 $second
+kill -0 $scaler
 touch finish
-wait $second
+wait $scaler
 recorded "start asked end start asked end"
 
 # A log that nobody reads any more stops the scaler in the same way.

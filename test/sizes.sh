@@ -1,7 +1,7 @@
 #!/bin/sh
 # With real processes and 40 slots, work that about 7 workers could do is on time with at most 16.
 # The target is 20 polls, and a task that has waited for more than 25 is overdue.
-set -e
+. "$(dirname "$0")"/helpers.sh
 
 # Counts its polls, adds the planned tasks, and at the end gives a verdict.
 cat > probe <<'END'
@@ -38,8 +38,6 @@ done
 rm alive/$$
 END
 
-trap 'kill $scaler 2> /dev/null || true' EXIT
-
 # check WARM_UP MINIMUM BATCHES [MISSING_POLL], where a batch is POLL:TASKS.
 check() {
   cd "$(mktemp -d ./case.XXXXXX)"
@@ -49,11 +47,9 @@ check() {
   {"name": "video", "probe": ["sh", "../probe"], "worker": ["sh", "../worker", "$1"],
    "target_wait_seconds": 4, "warm_up_seconds": $1, "min": $2}]}
 END
-  "$PROGRAM" config.json > log &
-  scaler=$!
-  for _ in $(seq 300); do [ -s verdict ] || sleep 0.1; done
-  kill -TERM $scaler
-  wait $scaler
+  start_scaler
+  wait_for test -s verdict
+  stop_scaler
   if [ "$(cat verdict)" != right-sized ]; then
     echo "$(cat verdict): $*"
     cat log

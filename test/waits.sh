@@ -1,7 +1,7 @@
 #!/bin/sh
 # With real processes, a batch is taken within its target wait, unless there's no room for its
 # workers. The target is 15 polls, and a task that has waited for more than 20 is overdue.
-set -e
+. "$(dirname "$0")"/helpers.sh
 
 # Counts its polls, adds the planned tasks, and at the end gives a verdict.
 cat > probe <<'END'
@@ -35,8 +35,6 @@ while [ -z "$leaving" ]; do
 done
 END
 
-trap 'kill $scaler 2> /dev/null || true' EXIT
-
 # check VERDICT SLOTS WARM_UP MORE_SETTINGS BATCHES [MISSING_POLL], where a batch is POLL:TASKS.
 check() {
   cd "$(mktemp -d ./case.XXXXXX)"
@@ -46,11 +44,9 @@ check() {
   {"name": "mail", "probe": ["sh", "../probe"], "worker": ["sh", "../worker", "$3"],
    "target_wait_seconds": 3, "warm_up_seconds": $3 $4}]}
 END
-  "$PROGRAM" config.json > log &
-  scaler=$!
-  for _ in $(seq 300); do [ -s verdict ] || sleep 0.1; done
-  kill -TERM $scaler
-  wait $scaler
+  start_scaler
+  wait_for test -s verdict
+  stop_scaler
   if [ "$(cat verdict)" != "$1" ]; then
     echo "expected: $*"
     cat log
