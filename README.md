@@ -4,8 +4,8 @@ many. It starts workers when a queue's tasks would otherwise wait too long, and 
 quiet. When there isn't room for all, it divides what there is, and logs which queue went short and why.
 
 ## Try it
-From the top of the project, these commands build the scaler, fill two toy queues, and run it with room for
-six workers.
+From the top of the project, these commands build the scaler, fill two toy queues, and run it with six
+*slots*, each of which has room for one worker.
 
     stet build
     cd demo
@@ -13,8 +13,9 @@ six workers.
     ./add video 20
     ../tmp/main config.json
 
-Each second, you'll see a timestamped line for each queue and one for the machine. The lines are shortened
-here, and your numbers will differ a little.
+Each second, you'll see a timestamped line for each queue. Another counts the workers that are starting,
+working, or *departing* because they've been asked to leave. The lines are shortened here, and your numbers
+will differ a little.
 
     mail: worker 1 started, pid 5733
     mail: 1 -> 4 workers | needs 12 | SHORT by 8: all 6 slots are assigned | ...
@@ -74,8 +75,8 @@ Decisions go to standard output, and what workers print goes to standard error. 
 SIGTERM, SIGHUP or Ctrl-C, the scaler asks every worker to leave, waits for them, and exits with 0.
 
 ## How it decides
-A queue's workers are its *pool*. Each is *starting* during its warm-up, then *working*, and *departing* from
-when it's asked to leave until it has ended. It fills a slot throughout.
+A queue's workers are its *pool*. Each fills a slot from when it's started, through its warm-up, until it has
+ended.
 
 At each poll the scaler estimates a queue's *task time*, which is how long one task takes, and forecasts its
 arrivals. From those it works out the *need*: the number of workers that would take every task in time. It
@@ -116,8 +117,8 @@ given the readings, each worker's start time, the task time, the forecast and ea
 - A crashing queue gets nothing beyond its ration while one that isn't crashing lacks a slot that it asks for.
 
 **Missing readings and resets**
-- A pool is held as described above, for each reset that shows in its totals or its `epoch`. Any other
-  reading is trusted, if it's later than the one before.
+- A pool is held for as long as is given above, after each missing reading and each reset that shows in its
+  totals or its `epoch`. Any other reading but the first is trusted, if it's later than the one before.
 - A held pool's target and size don't fall, and none of its workers is picked to leave unless a replacement
   is under way. No other pool's target loses a slot that it would have kept, whatever the held queue really
   wanted.
@@ -131,17 +132,17 @@ given the readings, each worker's start time, the task time, the forecast and ea
   picked for its age just when it has a successor, and either the successor is established or the target is 0.
   While the target is above 0, no poll picks the oldest otherwise.
 - A pool has one successor at most, and starts none while the worker that it last replaced is departing. Once
-  a poll has called for one, it gets any slot that's to spare, unless its pool is waiting for that departing
-  worker or the next poll.
+  a poll has called for one, a slot that it could have isn't left unused, unless its pool is waiting for that
+  departing worker or the next poll.
 - No poll takes a pool below its target, or makes one that's already below it smaller.
 
 **How many workers a queue needs**
-- Each step of a decision's arithmetic follows from that queue's reading, settings and workers. The need is
-  the smallest pool that does the work in time, allowing for warm-ups, but at most one worker for each task.
-  A waiting task always needs a worker.
+- Each step of a decision's arithmetic follows from that queue's reading, settings and workers. But for the
+  cases below, the need is the smallest pool that does the work in time, allowing for warm-ups. It's at most
+  one worker for each task, and a waiting task always needs a worker.
 - That covers the whole queue with its forecast, and each earlier poll's tasks in the time that they have
-  left. A pool that would miss that time, with less than a warm-up and a poll left, is sized for that longer
-  time instead. It then needs at least the workers that it has, up to one for each task.
+  left. A pool is *behind* if it would miss that time, with less than a warm-up and a poll left, and is sized
+  for that longer time instead. It then needs at least the workers that it has, up to one for each task.
 - With nothing waiting, one running task is left out for each departing worker, as far as those go, and the
   need is at most the other running tasks and those that are forecast. With tasks waiting, none is left out.
 - Unless every slot is assigned, a pool doesn't shrink below any poll's need until a window of trusted polls
